@@ -1,0 +1,37 @@
+// Builds test data on a map whose origin is in the Biobío region, with distances in meters east and
+// north of it. Times are in hours from 2027-02-20 00:00 UTC.
+import ./geo { Bounds, Point }
+import ./outline { Outline }
+import ./satellite { Detection, Pass, Service, Survey }
+
+pub fn hour(hours: Int) -> Moment { Moment.from_seconds(1_803_081_600) + 1h * hours }
+
+pub fn place(east: Int, north: Int) -> Point {
+  Point { lat: -37_000_000 + north * 8993 / 1000, lon: -73_000_000 + east * 11_261 / 1000 }
+}
+
+pub fn watched_area() -> Bounds {
+  Bounds { south: -37_500_000, west: -73_500_000, north: -36_500_000, east: -72_500_000 }
+}
+
+pub fn square(east: Int, north: Int, half_side: Int) -> Outline {
+  Outline.of(Bounds.around(place(east, north), half_side).corners()) else panic("it has 4 corners")
+}
+
+pub fn heat(hours: Int, east: Int, north: Int = 0, service: Service = :fine) -> Detection {
+  Detection { time: hour(hours), service, center: place(east, north) }
+}
+
+// A pass that saw the whole area, and no heat.
+pub fn clear_pass(hours: Int, service: Service = :fine) -> Pass {
+  swath = square(0, 0, 200_000)
+  Pass { time: hour(hours), service, area: watched_area(), swath, clouds: [], hot_cells: 0 }
+}
+
+pub fn cloudy_pass(hours: Int) -> Pass {
+  Pass { ..clear_pass(hours), clouds: [square(0, 0, 100_000)] }
+}
+
+pub fn complete(passes: [Pass]) -> List<Survey> {
+  passes.map(pass => Survey { pass, received: pass.hot_cells })
+}

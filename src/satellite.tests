@@ -1,0 +1,14 @@
+import ./samples { clear_pass, heat, hour }
+
+test "cells are nearby with up to 1 km of ground between them" {
+  expect heat(0, 0).reach().overlaps(heat(0, 1370).reach())
+  expect not heat(0, 0).reach().overlaps(heat(0, 1380).reach())
+  expect heat(0, 0).reach().overlaps(heat(0, 0, 1680, :coarse).reach())
+  expect not heat(0, 0).reach().overlaps(heat(0, 0, 1695, :coarse).reach())
+}
+
+test "a survey counts the detections with its pass's service and time, inside its area" {
+  detections = [heat(5, 0), heat(5, 400), heat(5, 90_000), heat(5, 0, 0, :coarse), heat(6, 0)]
+  found = surveys([clear_pass(7), clear_pass(5)], detections)
+  expect found.map(survey => (survey.pass.time, survey.received)) == [(hour(5), 2), (hour(7), 0)]
+}
