@@ -1,0 +1,118 @@
+// Where each detection belongs, and where each fire's name leads. Fires are numbered from 0 in the
+// order that they were found, and a number is never reused.
+import ./satellite { Detection }
+
+pub type Reason = industrial(site: Text) | outside_area | in_the_future
+pub type Place = fire(Size) | aside(Reason)
+
+// `noticed` is the time of the update that found the two fires to be one.
+pub data Merger { absorbed: Size, into: Size, noticed: Moment }
+
+pub type Ledger {
+  // A Map gives each detection one place. A fire there may since have merged into another.
+  pub readonly places: Map<Detection, Place> = Map(),
+  // For each number, the fire that has its detections today.
+  pub readonly leads_to: List<Size> = [],
+  pub readonly mergers: List<Merger> = [],
+}
+  // A detection's fire exists.
+  claim every _, place in @places {
+    if place is :fire(number) { number < @leads_to.size }
+  }
+
+  // Every name leads, in one step, to a fire that goes by the oldest of its names.
+  claim every number, fire in @leads_to { fire <= number and @leads_to[fire] == fire }
+
+  claim every method { continues(old self, self) }
+
+// No detection or name is lost, no detection leaves its fire, and no merged fires come apart.
+pub spec fn continues(before: Ledger, after: Ledger) -> Bool {
+  before.leads_to.size <= after.leads_to.size
+    and every detection, place in before.places {
+      after.places.has(detection) and if place is :fire(_) { after.places.get(detection) == place }
+    }
+    and every number, fire in before.leads_to { after.leads_to[number] == after.leads_to[fire] }
+}
+
+pub fn Ledger.new() -> Ledger { Ledger {} }
+
+pub fn Ledger.is_in_a_fire(self, detection: Detection) -> Bool {
+  @places.get(detection) is some(:fire(_))
+}
+
+pub fn Ledger.set_aside(edit self, detection: Detection, reason: Reason) {
+  require not @is_in_a_fire(detection)
+
+  claim @places.get(detection) == :aside(reason)
+
+  @places[detection] = :aside(reason)
+}
+
+pub fn Ledger.add_to_fire(edit self, detection: Detection, number: Size) {
+  require not @is_in_a_fire(detection), number < @leads_to.size
+
+  claim @places.get(detection) == :fire(number)
+
+  @places[detection] = :fire(number)
+}
+
+// Returns the new fire's number.
+pub fn Ledger.start_fire(edit self, first: Detection) -> Size {
+  require not @is_in_a_fire(first)
+
+  claim result == old @leads_to.size and @leads_to == old @leads_to + [result]
+  claim @places.get(first) == :fire(result)
+
+  number = @leads_to.size
+  @leads_to.push(number)
+  @places[first] = :fire(number)
+  number
+}
+
+pub fn Ledger.merge(edit self, a: Size, b: Size, now: Moment) {
+  require a < @leads_to.size, b < @leads_to.size
+
+  // Both names lead to the combined fire, and no other fire is touched.
+  claim @leads_to[a] == @leads_to[b]
+  claim every number, fire in old @leads_to {
+    if fire != old @leads_to[a] and fire != old @leads_to[b] { @leads_to[number] == fire }
+  }
+
+  into = min(@leads_to[a], @leads_to[b])
+  absorbed = max(@leads_to[a], @leads_to[b])
+  if into == absorbed { return }
+  @leads_to = @leads_to.map(fire => if fire == absorbed { into } else { fire })
+  @mergers.push(Merger { absorbed, into, noticed: now })
+}
+
+// Returns the detections of each fire, by its number. One that merged into another has none.
+pub fn Ledger.detections_by_fire(self) -> List<List<Detection>> {
+  claim result.size == @leads_to.size
+
+  // A detection is listed under the fire that its own leads to, and under no other.
+  claim every detection, place in @places {
+    if place is :fire(number) { result[@leads_to[number]].has(detection) }
+  }
+
+  claim every fire, detections in result {
+    every detection in detections {
+      @places.get(detection) is some(:fire(number)) and @leads_to[number] == fire
+    }
+  }
+
+  var fires = List.filled(@leads_to.size, List<Detection>())
+  for detection, place in @places {
+    if place is :fire(number) { fires[@leads_to[number]].push(detection) }
+  }
+
+  fires
+}
+
+// People count from 1, so fire 0 is F1.
+pub fn name(number: Size) -> Text { "F{number + 1}" }
+
+// Returns the number for a name such as F12 or f12, if a fire has ever had it.
+pub fn Ledger.number_named(self, text: Str) -> Size? {
+  count = try (try text.upper_ascii().strip_prefix("F")).parse_digits(10)
+  if 1 <= count <= @leads_to.size { Size(count - 1) } else { none }
+}
