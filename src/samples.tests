@@ -1,5 +1,7 @@
 // Builds test data on a map whose origin is in the Biobío region, with distances in meters east and
 // north of it. Times are in hours from 2027-02-20 00:00 UTC.
+import json
+import ./district { District }
 import ./geo { Bounds, Point }
 import ./outline { Outline }
 import ./satellite { Detection, Pass, Service, Survey }
@@ -34,4 +36,21 @@ pub fn cloudy_pass(hours: Int) -> Pass {
 
 pub fn complete(passes: [Pass]) -> List<Survey> {
   passes.map(pass => Survey { pass, received: pass.hot_cells })
+}
+
+// The mill is 20 km west of the origin. Alto is 10 km north of it, and Bajo 5 km east.
+pub const district_file = """
+  \{
+    "name": "Río Claro",
+    "area": \{"south": -37.5, "west": -73.5, "north": -36.5, "east": -72.5},
+    "villages": [
+      \{"name": "Alto", "lat": -36.91007, "lon": -73},
+      \{"name": "Bajo", "lat": -37, "lon": -72.943695}
+    ],
+    "industrial_sites": [\{"name": "Pulp mill", "lat": -37, "lon": -73.22522, "radius_m": 300}]
+  }
+  """
+
+pub fn sample_district() -> District {
+  json.decode_strict<District>(district_file) catch e { panic("the sample is valid: {e}") }
 }

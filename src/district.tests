@@ -1,0 +1,31 @@
+import ./samples { district_file, heat, hour, sample_district, watched_area }
+
+fn reason(detection: Detection) -> Reason? {
+  sample_district().reason_to_set_aside(detection, hour(10))
+}
+
+test "a cell that touches an industrial site is set aside, whatever its size" {
+  expect reason(heat(0, each(-20_000, -19_520))) == :industrial("Pulp mill")
+  expect reason(heat(0, -19_500)) is none
+  expect reason(heat(0, -19_210, 0, :coarse)) == :industrial("Pulp mill")
+  expect reason(heat(0, -19_190, 0, :coarse)) is none
+}
+
+test "heat outside the area, or more than an hour ahead of the clock, is set aside" {
+  expect sample_district().bounds() == watched_area()
+  expect reason(heat(0, 50_000)) == :outside_area
+  expect reason(heat(11, 0)) is none
+  expect reason(heat(12, 0)) == :in_the_future
+}
+
+test "a mistake in the file is refused" {
+  (right, wrong) = each(
+    ("-37.5", "-36.0"),
+    ("-36.91007", "-96"),
+    ("300", "-1"),
+    ("Alto", " "),
+    (`"area"`, `"time_zone": "Chile/Atlantis", "area"`),
+    ("industrial_sites", "industrial"),
+  )
+  expect json.decode_strict<District>(district_file.replace(right, wrong)) fails json.Error { .. }
+}
