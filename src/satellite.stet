@@ -37,11 +37,11 @@ pub data Pass {
 // A pass, and how many of its detections have arrived.
 pub data Survey { pass: Pass, received: Int }
 
-// Returns a survey for each pass, oldest first.
+// Returns a survey for each pass, oldest first. A detection that's listed twice counts once.
 pub fn surveys(passes: [Pass], detections: [Detection]) -> List<Survey> {
-  var centers = Map<(Service, Moment), List<Point>>()
+  var centers = Map<(Service, Moment), Set<Point>>()
   for detection in detections {
-    centers.get_or_insert((detection.service, detection.time), []).push(detection.center)
+    centers.get_or_insert((detection.service, detection.time), Set()).add(detection.center)
   }
 
   var found = List<Survey>()

@@ -12,3 +12,7 @@ test "a survey counts the detections with its pass's service and time, inside it
   found = surveys([clear_pass(7), clear_pass(5)], detections)
   expect found.map(survey => (survey.pass.time, survey.received)) == [(hour(5), 2), (hour(7), 0)]
 }
+
+test "a detection that arrives twice doesn't stand in for one that's missing" {
+  expect surveys([clear_pass(5)], [heat(5, 0), heat(5, 0)])[0].received == 1
+}
