@@ -1,0 +1,156 @@
+// Pages through a service's two feeds. A feed is in the order that its items were published, and
+// not observed, so carrying on from a saved cursor picks up whatever was delayed.
+import error
+import json { Json, RawJson }
+import web
+import ./district
+import ./geo { Bounds, Point, degrees }
+import ./outline { Outline }
+import ./satellite { Detection, Pass, Service }
+
+// A feed that goes on for longer is left for the next update, so that the report still comes.
+const feed_time_limit = 5m
+
+// Passes are read first, so that the detections which they announce have had longer to appear.
+pub table Feed | item: Str {
+  passes       | "pass"
+  detections   | "detection"
+}
+
+// An item that can't be used. It's kept as it came, so that it neither blocks its feed nor
+// vanishes.
+pub data Rejected { service: Service, feed: Feed, text: Text, why: Text }
+
+// What one service sent. After a problem it has the pages that did come, and cursors to match.
+pub data Delivery {
+  service: Service,
+  area: Bounds,
+  cursors: Map<Feed, Text>,
+  passes: List<Pass> = [],
+  detections: List<Detection> = [],
+  rejected: List<Rejected> = [],
+  problem: Text? = none,
+}
+
+pub fn client(url: Url) -> web.Client {
+  retry = web.Retry { max_attempts: 3, statuses: [429, 500, 502, 503, 504], time_limit: 2m }
+  web.Client { site: web.site(url), timeout: 30s, retry }
+}
+
+// A feed with no cursor is read from its start.
+pub fn fetch(
+  api: web.Client,
+  service: Service,
+  area: Bounds,
+  cursors: Map<Feed, Text>,
+) -> Delivery {
+  var delivery = Delivery { service, area, cursors }
+  for feed in Feed.all {
+    delivery.read_feed(api, feed) catch e {
+      why = match e {
+        error.Error(failure) => failure.operator_message()
+        Endless(endless) => copy endless.message
+      }
+
+      if delivery.problem is none { delivery.problem = "{feed.name}: {why}" }
+    }
+  }
+
+  delivery
+}
+
+table Endless | message: Str {
+  repeats     | "its pages go around in a circle"
+  too_long    | "it had more pages than there was time for"
+}
+
+data Page is Json { items: List<RawJson>, next: Text, more: Bool }
+
+fn Delivery.read_feed(edit self, api: web.Client, feed: Feed) {
+  started = Clock.monotonic()
+  bbox = [@area.west, @area.south, @area.east, @area.north]
+    .map(units => degrees(units).to_fixed(6))
+    .join(",")
+  var asked = Set<Text>()
+  loop {
+    after = copy @cursors.get(feed) else ""
+    if not asked.add(after) { fail Endless.repeats }
+    if Clock.monotonic() - started > feed_time_limit { fail Endless.too_long }
+
+    page = api.get_json<Page>("/{feed.name}?bbox={bbox}&after={after}") catch e {
+      if e.code != "410" or after.is_empty() { fail e }
+
+      // The cursor has expired. Starting again is safe, since repeated items are recognized.
+      @cursors[feed] = ""
+      continue
+    }
+
+    now = Clock.now()
+    for item in page.items { @add(feed, item, now) }
+    @cursors[feed] = page.next
+    if not page.more { return }
+  }
+}
+
+fn Delivery.add(edit self, feed: Feed, item: RawJson, now: Moment) {
+  {
+    match feed {
+      :passes => @passes.push(read_pass(item, @service, @area, now))
+      :detections => @detections.push(read_detection(item, @service))
+    }
+  } catch e {
+    why = match e {
+      json.Error(failure) => "{failure}"
+      Flaw(flaw) => copy flaw.message
+    }
+
+    @rejected.push(Rejected { service: @service, feed, text: item.text(), why })
+  }
+}
+
+table Flaw      | message: Str {
+  off_the_map   | "there's no such position"
+  no_outline    | "an outline has fewer than three corners"
+  in_the_future | "it was dated in the future"
+}
+
+data SentDetection is Json { time: Moment, lat: F64, lon: F64 }
+
+fn read_detection(item: RawJson, service: Service) -> Detection {
+  sent = item.decode<SentDetection>()
+  Detection { time: sent.time, service, center: read_point(sent.lat, sent.lon) }
+}
+
+// Longitude and then latitude, as in GeoJSON.
+type Corner = (F64, F64)
+
+// No field has a default: a pass that says nothing about cloud isn't a clear one.
+data SentPass is Json {
+  time: Moment,
+  hot_cells: Size,
+  swath: List<Corner>,
+  clouds: List<List<Corner>>,
+}
+
+fn read_pass(item: RawJson, service: Service, area: Bounds, now: Moment) -> Pass {
+  sent = item.decode<SentPass>()
+
+  // Such a pass would seem to come after heat that really came later.
+  if district.is_in_the_future(sent.time, now) { fail Flaw.in_the_future }
+  Pass {
+    time: sent.time,
+    service,
+    area,
+    swath: read_outline(sent.swath),
+    clouds: sent.clouds.map(cloud => read_outline(cloud)),
+    hot_cells: sent.hot_cells,
+  }
+}
+
+fn read_outline(corners: [Corner]) -> Outline {
+  Outline.of(corners.map(((lon, lat)) => read_point(lat, lon))) else fail Flaw.no_outline
+}
+
+fn read_point(lat: F64, lon: F64) -> Point {
+  Point.from_degrees(lat, lon) else fail Flaw.off_the_map
+}

@@ -1,0 +1,75 @@
+import ./samples { watched_area }
+
+const hot = `{"time": "2020-02-20T14:00:00-03:00", "lat": -37.0000004, "lon": -73, "power": 9}`
+const triangle = "[[-74, -38], [-72, -38], [-73, -36]]"
+
+fn page(items: [Str], next: Str, more: Bool = false) -> web.SendResult {
+  web.reply(200, "\{\"items\": [{items.join(",")}], \"next\": \"{next}\", \"more\": {more}}")
+}
+
+fn pass(year: Int, rest: Str) -> Text {
+  "\{\"time\": \"{year}-02-20T17:00:00Z\", \"hot_cells\": 1, \"swath\": {triangle}{rest}}"
+}
+
+// Returns the delivery, and the addresses that were asked for.
+fn fetch_from(take replies: List<web.SendResult>, after: Str = "") -> (Delivery, List<Text>) {
+  var http = web.FakeHttp { replies }
+  cursors = Map.of_pairs([(Feed.passes, copy after)])
+  delivery = with Http = edit http {
+    fetch(client("https://fine.example"), :fine, watched_area(), cursors)
+  }
+
+  (delivery, http.sent.map(request => "{request.url}"))
+}
+
+test "it follows each feed to its end, even past an empty page" {
+  (delivery, asked) = fetch_from(
+    [page([pass(2020, `, "clouds": []`)], "p1"), page([], "a&b", true), page([hot], "d2")],
+    "p0",
+  )
+  query = "bbox=-73.500000%2C-37.500000%2C-72.500000%2C-36.500000&after="
+  expect asked == [
+    "https://fine.example/passes?{query}p0",
+    "https://fine.example/detections?{query}",
+    "https://fine.example/detections?{query}a%26b",
+  ]
+  expect delivery.problem is none and delivery.cursors.values() == ["p1", "d2"]
+  center = Point { lat: -37_000_000, lon: -73_000_000 }
+  expect delivery.detections
+    == [Detection { time: delivery.passes[0].time, service: :fine, center }]
+  expect delivery.passes[0].swath.covers(delivery.detections[0].cell())
+}
+
+test "a failure keeps the pages before it, and doesn't stop the other feed" {
+  (delivery, _) = fetch_from([web.reply(403), page([hot], "d1", true), web.reply(200, "<html>")])
+  expect delivery.detections.size == 1 and delivery.cursors.values() == ["", "d1"]
+  expect delivery.problem is some(why) and why.starts_with("passes: ") and why.contains("403")
+}
+
+test "pages that go around in a circle are a problem" {
+  (delivery, _) =
+    fetch_from([page([], ""), page([], "a", true), page([], "b", true), page([], "a", true)])
+  expect delivery.problem == "detections: its pages go around in a circle"
+}
+
+test "an expired cursor starts its feed again" {
+  (delivery, asked) = fetch_from([web.reply(410), page([], "new"), page([], "")], "old")
+  expect asked[1].ends_with("after=") and delivery.problem is none
+  expect delivery.cursors.get(:passes) == "new"
+}
+
+test "items that can't be used are kept with the reason, and the rest are read" {
+  passes = [pass(2020, ""), pass(2020, `, "clouds": [[[0, 0]]]`), pass(2999, `, "clouds": []`)]
+  (delivery, _) = fetch_from([
+    page(passes.map(text => text[..]), "p"),
+    page(["null", hot.replace("-73", "-730"), hot], "d"),
+  ])
+  expect delivery.passes.is_empty() and delivery.detections.size == 1 and delivery.problem is none
+  expect delivery.rejected.map(item => item.why) == [
+    `"clouds": is needed`,
+    "an outline has fewer than three corners",
+    "it was dated in the future",
+    "is null",
+    "there's no such position",
+  ]
+}
