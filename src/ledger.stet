@@ -1,5 +1,6 @@
 // Where each detection belongs, and where each fire's name leads. Fires are numbered from 0 in the
 // order that they were found, and a number is never reused.
+import bytes { Bytes }
 import ./satellite { Detection }
 
 pub type Reason = industrial(site: Text) | outside_area | in_the_future
@@ -24,6 +25,8 @@ pub type Ledger {
   claim every number, fire in @leads_to { fire <= number and @leads_to[fire] == fire }
 
   claim every method { continues(old self, self) }
+
+pub Ledger is Bytes
 
 // No detection or name is lost, no detection leaves its fire, and no merged fires come apart.
 pub spec fn continues(before: Ledger, after: Ledger) -> Bool {

@@ -1,11 +1,14 @@
 // Polygons, for the ground that a pass flew over and the clouds that hid it. All the arithmetic is
 // on whole numbers, so no rounding decides whether a cloud was in the way.
+import bytes { Bytes }
 import ./geo { Bounds, Point }
 
 type Corners = List<Point> where it.size >= 3
 
 // The last corner joins the first. `bounds` is kept so that far outlines are quick to rule out.
 pub type Outline { corners: Corners, bounds: Bounds }
+
+pub Outline is Bytes
 
 // Returns none if there are fewer than three corners.
 pub fn Outline.of(corners: [Point]) -> Outline? {

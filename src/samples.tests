@@ -2,8 +2,10 @@
 // north of it. Times are in hours from 2027-02-20 00:00 UTC.
 import json
 import ./district { District }
+import ./feeds { Delivery }
 import ./geo { Bounds, Point }
 import ./outline { Outline }
+import ./record { Record }
 import ./satellite { Detection, Pass, Service, Survey }
 
 pub fn hour(hours: Int) -> Moment { Moment.from_seconds(1_803_081_600) + 1h * hours }
@@ -53,4 +55,17 @@ pub const district_file = """
 
 pub fn sample_district() -> District {
   json.decode_strict<District>(district_file) catch e { panic("the sample is valid: {e}") }
+}
+
+// Runs an update in which both services answer, and send these between them.
+pub fn deliver(edit saved: Record, hours: Int, detections: [Detection], passes: [Pass] = []) {
+  deliveries = Service.all.map(service => Delivery {
+    service,
+    area: watched_area(),
+    cursors: Map(),
+    passes: passes.filter(pass => pass.service == service),
+    detections: detections.filter(detection => detection.service == service),
+  })
+
+  saved.take_in(deliveries, sample_district(), hour(hours))
 }

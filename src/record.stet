@@ -1,0 +1,61 @@
+// All that's kept between runs. It's saved as one file, so a cursor never gets ahead of its data.
+import bytes { Bytes }
+import ./district { District }
+import ./feeds { Delivery, Feed, Rejected }
+import ./filing
+import ./geo { Bounds }
+import ./ledger { Ledger }
+import ./satellite { Pass, Service, Survey }
+
+pub type Record {
+  pub readonly book: Ledger,
+  // A pass that's sent again, perhaps with its clouds corrected, replaces the earlier one.
+  pub readonly passes: Map<(Service, Moment, Bounds), Pass>,
+  pub readonly rejected: Set<Rejected>,
+  pub readonly contacts: Map<Service, Contact>,
+}
+  claim every method { ledger.continues(old @book, @book) }
+
+pub Record is Bytes { is_saved = true }
+
+// How the latest update went with one service.
+pub data Contact { time: Moment, area: Bounds, cursors: Map<Feed, Text>, problem: Text? }
+
+pub fn Record.new() -> Record {
+  Record { book: Ledger.new(), passes: Map(), rejected: Set(), contacts: Map() }
+}
+
+// A cursor only holds for the area that it was given for, so a new area is read from the start.
+pub fn Record.cursors(self, service: Service, area: Bounds) -> Map<Feed, Text> {
+  if @contacts.get(service) is some(contact) and contact.area == area {
+    contact.cursors
+  } else {
+    Map()
+  }
+}
+
+pub fn Record.take_in(edit self, deliveries: [Delivery], station: District, now: Moment) {
+  // Whatever was delivered has a place, or is kept with the reason that it couldn't be read.
+  claim every delivery in deliveries {
+    every detection in delivery.detections { @book.places.has(detection) }
+      and every item in delivery.rejected { @rejected.has(item) }
+  }
+
+  for delivery in deliveries {
+    for pass in delivery.passes { @passes[(pass.service, pass.time, pass.area)] = pass }
+    @rejected.extend(delivery.rejected)
+    @contacts[delivery.service] = Contact {
+      time: now,
+      area: delivery.area,
+      cursors: delivery.cursors,
+      problem: delivery.problem,
+    }
+  }
+
+  arrived = deliveries.flat_map(delivery => delivery.detections)
+  filing.file(edit @book, arrived, @passes.values(), station, now)
+}
+
+pub fn Record.surveys(self) -> List<Survey> {
+  satellite.surveys(@passes.values(), @book.places.keys())
+}
