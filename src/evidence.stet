@@ -12,7 +12,7 @@ const fresh_period = 24h
 pub table Look | label: Str {
   quiet        | "clear and quiet"
   cloudy       | "blocked by cloud"
-  missed       | "didn't cover it"
+  missed       | "not covering it"
   too_coarse   | "too coarse to tell"
   incomplete   | "still missing detections"
 }

@@ -1,0 +1,153 @@
+// The record as it stands at one moment, and the description of each fire in it.
+import unicode
+import zone
+import ./district { District }
+import ./evidence { Look, Status }
+import ./geo { Point, degrees }
+import ./ledger
+import ./record { Record }
+import ./satellite { Detection, Survey }
+import ./shape
+
+pub data Fire { number: Size, cells: List<Detection>, status: Status }
+
+pub type Picture {
+  pub readonly saved: Record,
+  pub readonly station: District,
+  pub readonly now: Moment,
+  pub readonly surveys: List<Survey>,
+  pub readonly fires: List<Fire>,  // without those that have merged into another
+  clock: zone.Zone,
+}
+
+pub fn Picture.new(take saved: Record, take station: District, now: Moment) -> Picture {
+  surveys = saved.surveys()
+  var fires = List<Fire>()
+  for number, cells in saved.book.detections_by_fire() {
+    if cells.is_empty() { continue }
+    fires.push(Fire { number, cells, status: evidence.status(cells, surveys, now) })
+  }
+
+  clock = station.clock()
+  Picture { saved, station, now, surveys, fires, clock }
+}
+
+pub fn Picture.local(self, time: Moment) -> Text { @clock.format("%Y-%m-%d %H:%M", time) }
+
+pub fn position(point: Point) -> Text {
+  "{degrees(point.lat).to_fixed(4)}, {degrees(point.lon).to_fixed(4)}"
+}
+
+fn kilometers(meters: F64) -> Text { "{(meters / 1000.0).to_fixed(1)} km" }
+
+pub fn Picture.describe(self, fire: Fire) -> Text {
+  sections: [(Str, List<Text>); 7] = [
+    ("Includes", @mergers(fire)),
+    ("Heat", [@heat(fire)]),
+    ("Since then", @later_passes(fire)),
+    ("Extent", [extent(fire)]),
+    ("Growth", [@growth(fire)]),
+    ("Villages", @villages(fire)),
+    ("Careful", @blind_spots(fire)),
+  ]
+  var rows = List<List<Text>>()
+  for (label, lines) in sections {
+    for at, line in lines {
+      rows.push([if at == 0 { "  {label}" } else { "" }, line])
+    }
+  }
+
+  "{ledger.name(fire.number)}: {@headline(fire.status)}\n{unicode.format_table(rows, [])}"
+}
+
+fn Picture.headline(self, status: Status) -> Text {
+  match status {
+    :burning => "BURNING"
+    :unseen => "NOT SEEN CLEARLY since its last heat, so treat it as burning"
+    :quiet => "QUIET, but not yet for long enough to have ended"
+    :ended(time) => "ENDED, by clear and quiet passes a day apart, as of {@local(time)}"
+  }
+}
+
+fn Picture.mergers(self, fire: Fire) -> List<Text> {
+  book = @saved.book
+  book.mergers.filter(merger => book.leads_to[merger.absorbed] == fire.number).map(merger => {
+    (absorbed, into) = (ledger.name(merger.absorbed), ledger.name(merger.into))
+    "{absorbed}, merged into {into} on {@local(merger.noticed)}"
+  })
+}
+
+fn Picture.heat(self, fire: Fire) -> Text {
+  first = fire.cells.min_by(cell => cell.time) else panic("a fire has a detection")
+  count = fire.cells.size.with_noun("detection", "detections")
+  "{count}, first {@local(first.time)}, last {@local(evidence.last_heat(fire.cells))}"
+}
+
+fn Picture.later_passes(self, fire: Fire) -> List<Text> {
+  if fire.status is :ended(_) { return [] }
+  hot = evidence.last_heat(fire.cells)
+  looks = @surveys.filter_map(survey => {
+    if survey.pass.time > hot { some(evidence.look(survey, fire.cells)) } else { none }
+  })
+
+  if looks.is_empty() { return ["no pass has been reported"] }
+
+  var lines = List<Text>()
+  for look in Look.all {
+    count = looks.count(each => each == look)
+    if count > 0 {
+      lines.push("{count.with_noun("pass", "passes")} {look.label}")
+    }
+  }
+
+  lines
+}
+
+fn extent(fire: Fire) -> Text {
+  found = shape.extent(fire.cells)
+  corners = found.bounds.corners()
+  span = corners[0].offset_to(corners[2])
+  size = "{kilometers(span.east)} east-west by {kilometers(span.north)} north-south"
+  "{found.hectares.to_fixed(0)} ha, {size}, around {position(found.bounds.center())}"
+}
+
+fn Picture.growth(self, fire: Fire) -> Text {
+  match shape.growth(fire.cells) {
+    :one_pass => "unknown, as only one pass has seen it"
+    :no_new_ground(since) => "no new ground seen after {@local(since)}"
+    :advanced(advance) => {
+      way = if advance.direction is some(to) { "to the {to.label}" } else { "on several sides" }
+      "{way}, by up to {kilometers(advance.meters)} after {@local(advance.since)}"
+    }
+  }
+}
+
+// Nearest first. Distances are rounded down, so that a fire never seems farther than it is.
+fn Picture.villages(self, fire: Fire) -> List<Text> {
+  @station.villages
+    .map(village => (copy village.name, shape.approach(fire.cells, village.location())))
+    .sorted_by(((_, approach)) => approach.meters)
+    .map(((name, approach)) => {
+      tenths = approach.meters / 100
+      if tenths == 0 { return "{name}: IN OR WITHIN 100 m OF A HOT CELL" }
+      "{name}: {tenths / 10}.{tenths % 10} km to the {approach.direction.label} of it"
+    })
+}
+
+// Where the fire could go on burning without its heat being counted.
+fn Picture.blind_spots(self, fire: Fire) -> List<Text> {
+  patches = fire.cells.map(cell => cell.surroundings())
+  var lines = List<Text>()
+  for site in @station.industrial_sites {
+    if patches.any(patch => site.meters_from(patch) <= 0.0) {
+      lines.push("it's next to {site.name}, where any heat is set aside")
+    }
+  }
+
+  area = @station.bounds()
+  if patches.any(patch => patch.corners().any(corner => not area.has(corner))) {
+    lines.push("it's at the edge of the watched area, and may go on beyond it")
+  }
+
+  lines
+}

@@ -1,0 +1,51 @@
+import ./samples { clear_pass, cloudy_pass, deliver, heat, hour, sample_district }
+import ./satellite { Pass }
+
+fn described(hours: Int, detections: [Detection], passes: [Pass] = []) -> Text {
+  var saved = Record.new()
+  deliver(edit saved, hours, detections, passes)
+  seen = Picture(saved, sample_district(), hour(hours))
+  seen.describe(seen.fires[0])
+}
+
+test "a merged fire is described once, in local time" {
+  var saved = Record.new()
+  deliver(edit saved, 10, [heat(5, 0), heat(5, 2600)])
+  deliver(edit saved, 34, [heat(17, 1300, 400), heat(29, 2600, 1200)], [cloudy_pass(30)])
+  seen = Picture(saved, sample_district(), hour(34))
+  expect seen.fires.size == 1
+  expect seen.describe(seen.fires[0]) == """
+    F1: BURNING
+      Includes    F2, merged into F1 on 2027-02-21 07:00
+      Heat        4 detections, first 2027-02-20 02:00, last 2027-02-21 02:00
+      Since then  1 pass blocked by cloud
+      Extent      56 ha, 3.0 km east-west by 1.6 km north-south, around -36.9946, -72.9854
+      Growth      to the northeast, by up to 1.4 km after 2027-02-20 02:00
+      Villages    Bajo: 2.2 km to the east of it
+                  Alto: 8.9 km to the north of it
+
+    """
+}
+
+test "a cloudy pass, a missing one and a quiet one each read differently" {
+  cloudy = described(60, [heat(0, 0)], [cloudy_pass(12), cloudy_pass(48), clear_pass(50, :coarse)])
+  expect cloudy.starts_with("F1: NOT SEEN CLEARLY")
+  expect cloudy.contains("2 passes blocked by cloud") and cloudy.contains("1 pass too coarse")
+
+  missing = described(60, [heat(0, 0)])
+  expect missing.starts_with("F1: NOT SEEN CLEARLY") and missing.contains("no pass has been")
+
+  expect described(60, [heat(0, 0)], [clear_pass(12), cloudy_pass(48)]).starts_with("F1: QUIET")
+  expect described(60, [heat(0, 0)], [clear_pass(12), clear_pass(48)]).starts_with("F1: ENDED")
+}
+
+test "a village's distance is rounded down" {
+  expect described(1, [heat(0, 3820)]).contains("Bajo: 0.9 km to the east")
+  expect described(1, [heat(0, each(4750, 5000))]).contains("Bajo: IN OR WITHIN 100 m")
+}
+
+test "it says where a fire could burn on unreported" {
+  expect described(1, [heat(0, -18_800)]).contains("next to Pulp mill")
+  expect described(1, [heat(0, 44_000)]).contains("at the edge of the watched area")
+  expect not described(1, [heat(0, each(-18_000, 42_000))]).contains("Careful")
+}
