@@ -6,6 +6,14 @@ import ./satellite { Detection }
 pub type Reason = industrial(site: Text) | outside_area | in_the_future
 pub type Place = fire(Size) | aside(Reason)
 
+pub fn Reason.label(self) -> Text {
+  match self {
+    :industrial(site) => "industrial heat at {site}"
+    :outside_area => "outside the watched area"
+    :in_the_future => "dated in the future"
+  }
+}
+
 // `noticed` is the time of the update that found the two fires to be one.
 pub data Merger { absorbed: Size, into: Size, noticed: Moment }
 

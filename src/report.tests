@@ -1,0 +1,59 @@
+import ./record { Record }
+import ./samples { clear_pass, cloudy_pass, deliver, heat, hour, sample_district, square }
+import ./satellite { Detection, Pass }
+
+fn report_at(hours: Int, detections: [Detection], passes: [Pass], all: Bool = false) -> Text {
+  var saved = Record.new()
+  deliver(edit saved, hours, detections, passes)
+  morning(Picture(saved, sample_district(), hour(hours)), all)
+}
+
+fn fire_names(report: Str) -> List<Text> {
+  report.lines().filter_map(line => if line.get(2) == ':' { some(copy line[..2]) } else { none })
+}
+
+test "a quiet morning" {
+  passes = [Pass { ..clear_pass(5), hot_cells: 1 }, clear_pass(6, :coarse)]
+  expect report_at(10, [heat(5, -20_000)], passes) == """
+    Fires around Río Claro, 2027-02-20 07:00 (America/Santiago)
+    In the last 24 hours, 100% of the area was seen clear of cloud.
+
+    No continuing fires are known.
+
+    Set aside so far: industrial heat at Pulp mill (1).
+
+    """
+}
+
+test "a morning with no view doesn't read as a quiet one" {
+  expect report_at(40, [], [clear_pass(5), cloudy_pass(30)]).contains(" 0% of the area")
+  western_half = Pass { ..clear_pass(5), clouds: [square(100_000, 0, 100_000)] }
+  expect report_at(10, [], [western_half]).contains(" 50% of the area")
+}
+
+test "it warns of missing passes, missing detections and an old record" {
+  text = report_at(10, [heat(5, 0)], [Pass { ..clear_pass(5), hot_cells: 3 }])
+  expect text.contains("INCOMPLETE: the 375 m service has sent 1 of the 3 detections")
+  expect text.contains("INCOMPLETE: the 1 km service has reported no pass")
+  expect text.contains(" 0% of the area")
+
+  var saved = Record.new()
+  expect morning(Picture(saved, sample_district(), hour(0)), false).contains("never been read")
+  deliver(edit saved, 10, [])
+  expect morning(Picture(saved, sample_district(), hour(35)), false)
+    .contains("was last asked on 2027-02-20 07:00")
+}
+
+test "fires that may be burning come first, and then those nearest a village" {
+  detections = [heat(0, 4000), heat(13, 0, 8000), heat(50, 0, -30_000), heat(51, 0, -9000)]
+  expect fire_names(report_at(60, detections, [clear_pass(12), clear_pass(36)]))
+    == ["F4", "F3", "F2", "F1"]
+}
+
+test "only a fire that has ended drops out of the report" {
+  (detections, passes) = ([heat(0, 0), heat(40, 9000)], [clear_pass(12), clear_pass(36)])
+  expect fire_names(report_at(108, detections, passes)) == ["F2", "F1"]
+  expect fire_names(report_at(each(109, 90_000), detections, passes)) == ["F2"]
+  expect report_at(109, detections, passes).contains("Not listed: 1 fire that ended")
+  expect fire_names(report_at(109, detections, passes, all: true)) == ["F2", "F1"]
+}
