@@ -12,6 +12,7 @@ import web
 import ./district { District }
 import ./feeds
 import ./ledger
+import ./listing
 import ./picture { Picture }
 import ./record { Record }
 import ./report
@@ -31,8 +32,10 @@ data Options {
 }
 
 type Command =
-  | update          // fetch what's new from FINE_URL and COARSE_URL, and print the report
-  | report(Report)  // print the report from the saved record
+  | update            // fetch what's new from FINE_URL and COARSE_URL, and print the report
+  | report(Report)    // print the report from the saved record
+  | show(name: Text)  // print a fire's record and detections, by any name that it has had
+  | aside             // list what was set aside, and why
 
 data Report is cli.Cli {
   all: Bool,  // also list the fires that ended more than 3 days ago
@@ -43,13 +46,19 @@ Options is cli.Cli {
 }
 
 // The ways that a run can fail. Each one holds the message for the user.
-type Failure = incomplete(Text) | bad_setting(Text) | bad_record(Text) | output_lost(Text)
+type Failure =
+  | incomplete(Text)
+  | bad_setting(Text)
+  | no_such_fire(Text)
+  | bad_record(Text)
+  | output_lost(Text)
 
 table exit_code(failure: Failure) -> u8 {
-  :incomplete(_)  => 1
-  :bad_setting(_) => 2
-  :bad_record(_)  => 3
-  :output_lost(_) => 4
+  :incomplete(_)   => 1
+  :bad_setting(_)  => 2
+  :no_such_fire(_) => 2
+  :bad_record(_)   => 3
+  :output_lost(_)  => 4
 }
 
 // Waits for any other update to finish.
@@ -122,6 +131,12 @@ fn run(options: Options) {
       }
     }
     :report(wanted) => print(report.morning(seen, with_old_fires: wanted.all))
+    :show(name) => {
+      text =
+        listing.fire_named(seen, name) else fail Failure.no_such_fire("no fire is named {name}")
+      print(text)
+    }
+    :aside => print(listing.set_aside(seen))
   }
 }
 
@@ -129,7 +144,11 @@ fn main() -> u8 {
   options = cli.read<Options>("fires") catch e { return cli.report(e) }
   run(options) catch failure {
     message = match failure {
-      :incomplete(text) | :bad_setting(text) | :bad_record(text) | :output_lost(text) => text
+      :incomplete(text)
+        | :bad_setting(text)
+        | :no_such_fire(text)
+        | :bad_record(text)
+        | :output_lost(text) => text
     }
 
     return io.report(exit_code(failure), "fires: {system.unquoted_line(message)}")

@@ -1,8 +1,8 @@
 // These tests run the real main against two fake services, on a simulated network, disk and clock.
 // Each begins on 2027-03-01 at 09:00 UTC, which is hour 225 of the samples.
 import server/scenarios {
-  CommandResult, FakeResponse, PeerRequest, Peers, check_concurrent, checkpoint, peer_address,
-  read_file, run_command, set_peer, wait, write_file,
+  CommandResult, FakeResponse, PeerRequest, Peers, check_all_or_nothing, check_concurrent,
+  checkpoint, peer_address, read_file, run_command, set_peer, wait, write_file,
 }
 import ./geo { degrees }
 import ./samples { district_file, heat, hour }
@@ -147,5 +147,51 @@ test "two updates at once act as if one ran after the other" {
   with_services(() => {
     publish_heat([heat(220, 0), heat(221, 9000, 0, :coarse)])
     check_concurrent("update", each("update", "report"), reads: ["report"])
+  })
+}
+
+test "after a merger, both names lead to the combined record" {
+  with_services(() => {
+    publish_heat([heat(210, 0), heat(211, 2600)])
+    expect output("update").contains("F2: BURNING")
+    publish_heat([heat(212, 1300, 0, :coarse)])
+    expect not output("update").contains("F2:")
+
+    combined = output("show F1")
+    expect combined.contains("3 detections") and combined.contains("F2, merged into F1")
+    expect combined.ends_with("2027-02-28 17:00  1 km service   -37.0000, -72.9854\n")
+    expect output("show f2") == "F2 is now part of F1.\n\n{combined}"
+    expect run_command("show F3")
+      == CommandResult { exit_code: 2, stderr: "fires: no fire is named F3\n" }
+  })
+}
+
+test "everything that's in no fire is listed with its reason, once" {
+  with_services(() => {
+    expect output("aside") == "Nothing has been set aside.\n"
+    publish_heat([heat(220, -20_000), heat(220, -20_000), heat(221, 60_000), heat(300, 0)])
+    Peers.publish("coarse", "detections", `{"time": "2027-03-01T04:00:00Z", "lat": -37}`)
+    expect output("update").contains("No continuing fires are known.")
+    expect output("aside") == """
+      2027-03-01 01:00  375 m service  -37.0000, -73.2252  industrial heat at Pulp mill
+      2027-03-01 02:00  375 m service  -37.0000, -72.3243  outside the watched area
+      2027-03-04 09:00  375 m service  -37.0000, -73.0000  dated in the future
+      1 km service  unusable detection: "lon": is needed  \{"time": "2027-03-01T04:00:00Z", "lat": -37}
+
+      """
+
+    wait(80h)
+    expect output("update").contains("F1: BURNING") and not output("aside").contains("future")
+  })
+}
+
+test "a crash leaves the old record or the new one" {
+  with_services(() => {
+    publish_heat([heat(220, 0)])
+    _ = output("update")
+    publish_heat([heat(221, 400), heat(221, -20_000)])
+
+    // The report can't be compared here, because it starts with the time.
+    check_all_or_nothing("update", reads: ["show F1", "aside"])
   })
 }
