@@ -1,0 +1,64 @@
+#!/usr/bin/env python3
+# Runs a very bad season through the built program, over real sockets: 120 days of passes with
+# ragged clouds, a fire that grows to 100,000 ha, about 1,000 small ones, and 100,000 detections.
+import math
+import os
+import pathlib
+import random
+import re
+import subprocess
+import sys
+import time
+
+demo = pathlib.Path(__file__).resolve().parent.parent / "demo"
+sys.path.insert(0, str(demo))
+sys.dont_write_bytecode = True
+import services
+
+rng = random.Random(1)
+
+
+def cloud():
+    east, north, radius = rng.uniform(-45e3, 45e3), rng.uniform(-55e3, 55e3), rng.uniform(500, 4000)
+    angles = [step * math.tau / 40 for step in range(40)]
+    return [services.place(east + radius * math.cos(a), north + radius * math.sin(a)) for a in angles]
+
+
+def front(hours_ago, side):
+    """The large fire is a ring, which widens for the last ten days."""
+    radius, limit = 18_000 * (240 - hours_ago) / 240, 18_000 // side + 1
+    grid = [(x * side, y * side) for x in range(-limit, limit) for y in range(-limit, limit)]
+    return [(x + 15_000, y) for x, y in grid if radius - 10_000 <= math.hypot(x, y) <= radius]
+
+
+feeds = {}
+for hours_ago in range(120 * 24, 0, -3):
+    service, side = ("fine", 375) if hours_ago % 6 else ("coarse", 1000)
+    cells = [(-20_000, 0), (rng.uniform(-44e3, 44e3), rng.uniform(-55e3, 55e3))]
+    if hours_ago < 240:
+        cells += front(hours_ago, side)
+    services.publish(feeds, service, hours_ago, cells, [cloud() for _ in range(20)])
+sent = len(feeds["/fine/detections"]) + len(feeds["/coarse/detections"])
+assert sent > 100_000, sent
+
+with services.serving(feeds, page_size=200, port=int(os.environ["PORT"])) as environment:
+
+    def run(*arguments):
+        started = time.monotonic()
+        command = [os.environ["PROGRAM"], "--district", demo / "district.json", *arguments]
+        output = subprocess.run(command, env=environment, check=True, stdout=subprocess.PIPE).stdout
+        print(f"{' '.join(arguments)}: {time.monotonic() - started:.1f} s")
+        return output.decode()
+
+    assert "INCOMPLETE" not in run("update")
+    run("update")
+    report = run("report", "--all")
+    counts = re.findall(r"(?m)^(F\d+): .*\n  Heat +([\d,]+)", report)
+    fires = {name: int(count.replace(",", "")) for name, count in counts}
+    assert sum(fires.values()) + len(run("aside").splitlines()) == sent
+
+    largest = run("show", max(fires, key=fires.get))
+    assert "BURNING" in largest and "on several sides" in largest
+    circle_hectares = math.pi * (18_000 * 237 / 240) ** 2 / 10_000
+    assert math.isclose(int(re.search(r"(\d+) ha", largest)[1]), circle_hectares, rel_tol=0.02)
+    print(f"{sent} detections in {len(fires)} fires, {os.path.getsize('data/record')} bytes saved")
