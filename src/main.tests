@@ -195,3 +195,27 @@ test "a crash leaves the old record or the new one" {
     check_all_or_nothing("update", reads: ["show F1", "aside"])
   })
 }
+
+test "a backlog too long for one update is finished by the next" {
+  with_services(() => {
+    publish_heat(List.filled_by(40, at => heat(220, 400 * at)))
+    set_peer("fine", :slow(20s))
+    partial = run_command("update")
+    expect partial.exit_code == 1 and partial.stdout.contains("more pages than there was time for")
+    expect partial.stdout.contains("30 detections")
+    expect output("update").contains("40 detections")
+  })
+}
+
+test "widening the area keeps the names, and older passes say nothing of the new ground" {
+  with_services(() => {
+    publish_heat([heat(170, 60_000), heat(171, 0)])
+    for hours in [180, 210] { publish_pass(hours) }
+    expect output("update").contains("F1: ENDED")
+
+    write_file("district.json", district_file.replace("-72.5", "-72"))
+    set_peer("fine", :down)
+    widened = run_command("update").stdout
+    expect widened.contains("F1: ENDED") and widened.contains("F2: NOT SEEN CLEARLY")
+  })
+}
