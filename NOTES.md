@@ -19,3 +19,33 @@
 5. A service that's down, a crash or a power cut loses nothing, and the report says when its picture
    is incomplete.
 6. A fire is never reported as farther from a village than its nearest hot cell is.
+
+## Other rules
+- The 1 km between nearby cells is measured north-south and east-west, so it's more on a diagonal.
+- There's no limit on the time between a fire's detections. Heat where a fire has ended is a new fire.
+- A late detection or a corrected pass can reopen a fire that had ended, and merge it with one that
+  followed it. A merger is never undone.
+- Fires are named F1, F2 and so on as they're found, and a merged fire goes by its lowest number.
+  Spots that start and meet within one update get one name. A merger is dated by the update that
+  found it.
+- Detections with the same service, time and position are one. A pass that's sent again replaces the
+  earlier one.
+- A detection is set aside if its cell touches an industrial site's circle, if it's outside the area,
+  or if it's dated more than an hour ahead. These are screened again at each update, but one that's
+  in a fire stays there.
+- Heat that's set aside doesn't keep a fire from ending. So a fire within 1 km of a site or of the
+  area's edge carries a warning.
+- An item that can't be read, or a pass that's dated more than an hour ahead, is set aside for good,
+  and its feed carries on.
+- Extent is all the ground that a fire's cells have ever covered, so 1 km cells can overstate it.
+  Village distances are from that ground too, and are rounded down.
+- Growth is the new ground in the 24 hours up to a fire's last heat, or since it was last seen before
+  that. It has no direction if most of it cancels out.
+- The report lists burning and unseen fires first, then quiet and ended ones, each by how near it is
+  to a village. Its times are in the district's zone, America/Santiago unless the file gives one.
+- The report says INCOMPLETE if a service failed, wasn't asked or had no pass in the last 24 hours,
+  or if a pass in that time is missing detections. Only a failure changes the exit code.
+- A call is tried up to three times. A feed gets 5 minutes in an update, and the next carries on.
+- Changing the area reads both services again from the start. The area can't cross the 180° meridian.
+- An update waits for another to finish. Nothing is ever removed from the record, and a damaged one
+  is left alone.
