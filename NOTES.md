@@ -48,4 +48,5 @@
 - A call is tried up to three times. A feed gets 5 minutes in an update, and the next carries on.
 - Changing the area reads both services again from the start. The area can't cross the 180° meridian.
 - An update waits for another to finish. Nothing is ever removed from the record, and a damaged one
-  is left alone.
+  is refused and left alone. A record that the first version saved has no checksum until its next
+  update, so damage from before then is only noticed if it no longer decodes.

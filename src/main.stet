@@ -1,7 +1,6 @@
 // fires [--district FILE] [--data FOLDER] COMMAND
 //
 // FINE_URL and COARSE_URL say where the two satellite services are.
-import bytes
 import cli
 import error
 import io
@@ -15,6 +14,7 @@ import ./ledger
 import ./listing
 import ./picture { Picture }
 import ./record { Record }
+import ./record_file
 import ./report
 
 // What's saved has every detection, name and merger of the record that it replaces.
@@ -77,12 +77,12 @@ fn load(folder: Path) -> Record {
     fail Failure.bad_record("can't read the record: {e}")
   }
 
-  bytes.try_decode<Record>(contents)
+  record_file.decode(contents)
     else fail Failure.bad_record("the record is damaged, or is from a newer version")
 }
 
 fn save(folder: Path, saved: Record) {
-  io.save("{folder}/record", bytes.encode(saved)) catch e {
+  io.save("{folder}/record", record_file.encode(saved)) catch e {
     fail Failure.bad_record("can't save the record: {e}")
   }
 }

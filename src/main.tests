@@ -1,11 +1,12 @@
 // These tests run the real main against two fake services, on a simulated network, disk and clock.
 // Each begins on 2027-03-01 at 09:00 UTC, which is hour 225 of the samples.
+import bytes
 import server/scenarios {
   CommandResult, FakeResponse, PeerRequest, Peers, check_all_or_nothing, check_concurrent,
-  checkpoint, peer_address, read_file, run_command, set_peer, wait, write_file,
+  checkpoint, peer_address, read_file, read_file_bytes, run_command, set_peer, wait, write_file,
 }
 import ./geo { degrees }
-import ./samples { district_file, heat, hour }
+import ./samples { district_file, first_version_record, heat, hour }
 import ./satellite { Detection }
 
 with scenarios
@@ -130,6 +131,30 @@ test "a damaged record is left as it is" {
     stderr = "fires: the record is damaged, or is from a newer version\n"
     expect run_command(each("update", "report")) == CommandResult { exit_code: 3, stderr }
     expect read_file("data/record") == "damaged"
+  })
+}
+
+test "a record is refused if a fire has moved in it, though it still decodes" {
+  with_services(() => {
+    publish_heat([heat(220, 0)])
+    _ = output("update")
+    saved = read_file_bytes("data/record") else panic("an update saves")
+    damaged = saved.replace(bytes.encode(-37_000_000), bytes.encode(-37_100_000))
+    expect damaged != saved
+
+    write_file("data/record", damaged)
+    expect run_command(each("update", "report", "show F1", "aside")).exit_code == 3
+    expect read_file_bytes("data/record") == damaged
+  })
+}
+
+test "a record from the first version is read, and the next update gives it a checksum" {
+  with_services(() => {
+    write_file("data/record", first_version_record)
+    expect output("show F1").contains("1 detection")
+    set_peer("fine", :down)
+    expect run_command("update").exit_code == 1 and output("show F1").contains("1 detection")
+    expect read_file_bytes("data/record") is some(saved) and saved.starts_with("fires 2\n")
   })
 }
 

@@ -69,3 +69,7 @@ pub fn deliver(edit saved: Record, hours: Int, detections: [Detection], passes: 
 
   saved.take_in(deliveries, sample_district(), hour(hours))
 }
+
+// A record that the program's first version saved, with heat at hour 165 and clear passes at hours
+// 185 and 215. The area was widened and put back, and the last pass then came again as all cloud.
+pub const first_version_record: [u8] = embed "golden/first.record"

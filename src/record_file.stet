@@ -1,0 +1,25 @@
+// The record as a file: a marker, the record's bytes, and then a checksum of both. Most damage to a
+// position or a time still decodes, so it takes the checksum to notice it.
+import bytes
+import crc
+import ./record { Record }
+
+const marker = "fires 2\n"
+const checksum_size = 4
+
+pub fn encode(saved: Record) -> List<u8> {
+  var contents = copy marker.bytes
+  bytes.encode_to(saved, edit contents)
+  contents.put_be32(crc.crc32c(0, contents))
+  contents
+}
+
+// Returns none if the file is damaged.
+pub fn decode(contents: [u8]) -> Record? {
+  // The first version saved the bare record. A file whose marker is damaged doesn't decode as one.
+  if not contents.starts_with(marker) { return bytes.try_decode<Record>(contents) }
+
+  end = contents.size - checksum_size
+  if end < marker.size or contents.be32(end) != crc.crc32c(0, contents[..end]) { return none }
+  bytes.try_decode<Record>(contents[marker.size..end])
+}
