@@ -29,7 +29,8 @@
   Spots that start and meet within one update get one name. A merger is dated by the update that
   found it.
 - Detections with the same service, time and position are one. A pass that's sent again replaces the
-  earlier one.
+  earlier one, even if the area has changed. If its swath and clouds are the same, it still counts
+  for ground that's no longer watched, so narrowing the area doesn't reopen the fires there.
 - A detection is set aside if its cell touches an industrial site's circle, if it's outside the area,
   or if it's dated more than an hour ahead. These are screened again at each update, but one that's
   in a fire stays there.

@@ -22,16 +22,17 @@ pub fn look(survey: Survey, fire: [Detection]) -> Look {
   claim (result == :quiet) == had_a_clear_view(survey, fire)
 
   pass = survey.pass
-  if not fire.all(cell => pass.area.has(cell.center) and pass.swath.covers(cell.surroundings())) {
-    return :missed
-  }
-
+  if not fire.all(cell => is_in_view(cell, survey)) { return :missed }
   if fire.any(cell => is_under_cloud(cell, survey)) { return :cloudy }
 
   // A fire that the finer service has seen may be too small for the coarser one.
   if fire.any(cell => cell.service.cell_meters < pass.service.cell_meters) { return :too_coarse }
   if survey.received != pass.hot_cells { return :incomplete }
   :quiet
+}
+
+fn is_in_view(cell: Detection, survey: Survey) -> Bool {
+  survey.was_asked_about(cell.center) and survey.pass.swath.covers(cell.surroundings())
 }
 
 fn is_under_cloud(cell: Detection, survey: Survey) -> Bool {
@@ -55,7 +56,7 @@ pub fn last_heat(fire: [Detection]) -> Moment {
 spec fn had_a_clear_view(survey: Survey, fire: [Detection]) -> Bool {
   survey.received == survey.pass.hot_cells and every cell in fire {
     survey.pass.service.cell_meters <= cell.service.cell_meters
-      and survey.pass.area.has(cell.center)
+      and survey.was_asked_about(cell.center)
       and survey.pass.swath.covers(cell.surroundings())
       and every cloud in survey.pass.clouds { not cloud.touches(cell.surroundings()) }
   }

@@ -244,3 +244,46 @@ test "widening the area keeps the names, and older passes say nothing of the new
     expect widened.contains("F1: ENDED") and widened.contains("F2: NOT SEEN CLEARLY")
   })
 }
+
+// Heat 60 hours ago, and clear passes 40 and 10 hours ago.
+fn end_a_fire() {
+  publish_heat([heat(165, 0)])
+  for hours in [185, 215] { publish_pass(hours) }
+  expect output("update").contains("F1: ENDED")
+}
+
+// The area's eastern edge starts at -72.5, and that fire is at -73.
+fn move_eastern_edge(to: Str) {
+  write_file("district.json", district_file.replace("-72.5", to))
+}
+
+test "a pass that's corrected after a change of area replaces the one that ended a fire" {
+  with_services(() => {
+    end_a_fire()
+    move_eastern_edge(each("-72", "-72.8", "-73.1"))
+    expect output("update").contains("F1: ENDED")
+
+    if each(true, false) { publish_pass(215, clouds: everywhere) } else { publish_pass(215, 1) }
+    expect output("update").contains("F1: QUIET")
+  })
+}
+
+test "a pass counts once, however often the area changes" {
+  with_services(() => {
+    publish_heat([heat(165, 0)])
+    publish_pass(215, clouds: everywhere)
+    for edge in ["-72.5", "-72", "-72.8", "-72.5"] {
+      move_eastern_edge(edge)
+      expect output("update").contains("Since then  1 pass blocked by cloud\n  Extent")
+    }
+  })
+}
+
+test "a record from the first version goes by the latest copy of each pass" {
+  with_services(() => {
+    write_file("data/record", first_version_record)
+    shown = output("show F1")
+    expect shown.starts_with("F1: QUIET") and shown.contains("1 pass clear and quiet")
+    expect shown.contains("1 pass blocked by cloud")
+  })
+}

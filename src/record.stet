@@ -5,24 +5,47 @@ import ./feeds { Delivery, Feed, Rejected }
 import ./filing
 import ./geo { Bounds }
 import ./ledger { Ledger }
+import ./logbook { Logbook }
 import ./satellite { Pass, Service, Survey }
 
 pub type Record {
   pub readonly book: Ledger,
-  // A pass that's sent again, perhaps with its clouds corrected, replaces the earlier one.
-  pub readonly passes: Map<(Service, Moment, Bounds), Pass>,
+  pub readonly passes: Logbook,
   pub readonly rejected: Set<Rejected>,
   pub readonly contacts: Map<Service, Contact>,
 }
   claim every method { ledger.continues(old @book, @book) }
 
-pub Record is Bytes { is_saved = true }
+pub Record is Bytes {
+  is_saved = true
+  version = 2
+
+  fn upgrade(take old: RecordV1) -> Record {
+    // What was said of the area that was asked about last is the latest.
+    var passes = Logbook.new()
+    passes.take_in(old.passes.values().sorted_by(pass => {
+      old.contacts.get(pass.service) is some(contact) and contact.area == pass.area
+    }))
+
+    Record { book: old.book, passes, rejected: old.rejected, contacts: old.contacts }
+  }
+}
+
+// The record as the first version saved it, with a copy of a pass for each area.
+type RecordV1 {
+  book: Ledger,
+  passes: Map<(Service, Moment, Bounds), Pass>,
+  rejected: Set<Rejected>,
+  contacts: Map<Service, Contact>,
+}
+
+pub RecordV1 is Bytes
 
 // How the latest update went with one service.
 pub data Contact { time: Moment, area: Bounds, cursors: Map<Feed, Text>, problem: Text? }
 
 pub fn Record.new() -> Record {
-  Record { book: Ledger.new(), passes: Map(), rejected: Set(), contacts: Map() }
+  Record { book: Ledger.new(), passes: Logbook.new(), rejected: Set(), contacts: Map() }
 }
 
 // A cursor only holds for the area that it was given for, so a new area is read from the start.
@@ -42,7 +65,7 @@ pub fn Record.take_in(edit self, deliveries: [Delivery], station: District, now:
   }
 
   for delivery in deliveries {
-    for pass in delivery.passes { @passes[(pass.service, pass.time, pass.area)] = pass }
+    @passes.take_in(delivery.passes)
     @rejected.extend(delivery.rejected)
     @contacts[delivery.service] = Contact {
       time: now,
@@ -53,9 +76,9 @@ pub fn Record.take_in(edit self, deliveries: [Delivery], station: District, now:
   }
 
   arrived = deliveries.flat_map(delivery => delivery.detections)
-  filing.file(edit @book, arrived, @passes.values(), station, now)
+  filing.file(edit @book, arrived, @passes.standing.values(), station, now)
 }
 
 pub fn Record.surveys(self) -> List<Survey> {
-  satellite.surveys(@passes.values(), @book.places.keys())
+  satellite.surveys(@passes.standing.values(), @book.places.keys())
 }

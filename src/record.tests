@@ -12,7 +12,7 @@ test "a pass that's corrected to cloudy takes back the ending that it gave" {
   deliver(edit saved, 50, [heat(0, 0), heat(48, 0)], [clear_pass(12), clear_pass(36)])
   expect saved.book.leads_to == [0, 1]
   deliver(edit saved, 51, [], [cloudy_pass(36)])
-  expect saved.book.leads_to == [0, 0] and saved.passes.size == 2
+  expect saved.book.leads_to == [0, 0] and saved.passes.standing.size == 2
 }
 
 test "a cursor is only used for its own service and area" {

@@ -108,7 +108,7 @@ fn sample(low: Int, high: Int, part: Int) -> Int {
 
 fn saw(survey: Survey, point: Point) -> Bool {
   (pass, spot) = (survey.pass, Bounds.around(point, 0))
-  pass.area.has(point)
+  survey.was_asked_about(point)
     and pass.swath.covers(spot)
     and not pass.clouds.any(cloud => cloud.touches(spot))
 }

@@ -32,28 +32,48 @@ pub data Pass {
   swath: Outline,         // the ground that the satellite flew over
   clouds: List<Outline>,  // the parts of it that were hidden
   hot_cells: Size,        // how many detections it made in `area`
+  // What it said of other areas, before the station changed its own.
+  earlier_counts: List<Count> = [],
 }
 
+pub data Count { area: Bounds, hot_cells: Size }
+
+pub data PassId { service: Service, time: Moment }
+
+pub fn Pass.id(self) -> PassId { PassId { service: @service, time: @time } }
+pub fn Detection.pass_id(self) -> PassId { PassId { service: @service, time: @time } }
+
 // A pass, and how many of its detections have arrived.
-pub data Survey { pass: Pass, received: Int }
+pub data Survey { pass: Pass, received: Int, meets_earlier_counts: Bool = false }
+
+// Whether the pass's heat at this point would have been sent.
+pub fn Survey.was_asked_about(self, point: Point) -> Bool {
+  @pass.area.has(point)
+    or (@meets_earlier_counts and @pass.earlier_counts.any(count => count.area.has(point)))
+}
 
 // Returns a survey for each pass, oldest first. A detection that's listed twice counts once.
 pub fn surveys(passes: [Pass], detections: [Detection]) -> List<Survey> {
-  var centers = Map<(Service, Moment), Set<Point>>()
+  var centers = Map<PassId, Set<Point>>()
   for detection in detections {
-    centers.get_or_insert((detection.service, detection.time), Set()).add(detection.center)
+    centers.get_or_insert(detection.pass_id(), Set()).add(detection.center)
   }
 
   var found = List<Survey>()
   for pass in passes {
-    received = match centers.get((pass.service, pass.time)) {
-      some(points) => points.count(point => pass.area.has(point))
-      none => 0
-    }
-
-    found.push(Survey { pass, received })
+    found.push(survey(pass, centers.get(pass.id())?.keys() else []))
   }
 
-  found.sort_by(survey => survey.pass.time)
+  found.sort_by(each => each.pass.time)
   found
+}
+
+fn survey(pass: Pass, centers: [Point]) -> Survey {
+  Survey {
+    pass,
+    received: centers.count(center => pass.area.has(center)),
+    meets_earlier_counts: pass.earlier_counts.all(earlier => {
+      centers.count(center => earlier.area.has(center)) == earlier.hot_cells
+    }),
+  }
 }
