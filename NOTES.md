@@ -7,6 +7,8 @@
 - **When has a fire ended?** The spec only says what isn't evidence. Here it takes two quiet passes
   at least 24 hours apart. The station should confirm that figure.
 - **How near is "nearby"?** Here it's up to 1 km of ground between two hot cells.
+- **What if even a pass's time can't be read?** It might be a correction, but nothing says of which
+  pass, so none is withdrawn. Withdrawing them all would reopen every fire that has ever ended.
 - **Should the report be in Spanish?** It's in English, like the spec.
 
 ## Rules that must always hold
@@ -37,7 +39,7 @@
 - Heat that's set aside doesn't keep a fire from ending. So a fire within 1 km of a site or of the
   area's edge carries a warning.
 - An item that can't be read, or a pass that's dated more than an hour ahead, is set aside for good,
-  and its feed carries on.
+  and its feed carries on. Such a pass withdraws any earlier one with its time, until it's sent again.
 - Extent is all the ground that a fire's cells have ever covered, so 1 km cells can overstate it.
   Village distances are from that ground too, and are rounded down.
 - Growth is the new ground in the 24 hours up to a fire's last heat, or since it was last seen before

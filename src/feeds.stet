@@ -5,8 +5,9 @@ import json { Json, RawJson }
 import web
 import ./district
 import ./geo { Bounds, Point, degrees }
+import ./logbook { Word }
 import ./outline { Outline }
-import ./satellite { Detection, Pass, Service }
+import ./satellite { Detection, Pass, PassId, Service }
 
 // A feed that goes on for longer is left for the next update, so that the report still comes.
 const feed_time_limit = 5m
@@ -26,7 +27,7 @@ pub data Delivery {
   service: Service,
   area: Bounds,
   cursors: Map<Feed, Text>,
-  passes: List<Pass> = [],
+  passes: List<Word> = [],
   detections: List<Detection> = [],
   rejected: List<Rejected> = [],
   problem: Text? = none,
@@ -95,7 +96,7 @@ fn Delivery.read_feed(edit self, api: web.Client, feed: Feed) {
 fn Delivery.add(edit self, feed: Feed, item: RawJson, now: Moment) {
   {
     match feed {
-      :passes => @passes.push(read_pass(item, @service, @area, now))
+      :passes => @passes.push(:readable(read_pass(item, @service, @area, now)))
       :detections => @detections.push(read_detection(item, @service))
     }
   } catch e {
@@ -105,8 +106,14 @@ fn Delivery.add(edit self, feed: Feed, item: RawJson, now: Moment) {
     }
 
     @rejected.push(Rejected { service: @service, feed, text: item.text(), why })
+    if feed == :passes and json.try_decode<Dated>(item.text()) is some(dated) {
+      @passes.push(:unreadable(PassId { service: @service, time: dated.time }))
+    }
   }
 }
+
+// Enough of a pass to tell which one it is.
+data Dated is Json { time: Moment }
 
 table Flaw      | message: Str {
   off_the_map   | "there's no such position"

@@ -35,9 +35,9 @@ test "it follows each feed to its end, even past an empty page" {
   ]
   expect delivery.problem is none and delivery.cursors.values() == ["p1", "d2"]
   center = Point { lat: -37_000_000, lon: -73_000_000 }
-  expect delivery.detections
-    == [Detection { time: delivery.passes[0].time, service: :fine, center }]
-  expect delivery.passes[0].swath.covers(delivery.detections[0].cell())
+  [:readable(sent)] = delivery.passes else panic("one pass was sent")
+  expect delivery.detections == [Detection { time: sent.time, service: :fine, center }]
+  expect sent.swath.covers(delivery.detections[0].cell())
 }
 
 test "a failure keeps the pages before it, and doesn't stop the other feed" {
@@ -64,7 +64,8 @@ test "items that can't be used are kept with the reason, and the rest are read" 
     page(passes.map(text => text[..]), "p"),
     page(["null", hot.replace("-73", "-730"), hot], "d"),
   ])
-  expect delivery.passes.is_empty() and delivery.detections.size == 1 and delivery.problem is none
+  expect delivery.passes is [:unreadable(_), :unreadable(_), :unreadable(_)]
+  expect delivery.detections.size == 1 and delivery.problem is none
   expect delivery.rejected.map(item => item.why) == [
     `"clouds": is needed`,
     "an outline has fewer than three corners",

@@ -2,6 +2,16 @@
 import bytes { Bytes }
 import ./satellite { Count, Pass, PassId }
 
+// What a service said about a pass. One that can't be read may be a correction to cloud.
+pub type Word = readable(Pass) | unreadable(PassId)
+
+pub fn Word.id(self) -> PassId {
+  match self {
+    :readable(pass) => pass.id()
+    :unreadable(id) => id
+  }
+}
+
 pub type Logbook { pub readonly standing: Map<PassId, Pass> = Map() }
   // So no pass is here twice, whatever areas it was asked about.
   claim every id, pass in @standing { pass.id() == id }
@@ -10,9 +20,20 @@ pub Logbook is Bytes
 
 pub fn Logbook.new() -> Logbook { Logbook {} }
 
-// `passes` are in the order that they were published.
-pub fn Logbook.take_in(edit self, passes: [Pass]) {
-  for pass in passes { @accept(pass) }
+// `words` are in the order that they were published.
+pub fn Logbook.take_in(edit self, words: [Word]) {
+  for id, word in last_words(words) {
+    match word {
+      :readable(pass) => @accept(pass)
+      :unreadable(_) => @standing.swap_remove(id)
+    }
+  }
+}
+
+fn last_words(words: [Word]) -> Map<PassId, Word> {
+  var latest = Map<PassId, Word>()
+  for word in words { latest[word.id()] = word }
+  latest
 }
 
 fn Logbook.accept(edit self, pass: Pass) {

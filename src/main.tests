@@ -268,6 +268,36 @@ test "a pass that's corrected after a change of area replaces the one that ended
   })
 }
 
+// Its cloud has only one corner.
+fn publish_unreadable_pass(hours: Int) { publish_pass(hours, clouds: "[[-73, -37]]") }
+
+test "a correction that can't be read withdraws its pass, until one comes that can" {
+  with_services(() => {
+    end_a_fire()
+    if each(true, false) { move_eastern_edge("-72") }
+    publish_unreadable_pass(215)
+    expect output("update").contains("F1: QUIET")
+
+    publish_unreadable_pass(215)
+    publish_pass(215)
+    expect output("update").contains("F1: ENDED")
+
+    // The record already has this very item among those that it couldn't use.
+    publish_pass(215)
+    publish_unreadable_pass(215)
+    expect output("update").contains("F1: QUIET")
+  })
+}
+
+test "an unreadable item withdraws no pass but its own" {
+  with_services(() => {
+    end_a_fire()
+    publish_unreadable_pass(216)
+    Peers.publish("coarse", "passes", "\{\"time\": \"{hour(215)}\"}")
+    expect output("update").contains("F1: ENDED")
+  })
+}
+
 test "a pass counts once, however often the area changes" {
   with_services(() => {
     publish_heat([heat(165, 0)])
@@ -285,5 +315,12 @@ test "a record from the first version goes by the latest copy of each pass" {
     shown = output("show F1")
     expect shown.starts_with("F1: QUIET") and shown.contains("1 pass clear and quiet")
     expect shown.contains("1 pass blocked by cloud")
+
+    // Its cursor is past these three.
+    publish_pass(185)
+    publish_unreadable_pass(185)
+    publish_pass(215, clouds: everywhere)
+    publish_heat([heat(165, 0)])
+    expect output("update").contains("F1: NOT SEEN CLEARLY")
   })
 }

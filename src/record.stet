@@ -5,7 +5,7 @@ import ./feeds { Delivery, Feed, Rejected }
 import ./filing
 import ./geo { Bounds }
 import ./ledger { Ledger }
-import ./logbook { Logbook }
+import ./logbook { Logbook, Word }
 import ./satellite { Pass, Service, Survey }
 
 pub type Record {
@@ -22,12 +22,17 @@ pub Record is Bytes {
 
   fn upgrade(take old: RecordV1) -> Record {
     // What was said of the area that was asked about last is the latest.
-    var passes = Logbook.new()
-    passes.take_in(old.passes.values().sorted_by(pass => {
+    copies = old.passes.values().sorted_by(pass => {
       old.contacts.get(pass.service) is some(contact) and contact.area == pass.area
-    }))
+    })
 
-    Record { book: old.book, passes, rejected: old.rejected, contacts: old.contacts }
+    var passes = Logbook.new()
+    passes.take_in(copies.map(pass => Word.readable(pass)))
+
+    // That version passed over corrections that it couldn't read, so the passes are read again.
+    var contacts = copy old.contacts
+    for _, edit contact in contacts { contact.cursors.swap_remove(:passes) }
+    Record { book: old.book, passes, rejected: old.rejected, contacts }
   }
 }
 

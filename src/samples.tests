@@ -4,6 +4,7 @@ import json
 import ./district { District }
 import ./feeds { Delivery }
 import ./geo { Bounds, Point }
+import ./logbook { Word }
 import ./outline { Outline }
 import ./record { Record }
 import ./satellite { Detection, Pass, Service, Survey }
@@ -63,7 +64,7 @@ pub fn deliver(edit saved: Record, hours: Int, detections: [Detection], passes: 
     service,
     area: watched_area(),
     cursors: Map(),
-    passes: passes.filter(pass => pass.service == service),
+    passes: passes.filter(pass => pass.service == service).map(pass => Word.readable(pass)),
     detections: detections.filter(detection => detection.service == service),
   })
 
