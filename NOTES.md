@@ -49,6 +49,8 @@
 - The report says INCOMPLETE if a service failed, wasn't asked or had no pass in the last 24 hours,
   or if a pass in that time is missing detections. Only a failure changes the exit code.
 - A call is tried up to three times. A feed gets 5 minutes in an update, and the next carries on.
+- If a feed of passes breaks off, a correction in it withdraws the earlier pass at once, but only
+  takes its place when the feed has been read to the end.
 - Changing the area reads both services again from the start. The area can't cross the 180° meridian.
 - An update waits for another to finish. Nothing is ever removed from the record, and a damaged one
   is refused and left alone. A record that the first version saved has no checksum until its next

@@ -30,6 +30,7 @@ pub data Delivery {
   passes: List<Word> = [],
   detections: List<Detection> = [],
   rejected: List<Rejected> = [],
+  broken_off: List<Feed> = [],  // those that weren't read to their end
   problem: Text? = none,
 }
 
@@ -53,6 +54,7 @@ pub fn fetch(
         Endless(endless) => copy endless.message
       }
 
+      delivery.broken_off.push(feed)
       if delivery.problem is none { delivery.problem = "{feed.name}: {why}" }
     }
   }

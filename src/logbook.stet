@@ -1,6 +1,6 @@
-// What each service last said about each of its passes. Only these passes can end a fire.
+// What each service last said about each pass. Only a pass that stands here can end a fire.
 import bytes { Bytes }
-import ./satellite { Count, Pass, PassId }
+import ./satellite { Count, Pass, PassId, Service }
 
 // What a service said about a pass. One that can't be read may be a correction to cloud.
 pub type Word = readable(Pass) | unreadable(PassId)
@@ -12,37 +12,55 @@ pub fn Word.id(self) -> PassId {
   }
 }
 
-pub type Logbook { pub readonly standing: Map<PassId, Pass> = Map() }
+pub type Logbook {
+  pub readonly standing: Map<PassId, Pass> = Map(),
+  // Later words that can't stand, because they're unreadable or their feed broke off.
+  pub readonly held: Map<PassId, Word> = Map(),
+}
   // So no pass is here twice, whatever areas it was asked about.
   claim every id, pass in @standing { pass.id() == id }
+  claim every id, word in @held { word.id() == id }
 
 pub Logbook is Bytes
 
 pub fn Logbook.new() -> Logbook { Logbook {} }
 
-// `words` are in the order that they were published.
-pub fn Logbook.take_in(edit self, words: [Word]) {
-  for id, word in last_words(words) {
-    match word {
-      :readable(pass) => @accept(pass)
-      :unreadable(_) => @standing.swap_remove(id)
-    }
+// Takes in a feed that was read to its end. `words` are in the order that they were published.
+pub fn Logbook.take_in_whole(edit self, service: Service, words: [Word]) {
+  var latest = @held.filter((id, _) => id.service == service)
+  for word in words { latest[word.id()] = word }
+  for _, word in latest { @accept(word) }
+}
+
+// Takes in a feed that broke off. It may have been starting over, and have stopped between a pass
+// and a correction that's already here. So it can withdraw a known pass, but not replace it.
+pub fn Logbook.take_in_part(edit self, words: [Word]) {
+  for word in words {
+    id = word.id()
+    if @standing.has(id) or @held.has(id) { @hold(word) } else { @accept(word) }
   }
 }
 
-fn last_words(words: [Word]) -> Map<PassId, Word> {
-  var latest = Map<PassId, Word>()
-  for word in words { latest[word.id()] = word }
-  latest
-}
-
-fn Logbook.accept(edit self, pass: Pass) {
+fn Logbook.accept(edit self, word: Word) {
+  :readable(pass) = word else return @hold(word)
   earlier_counts = match @standing.get(pass.id()) {
     some(earlier) => counts_to_keep(earlier, pass)
     none => []
   }
 
   @standing[pass.id()] = Pass { ..pass, earlier_counts }
+  @held.swap_remove(pass.id())
+}
+
+fn Logbook.hold(edit self, word: Word) {
+  id = word.id()
+  if @standing.get(id) is some(pass) and casts_doubt_on(word, pass) { @standing.swap_remove(id) }
+  @held[id] = word
+}
+
+fn casts_doubt_on(word: Word, earlier: Pass) -> Bool {
+  :readable(pass) = word else return true
+  not has_same_view(earlier, pass) or pass.hot_cells > earlier.hot_cells
 }
 
 // Without these, narrowing the area would reopen every fire that had ended on the ground that's

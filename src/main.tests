@@ -12,13 +12,18 @@ import ./satellite { Detection }
 with scenarios
 
 // Each service's feeds, as JSON. A cursor is a position, and a page has two items.
-shared type Services { items: Map<(Text, Text), List<Text>> = Map() }
+shared type Services {
+  items: Map<(Text, Text), List<Text>> = Map(),
+  // A status to answer with in place of the page of passes at this cursor.
+  refusals: Map<Int, u16> = Map(),
+}
 
 Services is Peers {
   fn respond(edit self, request: PeerRequest) -> FakeResponse {
     ["GET", feed] = request.route else return FakeResponse { status: 404 }
     items = @items.get_or_insert((copy request.peer, copy feed), [])
     start = request.query.get("after")?.to_int() else 0
+    if feed == "passes" and @refusals.get(start) is some(status) { return FakeResponse { status } }
     end = min(start + 2, items.size)
     page = items[start..end].join(",")
     FakeResponse {
@@ -30,6 +35,8 @@ Services is Peers {
 fn Services.publish(edit self, service: Str, feed: Str, item: Str) {
   @items.get_or_insert((copy service, copy feed), []).push(item)
 }
+
+fn Services.refuse(edit self, take pages: List<(Int, u16)>) { @refusals = Map.of_pairs(pages) }
 
 with Peers = Services {}
 
@@ -295,6 +302,56 @@ test "an unreadable item withdraws no pass but its own" {
     publish_unreadable_pass(216)
     Peers.publish("coarse", "passes", "\{\"time\": \"{hour(215)}\"}")
     expect output("update").contains("F1: ENDED")
+  })
+}
+
+test "a feed that's read again and breaks off doesn't bring back a pass that was corrected" {
+  with_services(() => {
+    end_a_fire()
+    if each(true, false) {
+      publish_pass(215, clouds: everywhere)
+    } else {
+      publish_unreadable_pass(215)
+    }
+
+    expect output("update").contains("F1: QUIET")
+
+    // The feed starts again for a new area or an expired cursor, and stops before the correction.
+    if each(true, false) { move_eastern_edge("-72") }
+    Peers.refuse([(3, 410), (2, 404)])
+    broken = run_command("update")
+    expect broken.exit_code == 1 and broken.stdout.contains("F1: QUIET")
+
+    Peers.refuse([])
+    expect output("update").contains("F1: QUIET")
+  })
+}
+
+test "a feed that breaks off can reopen a fire at once, but ends it only when the rest is read" {
+  with_services(() => {
+    end_a_fire()
+    publish_pass(215, clouds: everywhere)
+    publish_pass(216, clouds: everywhere)
+    publish_pass(215)
+    publish_pass(217, clouds: everywhere)
+    publish_pass(218, clouds: everywhere)
+    for cursor in [4, 6] {
+      Peers.refuse([(cursor, 404)])
+      expect run_command("update").stdout.contains("F1: QUIET")
+    }
+
+    Peers.refuse([])
+    expect output("update").contains("F1: ENDED")
+  })
+}
+
+test "a feed that only repeats itself before it breaks off reopens nothing" {
+  with_services(() => {
+    end_a_fire()
+    publish_pass(216, clouds: everywhere)
+    move_eastern_edge("-72")
+    Peers.refuse([(2, 404)])
+    expect run_command("update").stdout.contains("F1: ENDED")
   })
 }
 

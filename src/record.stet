@@ -5,7 +5,7 @@ import ./feeds { Delivery, Feed, Rejected }
 import ./filing
 import ./geo { Bounds }
 import ./ledger { Ledger }
-import ./logbook { Logbook, Word }
+import ./logbook { Logbook }
 import ./satellite { Pass, Service, Survey }
 
 pub type Record {
@@ -27,7 +27,7 @@ pub Record is Bytes {
     })
 
     var passes = Logbook.new()
-    passes.take_in(copies.map(pass => Word.readable(pass)))
+    for pass in copies { passes.take_in_whole(pass.service, [:readable(pass)]) }
 
     // That version passed over corrections that it couldn't read, so the passes are read again.
     var contacts = copy old.contacts
@@ -70,7 +70,12 @@ pub fn Record.take_in(edit self, deliveries: [Delivery], station: District, now:
   }
 
   for delivery in deliveries {
-    @passes.take_in(delivery.passes)
+    if delivery.broken_off.has(:passes) {
+      @passes.take_in_part(delivery.passes)
+    } else {
+      @passes.take_in_whole(delivery.service, delivery.passes)
+    }
+
     @rejected.extend(delivery.rejected)
     @contacts[delivery.service] = Contact {
       time: now,
