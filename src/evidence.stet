@@ -1,5 +1,5 @@
 // What the passes say about a fire. A fire is given as its detections, in any order.
-import ./satellite { Detection, Survey }
+import ./satellite { Detection, Survey, is_oldest_first }
 
 // A fire has ended once two quiet passes are at least this far apart. One isn't enough, because a
 // fire that dies down at night often picks up again in the afternoon.
@@ -113,12 +113,6 @@ pub fn ended_at(fire: [Detection], surveys: [Survey]) -> Moment? {
   }
 
   none
-}
-
-spec fn is_oldest_first(surveys: [Survey]) -> Bool {
-  every i in 0..surveys.size {
-    every j in i..surveys.size { surveys[i].pass.time <= surveys[j].pass.time }
-  }
 }
 
 // In the order that the report lists them.

@@ -34,6 +34,10 @@ pub data Delivery {
   problem: Text? = none,
 }
 
+pub spec fn Delivery.is_from(self, service: Service) -> Bool {
+  @service == service and every word in @passes { word.id().service == service }
+}
+
 pub fn client(url: Url) -> web.Client {
   retry = web.Retry { max_attempts: 3, statuses: [429, 500, 502, 503, 504], time_limit: 2m }
   web.Client { site: web.site(url), timeout: 30s, retry }
@@ -46,6 +50,8 @@ pub fn fetch(
   area: Bounds,
   cursors: Map<Feed, Text>,
 ) -> Delivery {
+  claim result.is_from(service)
+
   var delivery = Delivery { service, area, cursors }
   for feed in Feed.all {
     delivery.read_feed(api, feed) catch e {
@@ -70,6 +76,8 @@ table Endless | message: Str {
 data Page is Json { items: List<RawJson>, next: Text, more: Bool }
 
 fn Delivery.read_feed(edit self, api: web.Client, feed: Feed) {
+  claim if (old self).is_from(old @service) { @is_from(old @service) }
+
   started = Clock.monotonic()
   bbox = [@area.west, @area.south, @area.east, @area.north]
     .map(units => degrees(units).to_fixed(6))
@@ -96,6 +104,8 @@ fn Delivery.read_feed(edit self, api: web.Client, feed: Feed) {
 }
 
 fn Delivery.add(edit self, feed: Feed, item: RawJson, now: Moment) {
+  claim if (old self).is_from(old @service) { @is_from(old @service) }
+
   {
     match feed {
       :passes => @passes.push(:readable(read_pass(item, @service, @area, now)))

@@ -25,23 +25,120 @@ pub Logbook is Bytes
 
 pub fn Logbook.new() -> Logbook { Logbook {} }
 
+// The word's pass stands as it was sent, or not at all if it couldn't be read.
+pub spec fn Logbook.goes_by(self, word: Word) -> Bool {
+  match word {
+    :readable(sent) => @standing.get(sent.id()) is some(kept)
+      and kept.area == sent.area
+      and kept.hot_cells == sent.hot_cells
+      and kept.swath == sent.swath
+      and kept.clouds == sent.clouds
+      and not @held.has(sent.id())
+    :unreadable(id) => not @standing.has(id)
+  }
+}
+
+// A pass stands though this word on it is unreadable, or has another view or more heat.
+pub spec fn Logbook.stands_against(self, word: Word) -> Bool {
+  kept = @standing.get(word.id()) else return false
+  :readable(sent) = word else return true
+  kept.swath != sent.swath or kept.clouds != sent.clouds or kept.hot_cells < sent.hot_cells
+}
+
+pub spec fn is_last_word(words: [Word], at: Int) -> Bool {
+  0 <= at < words.size and every later in at + 1..words.size { words[later].id() != words[at].id() }
+}
+
+spec fn mentions(words: [Word], id: PassId) -> Bool {
+  any word in words { word.id() == id }
+}
+
+spec fn is_untouched(before: Logbook, after: Logbook, id: PassId) -> Bool {
+  after.standing.get(id) == before.standing.get(id) and after.held.get(id) == before.held.get(id)
+}
+
 // Takes in a feed that was read to its end. `words` are in the order that they were published.
 pub fn Logbook.take_in_whole(edit self, service: Service, words: [Word]) {
-  var latest = @held.filter((id, _) => id.service == service)
-  for word in words { latest[word.id()] = word }
-  for _, word in latest { @accept(word) }
+  // The last word on each pass decides, even one that was held from an earlier update.
+  claim every at, word in words {
+    if is_last_word(words, at) { @goes_by(word) }
+  }
+
+  claim every id, word in old @held {
+    if id.service == service and not mentions(words, id) { @goes_by(word) }
+  }
+
+  // No other pass comes, goes or changes.
+  claim every id: PassId {
+    if not mentions(words, id) and not (id.service == service and (old @held).has(id)) {
+      is_untouched(old self, self, id)
+    }
+  }
+
+  latest = with_words(@held.filter((id, _) => id.service == service), words)
+  for _, word in latest {
+    invariant every id, done in latest { _rest.has(id) or @goes_by(done) }
+
+    @accept(word)
+  }
+}
+
+fn with_words(take earlier: Map<PassId, Word>, words: [Word]) -> Map<PassId, Word> {
+  claim every at, word in words {
+    if is_last_word(words, at) { result.get(word.id()) == word }
+  }
+
+  claim every id: PassId {
+    if not mentions(words, id) { result.get(id) == earlier.get(id) }
+  }
+
+  claim every id, word in result { word.id() == id or earlier.get(id) == word }
+
+  var latest = earlier
+  for at, word in words {
+    invariant every i in 0..at {
+      if is_last_word(words, i) { latest.get(words[i].id()) == words[i] }
+    }
+
+    latest[word.id()] = word
+  }
+
+  latest
 }
 
 // Takes in a feed that broke off. It may have been starting over, and have stopped between a pass
 // and a correction that's already here. So it can withdraw a known pass, but not replace it.
 pub fn Logbook.take_in_part(edit self, words: [Word]) {
-  for word in words {
+  claim every id, pass in @standing {
+    if (old @standing).has(id) or (old @held).has(id) { (old @standing).get(id) == pass }
+  }
+
+  // No pass is left standing against anything that did come.
+  claim every word in words { not @stands_against(word) }
+  claim every id: PassId {
+    if not mentions(words, id) { is_untouched(old self, self, id) }
+  }
+
+  for at, word in words {
+    invariant every done in words[..at] {
+      (@standing.has(done.id()) or @held.has(done.id())) and not @stands_against(done)
+    }
+
+    invariant every known: PassId {
+      if (old @standing).has(known) or (old @held).has(known) {
+        @standing.has(known) or @held.has(known)
+      }
+    }
+
     id = word.id()
     if @standing.has(id) or @held.has(id) { @hold(word) } else { @accept(word) }
   }
 }
 
 fn Logbook.accept(edit self, word: Word) {
+  claim @goes_by(word)
+  claim every id: PassId { id == word.id() or is_untouched(old self, self, id) }
+
   :readable(pass) = word else return @hold(word)
   earlier_counts = match @standing.get(pass.id()) {
     some(earlier) => counts_to_keep(earlier, pass)

@@ -5,8 +5,9 @@ import ./district { District }
 import ./evidence { Look, Status }
 import ./geo { Point, degrees }
 import ./ledger
+import ./logbook { Logbook }
 import ./record { Record }
-import ./satellite { Detection, Survey }
+import ./satellite { Detection, Pass, Survey }
 import ./shape
 
 pub data Fire { number: Size, cells: List<Detection>, status: Status }
@@ -21,15 +22,62 @@ pub type Picture {
 }
 
 pub fn Picture.new(take saved: Record, take station: District, now: Moment) -> Picture {
+  // A fire is only shown as quiet or ended by passes that still stand in the record.
+  claim every fire in result.fires { is_borne_out(fire, result.saved.passes) }
+
+  // Every detection of a fire is shown, under the name that its own leads to and no other.
+  claim every detection, place in result.saved.book.places {
+    if place is :fire(number) {
+      any fire in result.fires {
+        fire.number == result.saved.book.leads_to[number] and fire.cells.has(detection)
+      }
+    }
+  }
+
+  claim every fire in result.fires {
+    every cell in fire.cells {
+      result.saved.book.places.get(cell) is some(:fire(number))
+        and result.saved.book.leads_to[number] == fire.number
+    }
+  }
+
   surveys = saved.surveys()
   var fires = List<Fire>()
-  for number, cells in saved.book.detections_by_fire() {
+  by_fire = saved.book.detections_by_fire()
+  for number, cells in by_fire {
+    invariant every fire in fires { is_borne_out(fire, saved.passes) }
+    invariant every fire in fires { fire.number < number and fire.cells == by_fire[fire.number] }
+    invariant every done in 0..number {
+      by_fire[done].is_empty() or any fire in fires { fire.number == done }
+    }
+
     if cells.is_empty() { continue }
     fires.push(Fire { number, cells, status: evidence.status(cells, surveys, now) })
   }
 
   clock = station.clock()
   Picture { saved, station, now, surveys, fires, clock }
+}
+
+spec fn is_borne_out(fire: Fire, log: Logbook) -> Bool {
+  match fire.status {
+    :burning | :unseen => true
+    :quiet => any _, pass in log.standing { is_later_and_cloudless(pass, fire.cells) }
+    :ended(end) => any _, second in log.standing {
+      second.time == end and is_later_and_cloudless(second, fire.cells)
+    }
+      and any _, first in log.standing {
+        end - first.time >= 24h and is_later_and_cloudless(first, fire.cells)
+      }
+  }
+}
+
+spec fn is_later_and_cloudless(pass: Pass, cells: [Detection]) -> Bool {
+  every cell in cells {
+    cell.time < pass.time
+      and pass.swath.covers(cell.surroundings())
+      and every cloud in pass.clouds { not cloud.touches(cell.surroundings()) }
+  }
 }
 
 pub fn Picture.local(self, time: Moment) -> Text { @clock.format("%Y-%m-%d %H:%M", time) }

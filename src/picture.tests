@@ -1,5 +1,4 @@
 import ./samples { clear_pass, cloudy_pass, deliver, heat, hour, sample_district }
-import ./satellite { Pass }
 
 fn described(hours: Int, detections: [Detection], passes: [Pass] = []) -> Text {
   var saved = Record.new()

@@ -63,13 +63,20 @@ pub fn Record.cursors(self, service: Service, area: Bounds) -> Map<Feed, Text> {
 }
 
 pub fn Record.take_in(edit self, deliveries: [Delivery], station: District, now: Moment) {
+  proved require are_separate(deliveries)
+
   // Whatever was delivered has a place, or is kept with the reason that it couldn't be read.
   claim every delivery in deliveries {
     every detection in delivery.detections { @book.places.has(detection) }
       and every item in delivery.rejected { @rejected.has(item) }
   }
 
-  for delivery in deliveries {
+  // Each service's passes are as it last sent them, whatever the other one sent.
+  claim every delivery in deliveries { heeds(@passes, delivery) }
+
+  for at, delivery in deliveries {
+    invariant every i in 0..at { heeds(@passes, deliveries[i]) }
+
     if delivery.broken_off.has(:passes) {
       @passes.take_in_part(delivery.passes)
     } else {
@@ -89,6 +96,31 @@ pub fn Record.take_in(edit self, deliveries: [Delivery], station: District, now:
   filing.file(edit @book, arrived, @passes.standing.values(), station, now)
 }
 
+// Each delivery is from a different service, and has only that service's passes.
+spec fn are_separate(deliveries: [Delivery]) -> Bool {
+  every at, delivery in deliveries {
+    delivery.is_from(delivery.service)
+      and every earlier in 0..at { deliveries[earlier].service != delivery.service }
+  }
+}
+
+pub spec fn heeds(log: Logbook, delivery: Delivery) -> Bool {
+  every at, word in delivery.passes {
+    if delivery.broken_off.has(:passes) {
+      not log.stands_against(word)
+    } else {
+      log.goes_by(word) or not logbook.is_last_word(delivery.passes, at)
+    }
+  }
+}
+
 pub fn Record.surveys(self) -> List<Survey> {
+  // These are the passes that stand, once each.
+  claim result.size == @passes.standing.size and satellite.is_oldest_first(result)
+  claim every survey in result { @passes.standing.get(survey.pass.id()) == survey.pass }
+  claim every _, pass in @passes.standing {
+    any survey in result { survey.pass == pass }
+  }
+
   satellite.surveys(@passes.standing.values(), @book.places.keys())
 }

@@ -54,26 +54,59 @@ pub fn Survey.was_asked_about(self, point: Point) -> Bool {
 
 // Returns a survey for each pass, oldest first. A detection that's listed twice counts once.
 pub fn surveys(passes: [Pass], detections: [Detection]) -> List<Survey> {
-  var centers = Map<PassId, Set<Point>>()
-  for detection in detections {
-    centers.get_or_insert(detection.pass_id(), Set()).add(detection.center)
+  claim result.size == passes.size and is_oldest_first(result)
+  claim every each in result { passes.has(each.pass) }
+  claim every pass in passes {
+    any each in result { each.pass == pass }
   }
 
-  var found = List<Survey>()
-  for pass in passes {
-    found.push(survey(pass, centers.get(pass.id())?.keys() else []))
-  }
+  claim every each in result { each.is_counted_from(Set.of(detections).keys()) }
 
+  var found = tally(passes, Set.of(detections).keys())
   found.sort_by(each => each.pass.time)
   found
 }
 
-fn survey(pass: Pass, centers: [Point]) -> Survey {
-  Survey {
-    pass,
-    received: centers.count(center => pass.area.has(center)),
-    meets_earlier_counts: pass.earlier_counts.all(earlier => {
-      centers.count(center => earlier.area.has(center)) == earlier.hot_cells
-    }),
+pub spec fn is_oldest_first(found: [Survey]) -> Bool {
+  every i in 0..found.size {
+    every j in i..found.size { found[i].pass.time <= found[j].pass.time }
   }
+}
+
+// `arrived` has each detection once.
+fn tally(passes: [Pass], arrived: [Detection]) -> List<Survey> {
+  claim result.size == passes.size
+  claim every at, each in result { each.pass == passes[at] and each.is_counted_from(arrived) }
+
+  by_pass = arrived.group_by(detection => detection.pass_id())
+  var found = List<Survey>()
+  for at, pass in passes {
+    invariant found.size == at
+    invariant every i, each in found { each.pass == passes[i] and each.is_counted_from(arrived) }
+
+    own = copy by_pass.get(pass.id()) else []
+    prove own == arrived.filter(detection => detection.pass_id() == pass.id())
+    found.push(Survey {
+      pass,
+      received: count_in(pass.area, own),
+      meets_earlier_counts: pass.earlier_counts.all(
+        each => count_in(each.area, own) == each.hot_cells
+      ),
+    })
+  }
+
+  found
+}
+
+fn count_in(area: Bounds, detections: [Detection]) -> Int {
+  detections.count(detection => area.has(detection.center))
+}
+
+// A detection only counts for the pass with its service and time, and for an area that it's in.
+pub spec fn Survey.is_counted_from(self, arrived: [Detection]) -> Bool {
+  own = arrived.filter(each => each.service == @pass.service and each.time == @pass.time)
+  @received == own.count(each => @pass.area.has(each.center))
+    and @meets_earlier_counts == every earlier in @pass.earlier_counts {
+      earlier.hot_cells == own.count(each => earlier.area.has(each.center))
+    }
 }
