@@ -8,7 +8,8 @@
   at least 24 hours apart. The station should confirm that figure.
 - **How near is "nearby"?** Here it's up to 1 km of ground between two hot cells.
 - **What if even a pass's time can't be read?** It might be a correction, but nothing says of which
-  pass, so none is withdrawn. Withdrawing them all would reopen every fire that has ever ended.
+  pass, so none is withdrawn, and the report says INCOMPLETE for a day. Withdrawing them all would
+  reopen every fire that has ever ended.
 - **Should the report be in Spanish?** It's in English, like the spec.
 
 ## Rules that must always hold
@@ -47,7 +48,9 @@
 - The report lists burning and unseen fires first, then quiet and ended ones, each by how near it is
   to a village. Its times are in the district's zone, America/Santiago unless the file gives one.
 - The report says INCOMPLETE if a service failed, wasn't asked or had no pass in the last 24 hours,
-  or if a pass in that time is missing detections. Only a failure changes the exit code.
+  or if in that time it sent an unusable item, a pass without all its detections, or detections
+  without their pass. It also does from when the area is widened until the next update. Only a
+  failure changes the exit code.
 - A call is tried up to three times. A feed gets 5 minutes in an update, and the next carries on.
 - If a feed of passes breaks off, a correction in it withdraws the earlier pass at once, but only
   takes its place when the feed has been read to the end.

@@ -103,6 +103,10 @@ pub fn Bounds.has(self, point: Point) -> Bool {
   @south <= point.lat <= @north and @west <= point.lon <= @east
 }
 
+pub fn Bounds.contains(self, other: Bounds) -> Bool {
+  @south <= other.south and other.north <= @north and @west <= other.west and other.east <= @east
+}
+
 pub fn Bounds.overlaps(self, other: Bounds) -> Bool {
   @south <= other.north and other.south <= @north and @west <= other.east and other.west <= @east
 }

@@ -33,7 +33,7 @@ pub fn set_aside(seen: Picture) -> Text {
   readable = found
     .sorted_by(((detection, _)) => detection.time)
     .map(((detection, reason)) => row(seen, detection) + [copy reason])
-  unusable = seen.saved.rejected.map(item => {
+  unusable = seen.saved.rejected.map((item, _) => {
     cells: List<Text> = [
       item.service.title,
       "unusable {item.feed.item}: {item.why}",

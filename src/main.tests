@@ -381,3 +381,22 @@ test "a record from the first version goes by the latest copy of each pass" {
     expect output("update").contains("F1: NOT SEEN CLEARLY")
   })
 }
+
+test "the report is incomplete when the latest pass and its detections are all unreadable" {
+  with_services(() => {
+    publish_pass(215)
+    warning = "INCOMPLETE: the 375 m service"
+    expect not output("update").contains(warning)
+
+    item = each("null", `{"time": "2027-03-01T07:00:00Z"}`, `{"time": "1 March, 07:00"}`)
+    for feed in ["passes", "detections"] { Peers.publish("fine", feed, item) }
+    expect output("update").contains("{warning} has sent 2 unusable items in the last 24 hours")
+    expect output("report").contains(warning)
+
+    // They're old news by the next day, even if they're read again.
+    wait(25h)
+    publish_pass(245)
+    move_eastern_edge("-72")
+    expect not output("update").contains(warning)
+  })
+}

@@ -11,7 +11,7 @@ import ./satellite { Pass, Service, Survey }
 pub type Record {
   pub readonly book: Ledger,
   pub readonly passes: Logbook,
-  pub readonly rejected: Set<Rejected>,
+  pub readonly rejected: Map<Rejected, Moment>,  // and when each first came
   pub readonly contacts: Map<Service, Contact>,
 }
   claim every method { ledger.continues(old @book, @book) }
@@ -32,7 +32,13 @@ pub Record is Bytes {
     // That version passed over corrections that it couldn't read, so the passes are read again.
     var contacts = copy old.contacts
     for _, edit contact in contacts { contact.cursors.swap_remove(:passes) }
-    Record { book: old.book, passes, rejected: old.rejected, contacts }
+
+    // Nor did it note when an unusable item came, so that may have been in its last update.
+    rejected = Map.of(old.rejected.keys(), item => {
+      (copy item, old.contacts.get(item.service)?.time else Moment.epoch())
+    })
+
+    Record { book: old.book, passes, rejected, contacts }
   }
 }
 
@@ -50,7 +56,7 @@ pub RecordV1 is Bytes
 pub data Contact { time: Moment, area: Bounds, cursors: Map<Feed, Text>, problem: Text? }
 
 pub fn Record.new() -> Record {
-  Record { book: Ledger.new(), passes: Logbook.new(), rejected: Set(), contacts: Map() }
+  Record { book: Ledger.new(), passes: Logbook.new(), rejected: Map(), contacts: Map() }
 }
 
 // A cursor only holds for the area that it was given for, so a new area is read from the start.
@@ -83,7 +89,7 @@ pub fn Record.take_in(edit self, deliveries: [Delivery], station: District, now:
       @passes.take_in_whole(delivery.service, delivery.passes)
     }
 
-    @rejected.extend(delivery.rejected)
+    note_arrivals(edit @rejected, delivery.rejected, now)
     @contacts[delivery.service] = Contact {
       time: now,
       area: delivery.area,
@@ -94,6 +100,16 @@ pub fn Record.take_in(edit self, deliveries: [Delivery], station: District, now:
 
   arrived = deliveries.flat_map(delivery => delivery.detections)
   filing.file(edit @book, arrived, @passes.standing.values(), station, now)
+}
+
+// An item that's read again keeps the time that it first came.
+fn note_arrivals(edit came: Map<Rejected, Moment>, items: [Rejected], now: Moment) {
+  claim every item in items { came.get(item) == ((old came).get(item) else now) }
+  claim every item, time in old came { came.get(item) == time }
+
+  for item in items {
+    if not came.has(item) { came[item] = now }
+  }
 }
 
 // Each delivery is from a different service, and has only that service's passes.

@@ -1,12 +1,10 @@
 // The morning report: how far it can be trusted, and then the fires.
 import ./evidence { Status }
+import ./gaps
 import ./geo { Bounds, Point }
 import ./picture { Fire, Picture }
 import ./satellite { Service, Survey }
 import ./shape
-
-// News that's older than this doesn't describe today.
-const recent = 24h
 
 // A fire stays in the report for this long after it has ended.
 const ended_fires_stay = 72h
@@ -15,14 +13,20 @@ const ended_fires_stay = 72h
 const samples_per_side = 20
 
 pub fn morning(seen: Picture, with_old_fires: Bool) -> Text {
-  var text = "Fires around {seen.station.name}, {seen.local(seen.now)} ({seen.station.time_zone})\n"
-  for service in Service.all {
-    for warning in warnings(seen, service) {
-      text.add("INCOMPLETE: the {service.title} {warning}\n")
-    }
+  claim every service: Service {
+    gaps.is_complete(seen, service) or result.contains("INCOMPLETE")
   }
 
-  text.add("In the last 24 hours, {percent_seen(seen)}% of the area was seen clear of cloud.\n\n")
+  title = "Fires around {seen.station.name}, {seen.local(seen.now)} ({seen.station.time_zone})\n"
+  (fine, coarse) = (gaps.warning_lines(seen, :fine), gaps.warning_lines(seen, :coarse))
+  text = "{title}{fine}{coarse}{findings(seen, with_old_fires)}"
+  prove fine == "" or appears_at(text, "INCOMPLETE", title.size)
+  prove coarse == "" or appears_at(text, "INCOMPLETE", title.size + fine.size)
+  text
+}
+
+fn findings(seen: Picture, with_old_fires: Bool) -> Text {
+  var text = "In the last 24 hours, {percent_seen(seen)}% of the area was seen clear of cloud.\n\n"
 
   listed = seen.fires.filter(fire => with_old_fires or not is_old(fire.status, seen.now))
   if listed.all(fire => fire.status is :ended(_)) { text.add("No continuing fires are known.\n\n") }
@@ -61,30 +65,11 @@ fn most_pressing_first(seen: Picture, fires: [Fire]) -> List<Fire> {
   ranked.map(((_, fire)) => copy fire)
 }
 
-fn warnings(seen: Picture, service: Service) -> List<Text> {
-  contact = seen.saved.contacts.get(service) else return ["has never been read"]
-  var found = List<Text>()
-  if contact.problem is some(why) { found.push("couldn't be read to the end ({why})") }
-  if seen.now - contact.time > recent { found.push("was last asked on {seen.local(contact.time)}") }
-
-  today = seen.surveys.filter(survey => survey.pass.service == service and is_recent(seen, survey))
-  if today.is_empty() { found.push("has reported no pass in the last 24 hours") }
-  for survey in today {
-    if survey.received != survey.pass.hot_cells {
-      counts = "{survey.received} of the {survey.pass.hot_cells} detections"
-      found.push("has sent {counts} from its pass of {seen.local(survey.pass.time)}")
-    }
-  }
-
-  found
-}
-
-fn is_recent(seen: Picture, survey: Survey) -> Bool { seen.now - survey.pass.time <= recent }
-
 // Without this, a morning with no fires would read the same as a morning with no view.
 fn percent_seen(seen: Picture) -> Int {
-  today =
-    seen.surveys.filter(each => is_recent(seen, each) and each.received == each.pass.hot_cells)
+  today = seen.surveys.filter(
+    each => gaps.is_recent(each.pass.time, seen.now) and each.received == each.pass.hot_cells
+  )
   area = seen.station.bounds()
   var clear = 0
   for row in 0..samples_per_side {
@@ -119,7 +104,7 @@ fn aside_summary(seen: Picture) -> Text {
     if place is :aside(reason) { counts.increment(reason.label()) }
   }
 
-  for item in seen.saved.rejected { counts.increment("unusable {item.feed.item}") }
+  for item, _ in seen.saved.rejected { counts.increment("unusable {item.feed.item}") }
   if counts.is_empty() { return "Nothing has been set aside.\n" }
   "Set aside so far: {counts.map((label, count) => "{label} ({count})").join(", ")}.\n"
 }

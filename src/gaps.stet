@@ -1,0 +1,99 @@
+// What's missing from today's picture, so that a gap in the news doesn't read as a quiet morning.
+import ./district
+import ./picture { Picture }
+import ./satellite { PassId, Service }
+
+// News that's older than this doesn't describe today.
+const recent = 24h
+
+pub fn is_recent(time: Moment, now: Moment) -> Bool { now - time <= recent }
+
+// The service has been read to the end today, for the whole area, and has had a pass. Nothing that
+// came today was unusable, and each of today's passes came with its detections.
+pub spec fn is_complete(seen: Picture, service: Service) -> Bool {
+  (saved, now) = (seen.saved, seen.now)
+  contact = saved.contacts.get(service) else return false
+  contact.problem is none
+    and now - contact.time <= 24h
+    and contact.area.contains(seen.station.bounds())
+    and any each in seen.surveys { each.pass.service == service and now - each.pass.time <= 24h }
+    and every item, came in saved.rejected { item.service != service or now - came > 24h }
+    and every each in seen.surveys {
+      if each.pass.service == service and now - each.pass.time <= 24h {
+        each.received == each.pass.hot_cells
+      }
+    }
+    and every detection, _ in saved.book.places {
+      stands_if_today(seen, service, detection.pass_id())
+    }
+    and every id, _ in saved.passes.held { stands_if_today(seen, service, id) }
+}
+
+spec fn stands_if_today(seen: Picture, service: Service, id: PassId) -> Bool {
+  id.service != service
+    or seen.now - id.time > 24h
+    or id.time - seen.now > 1h
+    or seen.saved.passes.standing.has(id)
+}
+
+pub fn warning_lines(seen: Picture, service: Service) -> Text {
+  claim if is_complete(seen, service) { result == "" } else { result.starts_with("INCOMPLETE") }
+
+  var lines = ""
+  for at, warning in warnings(seen, service) {
+    invariant if at == 0 { lines == "" } else { lines.starts_with("INCOMPLETE") }
+
+    lines.add("INCOMPLETE: the {service.title} {warning}\n")
+  }
+
+  lines
+}
+
+fn warnings(seen: Picture, service: Service) -> List<Text> {
+  claim result.is_empty() == is_complete(seen, service)
+
+  (saved, now) = (seen.saved, seen.now)
+  contact = saved.contacts.get(service) else return ["has never been read"]
+  var found = List<Text>()
+  if contact.problem is some(why) { found.push("couldn't be read to the end ({why})") }
+  if not is_recent(contact.time, now) { found.push("was last asked on {seen.local(contact.time)}") }
+  if not contact.area.contains(seen.station.bounds()) {
+    found.push("hasn't yet been asked about all of the area")
+  }
+
+  unusable = saved.rejected.count((item, came) => item.service == service and is_recent(came, now))
+  if unusable > 0 {
+    items = unusable.with_noun("unusable item", "unusable items")
+    found.push("has sent {items} in the last 24 hours")
+  }
+
+  today =
+    seen.surveys.filter(each => each.pass.service == service and is_recent(each.pass.time, now))
+  if today.is_empty() { found.push("has reported no pass in the last 24 hours") }
+  if latest_missing_pass(seen, service) is some(time) {
+    found.push("hasn't said what its pass of {seen.local(time)} could see")
+  }
+
+  found + today.filter(survey => survey.received != survey.pass.hot_cells).map(survey => {
+    counts = "{survey.received} of the {survey.pass.hot_cells} detections"
+    "has sent {counts} from its pass of {seen.local(survey.pass.time)}"
+  })
+}
+
+// Looks for a pass of today's that's only known from its detections, or from a word that's held.
+fn latest_missing_pass(seen: Picture, service: Service) -> Moment? {
+  claim (result is none)
+    == (every detection, _ in seen.saved.book.places {
+      stands_if_today(seen, service, detection.pass_id())
+    } and every id, _ in seen.saved.passes.held { stands_if_today(seen, service, id) })
+
+  known = seen.saved.book.places.keys().map(each => each.pass_id()) + seen.saved.passes.held.keys()
+  known.filter(id => is_missing(seen, service, id)).max_by(id => id.time)?.time
+}
+
+fn is_missing(seen: Picture, service: Service, id: PassId) -> Bool {
+  id.service == service
+    and is_recent(id.time, seen.now)
+    and not district.is_in_the_future(id.time, seen.now)
+    and not seen.saved.passes.standing.has(id)
+}
