@@ -27,7 +27,10 @@
 - The 1 km between nearby cells is measured north-south and east-west, so it's more on a diagonal.
 - There's no limit on the time between a fire's detections. Heat where a fire has ended is a new fire.
 - A late detection or a corrected pass can reopen a fire that had ended, and merge it with one that
-  followed it. A merger is never undone.
+  followed it. So can a wider area, while a pass's detections from the new ground are on their way.
+  A merger is never undone.
+- Quiet passes that are reported after a fire's later heat don't split it, and it counts as having
+  burned throughout. Late heat beside it from that lull joins it too.
 - Fires are named F1, F2 and so on as they're found, and a merged fire goes by its lowest number.
   Spots that start and meet within one update get one name. A merger is dated by the update that
   found it.

@@ -90,3 +90,10 @@ test "filing the same detections again changes nothing" (spots: List<Spot>, clea
   book.update(detections, passes)
   expect book.places == before.places and book.leads_to == before.leads_to
 }
+
+test "late heat beside a burning fire joins it, though late passes saw a lull before that heat" {
+  var book = Ledger.new()
+  book.update([heat(0, 0), heat(96, 1300)])
+  book.update([heat(48, -1300)], [clear_pass(12), clear_pass(36)])
+  expect book.fire_sizes() == [3]
+}

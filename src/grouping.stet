@@ -23,13 +23,17 @@ pub fn label(members: [Member], surveys: [Survey]) -> List<Size> {
     }),
   }
 
-  var tiles = Map<(Int, Int), List<Indexed>>(), first_of_fire = Map<Size, Size>()
+  // A fire is whole from the start, so that a lull between its detections isn't taken for its end.
+  var first_of_fire = Map<Size, Size>()
+  for at, member in members {
+    if member.fire is some(fire) {
+      replay.join(at, first_of_fire.get_or_insert(fire, at), member.detection.time)
+    }
+  }
+
+  var tiles = Map<(Int, Int), List<Indexed>>()
   for at in oldest_first(members) {
     detection = members[at].detection
-    if members[at].fire is some(fire) {
-      replay.join(at, first_of_fire.get_or_insert(fire, at), detection.time)
-    }
-
     reach = detection.reach()
     for tile in tiles_under(reach) {
       edit neighbors = tiles.get_or_insert(tile, [])

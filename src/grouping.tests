@@ -54,16 +54,18 @@ data Spot { half_day: HalfDay, east: Step, north: Step, service: Service, fire: 
 fn slow_labels(members: [Member], clear_times: [Moment]) -> List<Size> {
   var labels: List<Size> = List.filled_by(members.size, at => at)
   for at, member in members {
-    time = member.detection.time
     for other in 0..at {
       if member.fire is some(fire) and members[other].fire == fire {
         relabel(edit labels, other, at)
       }
     }
+  }
 
+  for at, member in members {
+    time = member.detection.time
     for other in 0..at {
       var hot = members[other].detection.time
-      for each in 0..=at {
+      for each in 0..members.size {
         if labels[each] == labels[other] { hot = max(hot, members[each].detection.time) }
       }
 

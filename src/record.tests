@@ -1,4 +1,10 @@
-import ./samples { clear_pass, cloudy_pass, deliver, heat, hour, sample_district, watched_area }
+import ./evidence { Status }
+import ./model { Fault, Flight, Item, Model, Spot }
+import ./picture { Picture }
+import ./samples {
+  clear_pass, cloudy_pass, deliver, heat, hour, sample_district, square, watched_area,
+}
+import ./satellite { Detection }
 
 test "a record reads back as it was saved" {
   var saved = Record.new()
@@ -23,4 +29,84 @@ test "a cursor is only used for its own service and area" {
   expect saved.cursors(:fine, area) == cursors
   expect saved.cursors(:coarse, area).is_empty()
   expect saved.cursors(:fine, Bounds { ..area, north: 0 }).is_empty()
+}
+
+fn as_detection(spot: Spot) -> Detection { heat(spot.hours, spot.east, spot.north, spot.service) }
+
+fn as_pass(flight: Flight, area: Bounds) -> Pass {
+  Pass {
+    time: hour(flight.hours),
+    service: flight.service,
+    area,
+    swath: square(flight.swath.east, flight.swath.north, flight.swath.half_side),
+    clouds: flight.clouds.map(cloud => square(cloud.east, cloud.north, cloud.half_side)),
+    hot_cells: flight.hot_cells,
+  }
+}
+
+fn as_deliveries(items: [Item], area: Bounds) -> List<Delivery> {
+  var sent = Service.all.map(service => Delivery { service, area, cursors: Map() })
+  for item in items {
+    match item {
+      :heat(spot) => sent[Int(spot.service)].detections.push(as_detection(spot))
+      :pass(flight) => sent[Int(flight.service)].passes.push(:readable(as_pass(flight, area)))
+      :unreadable(flight) => {
+        sent[Int(flight.service)].passes.push(:unreadable(as_pass(flight, area).id()))
+      }
+    }
+  }
+
+  sent
+}
+
+const last_hour = 144
+
+fn status_in(expected: Model, fire: [Spot]) -> Status {
+  if expected.end_of(fire) is some(end) { return :ended(hour(end)) }
+  if fire.any(cell => cell.hours >= last_hour - 24) { return :burning }
+  if expected.quiet_hours(fire).is_empty() { :unseen } else { :quiet }
+}
+
+fn check_story(seed: Int) {
+  var saved = Record.new(), expected = Model {}
+  station = sample_district()
+  for at, items in model.story(seed) {
+    // The area that's asked about keeps changing, far from the heat, which should change nothing.
+    area = Bounds { ..watched_area(), east: -72_500_000 + at % 3 }
+    saved.take_in(as_deliveries(items, area), station, hour(last_hour))
+    expected.update(items)
+
+    fires = Picture(saved, station, hour(last_hour)).fires
+    expect fires.size == expected.fires.size
+    for spots in expected.fires {
+      cells = Set.of(spots.map(as_detection))
+      expect fires.first_where(fire => Set.of(fire.cells) == cells)?.status
+        == status_in(expected, spots)
+    }
+  }
+}
+
+test "after each update, the fires and their states match a slow model's" {
+  check_story(each(0..2000))
+}
+
+test "so do those of any other story" (seed: Int) { check_story(seed) }
+
+test "the model's stories have each kind of pass that says nothing, and fires that reopen" {
+  var deciding = Set<Fault>(), reopened = 0
+  for seed in 0..20 {
+    var expected = Model {}
+    for items in model.story(seed) {
+      ended = expected.fires.filter(fire => expected.end_of(fire) is not none)
+      expected.update(items)
+      for fire in expected.fires {
+        if expected.end_of(fire) is none { reopened += ended.count(each => fire.has(each[0])) }
+        for flight in expected.flights_after(fire) {
+          if expected.faults(flight, fire) is [only] { deciding.add(only) }
+        }
+      }
+    }
+  }
+
+  expect deciding == Set.of(Fault.all) and reopened > 0
 }

@@ -1,0 +1,159 @@
+// A slow model of which heat is one fire, and when a fire has ended, written from README.md. It has
+// a flat map of its own, in meters, and calls none of the program's geometry or rules.
+import random
+import ./satellite { Service }
+
+pub data Spot { hours: Int, service: Service, east: Int, north: Int }
+
+// A square.
+pub data Patch { east: Int, north: Int, half_side: Int }
+
+pub data Flight { hours: Int, service: Service, swath: Patch, clouds: List<Patch>, hot_cells: Size }
+pub type Item = heat(Spot) | pass(Flight) | unreadable(Flight)
+
+pub data Model { fires: List<List<Spot>> = [], flights: List<Flight> = [] }
+
+pub fn Model.update(edit self, items: [Item]) {
+  for item in items {
+    match item {
+      :heat(spot) => if not @fires.any(fire => fire.has(spot)) { @fires.push([spot]) }
+      :pass(flight) | :unreadable(flight) => {
+        @flights.retain(each => (each.hours, each.service) != (flight.hours, flight.service))
+        if item is :pass(_) { @flights.push(flight) }
+      }
+    }
+  }
+
+  while @two_that_meet() is some((first, second)) {
+    absorbed = @fires.remove(second)
+    @fires[first].append(absorbed)
+  }
+}
+
+fn Model.two_that_meet(self) -> (Int, Int)? {
+  ends = @fires.map(fire => @end_of(fire))
+  for second, b in @fires {
+    for first, a in @fires[..second] {
+      if takes_in(a, ends[first], b) or takes_in(b, ends[second], a) { return (first, second) }
+    }
+  }
+
+  none
+}
+
+// Whether any of `heat` was next to where the fire had been by then, and no later than its end.
+fn takes_in(fire: [Spot], end: Int?, heat: [Spot]) -> Bool {
+  heat.any(spot => {
+    spot.hours <= (end else spot.hours)
+      and fire.any(cell => cell.hours <= spot.hours and gap(cell.ground(), spot.ground()) <= 1000)
+  })
+}
+
+pub fn Model.end_of(self, fire: [Spot]) -> Int? {
+  quiet = @quiet_hours(fire)
+  quiet.filter(second => quiet.any(first => second - first >= 24)).min()
+}
+
+pub fn Model.quiet_hours(self, fire: [Spot]) -> List<Int> {
+  @flights_after(fire)
+    .filter(flight => @faults(flight, fire).is_empty())
+    .map(flight => flight.hours)
+}
+
+pub fn Model.flights_after(self, fire: [Spot]) -> List<Flight> {
+  @flights.filter(flight => fire.all(cell => cell.hours < flight.hours))
+}
+
+pub type Fault = cloud | swath_edge | coarse | missing_heat
+
+// Every reason that a pass doesn't show this fire to be cold.
+pub fn Model.faults(self, flight: Flight, fire: [Spot]) -> List<Fault> {
+  arrived = @fires.sum(each => {
+    each.count(spot => spot.hours == flight.hours and spot.service == flight.service)
+  })
+
+  Fault.all.filter(fault => match fault {
+    :cloud => fire.any(cell => flight.clouds.any(cloud => gap(cell.ground(), cloud) <= 1000))
+    :swath_edge => fire.any(cell => margin(cell.ground(), flight.swath) <= 1000)
+    :coarse => flight.service == :coarse and fire.any(cell => cell.service == :fine)
+    :missing_heat => arrived != flight.hot_cells
+  })
+}
+
+pub fn Spot.ground(self) -> Patch {
+  Patch { east: @east, north: @north, half_side: if @service == :fine { 187 } else { 500 } }
+}
+
+pub fn gap(a: Patch, b: Patch) -> Int { between_centers(a, b) - a.half_side - b.half_side }
+
+fn margin(inner: Patch, outer: Patch) -> Int {
+  outer.half_side - inner.half_side - between_centers(inner, outer)
+}
+
+fn between_centers(a: Patch, b: Patch) -> Int {
+  max((a.east - b.east).abs(), (a.north - b.north).abs())
+}
+
+// On this grid no gap is within 50 m of 1 km, so the Earth's curve never decides one.
+const step = 480
+const updates = 6
+
+// Returns what each update brings, over six days. Any item may be late, come twice or never come,
+// and a pass may be sent again with another view, or unreadably.
+pub fn story(seed: Int) -> List<List<Item>> {
+  var rng = random.new(seed), batches = List.filled(updates, List<Item>())
+  (heat_chance, pass_lag) = (0.1 + 0.4 * rng.float(), rng.below(3))
+  for half_day in 0..12 {
+    for service in Service.all {
+      hours = 12 * half_day + if service == :coarse { rng.below(2) } else { 0 }
+      for item in items_of_pass(edit rng, hours, service, heat_chance) {
+        earliest = half_day / 4 + if item is :heat(_) { 0 } else { pass_lag }
+        for _ in 0..if rng.chance(0.1) { 2 } else { 1 } {
+          due = earliest + if rng.chance(0.4) { rng.below(5) } else { 0 }
+          if due < updates { batches[due].push(item) }
+        }
+      }
+    }
+  }
+
+  for edit batch in batches { rng.shuffle(edit batch) }
+  batches
+}
+
+fn items_of_pass(
+  edit rng: random.Rng,
+  hours: Int,
+  service: Service,
+  heat_chance: F64,
+) -> List<Item> {
+  var items = List<Item>()
+  while rng.chance(heat_chance) {
+    items.push_unique(:heat(Spot {
+      hours,
+      service,
+      east: on_grid(edit rng, 6),
+      north: on_grid(edit rng, 2),
+    }))
+  }
+
+  hot_cells = items.size
+  for _ in 0..if rng.chance(0.2) { 2 } else { 1 } {
+    swath = patch(edit rng, if rng.chance(0.2) { 8 } else { 40 })
+    var clouds = List<Patch>()
+    while rng.chance(0.25) {
+      size = 1 + rng.below(3)
+      clouds.push(patch(edit rng, size))
+    }
+
+    flight = Flight { hours, service, swath, clouds, hot_cells }
+    items.push(if rng.chance(0.1) { :unreadable(flight) } else { :pass(flight) })
+  }
+
+  items
+}
+
+fn patch(edit rng: random.Rng, steps: Int) -> Patch {
+  Patch { east: on_grid(edit rng, 9), north: on_grid(edit rng, 5), half_side: steps * step }
+}
+
+fn on_grid(edit rng: random.Rng, steps: Int) -> Int { (rng.below(2 * steps + 1) - steps) * step }
