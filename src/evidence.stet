@@ -66,6 +66,39 @@ spec fn saw_it_cold(survey: Survey, fire: [Detection]) -> Bool {
   had_a_clear_view(survey, fire) and every cell in fire { cell.time < survey.pass.time }
 }
 
+// Before `time`, two passes a day apart had seen this cell cold.
+pub spec fn was_out_before(time: Moment, cell: Detection, surveys: [Survey]) -> Bool {
+  any first in surveys {
+    any second in surveys {
+      second.pass.time < time
+        and second.pass.time - first.pass.time >= 24h
+        and saw_it_cold(first, [cell])
+        and saw_it_cold(second, [cell])
+    }
+  }
+}
+
+pub fn had_ended_before(time: Moment, fire: [Detection], surveys: [Survey]) -> Bool {
+  require not fire.is_empty()
+  proved require is_oldest_first(surveys)
+
+  claim if result {
+    every cell in fire { was_out_before(time, cell, surveys) }
+  }
+
+  hot = last_heat(fire)
+  later = surveys[surveys.partition_point(survey => survey.pass.time <= hot)..]
+  between = later[..later.partition_point(survey => survey.pass.time < time)]
+  prove every survey in between { surveys.has(survey) and survey.pass.time < time }
+  prove every survey in between {
+    every cell in fire {
+      if saw_it_cold(survey, fire) { saw_it_cold(survey, [cell]) }
+    }
+  }
+
+  ended_at(fire, between) is not none
+}
+
 fn is_quiet_after(hot: Moment, survey: Survey, fire: [Detection]) -> Bool {
   survey.pass.time > hot and look(survey, fire) == :quiet
 }

@@ -2,9 +2,11 @@
 // replays the whole history in the order that it was observed. A detection joins every nearby group
 // that hadn't ended by then. There's no limit on the time between them, since that would let a week
 // of cloud end a fire.
-import ./evidence
+part proofs/grouping
+
+import ./evidence { was_out_before }
 import ./geo { Bounds }
-import ./satellite { Detection, Survey }
+import ./satellite { Detection, Survey, is_oldest_first }
 
 // The side of a square in the index of detections by place: 0.02°, or about 2 km.
 const tile_units = 20_000
@@ -13,8 +15,130 @@ const tile_units = 20_000
 pub data Member { detection: Detection, fire: Size? = none }
 
 // Returns a label for each member, which is the same for two members if they're the same fire.
-// `surveys` has to be oldest first.
 pub fn label(members: [Member], surveys: [Survey]) -> List<Size> {
+  proved require is_oldest_first(surveys)
+
+  claim result.size == members.size
+
+  // Nearby heat is only in two groups if all of one had gone out before the other's heat came.
+  claim every a in 0..members.size {
+    every b in 0..members.size {
+      if are_nearby(members[a].detection, members[b].detection) and result[a] != result[b] {
+        went_out_first(a, b, members, result, surveys)
+          or went_out_first(b, a, members, result, surveys)
+      }
+    }
+  }
+
+  var replay = Replay.of(members), tiles = Map<Tile, List<Indexed>>()
+  order = oldest_first(members)
+  for done, at in order {
+    invariant replay.has_cells_of(members)
+    invariant every later in done..order.size {
+      replay.ends_are_true_at(members[order[later]].detection.time, surveys)
+    }
+
+    invariant every i in 0..done {
+      is_indexed(tiles, order[i], members[order[i]].detection.reach())
+    }
+
+    invariant every j in 0..done {
+      every i in 0..j {
+        if are_nearby(members[order[i]].detection, members[order[j]].detection) {
+          replay.has_settled(order[i], order[j], members[order[j]].detection.time, surveys)
+        }
+      }
+    }
+
+    replay.add(edit tiles, at, members[at].detection, surveys)
+  }
+
+  replay.labels
+}
+
+pub spec fn are_nearby(a: Detection, b: Detection) -> Bool { a.reach().overlaps(b.reach()) }
+
+pub spec fn went_out_first(
+  a: Int,
+  b: Int,
+  members: [Member],
+  labels: [Size],
+  surveys: [Survey],
+) -> Bool {
+  labels.size == members.size
+    and 0 <= a < labels.size
+    and 0 <= b < labels.size
+    and every at, member in members {
+      if labels[at] == labels[a] {
+        was_out_before(members[b].detection.time, member.detection, surveys)
+      }
+    }
+}
+
+fn oldest_first(members: [Member]) -> List<Size> {
+  claim every at in result { at < members.size }
+  claim every at in 0..members.size { result.has(at) }
+  claim every j in 0..result.size {
+    every i in 0..j {
+      members[result[i]].detection.time <= members[result[j]].detection.time
+    }
+  }
+
+  var order: List<Size> = List.filled_by(members.size, at => at)
+  prove every at in 0..members.size { order[at] == at and order.has(at) }
+  order.sort_by(at => members[at].detection.time)
+  order
+}
+
+data Tile { row: Int, column: Int }
+data Indexed { at: Size, reach: Bounds }
+
+fn tiles_under(bounds: Bounds) -> List<Tile> {
+  claim every tile: Tile {
+    if is_under(tile, bounds) { result.has(tile) }
+  }
+
+  var tiles = List<Tile>()
+  for row in bounds.south.floor_div(tile_units)..bounds.north.floor_div(tile_units) + 1 {
+    invariant every tile: Tile {
+      if is_under(tile, bounds) and tile.row < row { tiles.has(tile) }
+    }
+
+    for column in bounds.west.floor_div(tile_units)..bounds.east.floor_div(tile_units) + 1 {
+      invariant every tile: Tile {
+        if is_under(tile, bounds)
+            and (tile.row < row or (tile.row == row and tile.column < column)) {
+          tiles.has(tile)
+        }
+      }
+
+      tiles.push(Tile { row, column })
+    }
+  }
+
+  tiles
+}
+
+// A member's label is the position of its group.
+type Replay { labels: List<Size>, groups: List<Group> }
+  claim every member, group in @labels {
+    group < @groups.size and @groups[group].members.has(member)
+  }
+  claim every at, group in @groups {
+    every member in group.members { member < @labels.size and @labels[member] == at }
+  }
+
+// `state` saves asking about the same group for each detection of a pass.
+type Group { members: List<Size>, cells: List<Detection>, state: State = :unknown }
+
+type State = unknown | going_at(Moment) | ended
+
+// Each new member starts in a group of its own. A fire is whole from the start, so that a lull
+// between its detections isn't taken for its end.
+fn Replay.of(members: [Member]) -> Replay {
+  claim result.has_cells_of(members)
+  claim every at in 0..members.size { not result.is_over(at) }
+
   var replay = Replay {
     labels: List.filled_by(members.size, at => at),
     groups: List.filled_by(members.size, at => Group {
@@ -23,70 +147,102 @@ pub fn label(members: [Member], surveys: [Survey]) -> List<Size> {
     }),
   }
 
-  // A fire is whole from the start, so that a lull between its detections isn't taken for its end.
   var first_of_fire = Map<Size, Size>()
   for at, member in members {
+    invariant replay.has_cells_of(members)
+    invariant every each in 0..members.size { not replay.is_over(each) }
+
     if member.fire is some(fire) {
       replay.join(at, first_of_fire.get_or_insert(fire, at), member.detection.time)
     }
   }
 
-  var tiles = Map<(Int, Int), List<Indexed>>()
-  for at in oldest_first(members) {
-    detection = members[at].detection
-    reach = detection.reach()
-    for tile in tiles_under(reach) {
-      edit neighbors = tiles.get_or_insert(tile, [])
-      for other in neighbors {
-        if other.reach.overlaps(reach)
-            and replay.labels[other.at] != replay.labels[at]
-            and not replay.had_ended(other.at, detection.time, surveys) {
-          replay.join(at, other.at, detection.time)
+  replay
+}
+
+// Joins a member to the nearby ones that came before it, and adds it to the index.
+fn Replay.add(
+  edit self,
+  edit tiles: Map<Tile, List<Indexed>>,
+  at: Size,
+  detection: Detection,
+  surveys: [Survey],
+) {
+  proved require @is_ready_for(at, detection, surveys)
+
+  claim @follows(old self) and @is_ready_for(at, detection, surveys)
+  claim is_indexed(tiles, at, detection.reach()) and keeps_entries(old tiles, tiles)
+  claim every other: Indexed {
+    if is_indexed(old tiles, other.at, other.reach) and other.reach.overlaps(detection.reach()) {
+      @has_settled(other.at, at, detection.time, surveys)
+    }
+  }
+
+  reach = detection.reach()
+  under = tiles_under(reach)
+  for done, tile in under {
+    invariant @follows(old self) and @is_ready_for(at, detection, surveys)
+    invariant keeps_entries(old tiles, tiles)
+    invariant every each in under[..done] { is_listed(tiles, each, Indexed { at, reach }) }
+    invariant every each in under[..done] {
+      every other: Indexed {
+        if is_listed(old tiles, each, other) and other.reach.overlaps(reach) {
+          @has_settled(other.at, at, detection.time, surveys)
         }
       }
-
-      neighbors.push(Indexed { at, reach })
     }
+
+    edit neighbors = tiles.get_or_insert(tile, [])
+    @meet(neighbors, Indexed { at, reach }, detection, surveys)
+    neighbors.push(Indexed { at, reach })
   }
 
-  replay.labels
-}
-
-data Indexed { at: Size, reach: Bounds }
-
-fn oldest_first(members: [Member]) -> List<Size> {
-  var order: List<Size> = List.filled_by(members.size, at => at)
-  order.sort_by(at => members[at].detection.time)
-  order
-}
-
-fn tiles_under(bounds: Bounds) -> List<(Int, Int)> {
-  var tiles = List<(Int, Int)>()
-  for row in bounds.south.floor_div(tile_units)..=bounds.north.floor_div(tile_units) {
-    for column in bounds.west.floor_div(tile_units)..=bounds.east.floor_div(tile_units) {
-      tiles.push((row, column))
+  prove every other: Indexed {
+    if other.reach.overlaps(reach) {
+      is_under(shared_tile(other.reach, reach), other.reach)
+        and under.has(shared_tile(other.reach, reach))
     }
   }
-
-  tiles
 }
 
-// Each member starts in a group of its own. A member's label is the position of its group.
-type Replay { labels: List<Size>, groups: List<Group> }
+fn Replay.meet(
+  edit self,
+  neighbors: [Indexed],
+  hot: Indexed,
+  detection: Detection,
+  surveys: [Survey],
+) {
+  proved require @is_ready_for(hot.at, detection, surveys)
 
-// `state` saves asking about the same group for each detection of a pass.
-type Group { members: List<Size>, cells: List<Detection>, state: State = :unknown }
+  claim @follows(old self) and @is_ready_for(hot.at, detection, surveys)
+  claim every other in neighbors {
+    if other.reach.overlaps(hot.reach) { @has_settled(other.at, hot.at, detection.time, surveys) }
+  }
 
-type State = unknown | going_at(Moment) | ended
+  for done, other in neighbors {
+    invariant @follows(old self) and @is_ready_for(hot.at, detection, surveys)
+    invariant every each in neighbors[..done] {
+      if each.reach.overlaps(hot.reach) { @has_settled(each.at, hot.at, detection.time, surveys) }
+    }
+
+    if other.reach.overlaps(hot.reach)
+        and @labels[other.at] != @labels[hot.at]
+        and not @had_ended(other.at, detection.time, surveys) {
+      @join(hot.at, other.at, detection.time)
+    }
+  }
+}
 
 // Whether this member's group had ended before `time`, which never goes back from call to call.
 fn Replay.had_ended(edit self, member: Size, time: Moment, surveys: [Survey]) -> Bool {
+  proved require is_oldest_first(surveys) and @ends_are_true_at(time, surveys)
+
+  claim result == @is_over(member)
+  claim @follows(old self) and @ends_are_true_at(time, surveys)
+
   edit group = @groups[@labels[member]]
   if group.state != :ended and group.state != :going_at(time) {
-    hot = evidence.last_heat(group.cells)
-    later = surveys[surveys.partition_point(survey => survey.pass.time <= hot)..]
-    between = later[..later.partition_point(survey => survey.pass.time < time)]
-    has_ended = evidence.ended_at(group.cells, between) is not none
+    has_ended = evidence.had_ended_before(time, group.cells, surveys)
     group.state = if has_ended { :ended } else { :going_at(time) }
   }
 
@@ -95,13 +251,29 @@ fn Replay.had_ended(edit self, member: Size, time: Moment, surveys: [Survey]) ->
 
 // Joins two members' groups, at a time when one of them is hot.
 fn Replay.join(edit self, a: Size, b: Size, time: Moment) {
+  proved require not @is_over(a) and not @is_over(b)
+
+  claim @are_together(a, b) and @follows(old self)
+  claim every each in 0..@labels.size { @is_over(each) == (old self).is_over(each) }
+
   var kept = @labels[a], emptied = @labels[b]
   if kept == emptied { return }
 
   // Moving the smaller group means that no member is moved more than log n times.
   if @groups[kept].cells.size < @groups[emptied].cells.size { swap(edit kept, edit emptied) }
   moved = replace(edit @groups[emptied], Group { members: [], cells: [] })
-  for member in moved.members { @labels[member] = kept }
+  for done, member in moved.members {
+    invariant @labels.size == old @labels.size
+    invariant every each, now in @labels {
+      now == if moved.members[..done].has(each) { kept } else { (old @labels)[each] }
+    }
+
+    @labels[member] = kept
+  }
+
+  prove every each, was in old @labels {
+    @labels[each] == if was == emptied { kept } else { was }
+  }
 
   edit group = @groups[kept]
   group.members.extend(moved.members)
