@@ -1,8 +1,9 @@
 // Gives each detection its place in the ledger.
 import ./district { District }
+import ./evidence
 import ./grouping { Member }
 import ./ledger { Ledger }
-import ./satellite { Detection, Pass }
+import ./satellite { Detection, Pass, Survey }
 
 // `arrived` may repeat itself, or what's in the ledger. Detections that were set aside before are
 // screened again, so that a mistake in the district's file or the clock doesn't hide heat for good.
@@ -21,8 +22,10 @@ pub fn file(
     if place is :aside(reason) { station.reason_to_set_aside(detection, now) == reason }
   }
 
+  claim joins_nearby_heat(book, satellite.surveys(passes, known_heat(old book, arrived)))
+
   var unplaced = List<Detection>()
-  all = book.places.keys() + arrived
+  all = known_heat(book, arrived)
   for at, detection in all {
     invariant every done in all[..at] { book.places.has(done) or unplaced.has(done) }
     invariant every each, place in book.places {
@@ -42,42 +45,149 @@ pub fn file(
 
   // Older fires get lower numbers.
   unplaced.sort_by(detection => detection.time)
-  join_fires(edit book, unplaced, passes, now)
+  join_fires(edit book, unplaced, satellite.surveys(passes, all), now)
 }
 
-fn join_fires(edit book: Ledger, unplaced: [Detection], passes: [Pass], now: Moment) {
+fn known_heat(book: Ledger, arrived: [Detection]) -> List<Detection> {
+  book.places.keys() + arrived
+}
+
+// Nearby heat is only in two fires if all of one had gone out before the other's heat came.
+pub spec fn joins_nearby_heat(book: Ledger, surveys: [Survey]) -> Bool {
+  every a: Detection {
+    every b: Detection {
+      if book.is_in_a_fire(a) and book.is_in_a_fire(b) and grouping.are_nearby(a, b) {
+        book.fire_of(a) == book.fire_of(b)
+          or went_out_first(a, b, book, surveys)
+          or went_out_first(b, a, book, surveys)
+      }
+    }
+  }
+}
+
+spec fn went_out_first(a: Detection, b: Detection, book: Ledger, surveys: [Survey]) -> Bool {
+  every cell: Detection {
+    if book.fire_of(cell) == book.fire_of(a) { evidence.was_out_before(b.time, cell, surveys) }
+  }
+}
+
+fn join_fires(edit book: Ledger, unplaced: [Detection], surveys: [Survey], now: Moment) {
+  proved require satellite.is_oldest_first(surveys)
+
   claim every detection in unplaced { book.is_in_a_fire(detection) }
   claim ledger.continues(old book, book)
   claim every detection, place in book.places {
     if place is :aside(_) { (old book).places.get(detection) == place }
   }
 
-  var members = List<Member>()
-  for detection, place in book.places {
-    if place is :fire(number) {
-      members.push(Member { detection, fire: book.leads_to[number] })
-    }
-  }
+  claim joins_nearby_heat(book, surveys)
 
-  placed = members.size
-  for detection in unplaced { members.push(Member { detection }) }
-  surveys = satellite.surveys(passes, book.places.keys() + unplaced)
+  members = members_of(book, unplaced)
   labels = grouping.label(members, surveys)
 
-  // The fires in a group merge, and then its new detections join them or start a fire.
-  var fire_of_label = Map<Size, Size>()
-  for at, member in members {
-    if member.fire is some(fire) {
-      book.merge(fire, fire_of_label.get_or_insert(labels[at], fire), now)
+  // A detection that's listed twice is near itself, and can't have gone out before itself.
+  prove every a, first in members {
+    grouping.are_nearby(first.detection, first.detection) and every b, second in members {
+      if first.detection == second.detection { labels[a] == labels[b] }
     }
   }
 
-  for at, detection in unplaced {
-    if book.is_in_a_fire(detection) { continue }
-    label = labels[placed + at]
-    match fire_of_label.get(label) {
-      some(fire) => book.add_to_fire(detection, fire)
-      none => fire_of_label[label] = book.start_fire(detection)
+  follow_labels(edit book, members, labels, now)
+  prove every a, first in members {
+    every b, second in members {
+      if grouping.went_out_first(a, b, members, labels, surveys) {
+        went_out_first(first.detection, second.detection, book, surveys)
+      }
+    }
+  }
+}
+
+fn members_of(book: Ledger, unplaced: [Detection]) -> List<Member> {
+  claim every member in result { member.fire == book.fire_of(member.detection) }
+  claim every detection: Detection {
+    if book.is_in_a_fire(detection) or unplaced.has(detection) { is_member(detection, result) }
+  }
+
+  placed = book.places.keys().filter(detection => book.is_in_a_fire(detection))
+  (placed + unplaced).map(detection => Member { detection, fire: book.fire_of(detection) })
+}
+
+// Makes one fire of each group. Its fires merge, and its new detections join them or start a fire.
+fn follow_labels(edit book: Ledger, members: [Member], labels: [Size], now: Moment) {
+  proved require keeps_groups_apart(book, members, labels)
+
+  claim ledger.continues(old book, book) and keeps_groups_apart(book, members, labels)
+  claim every member in members { book.is_in_a_fire(member.detection) }
+  claim every a, first in members {
+    every b, second in members {
+      if labels[a] == labels[b] {
+        book.fire_of(first.detection) == book.fire_of(second.detection)
+      }
+    }
+  }
+
+  claim every other: Detection {
+    is_member(other, members) or book.places.get(other) == (old book).places.get(other)
+  }
+
+  var fire_of_label = Map<Size, Size>()
+  for at, member in members {
+    invariant keeps_groups_apart(book, members, labels)
+    invariant every each, fire in fire_of_label {
+      fire < book.leads_to.size and any done in 0..at { labels[done] == each }
+    }
+
+    invariant every done in 0..at {
+      fire_of_label.get(labels[done]) is some(fire)
+        and book.fire_of(members[done].detection) == book.leads_to.get(fire)
+    }
+
+    label = labels[at]
+    fire_of_label[label] = put_with(edit book, member.detection, copy fire_of_label.get(label), now)
+  }
+}
+
+// Puts a detection, and any fire that it's in, with its group's fire. Returns that fire.
+fn put_with(edit book: Ledger, detection: Detection, group: Size?, now: Moment) -> Size {
+  claim ledger.continues(old book, book) and result < book.leads_to.size
+  claim book.fire_of(detection) == book.leads_to[result] and result == (group else result)
+  claim every other: Detection {
+    other == detection or book.places.get(other) == (old book).places.get(other)
+  }
+
+  // No other fire is touched.
+  claim every number, was in (old book).leads_to {
+    if (old book).fire_of(detection) == was
+        or (group is some(fire) and (old book).leads_to.get(fire) == was) {
+      book.leads_to[number] == book.leads_to[result]
+    } else {
+      book.leads_to[number] == was and was != book.leads_to[result]
+    }
+  }
+
+  own = book.fire_of(detection)
+  fire = (group else own) else return book.start_fire(detection)
+  match own {
+    some(number) => book.merge(number, fire, now)
+    none => book.add_to_fire(detection, fire)
+  }
+
+  fire
+}
+
+spec fn is_member(detection: Detection, members: [Member]) -> Bool {
+  any member in members { member.detection == detection }
+}
+
+// No detection, and no fire, is in two groups.
+spec fn keeps_groups_apart(book: Ledger, members: [Member], labels: [Size]) -> Bool {
+  labels.size == members.size and every a, first in members {
+    every b, second in members {
+      if labels[a] != labels[b] {
+        first.detection != second.detection
+          and (not book.is_in_a_fire(first.detection)
+            or book.fire_of(first.detection) != book.fire_of(second.detection))
+      }
     }
   }
 }

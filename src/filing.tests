@@ -56,10 +56,6 @@ data Spot { day: Day, east: Step, service: Service }
 // The spots are around the mill, and day 5 is in the future.
 fn Spot.detection(self) -> Detection { heat(24 * @day, 800 * @east - 19_000, 0, @service) }
 
-fn Ledger.fire_of(self, detection: Detection) -> Size? {
-  if @places.get(detection) is some(:fire(number)) { @leads_to[number] } else { none }
-}
-
 test "with no passes, it makes no difference how detections are split between updates" (
   updates: List<List<Spot>>,
 ) {

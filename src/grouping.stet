@@ -18,7 +18,7 @@ pub data Member { detection: Detection, fire: Size? = none }
 pub fn label(members: [Member], surveys: [Survey]) -> List<Size> {
   proved require is_oldest_first(surveys)
 
-  claim result.size == members.size
+  claim result.size == members.size and keeps_fires_whole(members, result)
 
   // Nearby heat is only in two groups if all of one had gone out before the other's heat came.
   claim every a in 0..members.size {
@@ -33,6 +33,7 @@ pub fn label(members: [Member], surveys: [Survey]) -> List<Size> {
   var replay = Replay.of(members), tiles = Map<Tile, List<Indexed>>()
   order = oldest_first(members)
   for done, at in order {
+    invariant keeps_fires_whole(members, replay.labels)
     invariant replay.has_cells_of(members)
     invariant every later in done..order.size {
       replay.ends_are_true_at(members[order[later]].detection.time, surveys)
@@ -54,6 +55,14 @@ pub fn label(members: [Member], surveys: [Survey]) -> List<Size> {
   }
 
   replay.labels
+}
+
+pub spec fn keeps_fires_whole(members: [Member], labels: [Size]) -> Bool {
+  labels.size == members.size and every a, first in members {
+    every b, second in members {
+      if first.fire is not none and first.fire == second.fire { labels[a] == labels[b] }
+    }
+  }
 }
 
 pub spec fn are_nearby(a: Detection, b: Detection) -> Bool { a.reach().overlaps(b.reach()) }
@@ -136,7 +145,7 @@ type State = unknown | going_at(Moment) | ended
 // Each new member starts in a group of its own. A fire is whole from the start, so that a lull
 // between its detections isn't taken for its end.
 fn Replay.of(members: [Member]) -> Replay {
-  claim result.has_cells_of(members)
+  claim result.has_cells_of(members) and keeps_fires_whole(members, result.labels)
   claim every at in 0..members.size { not result.is_over(at) }
 
   var replay = Replay {
@@ -151,6 +160,11 @@ fn Replay.of(members: [Member]) -> Replay {
   for at, member in members {
     invariant replay.has_cells_of(members)
     invariant every each in 0..members.size { not replay.is_over(each) }
+    invariant every done in 0..at {
+      if members[done].fire is some(fire) {
+        first_of_fire.get(fire) is some(first) and replay.are_together(done, first)
+      }
+    }
 
     if member.fire is some(fire) {
       replay.join(at, first_of_fire.get_or_insert(fire, at), member.detection.time)

@@ -51,6 +51,11 @@ pub fn Ledger.is_in_a_fire(self, detection: Detection) -> Bool {
   @places.get(detection) is some(:fire(_))
 }
 
+// Returns the fire that has this detection today.
+pub fn Ledger.fire_of(self, detection: Detection) -> Size? {
+  if @places.get(detection) is some(:fire(number)) { @leads_to[number] } else { none }
+}
+
 pub fn Ledger.set_aside(edit self, detection: Detection, reason: Reason) {
   require not @is_in_a_fire(detection)
 
