@@ -34,8 +34,7 @@ pub fn Village.location(self) -> Point { point(@lat, @lon) }
 
 // How far the edge of the site is from `patch`. This is 0 or less if they touch.
 pub fn Site.meters_from(self, patch: Bounds) -> F64 {
-  center = point(@lat, @lon)
-  center.meters_to(patch.nearest_to(center)) - @radius_m
+  patch.meters_from(point(@lat, @lon)) - @radius_m
 }
 
 pub fn District.bounds(self) -> Bounds {

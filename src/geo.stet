@@ -136,3 +136,12 @@ pub fn Bounds.nearest_to(self, point: Point) -> Point {
 
   Point { lat: point.lat.clamp(@south, @north), lon: point.lon.clamp(@west, @east) }
 }
+
+// The distance to the rectangle's closest point on the globe. Meridians draw together, so on an
+// edge to the east or west, that point is a little toward the pole.
+pub fn Bounds.meters_from(self, point: Point) -> F64 {
+  beside = @nearest_to(point)
+  (lat, apart) = (radians(point.lat), radians(beside.lon - point.lon))
+  poleward = lat.sin().atan2(lat.cos() * apart.cos()).to_degrees() * units_per_degree
+  point.meters_to(Point { ..beside, lat: poleward.round().to_int_clamped(@south, @north) })
+}

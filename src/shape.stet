@@ -116,5 +116,5 @@ pub fn approach(fire: [Detection], place: Point) -> Approach {
 
 // Rounded down, and 0 if the place is in the cell.
 fn meters_between(cell: Detection, place: Point) -> Int {
-  place.meters_to(cell.cell().nearest_to(place)).floor().to_int() else panic("a distance is finite")
+  cell.cell().meters_from(place).floor().to_int() else panic("a distance is finite")
 }

@@ -48,3 +48,39 @@ test "a distance agrees with flat geometry to within 0.3%" (east: Nearby, north:
   meters = F64(approach([heat(0, 0, 0, :coarse)], place(east, north)).meters)
   expect (meters - flat).abs() <= 2.0 + flat * 0.003
 }
+
+// A position on a ball of radius 1, from its latitude and longitude in radians.
+fn in_space(lat: F64, lon: F64) -> [F64; 3] {
+  [lat.cos() * lon.cos(), lat.cos() * lon.sin(), lat.sin()]
+}
+
+// Tries points all along the cell's edges, and uses none of the program's geometry.
+fn slow_meters_between(cell: Detection, village: Point) -> F64 {
+  (radius, unit) = (6_371_008.8, 0.000_001.to_radians())
+  (lat, lon) = (F64(cell.center.lat) * unit, F64(cell.center.lon) * unit)
+  half = (if cell.service == :fine { 187.5 } else { 500.0 }) / radius
+  from = in_space(F64(village.lat) * unit, F64(village.lon) * unit)
+  var chord = 2.0
+  for step in -50..=50 {
+    along = F64(step) / 50.0
+    for (east, north) in [(along, -1.0), (along, 1.0), (-1.0, along), (1.0, along)] {
+      to = in_space(lat + half * north, lon + half * east / lat.cos())
+      chord = min(chord, (to[0] - from[0]).hypot(to[1] - from[1]).hypot(to[2] - from[2]))
+    }
+  }
+
+  2.0 * radius * (chord / 2.0).asin()
+}
+
+test "no fire seems farther from a village than it is, from Arica to Punta Arenas" {
+  center = Point { lat: each(-18_480_000, -37_000_000, -53_160_000), lon: -71_000_000 }
+  cell = Detection { time: hour(0), service: each(:fine, :coarse), center }
+  for east in [-1_000_000, -300_000, -20_000, 0, 20_000, 300_000, 1_000_000] {
+    for north in [-1_000_000, -20_000, -4000, 0, 4000, 20_000, 1_000_000] {
+      village = Point { lat: center.lat + north, lon: center.lon + east }
+      is_inside = east == 0 and north.abs() < (if cell.service == :fine { 1686 } else { 4496 })
+      truth = if is_inside { 0.0 } else { slow_meters_between(cell, village) }
+      expect truth - 2.0 <= F64(approach([cell], village).meters) <= truth
+    }
+  }
+}
