@@ -355,6 +355,17 @@ test "a feed that only repeats itself before it breaks off reopens nothing" {
   })
 }
 
+test "whatever fails while a new area is read, a corrected pass doesn't come back" {
+  with_services(() => {
+    end_a_fire()
+    publish_pass(215, clouds: everywhere)
+    _ = output("update")
+    move_eastern_edge("-72")
+    _ = simulate(() => run_command("update"))
+    expect output("report").contains("F1: QUIET") and output("update").contains("F1: QUIET")
+  })
+}
+
 test "a pass counts once, however often the area changes" {
   with_services(() => {
     publish_heat([heat(165, 0)])

@@ -16,6 +16,10 @@ pub fn encode(saved: Record) -> List<u8> {
 
 // Returns none if the file is damaged.
 pub fn decode(contents: [u8]) -> Record? {
+  claim if result is not none and contents.starts_with(marker) {
+    contents.be32(contents.size - 4) == crc.crc32c(0, contents[..contents.size - 4])
+  }
+
   // The first version saved the bare record. A file whose marker is damaged doesn't decode as one.
   if not contents.starts_with(marker) { return bytes.try_decode<Record>(contents) }
 
@@ -23,3 +27,5 @@ pub fn decode(contents: [u8]) -> Record? {
   if end < marker.size or contents.be32(end) != crc.crc32c(0, contents[..end]) { return none }
   bytes.try_decode<Record>(contents[marker.size..end])
 }
+
+pub proof fn reads_back(saved: Record) { claim decode(encode(saved)) == saved }
