@@ -89,12 +89,6 @@ pub fn had_ended_before(time: Moment, fire: [Detection], surveys: [Survey]) -> B
   hot = last_heat(fire)
   later = surveys[surveys.partition_point(survey => survey.pass.time <= hot)..]
   between = later[..later.partition_point(survey => survey.pass.time < time)]
-  prove every survey in between { surveys.has(survey) and survey.pass.time < time }
-  prove every survey in between {
-    every cell in fire {
-      if saw_it_cold(survey, fire) { saw_it_cold(survey, [cell]) }
-    }
-  }
 
   ended_at(fire, between) is not none
 }

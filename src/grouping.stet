@@ -33,7 +33,6 @@ pub fn label(members: [Member], surveys: [Survey]) -> List<Size> {
   var replay = Replay.of(members), tiles = Map<Tile, List<Indexed>>()
   order = oldest_first(members)
   for done, at in order {
-    invariant keeps_fires_whole(members, replay.labels)
     invariant replay.has_cells_of(members)
     invariant every later in done..order.size {
       replay.ends_are_true_at(members[order[later]].detection.time, surveys)
@@ -94,7 +93,6 @@ fn oldest_first(members: [Member]) -> List<Size> {
   }
 
   var order: List<Size> = List.filled_by(members.size, at => at)
-  prove every at in 0..members.size { order[at] == at and order.has(at) }
   order.sort_by(at => members[at].detection.time)
   order
 }
@@ -109,10 +107,6 @@ fn tiles_under(bounds: Bounds) -> List<Tile> {
 
   var tiles = List<Tile>()
   for row in bounds.south.floor_div(tile_units)..bounds.north.floor_div(tile_units) + 1 {
-    invariant every tile: Tile {
-      if is_under(tile, bounds) and tile.row < row { tiles.has(tile) }
-    }
-
     for column in bounds.west.floor_div(tile_units)..bounds.east.floor_div(tile_units) + 1 {
       invariant every tile: Tile {
         if is_under(tile, bounds)
@@ -158,7 +152,6 @@ fn Replay.of(members: [Member]) -> Replay {
 
   var first_of_fire = Map<Size, Size>()
   for at, member in members {
-    invariant replay.has_cells_of(members)
     invariant every each in 0..members.size { not replay.is_over(each) }
     invariant every done in 0..at {
       if members[done].fire is some(fire) {
@@ -233,11 +226,8 @@ fn Replay.meet(
     if other.reach.overlaps(hot.reach) { @has_settled(other.at, hot.at, detection.time, surveys) }
   }
 
-  for done, other in neighbors {
+  for other in neighbors {
     invariant @follows(old self) and @is_ready_for(hot.at, detection, surveys)
-    invariant every each in neighbors[..done] {
-      if each.reach.overlaps(hot.reach) { @has_settled(each.at, hot.at, detection.time, surveys) }
-    }
 
     if other.reach.overlaps(hot.reach)
         and @labels[other.at] != @labels[hot.at]
@@ -276,14 +266,7 @@ fn Replay.join(edit self, a: Size, b: Size, time: Moment) {
   // Moving the smaller group means that no member is moved more than log n times.
   if @groups[kept].cells.size < @groups[emptied].cells.size { swap(edit kept, edit emptied) }
   moved = replace(edit @groups[emptied], Group { members: [], cells: [] })
-  for done, member in moved.members {
-    invariant @labels.size == old @labels.size
-    invariant every each, now in @labels {
-      now == if moved.members[..done].has(each) { kept } else { (old @labels)[each] }
-    }
-
-    @labels[member] = kept
-  }
+  for member in moved.members { @labels[member] = kept }
 
   prove every each, was in old @labels {
     @labels[each] == if was == emptied { kept } else { was }

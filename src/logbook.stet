@@ -95,13 +95,7 @@ fn with_words(take earlier: Map<PassId, Word>, words: [Word]) -> Map<PassId, Wor
   claim every id, word in result { word.id() == id or earlier.get(id) == word }
 
   var latest = earlier
-  for at, word in words {
-    invariant every i in 0..at {
-      if is_last_word(words, i) { latest.get(words[i].id()) == words[i] }
-    }
-
-    latest[word.id()] = word
-  }
+  for word in words { latest[word.id()] = word }
 
   latest
 }

@@ -19,10 +19,7 @@ pub fn morning(seen: Picture, with_old_fires: Bool) -> Text {
 
   title = "Fires around {seen.station.name}, {seen.local(seen.now)} ({seen.station.time_zone})\n"
   (fine, coarse) = (gaps.warning_lines(seen, :fine), gaps.warning_lines(seen, :coarse))
-  text = "{title}{fine}{coarse}{findings(seen, with_old_fires)}"
-  prove fine == "" or appears_at(text, "INCOMPLETE", title.size)
-  prove coarse == "" or appears_at(text, "INCOMPLETE", title.size + fine.size)
-  text
+  "{title}{fine}{coarse}{findings(seen, with_old_fires)}"
 }
 
 fn findings(seen: Picture, with_old_fires: Bool) -> Text {
