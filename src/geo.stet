@@ -104,6 +104,8 @@ pub fn Bounds.has(self, point: Point) -> Bool {
 }
 
 pub fn Bounds.contains(self, other: Bounds) -> Bool {
+  claim result == other.corners().all(corner => @has(corner))
+
   @south <= other.south and other.north <= @north and @west <= other.west and other.east <= @east
 }
 

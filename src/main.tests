@@ -159,6 +159,7 @@ test "a record from the first version is read, and the next update gives it a ch
   with_services(() => {
     write_file("data/record", first_version_record)
     expect output("show F1").contains("1 detection")
+    expect output("report").contains("has sent 1 unusable item in the last 24 hours")
     set_peer("fine", :down)
     expect run_command("update").exit_code == 1 and output("show F1").contains("1 detection")
     expect read_file_bytes("data/record") is some(saved) and saved.starts_with("fires 2\n")

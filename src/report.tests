@@ -57,3 +57,8 @@ test "only a fire that has ended drops out of the report" {
   expect report_at(109, detections, passes).contains("Not listed: 1 fire that ended")
   expect fire_names(report_at(109, detections, passes, all: true)) == ["F2", "F1"]
 }
+
+test "a pass didn't see ground that it wasn't asked about" {
+  pass = Pass { ..clear_pass(5), area: Bounds { ..clear_pass(5).area, east: -73_000_000 } }
+  expect report_at(10, [], [pass]).contains(" 50% of the area")
+}

@@ -73,4 +73,5 @@ pub fn deliver(edit saved: Record, hours: Int, detections: [Detection], passes: 
 
 // A record that the program's first version saved, with heat at hour 165 and clear passes at hours
 // 185 and 215. The area was widened and put back, and the last pass then came again as all cloud.
+// It also has one unusable item, and was last updated at hour 222.
 pub const first_version_record: [u8] = embed "golden/first.record"
