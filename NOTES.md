@@ -58,6 +58,6 @@
 - If a feed of passes breaks off, a correction in it withdraws the earlier pass at once, but only
   takes its place when the feed has been read to the end.
 - Changing the area reads both services again from the start. The area can't cross the 180° meridian.
-- An update waits for another to finish. Nothing is ever removed from the record, and a damaged one
-  is refused and left alone. A record that the first version saved has no checksum until its next
-  update, so damage from before then is only noticed if it no longer decodes.
+- An update waits for another to finish. The record is never pruned, and a damaged one is refused
+  and left alone. A record that the first version saved has no checksum until its next update, so
+  damage from before then is only noticed if it no longer decodes.

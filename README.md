@@ -50,21 +50,38 @@ The first is a pass, whose `hot_cells` counts its detections inside the bbox. An
 `[lon, lat]` corners, and isn't cut to the bbox. The second is a detection, with its pass's time.
 
 ## What's proved, and what's tested
-Proved, for every input:
-- A fire is called ended only after two quiet passes a day apart, and quiet only after one, however
-  much time goes by. Whether an outline covers a patch of ground, and the count of the detections
-  that have arrived, are only tested.
-- Every detection that has been read from a service gets one place: a fire, or set aside for the
-  reason that the screening gives. Reading the pages, and the screening's own rules, are only tested.
-- An update never saves a record that drops a detection or a name, takes a detection out of its
-  fire, or parts fires that have merged. When two fires merge, both names lead to one fire, and the
-  detections of both are listed under it and no other.
-- A village's distance is that of the fire's nearest cell. The distance formula is only tested.
+Proved, for every input on which the program doesn't panic:
+- **Endings.** A fire is called ended only after two quiet passes a day apart, and quiet only after
+  one, however much time goes by. A detection counts once toward its own pass's total, and toward no
+  other's. Whether an outline covers a patch of ground, and the size of that patch, are only tested.
+- **Corrections.** Those passes are the ones that stand in the record, once each. When a feed is read
+  to its end, each of its passes stands as it was last sent, or not at all if that was unreadable. A
+  feed that breaks off replaces no known pass, and leaves none standing for which it sent another
+  view, more heat or something unreadable. Telling which pass an unreadable item is, noticing that
+  a feed broke off, and what a pass still says of ground that's no longer watched, are only tested.
+- **Places.** Every detection that has been read from a service gets one place: a fire, or set aside
+  for the reason that the screening gives. Reading the pages, and the screening's own rules, are only
+  tested.
+- **Names.** An update never saves a record that drops a detection or a name, takes a detection out
+  of its fire, or parts fires that have merged. When two fires merge, both names lead to one fire,
+  and the detections of both are listed under it and no other.
+- **Joining.** Once heat is filed, nearby detections are in two fires only if every cell of one fire
+  had been seen cold twice, a day apart, before the other's detection. That "nearby" means 1 km, and
+  that far heat or heat after an ending starts a new fire, are only tested.
+- **Warnings.** The report says INCOMPLETE whenever the record shows one of the gaps that NOTES.md
+  lists. That a failed call or an unusable item is noticed in the first place is only tested.
+- **Villages.** A village's distance is that of the fire's nearest cell. The distance formula and its
+  rounding are only tested.
+- **The file.** A record reads back as it was written. Its checksum is checked on every read. That
+  this catches damage is only tested, on each one-bit change and each cut of a small record.
 
-Only tested:
-- Which detections are the same fire, and so which fires merge, against a slow model.
-- Extent, growth and the text of the report.
+Also only tested:
+- The fires and their states after each update of 2,000 made-up stories, against a slow model with
+  its own geometry. They have partial cloud, swath edges, coarse passes, missing detections,
+  corrections, and items that come several updates late.
+- Extent, growth and the rest of the report's text.
 - Services that fail or are late, crashes, power cuts and two runs at once, in simulation.
+- Reading a record from the first version, which can't in turn read this version's.
 - A season of 100,000 detections over real sockets, for which an update takes about 5 s and 100 MB.
 
 It has only been run against stand-ins for the services. See the open questions in NOTES.md.
