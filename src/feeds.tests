@@ -74,3 +74,11 @@ test "items that can't be used are kept with the reason, and the rest are read" 
     "there's no such position",
   ]
 }
+
+test "a feed that starts again can be given the cursor that had expired" {
+  (delivery, _) = fetch_from(
+    [web.reply(410), page([], "2", true), page([], "4", true), page([], "5"), page([], "")],
+    "4",
+  )
+  expect delivery.problem is none and delivery.cursors.get(:passes) == "5"
+}
