@@ -82,3 +82,30 @@ test "a feed that starts again can be given the cursor that had expired" {
   )
   expect delivery.problem is none and delivery.cursors.get(:passes) == "5"
 }
+
+type PageNumber = Int where 0 <= it <= 6
+
+// Page n has a detection at longitude n, and its cursor is n. Page 0 has no cursor.
+fn numbered_pages(from: Int, until: Int) -> List<web.SendResult> {
+  List.filled_by(until - from, at => {
+    page([hot.replace("-73", "{from + at}")], "{from + at + 1}", from + at < 6)
+  })
+}
+
+test "wherever a cursor expires, the feed is still read to its end" (a: PageNumber, b: PageNumber) {
+  (saved, expired) = (min(a, b), max(max(a, b), 1))
+  var http = web.FakeHttp {
+    replies: [page([], "")]
+      + numbered_pages(saved, expired)
+      + [web.reply(410)]
+      + numbered_pages(0, 7),
+  }
+
+  cursors = Map.of_pairs([(Feed.detections, if saved == 0 { "" } else { "{saved}" })])
+  delivery = with Http = edit http {
+    fetch(client("https://fine.example"), :fine, watched_area(), cursors)
+  }
+
+  expect delivery.problem is none and delivery.cursors.get(:detections) == "7"
+  expect Set.of(delivery.detections).size == 7
+}
