@@ -55,6 +55,7 @@
   without their pass. It also does from when the area is widened until the next update. Only a
   failure changes the exit code.
 - A call is tried up to three times. A feed gets 5 minutes in an update, and the next carries on.
+  If its cursor has expired it's read again from the start, but only once in an update.
 - If a feed of passes breaks off, a correction in it withdraws the earlier pass at once, but only
   takes its place when the feed has been read to the end.
 - Changing the area reads both services again from the start. The area can't cross the 180° meridian.

@@ -82,17 +82,20 @@ fn Delivery.read_feed(edit self, api: web.Client, feed: Feed) {
   bbox = [@area.west, @area.south, @area.east, @area.north]
     .map(units => degrees(units).to_fixed(6))
     .join(",")
-  var asked = Set<Text>()
+  var asked = Set<Text>(), has_restarted = false
   loop {
     after = copy @cursors.get(feed) else ""
     if not asked.add(after) { fail Endless.repeats }
     if Clock.monotonic() - started > feed_time_limit { fail Endless.too_long }
 
     page = api.get_json<Page>("/{feed.name}?bbox={bbox}&after={after}") catch e {
-      if e.code != "410" or after.is_empty() { fail e }
+      if e.code != "410" or after.is_empty() or has_restarted { fail e }
 
-      // The cursor has expired. Starting again is safe, since repeated items are recognized.
+      // The cursor has expired. Starting again is safe, since repeated items are recognized, and
+      // the service may then give out the same cursors afresh.
       @cursors[feed] = ""
+      asked.clear()
+      has_restarted = true
       continue
     }
 

@@ -109,3 +109,9 @@ test "wherever a cursor expires, the feed is still read to its end" (a: PageNumb
   expect delivery.problem is none and delivery.cursors.get(:detections) == "7"
   expect Set.of(delivery.detections).size == 7
 }
+
+test "a feed whose cursors keep expiring only starts again once" {
+  (delivery, asked) =
+    fetch_from([web.reply(410), page([], "a", true), web.reply(410), page([], "")], "old")
+  expect asked.size == 4 and delivery.problem is some(why) and why.contains("410")
+}
