@@ -412,3 +412,16 @@ test "the report is incomplete when the latest pass and its detections are all u
     expect not output("update").contains(warning)
   })
 }
+
+test "a pass on the far side of the Pacific doesn't end a fire in Chile" {
+  with_services(() => {
+    publish_heat([heat(165, 0)])
+    view = `"swath": [[170, -45], [-170, -45], [-170, -30], [170, -30]], "clouds": []`
+    for hours in [185, 215] {
+      Peers.publish("fine", "passes", "\{\"time\": \"{hour(hours)}\", \"hot_cells\": 0, {view}}")
+    }
+
+    text = output("update")
+    expect text.contains("F1: NOT SEEN CLEARLY") and text.contains(" 0% of the area")
+  })
+}
