@@ -115,3 +115,22 @@ test "a feed whose cursors keep expiring only starts again once" {
     fetch_from([web.reply(410), page([], "a", true), web.reply(410), page([], "")], "old")
   expect asked.size == 4 and delivery.problem is some(why) and why.contains("410")
 }
+
+type Degrees = Int where 0 <= it < 360
+type Width = Int where 1 <= it < 180
+
+// The band starts `start` degrees east of the 180° meridian, and runs east. It may be the swath or
+// a cloud, which are read alike.
+test "an outline that's accepted is on the ground that was meant" (start: Degrees, width: Width) {
+  (west, east) = (F64(start - 180), F64((start + width) % 360 - 180))
+  band = read_outline([(west, -45.0), (east, -45.0), (east, -30.0), (west, -30.0)]) catch _ {
+    expect start + width >= 360
+    return
+  }
+
+  for degree in 0..360 {
+    spot = Bounds.around(Point { lat: -37_000_000, lon: (degree - 180) * 1_000_000 + 500_000 }, 0)
+    is_in_band = (degree - start).floor_mod(360) < width
+    expect band.covers(spot) == is_in_band and band.touches(spot) == is_in_band
+  }
+}
