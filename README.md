@@ -47,7 +47,9 @@ next run starts. Status 410 means that a cursor has expired.
     {"time": "2027-02-20T05:10:00Z", "lat": -37.0012, "lon": -72.9934}
 
 The first is a pass, whose `hot_cells` counts its detections inside the bbox. An outline is a list of
-`[lon, lat]` corners, and isn't cut to the bbox. The second is a detection, with its pass's time.
+`[lon, lat]` corners, and isn't cut to the bbox. A pass is unusable if an outline has an edge that
+crosses the 180° meridian, or spans more than 180° of longitude. The second is a detection, with its
+pass's time.
 
 ## What's proved, and what's tested
 Proved, for every input on which the program doesn't panic:

@@ -133,6 +133,7 @@ data Dated is Json { time: Moment }
 table Flaw      | message: Str {
   off_the_map   | "there's no such position"
   no_outline    | "an outline has fewer than three corners"
+  wraps_around  | "an outline crosses the 180° meridian"
   in_the_future | "it was dated in the future"
 }
 
@@ -170,7 +171,10 @@ fn read_pass(item: RawJson, service: Service, area: Bounds, now: Moment) -> Pass
 }
 
 fn read_outline(corners: [Corner]) -> Outline {
-  Outline.of(corners.map(((lon, lat)) => read_point(lat, lon))) else fail Flaw.no_outline
+  points = corners.map(((lon, lat)) => read_point(lat, lon))
+  shape = Outline.of(points) else fail Flaw.no_outline
+  if shape.wraps_around() { fail Flaw.wraps_around }
+  shape
 }
 
 fn read_point(lat: F64, lon: F64) -> Point {

@@ -16,6 +16,18 @@ pub fn Outline.of(corners: [Point]) -> Outline? {
   Outline { corners: copy corners, bounds: Bounds.enclosing(corners) }
 }
 
+// Whether an edge's short way is across the 180° meridian. The map here is flat, so it would take
+// that edge the long way, over the rest of the world.
+pub fn Outline.wraps_around(self) -> Bool {
+  var from = @corners[@corners.size - 1]
+  for to in @corners {
+    if (to.lon - from.lon).abs() > 180_000_000 { return true }
+    from = to
+  }
+
+  false
+}
+
 // Whether all of `patch` is inside, clear of the edges.
 pub fn Outline.covers(self, patch: Bounds) -> Bool {
   @bounds.overlaps(patch) and @surrounds(patch.center()) and not @has_edge_on(patch)
