@@ -62,3 +62,13 @@ test "a pass didn't see ground that it wasn't asked about" {
   pass = Pass { ..clear_pass(5), area: Bounds { ..clear_pass(5).area, east: -73_000_000 } }
   expect report_at(10, [], [pass]).contains(" 50% of the area")
 }
+
+test "heat that was announced and never came is still a gap after a day of cloud" {
+  announced = Pass { ..clear_pass(10), hot_cells: 40 }
+  expect report_at(40, [], [announced, cloudy_pass(35)])
+    .contains("INCOMPLETE: the 375 m service has sent 0 of the 40 detections")
+}
+
+test "heat that's set aside because the station's clock is slow is a gap" {
+  expect report_at(10, [heat(13, 0)], [clear_pass(5)]).contains("INCOMPLETE: the 375 m service")
+}
