@@ -1,4 +1,5 @@
 // What's missing from today's picture, so that a gap in the news doesn't read as a quiet morning.
+import ./coverage
 import ./district
 import ./picture { Picture }
 import ./satellite { PassId, Service }
@@ -9,7 +10,7 @@ const recent = 24h
 pub fn is_recent(time: Moment, now: Moment) -> Bool { now - time <= recent }
 
 // The service has been read to the end today, for the whole area, and has had a pass. Nothing that
-// came today was unusable, and each of today's passes came with its detections.
+// came today was unusable, and each pass that still matters came with its detections.
 pub spec fn is_complete(seen: Picture, service: Service) -> Bool {
   (saved, now) = (seen.saved, seen.now)
   contact = saved.contacts.get(service) else return false
@@ -19,20 +20,28 @@ pub spec fn is_complete(seen: Picture, service: Service) -> Bool {
     and any each in seen.surveys { each.pass.service == service and now - each.pass.time <= 24h }
     and every item, came in saved.rejected { item.service != service or now - came > 24h }
     and every each in seen.surveys {
-      if each.pass.service == service and now - each.pass.time <= 24h {
+      if each.pass.service == service and still_matters(seen, each.pass.id()) {
         each.received == each.pass.hot_cells
       }
     }
     and every detection, _ in saved.book.places {
-      stands_if_today(seen, service, detection.pass_id())
+      stands_if_it_matters(seen, service, detection.pass_id())
     }
-    and every id, _ in saved.passes.held { stands_if_today(seen, service, id) }
+    and every id, _ in saved.passes.held { stands_if_it_matters(seen, service, id) }
 }
 
-spec fn stands_if_today(seen: Picture, service: Service, id: PassId) -> Bool {
+// A fire that this pass found could still be burning unreported, because the pass is today's, or
+// some of the area hasn't been seen since.
+spec fn still_matters(seen: Picture, id: PassId) -> Bool {
+  since = coverage.all_seen_since(seen.surveys, seen.station.bounds(), id.service) else return true
+  seen.now - id.time <= 24h or since <= id.time
+}
+
+// A time that's more than a day ahead is left out, or one mistake could warn for years.
+spec fn stands_if_it_matters(seen: Picture, service: Service, id: PassId) -> Bool {
   id.service != service
-    or seen.now - id.time > 24h
-    or id.time - seen.now > 1h
+    or not still_matters(seen, id)
+    or id.time - seen.now > 24h
     or seen.saved.passes.standing.has(id)
 }
 
@@ -84,8 +93,8 @@ fn warnings(seen: Picture, service: Service) -> List<Text> {
 fn latest_missing_pass(seen: Picture, service: Service) -> Moment? {
   claim (result is none)
     == (every detection, _ in seen.saved.book.places {
-      stands_if_today(seen, service, detection.pass_id())
-    } and every id, _ in seen.saved.passes.held { stands_if_today(seen, service, id) })
+      stands_if_it_matters(seen, service, detection.pass_id())
+    } and every id, _ in seen.saved.passes.held { stands_if_it_matters(seen, service, id) })
 
   known = seen.saved.book.places.keys().map(each => each.pass_id()) + seen.saved.passes.held.keys()
   known.filter(id => is_missing(seen, service, id)).max_by(id => id.time)?.time

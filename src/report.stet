@@ -1,16 +1,13 @@
 // The morning report: how far it can be trusted, and then the fires.
+import ./coverage
 import ./evidence { Status }
 import ./gaps
-import ./geo { Bounds, Point }
 import ./picture { Fire, Picture }
-import ./satellite { Service, Survey }
+import ./satellite { Service }
 import ./shape
 
 // A fire stays in the report for this long after it has ended.
 const ended_fires_stay = 72h
-
-// The share of the area that was seen is judged at this many points each way.
-const samples_per_side = 20
 
 pub fn morning(seen: Picture, with_old_fires: Bool) -> Text {
   claim every service: Service {
@@ -64,35 +61,8 @@ fn most_pressing_first(seen: Picture, fires: [Fire]) -> List<Fire> {
 
 // Without this, a morning with no fires would read the same as a morning with no view.
 fn percent_seen(seen: Picture) -> Int {
-  today = seen.surveys.filter(
-    each => gaps.is_recent(each.pass.time, seen.now) and each.received == each.pass.hot_cells
-  )
-  area = seen.station.bounds()
-  var clear = 0
-  for row in 0..samples_per_side {
-    for column in 0..samples_per_side {
-      point = Point {
-        lat: sample(area.south, area.north, row),
-        lon: sample(area.west, area.east, column),
-      }
-
-      if today.any(survey => saw(survey, point)) { clear += 1 }
-    }
-  }
-
-  100 * clear / (samples_per_side * samples_per_side)
-}
-
-// The middle of one of the equal parts from `low` to `high`.
-fn sample(low: Int, high: Int, part: Int) -> Int {
-  low + (high - low) * (2 * part + 1) / (2 * samples_per_side)
-}
-
-fn saw(survey: Survey, point: Point) -> Bool {
-  (pass, spot) = (survey.pass, Bounds.around(point, 0))
-  survey.was_asked_about(point)
-    and pass.swath.covers(spot)
-    and not pass.clouds.any(cloud => cloud.touches(spot))
+  today = seen.surveys.filter(each => gaps.is_recent(each.pass.time, seen.now))
+  coverage.percent_seen(today, seen.station.bounds())
 }
 
 fn aside_summary(seen: Picture) -> Text {

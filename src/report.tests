@@ -1,6 +1,7 @@
 import ./record { Record }
 import ./samples { clear_pass, cloudy_pass, deliver, heat, hour, sample_district, square }
 import ./satellite { Detection, Pass }
+import ./geo { Bounds }
 
 fn report_at(hours: Int, detections: [Detection], passes: [Pass], all: Bool = false) -> Text {
   var saved = Record.new()

@@ -1,0 +1,62 @@
+// How much of the area the passes have seen clear of cloud, with all of their detections in.
+import ./geo { Bounds, Point }
+import ./satellite { Service, Survey }
+
+// The area is judged at this many points each way.
+const samples_per_side = 20
+
+pub fn percent_seen(surveys: [Survey], area: Bounds) -> Int {
+  clear = sample_points(area).count(point => surveys.any(survey => saw(survey, point)))
+  100 * clear / (samples_per_side * samples_per_side)
+}
+
+// Returns a time since which every point has been seen, at least as sharply as `service` sees. It's
+// the latest such time if the surveys are oldest first.
+pub fn all_seen_since(surveys: [Survey], area: Bounds, service: Service) -> Moment? {
+  claim if result is some(since) {
+    every point in sample_points(area) {
+      any survey in surveys {
+        survey.pass.time >= since and saw_as_well_as(service, survey, point)
+      }
+    }
+  }
+
+  var since: Moment? = none
+  points = sample_points(area)
+  for at, point in points {
+    invariant every done in points[..at] {
+      since is some(time) and any survey in surveys {
+        survey.pass.time >= time and saw_as_well_as(service, survey, done)
+      }
+    }
+
+    latest = try surveys.last_where(survey => saw_as_well_as(service, survey, point))
+    since = min(latest.pass.time, since else latest.pass.time)
+  }
+
+  since
+}
+
+fn sample_points(area: Bounds) -> List<Point> {
+  List.filled_by(samples_per_side * samples_per_side, at => Point {
+    lat: sample(area.south, area.north, at / samples_per_side),
+    lon: sample(area.west, area.east, at % samples_per_side),
+  })
+}
+
+// The middle of one of the equal parts from `low` to `high`.
+fn sample(low: Int, high: Int, part: Int) -> Int {
+  low + (high - low) * (2 * part + 1) / (2 * samples_per_side)
+}
+
+fn saw_as_well_as(service: Service, survey: Survey, point: Point) -> Bool {
+  survey.pass.service.cell_meters <= service.cell_meters and saw(survey, point)
+}
+
+fn saw(survey: Survey, point: Point) -> Bool {
+  (pass, spot) = (survey.pass, Bounds.around(point, 0))
+  survey.received == pass.hot_cells
+    and survey.was_asked_about(point)
+    and pass.swath.covers(spot)
+    and not pass.clouds.any(cloud => cloud.touches(spot))
+}
