@@ -51,9 +51,12 @@
 - The report lists burning and unseen fires first, then quiet and ended ones, each by how near it is
   to a village. Its times are in the district's zone, America/Santiago unless the file gives one.
 - The report says INCOMPLETE if a service failed, wasn't asked or had no pass in the last 24 hours,
-  or if in that time it sent an unusable item, a pass without all its detections, or detections
-  without their pass. It also does from when the area is widened until the next update. Only a
-  failure changes the exit code.
+  or sent an unusable item in that time. It also does from when the area is widened until the next
+  update. Only a failure changes the exit code.
+- It says INCOMPLETE too for a pass whose detections don't match its count, and for detections
+  without their pass, unless they're dated over a day ahead. That lasts until the pass is 24 hours
+  old, and later ones at least as sharp have between them seen all of the area clear.
+- How much of the area was seen is judged at 400 points, so a small cloud can fall between them.
 - A call is tried up to three times. A feed gets 5 minutes in an update, and the next carries on.
   If its cursor has expired it's read again from the start, but only once in an update.
 - If a feed of passes breaks off, a correction in it withdraws the earlier pass at once, but only

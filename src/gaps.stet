@@ -1,8 +1,7 @@
 // What's missing from today's picture, so that a gap in the news doesn't read as a quiet morning.
 import ./coverage
-import ./district
 import ./picture { Picture }
-import ./satellite { PassId, Service }
+import ./satellite { PassId, Service, Survey }
 
 // News that's older than this doesn't describe today.
 const recent = 24h
@@ -79,30 +78,54 @@ fn warnings(seen: Picture, service: Service) -> List<Text> {
   today =
     seen.surveys.filter(each => each.pass.service == service and is_recent(each.pass.time, now))
   if today.is_empty() { found.push("has reported no pass in the last 24 hours") }
-  if latest_missing_pass(seen, service) is some(time) {
+
+  since = coverage.all_seen_since(seen.surveys, seen.station.bounds(), service)
+  if latest_missing_pass(seen, service, since) is some(time) {
     found.push("hasn't said what its pass of {seen.local(time)} could see")
   }
 
-  found + today.filter(survey => survey.received != survey.pass.hot_cells).map(survey => {
-    counts = "{survey.received} of the {survey.pass.hot_cells} detections"
-    "has sent {counts} from its pass of {seen.local(survey.pass.time)}"
+  // Of the earlier passes only the latest is named, as a long outage leaves hundreds.
+  earlier = seen.surveys.last_where(each => {
+    each.pass.service == service
+      and not is_recent(each.pass.time, now)
+      and not is_outdated(each.pass.time, since)
+      and is_short(each)
   })
+
+  if earlier is some(survey) {
+    found.push("{shortfall(seen, survey)}, and not all of the area has been seen since")
+  }
+
+  found + today.filter(survey => is_short(survey)).map(survey => shortfall(seen, survey))
 }
 
-// Looks for a pass of today's that's only known from its detections, or from a word that's held.
-fn latest_missing_pass(seen: Picture, service: Service) -> Moment? {
+fn is_short(survey: Survey) -> Bool { survey.received != survey.pass.hot_cells }
+
+fn shortfall(seen: Picture, survey: Survey) -> Text {
+  counts = "{survey.received} of the {survey.pass.hot_cells} detections"
+  "has sent {counts} from its pass of {seen.local(survey.pass.time)}"
+}
+
+fn is_outdated(time: Moment, all_seen_since: Moment?) -> Bool {
+  all_seen_since is some(since) and time < since
+}
+
+// Looks for a pass that's only known from its detections, or from a word that's held.
+fn latest_missing_pass(seen: Picture, service: Service, since: Moment?) -> Moment? {
+  proved require since == coverage.all_seen_since(seen.surveys, seen.station.bounds(), service)
+
   claim (result is none)
     == (every detection, _ in seen.saved.book.places {
       stands_if_it_matters(seen, service, detection.pass_id())
     } and every id, _ in seen.saved.passes.held { stands_if_it_matters(seen, service, id) })
 
   known = seen.saved.book.places.keys().map(each => each.pass_id()) + seen.saved.passes.held.keys()
-  known.filter(id => is_missing(seen, service, id)).max_by(id => id.time)?.time
+  known.filter(id => is_missing(seen, service, id, since)).max_by(id => id.time)?.time
 }
 
-fn is_missing(seen: Picture, service: Service, id: PassId) -> Bool {
+fn is_missing(seen: Picture, service: Service, id: PassId, since: Moment?) -> Bool {
   id.service == service
-    and is_recent(id.time, seen.now)
-    and not district.is_in_the_future(id.time, seen.now)
+    and (is_recent(id.time, seen.now) or not is_outdated(id.time, since))
+    and id.time - seen.now <= recent
     and not seen.saved.passes.standing.has(id)
 }

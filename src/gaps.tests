@@ -1,7 +1,7 @@
 import ./district { Area, District }
 import ./record { Record }
-import ./samples { clear_pass, deliver, heat, hour, sample_district }
-import ./satellite { Detection }
+import ./samples { clear_pass, cloudy_pass, deliver, heat, hour, sample_district }
+import ./satellite { Detection, Pass }
 
 // It's hour 50, and there was a quiet pass at hour 40. The area was read as far east as -72.5.
 fn warnings_with(detections: [Detection], east: F64 = -72.5) -> List<Text> {
@@ -14,10 +14,25 @@ fn warnings_with(detections: [Detection], east: F64 = -72.5) -> List<Text> {
 test "heat from a pass that hasn't been reported is a gap, if it's today's" {
   expect warnings_with([heat(26, each(0, -20_000))])
     == ["hasn't said what its pass of 2027-02-20 23:00 could see"]
-  expect warnings_with([heat(25, 0), heat(52, 0), heat(48, 0, 0, :coarse)]).is_empty()
+  expect warnings_with([heat(each(52, 74), 0)]).size == 1
+  expect warnings_with([heat(25, 0), heat(75, 0), heat(48, 0, 0, :coarse)]).is_empty()
 }
 
 test "ground that was added since the last update is a gap" {
   expect warnings_with([], east: -72.4) == ["hasn't yet been asked about all of the area"]
   expect warnings_with([], east: -72.6).is_empty()
+}
+
+test "older gaps are warned of until the area has been seen again" {
+  var saved = Record.new()
+  short = [5, 10].map(hours => Pass { ..clear_pass(hours), hot_cells: 2 })
+  deliver(edit saved, 500, [heat(10, 0), heat(20, 0)], short + [clear_pass(1), cloudy_pass(490)])
+  expect warnings(Picture(saved, sample_district(), hour(500)), :fine) == [
+    "hasn't said what its pass of 2027-02-20 17:00 could see",
+    "has sent 1 of the 2 detections from its pass of 2027-02-20 07:00, and not all of the area "
+      + "has been seen since",
+  ]
+
+  deliver(edit saved, 500, [], [clear_pass(21)])
+  expect warnings(Picture(saved, sample_district(), hour(500)), :fine).is_empty()
 }
