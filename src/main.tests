@@ -425,3 +425,14 @@ test "a pass on the far side of the Pacific doesn't end a fire in Chile" {
     expect text.contains("F1: NOT SEEN CLEARLY") and text.contains(" 0% of the area")
   })
 }
+
+test "an unusable item is a gap again when the service sends the same thing another day" {
+  with_services(() => {
+    Peers.publish("fine", "passes", `{"error": "processing failed"}`)
+    _ = output("update")
+    wait(48h)
+    publish_pass(260)
+    Peers.publish("fine", "passes", `{"error": "processing failed"}`)
+    expect output("update").contains("INCOMPLETE: the 375 m service has sent 1 unusable item")
+  })
+}
