@@ -5,6 +5,7 @@ import server/scenarios {
   CommandResult, FakeResponse, PeerRequest, Peers, check_all_or_nothing, check_concurrent,
   checkpoint, peer_address, read_file, read_file_bytes, run_command, set_peer, wait, write_file,
 }
+import ./feeds { Feed }
 import ./geo { degrees }
 import ./samples { district_file, first_version_record, heat, hour }
 import ./satellite { Detection }
@@ -434,5 +435,25 @@ test "an unusable item is a gap again when the service sends the same thing anot
     publish_pass(260)
     Peers.publish("fine", "passes", `{"error": "processing failed"}`)
     expect output("update").contains("INCOMPLETE: the 375 m service has sent 1 unusable item")
+  })
+}
+
+type Junk = nothing | empty_object | undated_heat
+data Morning { junk: Junk, feed: Feed }
+
+test "the report has an unusable item on just the mornings when one was published" (
+  mornings: [Morning; 4],
+) {
+  with_services(() => {
+    for morning in mornings {
+      match morning.junk {
+        :nothing => {}
+        :empty_object => Peers.publish("fine", morning.feed.name, `{}`)
+        :undated_heat => Peers.publish("fine", morning.feed.name, `{"lat": -37, "lon": -73}`)
+      }
+
+      expect output("update").contains("has sent 1 unusable item") == (morning.junk != :nothing)
+      wait(25h)
+    }
   })
 }
