@@ -44,6 +44,8 @@
   area's edge carries a warning.
 - An item that can't be read, or a pass that's dated more than an hour ahead, is set aside for good,
   and its feed carries on. Such a pass withdraws any earlier one with its time, until it's sent again.
+  Items with the same text are listed once. One that comes again is a new gap, unless its feed was
+  being read from the start in that update.
 - Extent is all the ground that a fire's cells have ever covered, so 1 km cells can overstate it.
   Village distances are from that ground too, and are rounded down.
 - Growth is the new ground in the 24 hours up to a fire's last heat, or since it was last seen before

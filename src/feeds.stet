@@ -30,6 +30,7 @@ pub data Delivery {
   passes: List<Word> = [],
   detections: List<Detection> = [],
   rejected: List<Rejected> = [],
+  from_start: List<Feed> = [],  // those that were read from their start, and so may repeat
   broken_off: List<Feed> = [],  // those that weren't read to their end
   problem: Text? = none,
 }
@@ -87,6 +88,7 @@ fn Delivery.read_feed(edit self, api: web.Client, feed: Feed) {
     after = copy @cursors.get(feed) else ""
     if not asked.add(after) { fail Endless.repeats }
     if Clock.monotonic() - started > feed_time_limit { fail Endless.too_long }
+    if after.is_empty() { @from_start.push_unique(feed) }
 
     page = api.get_json<Page>("/{feed.name}?bbox={bbox}&after={after}") catch e {
       if e.code != "410" or after.is_empty() or has_restarted { fail e }

@@ -11,7 +11,7 @@ import ./satellite { Pass, Service, Survey }
 pub type Record {
   pub readonly book: Ledger,
   pub readonly passes: Logbook,
-  pub readonly rejected: Map<Rejected, Moment>,  // and when each first came
+  pub readonly rejected: Map<Rejected, Moment>,  // and when each last came
   pub readonly contacts: Map<Service, Contact>,
 }
   claim every method { ledger.continues(old @book, @book) }
@@ -89,7 +89,7 @@ pub fn Record.take_in(edit self, deliveries: [Delivery], station: District, now:
       @passes.take_in_whole(delivery.service, delivery.passes)
     }
 
-    note_arrivals(edit @rejected, delivery.rejected, now)
+    note_arrivals(edit @rejected, delivery, now)
     @contacts[delivery.service] = Contact {
       time: now,
       area: delivery.area,
@@ -102,13 +102,19 @@ pub fn Record.take_in(edit self, deliveries: [Delivery], station: District, now:
   filing.file(edit @book, arrived, @passes.standing.values(), station, now)
 }
 
-// An item that's read again keeps the time that it first came.
-fn note_arrivals(edit came: Map<Rejected, Moment>, items: [Rejected], now: Moment) {
-  claim every item in items { came.get(item) == ((old came).get(item) else now) }
-  claim every item, time in old came { came.get(item) == time }
+// A known item is news if it was published again, but not if its feed was only read again.
+fn note_arrivals(edit came: Map<Rejected, Moment>, delivery: Delivery, now: Moment) {
+  claim every item in delivery.rejected {
+    came.has(item) and (delivery.from_start.has(item.feed) or came.get(item) == now)
+  }
 
-  for item in items {
-    if not came.has(item) { came[item] = now }
+  claim every item, time in came { time == now or (old came).get(item) == time }
+  claim every item, time in old came {
+    came.has(item) and (not delivery.from_start.has(item.feed) or came.get(item) == time)
+  }
+
+  for item in delivery.rejected {
+    if not came.has(item) or not delivery.from_start.has(item.feed) { came[item] = now }
   }
 }
 
