@@ -110,3 +110,10 @@ test "the model's stories have each kind of pass that says nothing, and fires th
 
   expect deciding == Set.of(Fault.all) and reopened > 0
 }
+
+test "a pass that saw a fire burning doesn't end it when the clock has been set back" {
+  var saved = Record.new()
+  deliver(edit saved, 50, [heat(0, 0)], [clear_pass(12), Pass { ..clear_pass(48), hot_cells: 1 }])
+  deliver(edit saved, 40, [heat(48, 0)])
+  expect Picture(saved, sample_district(), hour(51)).fires[0].status == :burning
+}
