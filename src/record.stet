@@ -80,6 +80,11 @@ pub fn Record.take_in(edit self, deliveries: [Delivery], station: District, now:
   // Each service's passes are as it last sent them, whatever the other one sent.
   claim every delivery in deliveries { heeds(@passes, delivery) }
 
+  // Whatever the clock says, a pass that can end a fire has none of its heat hidden by its date.
+  claim every detection, place in @book.places {
+    if place == :aside(:in_the_future) { not @passes.standing.has(detection.pass_id()) }
+  }
+
   for at, delivery in deliveries {
     invariant every i in 0..at { heeds(@passes, deliveries[i]) }
 
