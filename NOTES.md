@@ -38,8 +38,8 @@
   earlier one, even if the area has changed. If its swath and clouds are the same, it still counts
   for ground that's no longer watched, so narrowing the area doesn't reopen the fires there.
 - A detection is set aside if its cell touches an industrial site's circle, if it's outside the area,
-  or if it's dated more than an hour ahead. These are screened again at each update, but one that's
-  in a fire stays there.
+  or if it's dated more than an hour ahead of both the clock and the record's latest pass. These are
+  screened again at each update, but one that's in a fire stays there.
 - Heat that's set aside doesn't keep a fire from ending. So a fire within 1 km of a site or of the
   area's edge carries a warning.
 - An item that can't be read, or a pass that's dated more than an hour ahead, is set aside for good,

@@ -104,7 +104,17 @@ pub fn Record.take_in(edit self, deliveries: [Delivery], station: District, now:
   }
 
   arrived = deliveries.flat_map(delivery => delivery.detections)
-  filing.file(edit @book, arrived, @passes.standing.values(), station, now)
+  standing = @passes.standing.values()
+  filing.file(edit @book, arrived, standing, station, no_earlier_than(standing, now))
+}
+
+// The clock may have been set back since these passes were accepted.
+fn no_earlier_than(passes: [Pass], now: Moment) -> Moment {
+  claim result >= now and every pass in passes { pass.time <= result }
+
+  var latest = now
+  for pass in passes { latest = max(latest, pass.time) }
+  latest
 }
 
 // A known item is news if it was published again, but not if its feed was only read again.
