@@ -84,3 +84,9 @@ test "no fire seems farther from a village than it is, from Arica to Punta Arena
     }
   }
 }
+
+test "a fire that runs west into an older one isn't said to be growing east" {
+  running = [heat(20, 6000), heat(26, 5000), heat(26, 4000), heat(32, 3000), heat(38, 2000)]
+  expect advance(running).2 == Compass.west
+  expect advance(running[..] + [heat(0, 0), heat(38, 1100)]).2 == Compass.west
+}
