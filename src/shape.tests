@@ -90,3 +90,22 @@ test "a fire that runs west into an older one isn't said to be growing east" {
   expect advance(running).2 == Compass.west
   expect advance(running[..] + [heat(0, 0), heat(38, 1100)]).2 == Compass.west
 }
+
+type Passes = Int where 4 <= it <= 8
+type HoursAgo = Int where 1 <= it <= 60
+
+// It starts at the origin at hour 100, and gains 900 m each way at each pass, 3 hours apart. The
+// other fire never moves, and was seen once, before the last pass joined them.
+test "a fire grows the way that it ran, whenever the one that it ran into had started" (
+  way: Compass,
+  passes: Passes,
+  other_started: HoursAgo,
+) {
+  (east, north) = [(0, 1), (1, 1), (1, 0), (1, -1), (0, -1), (-1, -1), (-1, 0), (-1, 1)][Int(way)]
+  running = List.filled_by(passes + 1, at => heat(100 + 3 * at, 900 * at * east, 900 * at * north))
+  beyond = 900 * passes + 1200
+  other = heat(100 + 3 * passes - other_started, beyond * east, beyond * north)
+
+  (_, meters, direction) = advance(running + [other])
+  expect direction == way and meters == advance(running).1
+}
