@@ -49,7 +49,10 @@
 - Extent is all the ground that a fire's cells have ever covered, so 1 km cells can overstate it.
   Village distances are from that ground too, and are rounded down.
 - Growth is the new ground in the 24 hours up to a fire's last heat, or since it was last seen before
-  that. It has no direction if most of it cancels out.
+  that, and is followed from pass to pass. It has no direction if most of it cancels out. A cell
+  isn't new ground if it or an older cell has the other's center.
+- When fires have merged, each one's growth is measured from where it started. But if none was seen
+  to run more than half as far as a new one broke out from the rest, that jump is the growth.
 - The report lists burning and unseen fires first, then quiet and ended ones, each by how near it is
   to a village. Its times are in the district's zone, America/Santiago unless the file gives one.
 - The report says INCOMPLETE if a service failed, wasn't asked or had no pass in the last 24 hours,

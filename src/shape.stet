@@ -2,6 +2,7 @@
 // from a place.
 import ./evidence
 import ./geo { Bounds, Compass, Offset, Point }
+import ./grouping { Member }
 import ./satellite { Detection }
 
 // Areas are counted in squares of this size, which divides the cells of both services.
@@ -53,21 +54,18 @@ pub type Growth =
 // `meters` is the farthest that it got. `direction` is none if it grew on opposite sides.
 pub data Advance { since: Moment, meters: F64, direction: Compass? }
 
-// Measures each newly hot cell from the nearest earlier one, so that the shape of the older ground
-// doesn't bend the answer.
 pub fn growth(fire: [Detection]) -> Growth {
   require not fire.is_empty()
 
   first = fire.min_by(cell => cell.time) else panic("a fire has a detection")
   cutoff = max(evidence.last_heat(fire) - growth_period, first.time)
-  recent = flattened(fire.filter(cell => cell.time > cutoff), first.center)
+  recent = fire.filter(cell => cell.time > cutoff)
   if recent.is_empty() { return :one_pass }
 
   older = fire.filter(cell => cell.time <= cutoff)
   since = evidence.last_heat(older)
-  earlier = flattened(older, first.center)
-  steps = recent.filter_map(cell => step_from(earlier, cell))
-  farthest = steps.max_by(step => step.length()) else return :no_new_ground(since)
+  steps = advances(older, recent, first.center)
+  if steps.is_empty() { return :no_new_ground(since) }
 
   var net = Offset { east: 0.0, north: 0.0 }, total = 0.0
   for step in steps {
@@ -76,25 +74,71 @@ pub fn growth(fire: [Detection]) -> Growth {
   }
 
   direction = if net.length() >= min_agreement * total { some(net.direction()) } else { none }
-  :advanced(Advance { since, meters: farthest.length(), direction })
+  :advanced(Advance { since, meters: longest(steps), direction })
 }
 
-// Returns the way to `cell` from the nearest earlier one, or none if it isn't new ground. It isn't
-// if either has the other's center, or a coarse view of the same heat would look like growth.
-fn step_from(earlier: [FlatCell], cell: FlatCell) -> Offset? {
-  var shortest: Offset? = none, shortest_squared = F64.infinity()
-  for each in earlier {
-    (east, north) = (cell.at.east - each.at.east, cell.at.north - each.at.north)
-    half_side = F64(max(cell.side, each.side)) / 2.0
-    if east.abs() <= half_side and north.abs() <= half_side { return none }
+fn longest(steps: [Offset]) -> F64 { steps.max_by(step => step.length())?.length() else 0.0 }
+
+// `advance` is the way that the fire came to this cell, or none if it's a starting point.
+data Ground { cell: FlatCell, advance: Offset? }
+
+// Follows the fire from pass to pass, and returns the way that it came to each newly hot cell. Heat
+// that broke out away from all earlier heat is a starting point, as the older ground is.
+fn advances(older: [Detection], recent: [Detection], origin: Point) -> List<Offset> {
+  var trail = flattened(older, origin).map(cell => Ground { cell, advance: none })
+  var reaches = older.map(cell => cell.reach()), jumps = List<Offset>()
+  for pass in recent.sorted_by(cell => cell.time).chunks_by(cell => cell.time) {
+    is_joined = joined_to(reaches, pass)
+    var gained = List<Ground>()
+    for at, cell in flattened(pass, origin) {
+      step = advance_to(trail, cell) else continue
+      gained.push(Ground { cell, advance: if is_joined[at] { some(step) } else { none } })
+      if not is_joined[at] { jumps.push(step) }
+    }
+
+    trail.append(gained)
+    reaches.append(pass.map(cell => cell.reach()))
+  }
+
+  // Filling a gap takes at most half of it from either side, which doesn't show that the fire ran
+  // that way. If it did no more, the news is the jump, as when embers are blown ahead.
+  runs = trail.filter_map(ground => ground.advance)
+  if longest(runs) > longest(jumps) / 2.0 { runs } else { jumps }
+}
+
+// For each cell of a pass, whether it's nearby an earlier one, or linked to one by the pass's
+// others.
+fn joined_to(earlier_reaches: [Bounds], pass: [Detection]) -> List<Bool> {
+  labels = grouping.label(pass.map(detection => Member { detection }), [])
+  var joined = Set<Size>()
+  for at, cell in pass {
+    reach = cell.reach()
+    if not joined.has(labels[at]) and earlier_reaches.any(each => each.overlaps(reach)) {
+      joined.add(labels[at])
+    }
+  }
+
+  labels.map(label => joined.has(label))
+}
+
+// Returns the way to `cell` through the nearest earlier one, so that the shape of the older ground
+// doesn't bend the answer. It's none if the cell isn't new ground: it has a starting point's
+// center, or the other way around. Otherwise a coarse view of the same heat would look like growth.
+fn advance_to(trail: [Ground], cell: FlatCell) -> Offset? {
+  var way: Offset? = none, shortest_squared = F64.infinity()
+  for each in trail {
+    (east, north) = (cell.at.east - each.cell.at.east, cell.at.north - each.cell.at.north)
+    half_side = F64(max(cell.side, each.cell.side)) / 2.0
+    if east.abs() <= half_side and north.abs() <= half_side and each.advance is none { return none }
     squared = east * east + north * north
     if squared < shortest_squared {
-      shortest = Offset { east, north }
+      before = each.advance else Offset { east: 0.0, north: 0.0 }
+      way = Offset { east: before.east + east, north: before.north + north }
       shortest_squared = squared
     }
   }
 
-  shortest
+  way
 }
 
 // How far a place is from the edge of a fire's nearest cell, and which way it lies from there.

@@ -107,5 +107,18 @@ test "a fire grows the way that it ran, whenever the one that it ran into had st
   other = heat(100 + 3 * passes - other_started, beyond * east, beyond * north)
 
   (_, meters, direction) = advance(running + [other])
-  expect direction == way and meters == advance(running).1
+  expect direction == way
+
+  // The flat map is centered on whichever fire came first, and `advance` rounds to 10 m.
+  expect (meters - F64(900 * passes) * F64(east).hypot(F64(north))).abs() <= 20.0
+}
+
+test "heat that jumps ahead is growth that way, whichever side the gap is filled from" {
+  filling = each(heat(18, 700), heat(18, 1000), heat(18, 450, 0, :coarse))
+  expect advance([heat(0, 0), heat(12, 1800), filling]) == (hour(0), 1800.0, some(Compass.east))
+}
+
+test "a long run that's all seen in one pass is measured from the older ground" {
+  run = List.filled_by(5, at => heat(12, 0, -1000 * (at + 1)))
+  expect advance(run + [heat(0, 0)]) == (hour(0), 5000.0, some(Compass.south))
 }
