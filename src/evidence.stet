@@ -159,6 +159,10 @@ pub fn status(fire: [Detection], surveys: [Survey], now: Moment) -> Status {
 
   claim if result is :ended(end) { ended_at(fire, surveys) == end }
 
+  // And a fire that hasn't ended is burning if, and only if, it was hot in the last day.
+  claim (result is :ended(_)) == (ended_at(fire, surveys) is not none)
+  claim result is :ended(_) or (result == :burning) == any cell in fire { now - cell.time <= 24h }
+
   if ended_at(fire, surveys) is some(end) { return :ended(end) }
   hot = last_heat(fire)
   if now - hot <= fresh_period { return :burning }

@@ -72,6 +72,12 @@ fn lock(folder: Path) -> io.Lock {
 }
 
 fn load(folder: Path) -> Record {
+  // It only starts afresh if there's no file, so one that can't be read is never saved over.
+  claim if succeeds {
+    (any io.read(_, _) returned contents { record_file.decode(contents) == result })
+      or io.read failed io.Error { reason: :missing, .. }
+  }
+
   contents = io.read("{folder}/record") catch e {
     if e.reason is :missing { return Record.new() }
     fail Failure.bad_record("can't read the record: {e}")

@@ -25,6 +25,12 @@ pub fn Picture.new(take saved: Record, take station: District, now: Moment) -> P
   // A fire is only shown as quiet or ended by passes that still stand in the record.
   claim every fire in result.fires { is_borne_out(fire, result.saved.passes) }
 
+  // Its status is what the evidence gives, with each pass's detections counted from the record.
+  claim result.surveys == result.saved.surveys()
+  claim every fire in result.fires {
+    not fire.cells.is_empty() and fire.status == evidence.status(fire.cells, result.surveys, now)
+  }
+
   // Every detection of a fire is shown, under the name that its own leads to and no other.
   claim every detection, place in result.saved.book.places {
     if place is :fire(number) {
@@ -46,6 +52,10 @@ pub fn Picture.new(take saved: Record, take station: District, now: Moment) -> P
   by_fire = saved.book.detections_by_fire()
   for number, cells in by_fire {
     invariant every fire in fires { is_borne_out(fire, saved.passes) }
+    invariant every fire in fires {
+      not fire.cells.is_empty() and fire.status == evidence.status(fire.cells, surveys, now)
+    }
+
     invariant every fire in fires { fire.number < number and fire.cells == by_fire[fire.number] }
     invariant every done in 0..number {
       by_fire[done].is_empty() or any fire in fires { fire.number == done }

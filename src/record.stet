@@ -159,5 +159,8 @@ pub fn Record.surveys(self) -> List<Survey> {
     any survey in result { survey.pass == pass }
   }
 
+  // Each is counted from the detections that the record has.
+  claim every survey in result { survey.is_counted_from(Set.of(@book.places.keys()).keys()) }
+
   satellite.surveys(@passes.standing.values(), @book.places.keys())
 }
