@@ -10,6 +10,22 @@
 - **What if even a pass's time can't be read?** It might be a correction, but nothing says of which
   pass, so none is withdrawn, and the report says INCOMPLETE for a day. Withdrawing them all would
   reopen every fire that has ever ended.
+- **Should a passing doubt merge two fires for good?** If a pass that ended a fire stops counting,
+  even for one update, that fire merges with any later one in its place, and its old ground swells
+  the later one's extent. Widening the area does it if the reading then breaks off, and so can a
+  correction whose detections are late. The alternative is to keep them apart until the doubt is
+  settled, which bends rule 4 below. For now, copy data/record before widening the area, and if an
+  update merges old fires, put the copy back and try again before anyone uses the new names.
+- **Can a fire end beside an industrial site, or at the area's edge?** Here it can, with a warning,
+  even if it has burned on into the site or over the edge, and 3 days later it leaves the report.
+  The alternative is that it never ends, and stays in the report for good.
+- **What becomes of fires on ground that's no longer watched?** One that hadn't ended stays in the
+  report for good. So does one that had, if the service lists other clouds for the narrower area.
+  The alternative is to list them apart, as no longer watched.
+- **Should a village outside the area be refused?** Here it's accepted without a warning, though no
+  fire beside it can be seen.
+- **Should a pass that's ahead of the clock be kept for later?** Here it's dropped, so a clock that's
+  hours slow loses the latest passes. Their heat is still filed, but fires take longer to end.
 - **Should the report be in Spanish?** It's in English, like the spec.
 
 ## Rules that must always hold

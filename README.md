@@ -29,7 +29,8 @@ set FINE_URL and COARSE_URL, and write a district.json like [the demo's](demo/di
 | ENDED | Two quiet passes since its last heat are at least 24 hours apart |
 
 A *quiet* pass covered the whole fire and 1 km around it, with no cloud in the way, and all of its
-detections have arrived. If the 375 m service ever saw the fire, only its passes can be quiet.
+detections have arrived. If the 375 m service ever saw the fire, only its passes can be quiet. Heat
+at an industrial site or outside the area doesn't keep a pass from being quiet.
 
 It exits with 1 if a service couldn't be read to the end, though it still saves what came and prints
 the report. 2 is a bad setting, district file or name, 3 a record that can't be read or saved, and 4
@@ -41,7 +42,8 @@ lost output.
 
 Each returns `{"items": [...], "next": "CURSOR", "more": true}`, in the order that the items were
 published. `after` is empty at first. The last page has `"more": false`, and its `next` is where the
-next run starts. Status 410 means that a cursor has expired.
+next run starts. Status 410 means that a cursor has expired. A page has to be valid JSON, with no
+NaN, and at most 16 MiB. Its feed stops there, and the report says so, until it is.
 
     {"time": "2027-02-20T05:10:00Z", "hot_cells": 1, "swath": OUTLINE, "clouds": [OUTLINE, ...]}
     {"time": "2027-02-20T05:10:00Z", "lat": -37.0012, "lon": -72.9934}
@@ -55,7 +57,9 @@ pass's time.
 Proved, for every input on which the program doesn't panic:
 - **Endings.** A fire is called ended only after two quiet passes a day apart, and quiet only after
   one, however much time goes by. A detection counts once toward its own pass's total, and toward no
-  other's. Whether an outline covers a patch of ground, and the size of that patch, are only tested.
+  other's. Until it has ended, a fire that was hot in the last 24 hours is called burning. No heat
+  from a pass in the record is set aside for its date, even if the clock goes back. Whether an
+  outline covers a patch of ground, and the size of that patch, are only tested.
 - **Corrections.** Those passes are the ones that stand in the record, once each. When a feed is read
   to its end, each of its passes stands as it was last sent, or not at all if that was unreadable. A
   feed that breaks off replaces no known pass, and leaves none standing for which it sent another
@@ -66,12 +70,14 @@ Proved, for every input on which the program doesn't panic:
   tested.
 - **Names.** An update never saves a record that drops a detection or a name, takes a detection out
   of its fire, or parts fires that have merged. When two fires merge, both names lead to one fire,
-  and the detections of both are listed under it and no other.
+  and the detections of both are listed under it and no other. It only starts a new record if there's
+  no file. That two updates take turns, and that `show` finds and prints the fire, are only tested.
 - **Joining.** Once heat is filed, nearby detections are in two fires only if every cell of one fire
   had been seen cold twice, a day apart, before the other's detection. That "nearby" means 1 km, and
   that far heat or heat after an ending starts a new fire, are only tested.
 - **Warnings.** The report says INCOMPLETE whenever the record shows one of the gaps that NOTES.md
-  lists. That a failed call or an unusable item is noticed in the first place is only tested.
+  lists. That a failed call or an unusable item is noticed in the first place, and which ground
+  counts as seen again, are only tested.
 - **Villages.** A village's distance is that of the fire's nearest cell. The distance formula and its
   rounding are only tested.
 - **The file.** A record reads back as it was written. Its checksum is checked on every read. That
@@ -81,7 +87,7 @@ Also only tested:
 - The fires and their states after each update of 2,000 made-up stories, against a slow model with
   its own geometry. They have partial cloud, swath edges, coarse passes, missing detections,
   corrections, and items that come several updates late.
-- Extent, growth and the rest of the report's text.
+- Extent, growth and the rest of the report's text, including that it lists every continuing fire.
 - Services that fail or are late, crashes, power cuts and two runs at once, in simulation.
 - Reading a record from the first version, which can't in turn read this version's.
 - A season of 100,000 detections over real sockets, for which an update takes about 5 s and 100 MB.
