@@ -62,11 +62,20 @@ pub fn Picture.new(take saved: Record, take station: District, now: Moment) -> P
     }
 
     if cells.is_empty() { continue }
-    fires.push(Fire { number, cells, status: evidence.status(cells, surveys, now) })
+    found = Fire { number, cells, status: evidence.status(cells, surveys, now) }
+    proof status_is_borne_out(found, surveys, saved.passes, now)
+    fires.push(found)
   }
 
   clock = station.clock()
   Picture { saved, station, now, surveys, fires, clock }
+}
+
+proof fn status_is_borne_out(fire: Fire, surveys: [Survey], log: Logbook, now: Moment) {
+  require not fire.cells.is_empty() and fire.status == evidence.status(fire.cells, surveys, now)
+  require every survey in surveys { log.standing.get(survey.pass.id()) == survey.pass }
+
+  claim is_borne_out(fire, log)
 }
 
 spec fn is_borne_out(fire: Fire, log: Logbook) -> Bool {
