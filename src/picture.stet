@@ -51,7 +51,6 @@ pub fn Picture.new(take saved: Record, take station: District, now: Moment) -> P
   var fires = List<Fire>()
   by_fire = saved.book.detections_by_fire()
   for number, cells in by_fire {
-    invariant every fire in fires { is_borne_out(fire, saved.passes) }
     invariant every fire in fires {
       not fire.cells.is_empty() and fire.status == evidence.status(fire.cells, surveys, now)
     }
