@@ -457,3 +457,49 @@ test "the report has an unusable item on just the mornings when one was publishe
     }
   })
 }
+
+// The scenarios begin at hour 225.
+fn ago(hours: Int) -> Int { 225 - hours }
+
+// Publishes a pass with all of its heat, which is given in meters east and north.
+fn publish_whole(hours: Int, spots: [(Int, Int)] = [], clouds: Str = "") {
+  publish_pass(hours, spots.size, clouds)
+  publish_heat(spots.map(((east, north)) => heat(hours, east, north)))
+}
+
+// The mill is at the origin, and is always hot. Heat at 950 m is both on F1's ground and at the
+// mill.
+fn burn_into_the_mill(hot_hours_ago: [Int]) -> Text {
+  write_file("district.json", district_file.replace("-73.22522", "-73").replace("300", "800"))
+  publish_whole(ago(48), [(1125, 0)])
+  for hours in [36, 24, 12, 2] {
+    if hot_hours_ago.has(hours) {
+      publish_whole(ago(hours), [(0, 0), (950, 0)])
+    } else {
+      publish_whole(ago(hours), [(0, 0)])
+    }
+  }
+
+  output("update")
+}
+
+test "a fire doesn't end while heat on its ground is set aside" {
+  with_services(() => {
+    text = burn_into_the_mill([36, 24, 12, 2])
+    expect text.contains("F1: NOT SEEN CLEARLY") and text.contains("Heat        1 detection,")
+    expect text.contains("Since then  4 passes with heat on its ground\n  Extent")
+    expect text.contains("industrial heat at Pulp mill (8)") and not text.contains("No continuing")
+  })
+}
+
+test "other heat at a site lets a fire end, as does heat on its ground after it has ended" {
+  with_services(() => {
+    text = if each(true, false) { burn_into_the_mill([]) } else { burn_into_the_mill([2]) }
+    expect text.contains("F1: ENDED") and text.contains("as of 2027-02-28 18:00")
+    expect text.contains("it's next to Pulp mill")
+  })
+}
+
+test "only the quiet passes after heat on a fire's ground count" {
+  with_services(() => { expect burn_into_the_mill([24]).contains("F1: QUIET") })
+}
