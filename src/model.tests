@@ -11,12 +11,18 @@ pub data Patch { east: Int, north: Int, half_side: Int }
 pub data Flight { hours: Int, service: Service, swath: Patch, clouds: List<Patch>, hot_cells: Size }
 pub type Item = heat(Spot) | pass(Flight) | unreadable(Flight)
 
-pub data Model { fires: List<List<Spot>> = [], flights: List<Flight> = [] }
+pub data Model { fires: List<List<Spot>> = [], aside: List<Spot> = [], flights: List<Flight> = [] }
 
-pub fn Model.update(edit self, items: [Item]) {
+// The mill is at the origin. No cell's edge is within 50 m of its own.
+pub const mill_radius = 880
+
+// Once the mill is listed, it stays listed.
+pub fn Model.update(edit self, items: [Item], has_mill: Bool) {
   for item in items {
     match item {
-      :heat(spot) => if not @fires.any(fire => fire.has(spot)) { @fires.push([spot]) }
+      :heat(spot) => if not @all_heat().has(spot) {
+        if has_mill and spot.is_at_the_mill() { @aside.push(spot) } else { @fires.push([spot]) }
+      }
       :pass(flight) | :unreadable(flight) => {
         @flights.retain(each => (each.hours, each.service) != (flight.hours, flight.service))
         if item is :pass(_) { @flights.push(flight) }
@@ -30,31 +36,63 @@ pub fn Model.update(edit self, items: [Item]) {
   }
 }
 
+fn Model.all_heat(self) -> List<Spot> { @fires.flat_map(fire => copy fire) + @aside }
+
+fn Spot.is_at_the_mill(self) -> Bool {
+  east = max(@east.abs() - @ground().half_side, 0)
+  north = max(@north.abs() - @ground().half_side, 0)
+  east * east + north * north <= mill_radius * mill_radius
+}
+
+// Returns the two that met first.
 fn Model.two_that_meet(self) -> (Int, Int)? {
-  ends = @fires.map(fire => @end_of(fire))
-  for second, b in @fires {
-    for first, a in @fires[..second] {
-      if takes_in(a, ends[first], b) or takes_in(b, ends[second], a) { return (first, second) }
+  var meetings = List<(Int, Int, Int)>()
+  for first, a in @fires {
+    end = @end_of(a)
+    for second, b in @fires {
+      if first == second { continue }
+      for spot in taken_in(a, end, b) {
+        meetings.push((spot.hours, min(first, second), max(first, second)))
+      }
     }
   }
 
-  none
+  (_, first, second) = try meetings.min()
+  (first, second)
 }
 
-// Whether any of `heat` was next to where the fire had been by then, and no later than its end.
-fn takes_in(fire: [Spot], end: Int?, heat: [Spot]) -> Bool {
-  heat.any(spot => {
+// The `heat` that was next to where the fire had been by then, and no later than its end.
+fn taken_in(fire: [Spot], end: Int?, heat: [Spot]) -> List<Spot> {
+  heat.filter(spot => {
     spot.hours <= (end else spot.hours)
       and fire.any(cell => cell.hours <= spot.hours and gap(cell.ground(), spot.ground()) <= 1000)
   })
 }
 
 pub fn Model.end_of(self, fire: [Spot]) -> Int? {
-  quiet = @quiet_hours(fire)
-  quiet.filter(second => quiet.any(first => second - first >= 24)).min()
+  (clear, hot) = (@clear_hours(fire), @hot_hours(fire))
+  clear
+    .filter(second => {
+      clear.any(first => second - first >= 24 and not hot.any(each => first <= each <= second))
+    })
+    .min()
 }
 
-pub fn Model.quiet_hours(self, fire: [Spot]) -> List<Int> {
+pub fn Model.is_quiet(self, fire: [Spot]) -> Bool {
+  @clear_hours(fire).any(clear => @hot_hours(fire).all(hot => hot < clear))
+}
+
+// When there was heat on the fire's ground, wherever that heat was put.
+pub fn Model.hot_hours(self, fire: [Spot]) -> List<Int> {
+  @all_heat()
+    .filter(spot => spot.service == :fine or fire.all(cell => cell.service == :coarse))
+    .filter(spot => {
+      fire.any(cell => between_centers(cell.ground(), spot.ground()) <= cell.ground().half_side)
+    })
+    .map(spot => spot.hours)
+}
+
+pub fn Model.clear_hours(self, fire: [Spot]) -> List<Int> {
   @flights_after(fire)
     .filter(flight => @faults(flight, fire).is_empty())
     .map(flight => flight.hours)
@@ -68,10 +106,7 @@ pub type Fault = cloud | swath_edge | coarse | missing_heat
 
 // Every reason that a pass doesn't show this fire to be cold.
 pub fn Model.faults(self, flight: Flight, fire: [Spot]) -> List<Fault> {
-  arrived = @fires.sum(each => {
-    each.count(spot => spot.hours == flight.hours and spot.service == flight.service)
-  })
-
+  arrived = @all_heat().count(spot => spot.hours == flight.hours and spot.service == flight.service)
   Fault.all.filter(fault => match fault {
     :cloud => fire.any(cell => flight.clouds.any(cloud => gap(cell.ground(), cloud) <= 1000))
     :swath_edge => fire.any(cell => margin(cell.ground(), flight.swath) <= 1000)
@@ -98,15 +133,19 @@ fn between_centers(a: Patch, b: Patch) -> Int {
 const step = 480
 const updates = 6
 
+pub type Plot =
+  | plain
+  | mill  // A place at the mill keeps flaring up, and the mill is only listed after a while.
+
 // Returns what each update brings, over six days. Any item may be late, come twice or never come,
 // and a pass may be sent again with another view, or unreadably.
-pub fn story(seed: Int) -> List<List<Item>> {
+pub fn story(seed: Int, plot: Plot) -> List<List<Item>> {
   var rng = random.new(seed), batches = List.filled(updates, List<Item>())
   (heat_chance, pass_lag) = (0.1 + 0.4 * rng.float(), rng.below(3))
   for half_day in 0..12 {
     for service in Service.all {
       hours = 12 * half_day + if service == :coarse { rng.below(2) } else { 0 }
-      for item in items_of_pass(edit rng, hours, service, heat_chance) {
+      for item in items_of_pass(edit rng, hours, service, heat_chance, plot) {
         earliest = half_day / 4 + if item is :heat(_) { 0 } else { pass_lag }
         for _ in 0..if rng.chance(0.1) { 2 } else { 1 } {
           due = earliest + if rng.chance(0.4) { rng.below(5) } else { 0 }
@@ -125,8 +164,13 @@ fn items_of_pass(
   hours: Int,
   service: Service,
   heat_chance: F64,
+  plot: Plot,
 ) -> List<Item> {
   var items = List<Item>()
+  if plot == :mill and rng.chance(0.2) {
+    items.push(:heat(Spot { hours, service, east: on_grid(edit rng, 1), north: 0 }))
+  }
+
   while rng.chance(heat_chance) {
     items.push_unique(:heat(Spot {
       hours,

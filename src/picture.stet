@@ -4,7 +4,7 @@ import zone
 import ./district { District }
 import ./evidence { Look, Status }
 import ./geo { Point, degrees }
-import ./ledger
+import ./ledger { Ledger }
 import ./logbook { Logbook }
 import ./record { Record }
 import ./satellite { Detection, Pass, Survey }
@@ -24,6 +24,9 @@ pub type Picture {
 pub fn Picture.new(take saved: Record, take station: District, now: Moment) -> Picture {
   // A fire is only shown as quiet or ended by passes that still stand in the record.
   claim every fire in result.fires { is_borne_out(fire, result.saved.passes) }
+
+  // Nor by a pass that saw its own ground hot, wherever that heat was put.
+  claim every fire in result.fires { had_cold_ground(fire, result.saved.book) }
 
   // Its status is what the evidence gives, with each pass's detections counted from the record.
   claim result.surveys == result.saved.surveys()
@@ -87,6 +90,18 @@ spec fn is_borne_out(fire: Fire, log: Logbook) -> Bool {
       and any _, first in log.standing {
         end - first.time >= 24h and is_later_and_cloudless(first, fire.cells)
       }
+  }
+}
+
+// There was no heat on an ended fire's ground in the day up to its end. Heat that's dated in the
+// future doesn't count, and nor does that of a coarser service than has seen the fire.
+spec fn had_cold_ground(fire: Fire, book: Ledger) -> Bool {
+  :ended(end) = fire.status else return true
+  every spot, place in book.places {
+    if 0s <= end - spot.time <= 24h and any cell in fire.cells { cell.cell().has(spot.center) } {
+      place == :aside(:in_the_future)
+        or any cell in fire.cells { cell.service.cell_meters < spot.service.cell_meters }
+    }
   }
 }
 

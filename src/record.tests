@@ -1,5 +1,6 @@
+import ./district { Site }
 import ./evidence { Status }
-import ./model { Fault, Flight, Item, Model, Spot }
+import ./model { Fault, Flight, Item, Model, Plot, Spot }
 import ./picture { Picture }
 import ./samples {
   clear_pass, cloudy_pass, deliver, heat, hour, sample_district, square, watched_area,
@@ -64,17 +65,24 @@ const last_hour = 144
 fn status_in(expected: Model, fire: [Spot]) -> Status {
   if expected.end_of(fire) is some(end) { return :ended(hour(end)) }
   if fire.any(cell => cell.hours >= last_hour - 24) { return :burning }
-  if expected.quiet_hours(fire).is_empty() { :unseen } else { :quiet }
+  if expected.is_quiet(fire) { :quiet } else { :unseen }
 }
 
-fn check_story(seed: Int) {
+fn district_with(mill: Bool) -> District {
+  site = Site { name: "Mill", lat: -37.0, lon: -73.0, radius_m: F64(model.mill_radius) }
+  District { ..sample_district(), industrial_sites: if mill { [site] } else { [] } }
+}
+
+fn check_story(seed: Int, plot: Plot) {
   var saved = Record.new(), expected = Model {}
-  station = sample_district()
-  for at, items in model.story(seed) {
+  for at, items in model.story(seed, plot) {
+    has_mill = plot == :mill and at > seed.floor_mod(2)
+    station = district_with(has_mill)
+
     // The area that's asked about keeps changing, far from the heat, which should change nothing.
     area = Bounds { ..watched_area(), east: -72_500_000 + at % 3 }
     saved.take_in(as_deliveries(items, area), station, hour(last_hour))
-    expected.update(items)
+    expected.update(items, has_mill)
 
     fires = Picture(saved, station, hour(last_hour)).fires
     expect fires.size == expected.fires.size
@@ -87,18 +95,18 @@ fn check_story(seed: Int) {
 }
 
 test "after each update, the fires and their states match a slow model's" {
-  check_story(each(0..2000))
+  check_story(each(0..2000), each(Plot.all))
 }
 
-test "so do those of any other story" (seed: Int) { check_story(seed) }
+test "so do those of any other story" (seed: Int, plot: Plot) { check_story(seed, plot) }
 
 test "the model's stories have each kind of pass that says nothing, and fires that reopen" {
   var deciding = Set<Fault>(), reopened = 0
   for seed in 0..20 {
     var expected = Model {}
-    for items in model.story(seed) {
+    for items in model.story(seed, :plain) {
       ended = expected.fires.filter(fire => expected.end_of(fire) is not none)
-      expected.update(items)
+      expected.update(items, has_mill: false)
       for fire in expected.fires {
         if expected.end_of(fire) is none { reopened += ended.count(each => fire.has(each[0])) }
         for flight in expected.flights_after(fire) {
