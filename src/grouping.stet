@@ -7,9 +7,7 @@ part proofs/grouping
 import ./evidence { was_out_before }
 import ./geo { Bounds }
 import ./satellite { Detection, Survey, is_oldest_first }
-
-// The side of a square in the index of detections by place: 0.02°, or about 2 km.
-const tile_units = 20_000
+import ./tile { Tile, is_under, shared_tile, tiles_under }
 
 // `fire` is the fire that an earlier update put it in. Members of one fire stay together.
 pub data Member { detection: Detection, fire: Size? = none }
@@ -97,30 +95,7 @@ fn oldest_first(members: [Member]) -> List<Size> {
   order
 }
 
-data Tile { row: Int, column: Int }
 data Indexed { at: Size, reach: Bounds }
-
-fn tiles_under(bounds: Bounds) -> List<Tile> {
-  claim every tile: Tile {
-    if is_under(tile, bounds) { result.has(tile) }
-  }
-
-  var tiles = List<Tile>()
-  for row in bounds.south.floor_div(tile_units)..bounds.north.floor_div(tile_units) + 1 {
-    for column in bounds.west.floor_div(tile_units)..bounds.east.floor_div(tile_units) + 1 {
-      invariant every tile: Tile {
-        if is_under(tile, bounds)
-            and (tile.row < row or (tile.row == row and tile.column < column)) {
-          tiles.has(tile)
-        }
-      }
-
-      tiles.push(Tile { row, column })
-    }
-  }
-
-  tiles
-}
 
 // A member's label is the position of its group.
 type Replay { labels: List<Size>, groups: List<Group> }

@@ -63,19 +63,6 @@ spec fn Replay.has_settled(
   @are_together(earlier, later) or (@is_over(earlier) and @was_out(earlier, time, surveys))
 }
 
-spec fn is_under(tile: Tile, bounds: Bounds) -> Bool {
-  bounds.south.floor_div(tile_units) <= tile.row <= bounds.north.floor_div(tile_units)
-    and bounds.west.floor_div(tile_units) <= tile.column <= bounds.east.floor_div(tile_units)
-}
-
-// If two rectangles overlap, this is under both.
-spec fn shared_tile(a: Bounds, b: Bounds) -> Tile {
-  Tile {
-    row: max(a.south, b.south).floor_div(tile_units),
-    column: max(a.west, b.west).floor_div(tile_units),
-  }
-}
-
 spec fn is_listed(tiles: Map<Tile, List<Indexed>>, tile: Tile, entry: Indexed) -> Bool {
   tiles.get(tile) is some(entries) and entries.has(entry)
 }
