@@ -16,9 +16,6 @@
   correction whose detections are late. The alternative is to keep them apart until the doubt is
   settled, which bends rule 4 below. For now, copy data/record before widening the area, and if an
   update merges old fires, put the copy back and try again before anyone uses the new names.
-- **Can a fire end beside an industrial site, or at the area's edge?** Here it can, with a warning,
-  even if it has burned on into the site or over the edge, and 3 days later it leaves the report.
-  The alternative is that it never ends, and stays in the report for good.
 - **What becomes of fires on ground that's no longer watched?** One that hadn't ended stays in the
   report for good. So does one that had, if the service lists other clouds for the narrower area.
   The alternative is to list them apart, as no longer watched.
@@ -38,6 +35,7 @@
 5. A service that's down, a crash or a power cut loses nothing, and the report says when its picture
    is incomplete.
 6. A fire is never reported as farther from a village than its nearest hot cell is.
+7. A fire never ends on a pass that saw its own ground hot.
 
 ## Other rules
 - The 1 km between nearby cells is measured north-south and east-west, so it's more on a diagonal.
@@ -56,8 +54,10 @@
 - A detection is set aside if its cell touches an industrial site's circle, if it's outside the area,
   or if it's dated more than an hour ahead of both the clock and the record's latest pass. These are
   screened again at each update, but one that's in a fire stays there.
-- Heat that's set aside doesn't keep a fire from ending. So a fire within 1 km of a site or of the
-  area's edge carries a warning.
+- A fire within 1 km of a site or of the area's edge carries a warning.
+- Heat on a fire's ground counts even if its pass hasn't been reported. "Since then" only counts
+  passes that have been, and lists one with such heat as that, whatever its cloud. A clear pass
+  from before that heat is still listed as clear and quiet.
 - An item that can't be read, or a pass that's dated more than an hour ahead, is set aside for good,
   and its feed carries on. Such a pass withdraws any earlier one with its time, until it's sent again.
   Items with the same text are listed once. One that comes again is a new gap, unless its feed was

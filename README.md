@@ -29,8 +29,13 @@ set FINE_URL and COARSE_URL, and write a district.json like [the demo's](demo/di
 | ENDED | Two quiet passes since its last heat are at least 24 hours apart |
 
 A *quiet* pass covered the whole fire and 1 km around it, with no cloud in the way, and all of its
-detections have arrived. If the 375 m service ever saw the fire, only its passes can be quiet. Heat
-at an industrial site or outside the area doesn't keep a pass from being quiet.
+detections have arrived. If the 375 m service ever saw the fire, only its passes can be quiet.
+
+Heat *on a fire's ground* is a detection that's centered in one of its cells, even one that's set
+aside or in another fire. Its pass isn't quiet, and only the quiet passes after it count. It doesn't
+make the fire BURNING. That leaves out heat from after the fire ended, heat that's set aside as
+future, and 1 km heat if the 375 m service has seen the fire. Any other heat at an industrial site
+or beyond the area's edge still lets a fire end, with a warning, even if the fire has moved there.
 
 It exits with 1 if a service couldn't be read to the end, though it still saves what came and prints
 the report. 2 is a bad setting, district file or name, 3 a record that can't be read or saved, and 4

@@ -1,5 +1,6 @@
 // What the passes say about a fire. A fire is given as its detections, in any order.
-import ./satellite { Detection, Survey, is_oldest_first }
+import ./hot_spots { HotSpots }
+import ./satellite { Detection, PassId, Service, Survey, is_oldest_first }
 
 // A fire has ended once two quiet passes are at least this far apart. One isn't enough, because a
 // fire that dies down at night often picks up again in the afternoon.
@@ -8,27 +9,45 @@ const quiet_period = 24h
 // A fire whose last heat is older than this isn't known to be burning any more.
 const fresh_period = 24h
 
-// What a pass could tell about a fire in which it reported no heat.
+// What fires are judged by.
+pub data History { surveys: List<Survey> = [], spots: HotSpots = HotSpots.of([]) }
+
+// What a pass could tell about a fire that has none of its detections.
 pub table Look | label: Str {
   quiet        | "clear and quiet"
+  hot          | "with heat on its ground"
   cloudy       | "blocked by cloud"
   missed       | "not covering it"
   too_coarse   | "too coarse to tell"
   incomplete   | "still missing detections"
 }
 
+// What each pass since the fire's last heat could tell.
+pub fn later_looks(fire: [Detection], history: History) -> List<Look> {
+  require not fire.is_empty()
+
+  (hot, flare_ups) = (last_heat(fire), passes_with_ground_heat(fire, history.spots))
+  history.surveys.filter_map(survey => {
+    if survey.pass.time <= hot { return none }
+    if flare_ups.has(survey.pass.id()) { some(Look.hot) } else { some(look(survey, fire)) }
+  })
+}
+
 // All of the fire has to be in view at once, along with the ground that it could have moved to.
-pub fn look(survey: Survey, fire: [Detection]) -> Look {
+fn look(survey: Survey, fire: [Detection]) -> Look {
   claim (result == :quiet) == had_a_clear_view(survey, fire)
 
   pass = survey.pass
   if not fire.all(cell => is_in_view(cell, survey)) { return :missed }
   if fire.any(cell => is_under_cloud(cell, survey)) { return :cloudy }
-
-  // A fire that the finer service has seen may be too small for the coarser one.
-  if fire.any(cell => cell.service.cell_meters < pass.service.cell_meters) { return :too_coarse }
+  if is_too_coarse(pass.service, fire) { return :too_coarse }
   if survey.received != pass.hot_cells { return :incomplete }
   :quiet
+}
+
+// A fire that the finer service has seen may be too small for the coarser one.
+fn is_too_coarse(service: Service, fire: [Detection]) -> Bool {
+  fire.any(cell => cell.service.cell_meters < service.cell_meters)
 }
 
 fn is_in_view(cell: Detection, survey: Survey) -> Bool {
@@ -49,6 +68,46 @@ pub fn last_heat(fire: [Detection]) -> Moment {
   var latest = fire[0].time
   for cell in fire { latest = max(latest, cell.time) }
   latest
+}
+
+// The passes since the fire's last heat that had heat on its ground, which was set aside or is in
+// another fire. They needn't have been reported.
+fn passes_with_ground_heat(fire: [Detection], spots: HotSpots) -> Set<PassId> {
+  require not fire.is_empty()
+
+  claim every spot: Detection {
+    if spots.has(spot) and spot.time > last_heat(fire) and is_ground_heat(spot, fire) {
+      result.has(spot.pass_id())
+    }
+  }
+
+  claim every id in result {
+    any spot: Detection {
+      spots.has(spot) and is_ground_heat(spot, fire) and spot.pass_id() == id
+    }
+  }
+
+  hot = last_heat(fire)
+  var found = Set<PassId>()
+  for cell in fire {
+    for spot in spots.on(cell, hot) { found.add(spot.pass_id()) }
+  }
+
+  found.retain(id => not is_too_coarse(id.service, fire))
+  found
+}
+
+// It's centered in one of the fire's cells, and no finer service has seen the fire.
+spec fn is_ground_heat(spot: Detection, fire: [Detection]) -> Bool {
+  any cell in fire { cell.cell().has(spot.center) }
+    and every cell in fire { spot.service.cell_meters <= cell.service.cell_meters }
+}
+
+// There was no heat on the fire's ground at either time, or in between.
+pub spec fn stayed_cold(fire: [Detection], from: Moment, to: Moment, spots: HotSpots) -> Bool {
+  every spot: Detection {
+    if spots.has(spot) and is_ground_heat(spot, fire) { spot.time < from or to < spot.time }
+  }
 }
 
 // None of the pass's detections are outstanding, and it had a sharp enough view of every cell, with
@@ -78,61 +137,61 @@ pub spec fn was_out_before(time: Moment, cell: Detection, surveys: [Survey]) -> 
   }
 }
 
-pub fn had_ended_before(time: Moment, fire: [Detection], surveys: [Survey]) -> Bool {
+pub fn had_ended_before(time: Moment, fire: [Detection], history: History) -> Bool {
   require not fire.is_empty()
-  proved require is_oldest_first(surveys)
+  proved require is_oldest_first(history.surveys)
 
   claim if result {
-    every cell in fire { was_out_before(time, cell, surveys) }
+    every cell in fire { was_out_before(time, cell, history.surveys) }
   }
 
-  hot = last_heat(fire)
+  (hot, surveys) = (last_heat(fire), history.surveys)
   later = surveys[surveys.partition_point(survey => survey.pass.time <= hot)..]
   between = later[..later.partition_point(survey => survey.pass.time < time)]
 
-  ended_at(fire, between) is not none
+  not between.is_empty() and ended_at(fire, between, history.spots) is not none
 }
 
 fn is_quiet_after(hot: Moment, survey: Survey, fire: [Detection]) -> Bool {
   survey.pass.time > hot and look(survey, fire) == :quiet
 }
 
+// Both passes saw the fire cold, a day apart, and its ground stayed cold from one to the other.
+spec fn end_it(first: Survey, second: Survey, fire: [Detection], spots: HotSpots) -> Bool {
+  second.pass.time - first.pass.time >= 24h
+    and saw_it_cold(first, fire)
+    and saw_it_cold(second, fire)
+    and stayed_cold(fire, first.pass.time, second.pass.time, spots)
+}
+
 // Returns the time of the pass that showed the fire to have ended, if one has.
-pub fn ended_at(fire: [Detection], surveys: [Survey]) -> Moment? {
+pub fn ended_at(fire: [Detection], surveys: [Survey], spots: HotSpots) -> Moment? {
   require not fire.is_empty()
 
-  // Only two passes that saw it cold, a day apart, can end a fire.
+  // Only two such passes can end a fire.
   claim if result is some(end) {
-    any second in surveys { second.pass.time == end and saw_it_cold(second, fire) }
-      and any first in surveys { end - first.pass.time >= 24h and saw_it_cold(first, fire) }
+    any second in surveys {
+      second.pass.time == end and any first in surveys { end_it(first, second, fire, spots) }
+    }
   }
 
   // And any two such passes do, if the surveys are in order.
   claim if result is none and is_oldest_first(surveys) {
     every first in surveys {
-      every second in surveys {
-        not (saw_it_cold(first, fire) and saw_it_cold(second, fire))
-          or second.pass.time - first.pass.time < 24h
-      }
+      every second in surveys { not end_it(first, second, fire, spots) }
     }
   }
 
-  hot = last_heat(fire)
+  (hot, flare_ups) = (last_heat(fire), passes_with_ground_heat(fire, spots))
   var quiet_since: Moment? = none
   for at, survey in surveys {
     invariant if quiet_since is some(since) {
       any first in surveys[..at] { first.pass.time == since and saw_it_cold(first, fire) }
     }
 
-    invariant every earlier in surveys[..at] {
-      if saw_it_cold(earlier, fire) and is_oldest_first(surveys) {
-        quiet_since is some(since) and 0s <= earlier.pass.time - since < 24h
-      }
-    }
-
     time = survey.pass.time
     if not is_quiet_after(hot, survey, fire) { continue }
-    if quiet_since is some(since) {
+    if quiet_since is some(since) and not flare_ups.any(id => since <= id.time <= time) {
       if time - since >= quiet_period { return time }
     } else {
       quiet_since = time
@@ -149,22 +208,32 @@ pub type Status =
   | quiet   // It has been seen cold, but not for long enough.
   | ended(Moment)
 
-pub fn status(fire: [Detection], surveys: [Survey], now: Moment) -> Status {
+pub fn status(fire: [Detection], history: History, now: Moment) -> Status {
   require not fire.is_empty()
 
   // However much time goes by, it takes a clear view to call a fire quiet or ended.
   claim if result is :quiet | :ended(_) {
-    any survey in surveys { saw_it_cold(survey, fire) }
+    any survey in history.surveys { saw_it_cold(survey, fire) }
   }
 
-  claim if result is :ended(end) { ended_at(fire, surveys) == end }
+  // A quiet fire has had one since the last heat on its ground.
+  claim if result == :quiet {
+    any survey in history.surveys {
+      saw_it_cold(survey, fire) and every spot: Detection {
+        if history.spots.has(spot) and is_ground_heat(spot, fire) { spot.time < survey.pass.time }
+      }
+    }
+  }
+
+  claim if result is :ended(end) { ended_at(fire, history.surveys, history.spots) == end }
 
   // And a fire that hasn't ended is burning if, and only if, it was hot in the last day.
-  claim (result is :ended(_)) == (ended_at(fire, surveys) is not none)
+  claim (result is :ended(_)) == (ended_at(fire, history.surveys, history.spots) is not none)
   claim result is :ended(_) or (result == :burning) == any cell in fire { now - cell.time <= 24h }
 
-  if ended_at(fire, surveys) is some(end) { return :ended(end) }
-  hot = last_heat(fire)
+  if ended_at(fire, history.surveys, history.spots) is some(end) { return :ended(end) }
+  var hot = last_heat(fire)
   if now - hot <= fresh_period { return :burning }
-  if surveys.any(survey => is_quiet_after(hot, survey, fire)) { :quiet } else { :unseen }
+  for id in passes_with_ground_heat(fire, history.spots) { hot = max(hot, id.time) }
+  if history.surveys.any(survey => is_quiet_after(hot, survey, fire)) { :quiet } else { :unseen }
 }

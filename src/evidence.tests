@@ -1,4 +1,4 @@
-import ./samples { clear_pass, cloudy_pass, complete, heat, hour, square }
+import ./samples { clear_pass, cloudy_pass, complete, heat, history_of, hour, square }
 import ./satellite { Pass }
 
 fn look_at(pass: Pass, fire: [Detection]) -> Look { look(Survey { pass, received: 0 }, fire) }
@@ -28,15 +28,32 @@ test "a pass says nothing until just as many detections have come as it announce
 
 test "a fire ends at the first quiet pass that's a day after another" {
   passes = complete([clear_pass(0), clear_pass(10), clear_pass(33), clear_pass(34), clear_pass(50)])
-  expect ended_at([heat(0, 0)], passes[..3]) is none
-  expect ended_at([heat(0, 0)], passes) == hour(34)
-  expect ended_at([heat(11, 0), heat(0, 0)], passes) is none
+  no_spots = HotSpots.of([])
+  expect ended_at([heat(0, 0)], passes[..3], no_spots) is none
+  expect ended_at([heat(0, 0)], passes, no_spots) == hour(34)
+  expect ended_at([heat(11, 0), heat(0, 0)], passes, no_spots) is none
 }
 
 test "years of cloud, or of no passes, leave a fire unseen" {
   fire = [heat(0, 0)]
-  expect status(fire, [], hour(24)) == :burning
-  expect status(fire, [], hour(each(25, 90_000))) == :unseen
-  expect status(fire, complete([cloudy_pass(10), cloudy_pass(80_000)]), hour(90_000)) == :unseen
-  expect status(fire, complete([clear_pass(10), cloudy_pass(80_000)]), hour(90_000)) == :quiet
+  expect status(fire, History {}, hour(24)) == :burning
+  expect status(fire, History {}, hour(each(25, 90_000))) == :unseen
+  expect status(fire, history_of([cloudy_pass(10), cloudy_pass(80_000)]), hour(90_000)) == :unseen
+  expect status(fire, history_of([clear_pass(10), cloudy_pass(80_000)]), hour(90_000)) == :quiet
+}
+
+// The passes are at hours 10, 34 and 40, and it's now hour 60.
+fn status_with(fire: Detection, spot: Detection) -> Status {
+  status([fire], history_of([10, 34, 40].map(hours => clear_pass(hours)), [spot]), hour(60))
+}
+
+test "heat on a fire's ground starts the count again, even if its pass hasn't been reported" {
+  expect status_with(heat(0, 0), heat(each(10, 20, 34), each(0, 180))) == :quiet
+  expect status_with(heat(0, 0), heat(each(9, 35), 0)) == :ended(hour(34))
+  expect status_with(heat(0, 0), heat(20, 200)) == :ended(hour(34))
+}
+
+test "1 km heat is only on the ground of a fire that the 375 m service never saw" {
+  expect status_with(heat(0, 0), heat(34, 0, 0, :coarse)) == :ended(hour(34))
+  expect status_with(heat(0, 0, 0, :coarse), heat(34, 450, 0, each(:coarse, :fine))) == :quiet
 }

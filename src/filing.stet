@@ -1,7 +1,8 @@
 // Gives each detection its place in the ledger.
 import ./district { District }
-import ./evidence
+import ./evidence { History }
 import ./grouping { Member }
+import ./hot_spots { HotSpots }
 import ./ledger { Ledger }
 import ./satellite { Detection, Pass, Survey }
 
@@ -45,7 +46,8 @@ pub fn file(
 
   // Older fires get lower numbers.
   unplaced.sort_by(detection => detection.time)
-  join_fires(edit book, unplaced, satellite.surveys(passes, all), now)
+  spots = HotSpots.of(book.known_spots() + unplaced)
+  join_fires(edit book, unplaced, History { surveys: satellite.surveys(passes, all), spots }, now)
 }
 
 fn known_heat(book: Ledger, arrived: [Detection]) -> List<Detection> {
@@ -71,8 +73,8 @@ spec fn went_out_first(a: Detection, b: Detection, book: Ledger, surveys: [Surve
   }
 }
 
-fn join_fires(edit book: Ledger, unplaced: [Detection], surveys: [Survey], now: Moment) {
-  proved require satellite.is_oldest_first(surveys)
+fn join_fires(edit book: Ledger, unplaced: [Detection], history: History, now: Moment) {
+  proved require satellite.is_oldest_first(history.surveys)
 
   claim every detection in unplaced { book.is_in_a_fire(detection) }
   claim ledger.continues(old book, book)
@@ -80,10 +82,10 @@ fn join_fires(edit book: Ledger, unplaced: [Detection], surveys: [Survey], now: 
     if place is :aside(_) { (old book).places.get(detection) == place }
   }
 
-  claim joins_nearby_heat(book, surveys)
+  claim joins_nearby_heat(book, history.surveys)
 
   members = members_of(book, unplaced)
-  labels = grouping.label(members, surveys)
+  labels = grouping.label(members, history)
 
   // A detection that's listed twice is near itself, and can't have gone out before itself.
   prove every a, first in members {
@@ -95,8 +97,8 @@ fn join_fires(edit book: Ledger, unplaced: [Detection], surveys: [Survey], now: 
   follow_labels(edit book, members, labels, now)
   prove every a, first in members {
     every b, second in members {
-      if grouping.went_out_first(a, b, members, labels, surveys) {
-        went_out_first(first.detection, second.detection, book, surveys)
+      if grouping.went_out_first(a, b, members, labels, history) {
+        went_out_first(first.detection, second.detection, book, history.surveys)
       }
     }
   }

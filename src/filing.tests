@@ -93,3 +93,10 @@ test "late heat beside a burning fire joins it, though late passes saw a lull be
   book.update([heat(48, -1300)], [clear_pass(12), clear_pass(36)])
   expect book.fire_sizes() == [3]
 }
+
+test "heat beside a fire joins it if set-aside heat on its ground kept it from ending" {
+  passes = [clear_pass(12), Pass { ..clear_pass(36), hot_cells: 1 }]
+  var book = Ledger.new()
+  book.update([heat(0, -19_450), heat(36, -19_600), heat(48, -19_000)], passes)
+  expect book.fire_sizes() == [2]
+}

@@ -16,9 +16,11 @@ pub spec fn is_complete(seen: Picture, service: Service) -> Bool {
   contact.problem is none
     and now - contact.time <= 24h
     and contact.area.contains(seen.station.bounds())
-    and any each in seen.surveys { each.pass.service == service and now - each.pass.time <= 24h }
+    and any each in seen.history.surveys {
+      each.pass.service == service and now - each.pass.time <= 24h
+    }
     and every item, came in saved.rejected { item.service != service or now - came > 24h }
-    and every each in seen.surveys {
+    and every each in seen.history.surveys {
       if each.pass.service == service and still_matters(seen, each.pass.id()) {
         each.received == each.pass.hot_cells
       }
@@ -32,7 +34,8 @@ pub spec fn is_complete(seen: Picture, service: Service) -> Bool {
 // A fire that this pass found could still be burning unreported, because the pass is today's, or
 // some of the area hasn't been seen since.
 spec fn still_matters(seen: Picture, id: PassId) -> Bool {
-  since = coverage.all_seen_since(seen.surveys, seen.station.bounds(), id.service) else return true
+  since = coverage.all_seen_since(seen.history.surveys, seen.station.bounds(), id.service)
+    else return true
   seen.now - id.time <= 24h or since <= id.time
 }
 
@@ -75,17 +78,18 @@ fn warnings(seen: Picture, service: Service) -> List<Text> {
     found.push("has sent {items} in the last 24 hours")
   }
 
-  today =
-    seen.surveys.filter(each => each.pass.service == service and is_recent(each.pass.time, now))
+  today = seen.history.surveys.filter(
+    each => each.pass.service == service and is_recent(each.pass.time, now)
+  )
   if today.is_empty() { found.push("has reported no pass in the last 24 hours") }
 
-  since = coverage.all_seen_since(seen.surveys, seen.station.bounds(), service)
+  since = coverage.all_seen_since(seen.history.surveys, seen.station.bounds(), service)
   if latest_missing_pass(seen, service, since) is some(time) {
     found.push("hasn't said what its pass of {seen.local(time)} could see")
   }
 
   // Of the earlier passes only the latest is named, as a long outage leaves hundreds.
-  earlier = seen.surveys.last_where(each => {
+  earlier = seen.history.surveys.last_where(each => {
     each.pass.service == service
       and not is_recent(each.pass.time, now)
       and not is_outdated(each.pass.time, since)
@@ -112,7 +116,8 @@ fn is_outdated(time: Moment, all_seen_since: Moment?) -> Bool {
 
 // Looks for a pass that's only known from its detections, or from a word that's held.
 fn latest_missing_pass(seen: Picture, service: Service, since: Moment?) -> Moment? {
-  proved require since == coverage.all_seen_since(seen.surveys, seen.station.bounds(), service)
+  proved require since
+    == coverage.all_seen_since(seen.history.surveys, seen.station.bounds(), service)
 
   claim (result is none)
     == (every detection, _ in seen.saved.book.places {

@@ -4,17 +4,17 @@
 // of cloud end a fire.
 part proofs/grouping
 
-import ./evidence { was_out_before }
+import ./evidence { History, was_out_before }
 import ./geo { Bounds }
-import ./satellite { Detection, Survey, is_oldest_first }
+import ./satellite { Detection, is_oldest_first }
 import ./tile { Tile, is_under, shared_tile, tiles_under }
 
 // `fire` is the fire that an earlier update put it in. Members of one fire stay together.
 pub data Member { detection: Detection, fire: Size? = none }
 
 // Returns a label for each member, which is the same for two members if they're the same fire.
-pub fn label(members: [Member], surveys: [Survey]) -> List<Size> {
-  proved require is_oldest_first(surveys)
+pub fn label(members: [Member], history: History) -> List<Size> {
+  proved require is_oldest_first(history.surveys)
 
   claim result.size == members.size and keeps_fires_whole(members, result)
 
@@ -22,8 +22,8 @@ pub fn label(members: [Member], surveys: [Survey]) -> List<Size> {
   claim every a in 0..members.size {
     every b in 0..members.size {
       if are_nearby(members[a].detection, members[b].detection) and result[a] != result[b] {
-        went_out_first(a, b, members, result, surveys)
-          or went_out_first(b, a, members, result, surveys)
+        went_out_first(a, b, members, result, history)
+          or went_out_first(b, a, members, result, history)
       }
     }
   }
@@ -33,7 +33,7 @@ pub fn label(members: [Member], surveys: [Survey]) -> List<Size> {
   for done, at in order {
     invariant replay.has_cells_of(members)
     invariant every later in done..order.size {
-      replay.ends_are_true_at(members[order[later]].detection.time, surveys)
+      replay.ends_are_true_at(members[order[later]].detection.time, history)
     }
 
     invariant every i in 0..done {
@@ -43,12 +43,12 @@ pub fn label(members: [Member], surveys: [Survey]) -> List<Size> {
     invariant every j in 0..done {
       every i in 0..j {
         if are_nearby(members[order[i]].detection, members[order[j]].detection) {
-          replay.has_settled(order[i], order[j], members[order[j]].detection.time, surveys)
+          replay.has_settled(order[i], order[j], members[order[j]].detection.time, history)
         }
       }
     }
 
-    replay.add(edit tiles, at, members[at].detection, surveys)
+    replay.add(edit tiles, at, members[at].detection, history)
   }
 
   replay.labels
@@ -69,14 +69,14 @@ pub spec fn went_out_first(
   b: Int,
   members: [Member],
   labels: [Size],
-  surveys: [Survey],
+  history: History,
 ) -> Bool {
   labels.size == members.size
     and 0 <= a < labels.size
     and 0 <= b < labels.size
     and every at, member in members {
       if labels[at] == labels[a] {
-        was_out_before(members[b].detection.time, member.detection, surveys)
+        was_out_before(members[b].detection.time, member.detection, history.surveys)
       }
     }
 }
@@ -148,34 +148,34 @@ fn Replay.add(
   edit tiles: Map<Tile, List<Indexed>>,
   at: Size,
   detection: Detection,
-  surveys: [Survey],
+  history: History,
 ) {
-  proved require @is_ready_for(at, detection, surveys)
+  proved require @is_ready_for(at, detection, history)
 
-  claim @follows(old self) and @is_ready_for(at, detection, surveys)
+  claim @follows(old self) and @is_ready_for(at, detection, history)
   claim is_indexed(tiles, at, detection.reach()) and keeps_entries(old tiles, tiles)
   claim every other: Indexed {
     if is_indexed(old tiles, other.at, other.reach) and other.reach.overlaps(detection.reach()) {
-      @has_settled(other.at, at, detection.time, surveys)
+      @has_settled(other.at, at, detection.time, history)
     }
   }
 
   reach = detection.reach()
   under = tiles_under(reach)
   for done, tile in under {
-    invariant @follows(old self) and @is_ready_for(at, detection, surveys)
+    invariant @follows(old self) and @is_ready_for(at, detection, history)
     invariant keeps_entries(old tiles, tiles)
     invariant every each in under[..done] { is_listed(tiles, each, Indexed { at, reach }) }
     invariant every each in under[..done] {
       every other: Indexed {
         if is_listed(old tiles, each, other) and other.reach.overlaps(reach) {
-          @has_settled(other.at, at, detection.time, surveys)
+          @has_settled(other.at, at, detection.time, history)
         }
       }
     }
 
     edit neighbors = tiles.get_or_insert(tile, [])
-    @meet(neighbors, Indexed { at, reach }, detection, surveys)
+    @meet(neighbors, Indexed { at, reach }, detection, history)
     neighbors.push(Indexed { at, reach })
   }
 
@@ -192,36 +192,36 @@ fn Replay.meet(
   neighbors: [Indexed],
   hot: Indexed,
   detection: Detection,
-  surveys: [Survey],
+  history: History,
 ) {
-  proved require @is_ready_for(hot.at, detection, surveys)
+  proved require @is_ready_for(hot.at, detection, history)
 
-  claim @follows(old self) and @is_ready_for(hot.at, detection, surveys)
+  claim @follows(old self) and @is_ready_for(hot.at, detection, history)
   claim every other in neighbors {
-    if other.reach.overlaps(hot.reach) { @has_settled(other.at, hot.at, detection.time, surveys) }
+    if other.reach.overlaps(hot.reach) { @has_settled(other.at, hot.at, detection.time, history) }
   }
 
   for other in neighbors {
-    invariant @follows(old self) and @is_ready_for(hot.at, detection, surveys)
+    invariant @follows(old self) and @is_ready_for(hot.at, detection, history)
 
     if other.reach.overlaps(hot.reach)
         and @labels[other.at] != @labels[hot.at]
-        and not @had_ended(other.at, detection.time, surveys) {
+        and not @had_ended(other.at, detection.time, history) {
       @join(hot.at, other.at, detection.time)
     }
   }
 }
 
 // Whether this member's group had ended before `time`, which never goes back from call to call.
-fn Replay.had_ended(edit self, member: Size, time: Moment, surveys: [Survey]) -> Bool {
-  proved require is_oldest_first(surveys) and @ends_are_true_at(time, surveys)
+fn Replay.had_ended(edit self, member: Size, time: Moment, history: History) -> Bool {
+  proved require is_oldest_first(history.surveys) and @ends_are_true_at(time, history)
 
   claim result == @is_over(member)
-  claim @follows(old self) and @ends_are_true_at(time, surveys)
+  claim @follows(old self) and @ends_are_true_at(time, history)
 
   edit group = @groups[@labels[member]]
   if group.state != :ended and group.state != :going_at(time) {
-    has_ended = evidence.had_ended_before(time, group.cells, surveys)
+    has_ended = evidence.had_ended_before(time, group.cells, history)
     group.state = if has_ended { :ended } else { :going_at(time) }
   }
 

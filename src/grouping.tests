@@ -1,4 +1,4 @@
-import ./samples { clear_pass, cloudy_pass, complete, heat, hour }
+import ./samples { clear_pass, cloudy_pass, heat, history_of, hour }
 import ./satellite { Pass, Service }
 
 // Renumbers labels in the order that they first appear, so that two labelings can be compared.
@@ -8,7 +8,7 @@ fn renumbered(labels: [Size]) -> List<Int> {
 }
 
 fn groups(detections: [Detection], passes: [Pass] = []) -> List<Int> {
-  renumbered(label(detections.map(detection => Member { detection }), complete(passes)))
+  renumbered(label(detections.map(detection => Member { detection }), history_of(passes)))
 }
 
 test "nearby heat from either service is one fire, and far heat is another" {
@@ -41,7 +41,7 @@ test "late passes don't split a fire, and heat beside its older part still joins
     Member { detection: heat(48, 1300), fire: 0 },
     Member { detection: heat(50, -1300) },
   ]
-  expect renumbered(label(members, complete([clear_pass(12), clear_pass(36)]))) == [0, 0, 0]
+  expect renumbered(label(members, history_of([clear_pass(12), clear_pass(36)]))) == [0, 0, 0]
 }
 
 type HalfDay = Int where 0 <= it <= 11
@@ -97,14 +97,14 @@ test "matches a slow model" (spots: List<Spot>, is_cloudy: [Bool; 12]) {
     if not is_cloudy[half_day] { clear_times.push(hour(hours)) }
   }
 
-  expect renumbered(label(members, complete(passes)))
+  expect renumbered(label(members, history_of(passes)))
     == renumbered(slow_labels(members, clear_times))
 }
 
 test "the order of the detections makes no difference" (spots: List<Spot>) {
   detections = spots.map(spot => heat(12 * spot.half_day, 700 * spot.east, 700 * spot.north))
-  surveys = complete(List.filled_by(12, half_day => clear_pass(12 * half_day)))
+  history = history_of(List.filled_by(12, half_day => clear_pass(12 * half_day)))
   members = detections.map(detection => Member { detection })
-  expect renumbered(label(members, surveys))
-    == renumbered(label(members.reversed(), surveys).reversed())
+  expect renumbered(label(members, history))
+    == renumbered(label(members.reversed(), history).reversed())
 }

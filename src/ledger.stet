@@ -124,6 +124,17 @@ pub fn Ledger.detections_by_fire(self) -> List<List<Detection>> {
   fires
 }
 
+// All the heat that can keep a fire from ending, whether it's in a fire or set aside.
+pub fn Ledger.known_spots(self) -> List<Detection> {
+  claim every spot: Detection {
+    result.has(spot) == (@places.has(spot) and @places.get(spot) != :aside(:in_the_future))
+  }
+
+  @places.filter_map((spot, place) => {
+    if place == :aside(:in_the_future) { none } else { some(copy spot) }
+  })
+}
+
 // People count from 1, so fire 0 is F1.
 pub fn name(number: Size) -> Text { "F{number + 1}" }
 

@@ -2,12 +2,12 @@
 import unicode
 import zone
 import ./district { District }
-import ./evidence { Look, Status }
+import ./evidence { History, Look, Status }
 import ./geo { Point, degrees }
 import ./ledger { Ledger }
 import ./logbook { Logbook }
 import ./record { Record }
-import ./satellite { Detection, Pass, Survey }
+import ./satellite { Detection, Pass }
 import ./shape
 
 pub data Fire { number: Size, cells: List<Detection>, status: Status }
@@ -16,7 +16,7 @@ pub type Picture {
   pub readonly saved: Record,
   pub readonly station: District,
   pub readonly now: Moment,
-  pub readonly surveys: List<Survey>,
+  pub readonly history: History,
   pub readonly fires: List<Fire>,  // without those that have merged into another
   clock: zone.Zone,
 }
@@ -29,9 +29,9 @@ pub fn Picture.new(take saved: Record, take station: District, now: Moment) -> P
   claim every fire in result.fires { had_cold_ground(fire, result.saved.book) }
 
   // Its status is what the evidence gives, with each pass's detections counted from the record.
-  claim result.surveys == result.saved.surveys()
+  claim result.history.surveys == result.saved.surveys()
   claim every fire in result.fires {
-    not fire.cells.is_empty() and fire.status == evidence.status(fire.cells, result.surveys, now)
+    not fire.cells.is_empty() and fire.status == evidence.status(fire.cells, result.history, now)
   }
 
   // Every detection of a fire is shown, under the name that its own leads to and no other.
@@ -50,12 +50,12 @@ pub fn Picture.new(take saved: Record, take station: District, now: Moment) -> P
     }
   }
 
-  surveys = saved.surveys()
+  history = saved.history()
   var fires = List<Fire>()
   by_fire = saved.book.detections_by_fire()
   for number, cells in by_fire {
     invariant every fire in fires {
-      not fire.cells.is_empty() and fire.status == evidence.status(fire.cells, surveys, now)
+      not fire.cells.is_empty() and fire.status == evidence.status(fire.cells, history, now)
     }
 
     invariant every fire in fires { fire.number < number and fire.cells == by_fire[fire.number] }
@@ -64,18 +64,18 @@ pub fn Picture.new(take saved: Record, take station: District, now: Moment) -> P
     }
 
     if cells.is_empty() { continue }
-    found = Fire { number, cells, status: evidence.status(cells, surveys, now) }
-    proof status_is_borne_out(found, surveys, saved.passes, now)
+    found = Fire { number, cells, status: evidence.status(cells, history, now) }
+    proof status_is_borne_out(found, history, saved.passes, now)
     fires.push(found)
   }
 
   clock = station.clock()
-  Picture { saved, station, now, surveys, fires, clock }
+  Picture { saved, station, now, history, fires, clock }
 }
 
-proof fn status_is_borne_out(fire: Fire, surveys: [Survey], log: Logbook, now: Moment) {
-  require not fire.cells.is_empty() and fire.status == evidence.status(fire.cells, surveys, now)
-  require every survey in surveys { log.standing.get(survey.pass.id()) == survey.pass }
+proof fn status_is_borne_out(fire: Fire, history: History, log: Logbook, now: Moment) {
+  require not fire.cells.is_empty() and fire.status == evidence.status(fire.cells, history, now)
+  require every survey in history.surveys { log.standing.get(survey.pass.id()) == survey.pass }
 
   claim is_borne_out(fire, log)
 }
@@ -166,11 +166,7 @@ fn Picture.heat(self, fire: Fire) -> Text {
 
 fn Picture.later_passes(self, fire: Fire) -> List<Text> {
   if fire.status is :ended(_) { return [] }
-  hot = evidence.last_heat(fire.cells)
-  looks = @surveys.filter_map(survey => {
-    if survey.pass.time > hot { some(evidence.look(survey, fire.cells)) } else { none }
-  })
-
+  looks = evidence.later_looks(fire.cells, @history)
   if looks.is_empty() { return ["no pass has been reported"] }
 
   var lines = List<Text>()

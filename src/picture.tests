@@ -48,3 +48,14 @@ test "it says where a fire could burn on unreported" {
   expect described(1, [heat(0, 44_000)]).contains("at the edge of the watched area")
   expect not described(1, [heat(0, each(-18_000, 42_000))]).contains("Careful")
 }
+
+test "a pass with heat on a fire's ground is counted as that, whatever else it lacked" {
+  passes = [clear_pass(10), each(cloudy_pass(20), clear_pass(20))]
+  text = described(60, [heat(0, -19_450), heat(20, -19_600)], passes)
+  expect text.starts_with("F1: NOT SEEN CLEARLY") and text.contains("1 pass clear and quiet")
+  expect text.contains("1 pass with heat on its ground\n  Extent")
+}
+
+test "heat on a fire's ground that's dated in the future says nothing of it" {
+  expect described(60, [heat(0, 0), heat(62, 0)], [clear_pass(10)]).starts_with("F1: QUIET")
+}

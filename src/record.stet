@@ -1,9 +1,11 @@
 // All that's kept between runs. It's saved as one file, so a cursor never gets ahead of its data.
 import bytes { Bytes }
 import ./district { District }
+import ./evidence { History }
 import ./feeds { Delivery, Feed, Rejected }
 import ./filing
 import ./geo { Bounds }
+import ./hot_spots { HotSpots }
 import ./ledger { Ledger }
 import ./logbook { Logbook }
 import ./satellite { Pass, Service, Survey }
@@ -149,6 +151,10 @@ pub spec fn heeds(log: Logbook, delivery: Delivery) -> Bool {
       log.goes_by(word) or not logbook.is_last_word(delivery.passes, at)
     }
   }
+}
+
+pub fn Record.history(self) -> History {
+  History { surveys: @surveys(), spots: HotSpots.of(@book.known_spots()) }
 }
 
 pub fn Record.surveys(self) -> List<Survey> {

@@ -61,7 +61,7 @@ fn most_pressing_first(seen: Picture, fires: [Fire]) -> List<Fire> {
 
 // Without this, a morning with no fires would read the same as a morning with no view.
 fn percent_seen(seen: Picture) -> Int {
-  today = seen.surveys.filter(each => gaps.is_recent(each.pass.time, seen.now))
+  today = seen.history.surveys.filter(each => gaps.is_recent(each.pass.time, seen.now))
   coverage.percent_seen(today, seen.station.bounds())
 }
 

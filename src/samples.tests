@@ -2,8 +2,10 @@
 // north of it. Times are in hours from 2027-02-20 00:00 UTC.
 import json
 import ./district { District }
+import ./evidence { History }
 import ./feeds { Delivery }
 import ./geo { Bounds, Point }
+import ./hot_spots { HotSpots }
 import ./logbook { Word }
 import ./outline { Outline }
 import ./record { Record }
@@ -39,6 +41,10 @@ pub fn cloudy_pass(hours: Int) -> Pass {
 
 pub fn complete(passes: [Pass]) -> List<Survey> {
   passes.map(pass => Survey { pass, received: pass.hot_cells })
+}
+
+pub fn history_of(passes: [Pass], spots: [Detection] = []) -> History {
+  History { surveys: complete(passes), spots: HotSpots.of(spots) }
 }
 
 // The mill is 20 km west of the origin. Alto is 10 km north of it, and Bajo 5 km east.

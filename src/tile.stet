@@ -1,10 +1,14 @@
 // Cuts the map into squares, so that detections can be indexed by place.
-import ./geo { Bounds }
+import ./geo { Bounds, Point }
 
 // The side of a square: 0.02°, or about 2 km.
 const tile_units = 20_000
 
 pub data Tile { row: Int, column: Int }
+
+pub fn tile_at(point: Point) -> Tile {
+  Tile { row: point.lat.floor_div(tile_units), column: point.lon.floor_div(tile_units) }
+}
 
 pub fn tiles_under(bounds: Bounds) -> List<Tile> {
   claim every tile: Tile {

@@ -34,33 +34,27 @@ spec fn Replay.follows(self, before: Replay) -> Bool {
   }
 }
 
-spec fn Replay.was_out(self, member: Int, time: Moment, surveys: [Survey]) -> Bool {
+spec fn Replay.was_out(self, member: Int, time: Moment, history: History) -> Bool {
   every cell: Detection {
-    if @has_cell(member, cell) { was_out_before(time, cell, surveys) }
+    if @has_cell(member, cell) { was_out_before(time, cell, history.surveys) }
   }
 }
 
-spec fn Replay.ends_are_true_at(self, time: Moment, surveys: [Survey]) -> Bool {
+spec fn Replay.ends_are_true_at(self, time: Moment, history: History) -> Bool {
   every member in 0..@labels.size {
-    if @is_over(member) { @was_out(member, time, surveys) }
+    if @is_over(member) { @was_out(member, time, history) }
   }
 }
 
-spec fn Replay.is_ready_for(self, at: Int, detection: Detection, surveys: [Survey]) -> Bool {
-  is_oldest_first(surveys)
+spec fn Replay.is_ready_for(self, at: Int, detection: Detection, history: History) -> Bool {
+  is_oldest_first(history.surveys)
     and @has_cell(at, detection)
-    and @ends_are_true_at(detection.time, surveys)
+    and @ends_are_true_at(detection.time, history)
 }
 
 // They're in one group, or the earlier one's had ended before the later one's time.
-spec fn Replay.has_settled(
-  self,
-  earlier: Int,
-  later: Int,
-  time: Moment,
-  surveys: [Survey],
-) -> Bool {
-  @are_together(earlier, later) or (@is_over(earlier) and @was_out(earlier, time, surveys))
+spec fn Replay.has_settled(self, earlier: Int, later: Int, time: Moment, history: History) -> Bool {
+  @are_together(earlier, later) or (@is_over(earlier) and @was_out(earlier, time, history))
 }
 
 spec fn is_listed(tiles: Map<Tile, List<Indexed>>, tile: Tile, entry: Indexed) -> Bool {

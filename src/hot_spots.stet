@@ -1,0 +1,34 @@
+// Detections by where they're centered, to find the heat on a fire's ground whatever became of it.
+import ./satellite { Detection }
+import ./tile { Tile, tile_at, tiles_under }
+
+pub type HotSpots { by_tile: Map<Tile, List<Detection>> }
+  claim every key, spots in @by_tile {
+    every spot in spots { tile_at(spot.center) == key }
+  }
+
+pub fn HotSpots.of(detections: [Detection]) -> HotSpots {
+  claim every spot: Detection { result.has(spot) == detections.has(spot) }
+
+  HotSpots { by_tile: detections.group_by(spot => tile_at(spot.center)) }
+}
+
+pub spec fn HotSpots.has(self, spot: Detection) -> Bool {
+  @by_tile.get(tile_at(spot.center)) is some(spots) and spots.has(spot)
+}
+
+// Returns the detections since `time` that are centered in this cell.
+pub fn HotSpots.on(self, cell: Detection, time: Moment) -> List<Detection> {
+  claim every spot: Detection {
+    result.has(spot) == (@has(spot) and spot.time > time and cell.cell().has(spot.center))
+  }
+
+  ground = cell.cell()
+  var found = List<Detection>()
+  for under in tiles_under(ground) {
+    spots = @by_tile.get(under) else continue
+    found.append(spots.filter(spot => spot.time > time and ground.has(spot.center)))
+  }
+
+  found
+}
