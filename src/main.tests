@@ -6,8 +6,8 @@ import server/scenarios {
   checkpoint, peer_address, read_file, read_file_bytes, run_command, set_peer, wait, write_file,
 }
 import ./feeds { Feed }
-import ./geo { degrees }
-import ./samples { district_file, first_version_record, heat, hour }
+import ./geo { Bounds, degrees }
+import ./samples { district_file, first_version_record, heat, hour, place, second_version_record }
 import ./satellite { Detection }
 
 with scenarios
@@ -17,6 +17,7 @@ shared type Services {
   items: Map<(Text, Text), List<Text>> = Map(),
   // A status to answer with in place of the page of passes at this cursor.
   refusals: Map<Int, u16> = Map(),
+  broken_feeds: List<Text> = [],
 }
 
 Services is Peers {
@@ -25,6 +26,7 @@ Services is Peers {
     items = @items.get_or_insert((copy request.peer, copy feed), [])
     start = request.query.get("after")?.to_int() else 0
     if feed == "passes" and @refusals.get(start) is some(status) { return FakeResponse { status } }
+    if @broken_feeds.has(feed) { return FakeResponse { status: 500 } }
     end = min(start + 2, items.size)
     page = items[start..end].join(",")
     FakeResponse {
@@ -38,6 +40,11 @@ fn Services.publish(edit self, service: Str, feed: Str, item: Str) {
 }
 
 fn Services.refuse(edit self, take pages: List<(Int, u16)>) { @refusals = Map.of_pairs(pages) }
+
+fn Services.break_feeds(edit self, take feeds: List<Text>) { @broken_feeds = feeds }
+
+// For listing everything afresh, when the area has changed.
+fn Services.clear(edit self) { @items.clear() }
 
 with Peers = Services {}
 
@@ -502,4 +509,126 @@ test "other heat at a site lets a fire end, as does heat on its ground after it 
 
 test "only the quiet passes after heat on a fire's ground count" {
   with_services(() => { expect burn_into_the_mill([24]).contains("F1: QUIET") })
+}
+
+fn move_northern_edge(to: Str) {
+  write_file("district.json", district_file.replace("-36.5", to))
+  Peers.clear()
+}
+
+// F1 is hot 200 hours ago, and has ended 160 hours ago.
+fn publish_old_fire(north: Int = 0, clouds: Str = "") {
+  publish_whole(ago(200), [(0, north)])
+  for hours in [190, 160] { publish_whole(ago(hours), [], clouds) }
+}
+
+fn publish_new_fire(north: Int = 0) { publish_whole(ago(30), [(0, north)]) }
+
+const old_ending = "F1: ENDED, by clear and quiet passes a day apart, as of 2027-02-22 14:00"
+
+fn expect_fire(name: Str, headline: Str, detections: Int = 1) {
+  shown = output("show {name}")
+  expect shown.starts_with(headline) and shown.contains(" {detections} detection")
+}
+
+test "widening the area doesn't merge an ended fire with a later one if the detections fail" {
+  with_services(() => {
+    if each(true, false) {
+      write_file("data/record", second_version_record)
+    } else {
+      publish_old_fire()
+      publish_new_fire()
+      _ = output("update")
+    }
+
+    expect_fire("F1", old_ending)
+    expect_fire("F2", "F2: NOT SEEN CLEARLY")
+
+    move_northern_edge("-36.0")
+    publish_whole(ago(200), [(0, 0)])
+    publish_whole(ago(190))
+    publish_whole(ago(160), [(0, 80_000)])
+    publish_new_fire()
+    Peers.break_feeds(["detections"])
+    broken = run_command("update")
+    expect broken.exit_code == 1 and not broken.stdout.contains("ENDED")
+    expect broken.stdout.contains("F1: NOT SEEN") and broken.stdout.contains("F2: NOT SEEN")
+
+    Peers.break_feeds([])
+    _ = output("update")
+    expect_fire("F1", old_ending)
+    expect_fire("F2", "F2: NOT SEEN CLEARLY")
+    expect output("show F3").contains("-36.2806, -73.0000")
+  })
+}
+
+test "heat on an ended fire's ground is a new fire until an awaited detection undoes the ending" {
+  with_services(() => {
+    publish_old_fire()
+    _ = output("update")
+    publish_pass(ago(160), 1)
+    publish_new_fire()
+    _ = output("update")
+    expect_fire("F1", "F1: NOT SEEN CLEARLY")
+    expect_fire("F2", "F2: NOT SEEN CLEARLY")
+
+    is_far = each(true, false)
+    publish_heat([heat(ago(160), if is_far { 20_000 } else { 375 })])
+    _ = output("update")
+    if is_far {
+      expect_fire("F1", old_ending)
+      expect_fire("F2", "F2: NOT SEEN CLEARLY")
+      expect output("show F3").contains("-37.0000, -72.7748")
+    } else {
+      expect_fire("F2", "F2 is now part of F1.", detections: 3)
+    }
+  })
+}
+
+test "a correction to cloud merges an ended fire with a later one, once its feed has been read" {
+  with_services(() => {
+    publish_old_fire()
+    publish_new_fire()
+    _ = output("update")
+    publish_pass(ago(160), clouds: everywhere)
+    if each(true, false) {
+      for hours in [20, 10] { publish_pass(ago(hours), clouds: everywhere) }
+      Peers.refuse([(6, 404)])
+      expect run_command("update").exit_code == 1
+      expect_fire("F2", "F2: NOT SEEN CLEARLY")
+      Peers.refuse([])
+    }
+
+    _ = output("update")
+    expect_fire("F2", "F2 is now part of F1.", detections: 2)
+  })
+}
+
+fn cloud_between(southwest: (Int, Int), northeast: (Int, Int)) -> Text {
+  box = Bounds.enclosing([place(southwest.0, southwest.1), place(northeast.0, northeast.1)])
+  "[{box.corners()[..].map(corner => "[{degrees(corner.lon)}, {degrees(corner.lat)}]").join(", ")}]"
+}
+
+fn publish_northern_fires() {
+  publish_old_fire(40_000, cloud_between((20_000, 40_000), (25_000, 45_000)))
+  publish_new_fire(40_000)
+}
+
+test "narrowing the area doesn't merge an ended fire with a later one on the dropped ground" {
+  with_services(() => {
+    publish_northern_fires()
+    _ = output("update")
+
+    move_northern_edge("-36.9")
+    for hours in [200, 190, 160, 30, 3] { publish_whole(ago(hours)) }
+    _ = output("update")
+    expect_fire("F2", "F2: ")
+
+    move_northern_edge("-36.5")
+    publish_northern_fires()
+    publish_whole(ago(3))
+    _ = output("update")
+    expect_fire("F1", old_ending)
+    expect_fire("F2", "F2: QUIET")
+  })
 }

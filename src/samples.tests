@@ -81,3 +81,7 @@ pub fn deliver(edit saved: Record, hours: Int, detections: [Detection], passes: 
 // 185 and 215. The area was widened and put back, and the last pass then came again as all cloud.
 // It also has one unusable item, and was last updated at hour 222.
 pub const first_version_record: [u8] = embed "golden/first.record"
+
+// A record that the second version saved. F1 was hot at the origin at hour 25, and was ended by
+// passes at hours 35 and 65. F2 was hot there at hour 195.
+pub const second_version_record: [u8] = embed "golden/second.record"
