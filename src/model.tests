@@ -11,7 +11,15 @@ pub data Patch { east: Int, north: Int, half_side: Int }
 pub data Flight { hours: Int, service: Service, swath: Patch, clouds: List<Patch>, hot_cells: Size }
 pub type Item = heat(Spot) | pass(Flight) | unreadable(Flight)
 
-pub data Model { fires: List<List<Spot>> = [], aside: List<Spot> = [], flights: List<Flight> = [] }
+// An update found the fire that has `cell` ended. `flights` are all that had been clear for it.
+pub data Ending { cell: Spot, as_of: Int, flights: List<Flight> }
+
+pub data Model {
+  fires: List<List<Spot>> = [],
+  aside: List<Spot> = [],
+  flights: List<Flight> = [],
+  endings: List<Ending> = [],
+}
 
 // The mill is at the origin. No cell's edge is within 50 m of its own.
 pub const mill_radius = 880
@@ -34,6 +42,40 @@ pub fn Model.update(edit self, items: [Item], has_mill: Bool) {
     absorbed = @fires.remove(second)
     @fires[first].append(absorbed)
   }
+
+  @endings = @fires.filter_map(fire => @ending_of(fire))
+}
+
+fn Model.ending_of(self, fire: [Spot]) -> Ending? {
+  own = @endings.filter(ending => fire.has(ending.cell))
+  doubted = own.flat_map(ending => @in_doubt(ending, fire))
+  clear = @clear_flights(fire)
+  end = try @end_by(doubted + clear, fire)
+  found = [@end_of(fire), own.map(ending => ending.as_of).min()].filter_map(each => copy each)
+  as_of = if doubted.is_empty() { end } else { try found.min() }
+  Ending { cell: fire[0], as_of, flights: doubted + clear }
+}
+
+// Those of the ending's passes that would still be clear for the fire, but for missing news.
+fn Model.in_doubt(self, ending: Ending, fire: [Spot]) -> List<Flight> {
+  ending.flights.filter(was => {
+    latest = @flights.first_where(each => (each.hours, each.service) == (was.hours, was.service))
+    fire.all(cell => cell.hours < was.hours) and match latest {
+      some(flight) => @faults(flight, fire) == [Fault.missing_heat]
+      none => not @faults(was, fire).has(:coarse)
+    }
+  })
+}
+
+// The fire takes no heat from after this time.
+fn Model.closed_at(self, fire: [Spot]) -> Int? {
+  var ends = @endings.filter(ending => fire.has(ending.cell)).filter_map(ending => {
+    end = try @end_by(@in_doubt(ending, fire) + @clear_flights(fire), fire)
+    some(max(end, ending.as_of))
+  })
+
+  if @end_of(fire) is some(end) { ends.push(end) }
+  ends.min()
 }
 
 fn Model.all_heat(self) -> List<Spot> { @fires.flat_map(fire => copy fire) + @aside }
@@ -48,7 +90,7 @@ fn Spot.is_at_the_mill(self) -> Bool {
 fn Model.two_that_meet(self) -> (Int, Int)? {
   var meetings = List<(Int, Int, Int)>()
   for first, a in @fires {
-    end = @end_of(a)
+    end = @closed_at(a)
     for second, b in @fires {
       if first == second { continue }
       for spot in taken_in(a, end, b) {
@@ -69,8 +111,10 @@ fn taken_in(fire: [Spot], end: Int?, heat: [Spot]) -> List<Spot> {
   })
 }
 
-pub fn Model.end_of(self, fire: [Spot]) -> Int? {
-  (clear, hot) = (@clear_hours(fire), @hot_hours(fire))
+pub fn Model.end_of(self, fire: [Spot]) -> Int? { @end_by(@clear_flights(fire), fire) }
+
+fn Model.end_by(self, flights: [Flight], fire: [Spot]) -> Int? {
+  (clear, hot) = (flights.map(flight => flight.hours), @hot_hours(fire))
   clear
     .filter(second => {
       clear.any(first => second - first >= 24 and not hot.any(each => first <= each <= second))
@@ -79,11 +123,11 @@ pub fn Model.end_of(self, fire: [Spot]) -> Int? {
 }
 
 pub fn Model.is_quiet(self, fire: [Spot]) -> Bool {
-  @clear_hours(fire).any(clear => @hot_hours(fire).all(hot => hot < clear))
+  @clear_flights(fire).any(clear => @hot_hours(fire).all(hot => hot < clear.hours))
 }
 
 // When there was heat on the fire's ground, wherever that heat was put.
-pub fn Model.hot_hours(self, fire: [Spot]) -> List<Int> {
+fn Model.hot_hours(self, fire: [Spot]) -> List<Int> {
   @all_heat()
     .filter(spot => spot.service == :fine or fire.all(cell => cell.service == :coarse))
     .filter(spot => {
@@ -92,10 +136,8 @@ pub fn Model.hot_hours(self, fire: [Spot]) -> List<Int> {
     .map(spot => spot.hours)
 }
 
-pub fn Model.clear_hours(self, fire: [Spot]) -> List<Int> {
-  @flights_after(fire)
-    .filter(flight => @faults(flight, fire).is_empty())
-    .map(flight => flight.hours)
+fn Model.clear_flights(self, fire: [Spot]) -> List<Flight> {
+  @flights_after(fire).filter(flight => @faults(flight, fire).is_empty())
 }
 
 pub fn Model.flights_after(self, fire: [Spot]) -> List<Flight> {
@@ -136,6 +178,7 @@ const updates = 6
 pub type Plot =
   | plain
   | mill  // A place at the mill keeps flaring up, and the mill is only listed after a while.
+  | doubts  // That place flares up, and many passes come again, unreadably or with heat to follow.
 
 // Returns what each update brings, over six days. Any item may be late, come twice or never come,
 // and a pass may be sent again with another view, or unreadably.
@@ -150,6 +193,13 @@ pub fn story(seed: Int, plot: Plot) -> List<List<Item>> {
         for _ in 0..if rng.chance(0.1) { 2 } else { 1 } {
           due = earliest + if rng.chance(0.4) { rng.below(5) } else { 0 }
           if due < updates { batches[due].push(item) }
+        }
+
+        if plot == :doubts and item is :pass(flight) and rng.chance(0.5) {
+          awaited = Flight { ..flight, hot_cells: flight.hot_cells + 1 }
+          due = earliest + 1 + rng.below(3)
+          word: Item = if rng.chance(0.5) { :pass(awaited) } else { :unreadable(flight) }
+          if due < updates { batches[due].push(word) }
         }
       }
     }
@@ -167,7 +217,7 @@ fn items_of_pass(
   plot: Plot,
 ) -> List<Item> {
   var items = List<Item>()
-  if plot == :mill and rng.chance(0.2) {
+  if plot != :plain and rng.chance(0.2) {
     items.push(:heat(Spot { hours, service, east: on_grid(edit rng, 1), north: 0 }))
   }
 

@@ -1,5 +1,6 @@
-import ./district { Site }
+import ./district { Area, Site }
 import ./evidence { Status }
+import ./logbook { Word }
 import ./model { Fault, Flight, Item, Model, Plot, Spot }
 import ./picture { Picture }
 import ./samples {
@@ -124,4 +125,67 @@ test "a pass that saw a fire burning doesn't end it when the clock has been set 
   deliver(edit saved, 50, [heat(0, 0)], [clear_pass(12), Pass { ..clear_pass(48), hot_cells: 1 }])
   deliver(edit saved, 40, [heat(48, 0)])
   expect Picture(saved, sample_district(), hour(51)).fires[0].status == :burning
+}
+
+type Mishap = awaited | unreadable | broken_off | dropped | no_answer
+
+// An update in which something goes wrong with some of the passes at hours 12, 36 and 60.
+data Setback { mishap: Mishap, hits: [Bool; 3] }
+
+// The fires at 40 km north are outside this.
+fn narrow_district() -> District {
+  District { ..sample_district(), area: Area { ..sample_district().area, north: -36.9 } }
+}
+
+fn Setback.word_on(self, hours: Int) -> Word? {
+  match @mishap {
+    :awaited => :readable(Pass { ..clear_pass(hours), hot_cells: 1 })
+    :unreadable => :unreadable(clear_pass(hours).id())
+    :broken_off => :readable(cloudy_pass(hours))
+    :dropped => :readable(Pass { ..cloudy_pass(hours), area: narrow_district().bounds() })
+    :no_answer => none
+  }
+}
+
+fn statuses(saved: Record) -> List<Status> {
+  Picture(saved, sample_district(), hour(110)).fires.map(fire => fire.status)
+}
+
+type Lull = Int where 37 <= it <= 80
+type Gap = Int where 0 <= it <= 1300
+
+test "missing news never merges a fire that was found ended, and never shows it as ended" (
+  setbacks: [Setback; 4],
+  heat_comes_in: [Bool; 4],
+  later: Lull,
+  east: Gap,
+) {
+  (hours, new_heat) = ([12, 36, 60], heat(later, east, 40_000, :coarse))
+  var saved = Record.new(), is_broken = false, doubted = Set<Int>()
+  deliver(edit saved, 110, [heat(0, 0, 40_000)], hours.map(each => clear_pass(each)))
+  for at, setback in setbacks {
+    hit = [0, 1, 2].filter(each => setback.hits[each]).map(each => hours[each])
+    station = if setback.mishap == :dropped { narrow_district() } else { sample_district() }
+
+    // A feed that has broken off isn't read to its end until the last update.
+    is_broken = is_broken or setback.mishap is :broken_off | :no_answer
+    fine = Delivery {
+      service: :fine,
+      area: station.bounds(),
+      cursors: Map(),
+      passes: hit.filter_map(each => setback.word_on(each)),
+      broken_off: if is_broken { [:passes] } else { [] },
+    }
+
+    detections: List<Detection> = if heat_comes_in[at] { [new_heat] } else { [] }
+    coarse = Delivery { service: :coarse, area: station.bounds(), cursors: Map(), detections }
+    saved.take_in([fine, coarse], station, hour(110))
+
+    if setback.mishap != :no_answer { doubted.extend(hit) }
+    expect saved.book.mergers.is_empty() and saved.book.fire_of(new_heat) != 0
+    if doubted.size >= 2 { expect statuses(saved)[0] is not :ended(_) }
+  }
+
+  deliver(edit saved, 110, [new_heat], hours.map(each => clear_pass(each)))
+  expect saved.book.leads_to == [0, 1] and statuses(saved)[0] == :ended(hour(36))
 }
