@@ -10,12 +10,6 @@
 - **What if even a pass's time can't be read?** It might be a correction, but nothing says of which
   pass, so none is withdrawn, and the report says INCOMPLETE for a day. Withdrawing them all would
   reopen every fire that has ever ended.
-- **Should a passing doubt merge two fires for good?** If a pass that ended a fire stops counting,
-  even for one update, that fire merges with any later one in its place, and its old ground swells
-  the later one's extent. Widening the area does it if the reading then breaks off, and so can a
-  correction whose detections are late. The alternative is to keep them apart until the doubt is
-  settled, which bends rule 4 below. For now, copy data/record before widening the area, and if an
-  update merges old fires, put the copy back and try again before anyone uses the new names.
 - **What becomes of fires on ground that's no longer watched?** One that hadn't ended stays in the
   report for good. So does one that had, if the service lists other clouds for the narrower area.
   The alternative is to list them apart, as no longer watched.
@@ -31,18 +25,26 @@
    none is counted twice.
 3. A fire's name always leads to its detections. After a merger, both earlier names lead to the
    combined record.
-4. Heat next to a fire that hasn't ended joins that fire, however late it's reported.
+4. Heat next to a fire that hasn't ended joins that fire, however late it's reported. The one
+   exception is heat from after an ending that an update found, while that ending is only in doubt.
 5. A service that's down, a crash or a power cut loses nothing, and the report says when its picture
    is incomplete.
 6. A fire is never reported as farther from a village than its nearest hot cell is.
 7. A fire never ends on a pass that saw its own ground hot.
+8. Missing news never merges a fire that was found ended, and never ends a fire.
 
 ## Other rules
 - The 1 km between nearby cells is measured north-south and east-west, so it's more on a diagonal.
 - There's no limit on the time between a fire's detections. Heat where a fire has ended is a new fire.
-- A late detection or a corrected pass can reopen a fire that had ended, and merge it with one that
-  followed it. So can a wider area, while a pass's detections from the new ground are on their way.
-  A merger is never undone.
+- A merger is never undone. An ending that has been undone is forgotten, and the fire joins heat
+  like any other.
+- An ending isn't undone if the fire would still have ended before the later heat, counting the
+  passes that were quiet for it and are now in doubt. A pass that was never quiet for it doesn't
+  count. One that hasn't yet been asked about ground that late heat added to the fire is in doubt.
+- A correction is for watched ground if it hides a cell that's centered in the area, or the 1 km
+  around that cell.
+- In a record from an earlier version, the fires that count as found ended are those that have ended
+  by today's rules. One that was called ended while its ground was hot isn't among them.
 - Quiet passes that are reported after a fire's later heat don't split it, and it counts as having
   burned throughout. Late heat beside it from that lull joins it too.
 - Fires are named F1, F2 and so on as they're found, and a merged fire goes by its lowest number.

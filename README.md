@@ -37,6 +37,12 @@ make the fire BURNING. That leaves out heat from after the fire ended, heat that
 future, and 1 km heat if the 375 m service has seen the fire. Any other heat at an industrial site
 or beyond the area's edge still lets a fire end, with a warning, even if the fire has moved there.
 
+Once an update has found a fire ended, later heat there is a new fire. The two only merge if that
+ending is undone, by late heat or by a readable correction of swath or cloud for ground that's still
+watched. While detections are awaited, a feed has broken off, a correction can't be read or the
+ground has been dropped from the area, the ending is only *in doubt*. The fires stay apart, but a
+pass in doubt doesn't count toward showing the old one as ENDED.
+
 It exits with 1 if a service couldn't be read to the end, though it still saves what came and prints
 the report. 2 is a bad setting, district file or name, 3 a record that can't be read or saved, and 4
 lost output.

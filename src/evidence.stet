@@ -1,4 +1,5 @@
 // What the passes say about a fire. A fire is given as its detections, in any order.
+import ./geo { Bounds }
 import ./hot_spots { HotSpots }
 import ./satellite { Detection, PassId, Service, Survey, is_oldest_first }
 
@@ -10,7 +11,15 @@ const quiet_period = 24h
 const fresh_period = 24h
 
 // What fires are judged by.
-pub data History { surveys: List<Survey> = [], spots: HotSpots = HotSpots.of([]) }
+pub data History {
+  surveys: List<Survey> = [],
+  spots: HotSpots = HotSpots.of([]),
+  watched: Bounds = geo.whole_map,
+  endings: Map<Size, Ending> = Map(),  // by the fire's number
+}
+
+// An update found a fire ended. `passes` were quiet for it then, and may be in doubt now.
+pub data Ending { as_of: Moment, passes: Set<PassId> }
 
 // What a pass could tell about a fire that has none of its detections.
 pub table Look | label: Str {
@@ -45,8 +54,18 @@ fn look(survey: Survey, fire: [Detection]) -> Look {
   :quiet
 }
 
+// Whether there's no doubt about this pass: it's quiet, or its swath or cloud hides some of the
+// fire that's still watched. Its view doesn't describe ground that it wasn't asked about.
+pub fn is_settled(survey: Survey, fire: [Detection], watched: Bounds) -> Bool {
+  look(survey, fire) == :quiet or fire.any(cell => {
+    watched.has(cell.center)
+      and survey.was_asked_about(cell.center)
+      and (not is_in_view(cell, survey) or is_under_cloud(cell, survey))
+  })
+}
+
 // A fire that the finer service has seen may be too small for the coarser one.
-fn is_too_coarse(service: Service, fire: [Detection]) -> Bool {
+pub fn is_too_coarse(service: Service, fire: [Detection]) -> Bool {
   fire.any(cell => cell.service.cell_meters < service.cell_meters)
 }
 
@@ -154,6 +173,26 @@ pub fn had_ended_before(time: Moment, fire: [Detection], history: History) -> Bo
 
 fn is_quiet_after(hot: Moment, survey: Survey, fire: [Detection]) -> Bool {
   survey.pass.time > hot and look(survey, fire) == :quiet
+}
+
+pub fn quiet_passes(fire: [Detection], surveys: [Survey]) -> List<PassId> {
+  require not fire.is_empty()
+
+  hot = last_heat(fire)
+  surveys.filter_map(survey => {
+    if is_quiet_after(hot, survey, fire) { some(survey.pass.id()) } else { none }
+  })
+}
+
+// Whether the fire would have ended if the `doubted` passes were quiet too.
+pub fn would_end(fire: [Detection], surveys: [Survey], doubted: [PassId], spots: HotSpots) -> Bool {
+  require not fire.is_empty()
+
+  (quiet, flare_ups) = (quiet_passes(fire, surveys) + doubted, passes_with_ground_heat(fire, spots))
+  quiet.any(first => quiet.any(second => {
+    second.time - first.time >= quiet_period
+      and not flare_ups.any(id => first.time <= id.time <= second.time)
+  }))
 }
 
 // Both passes saw the fire cold, a day apart, and its ground stayed cold from one to the other.

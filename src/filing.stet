@@ -1,6 +1,7 @@
 // Gives each detection its place in the ledger.
 import ./district { District }
-import ./evidence { History }
+import ./endings
+import ./evidence { Ending, History }
 import ./grouping { Member }
 import ./hot_spots { HotSpots }
 import ./ledger { Ledger }
@@ -8,13 +9,15 @@ import ./satellite { Detection, Pass, Survey }
 
 // `arrived` may repeat itself, or what's in the ledger. Detections that were set aside before are
 // screened again, so that a mistake in the district's file or the clock doesn't hide heat for good.
+// `earlier` is as the last update left it. Returns the endings that are now in doubt.
 pub fn file(
   edit book: Ledger,
   arrived: [Detection],
   passes: [Pass],
+  earlier: History,
   station: District,
   now: Moment,
-) {
+) -> Map<Size, Ending> {
   claim every detection in arrived { book.places.has(detection) }
   claim ledger.continues(old book, book)
 
@@ -46,8 +49,16 @@ pub fn file(
 
   // Older fires get lower numbers.
   unplaced.sort_by(detection => detection.time)
-  spots = HotSpots.of(book.known_spots() + unplaced)
-  join_fires(edit book, unplaced, History { surveys: satellite.surveys(passes, all), spots }, now)
+  surveys = satellite.surveys(passes, all)
+  history = History {
+    endings: endings.found(book, earlier, surveys, unplaced),
+    surveys,
+    spots: HotSpots.of(book.known_spots() + unplaced),
+    watched: station.bounds(),
+  }
+
+  join_fires(edit book, unplaced, history, now)
+  endings.in_doubt(book, history)
 }
 
 fn known_heat(book: Ledger, arrived: [Detection]) -> List<Detection> {

@@ -68,6 +68,13 @@ pub fn Offset.direction(self) -> Compass {
 pub data Bounds { south: Latitude, west: Longitude, north: Latitude, east: Longitude }
   where south <= north and west <= east
 
+pub const whole_map = Bounds {
+  south: -90_000_000,
+  west: -180_000_000,
+  north: 90_000_000,
+  east: 180_000_000,
+}
+
 // Returns the square that reaches `meters` each way from `center`, cut off at the edges of the map.
 pub fn Bounds.around(center: Point, meters: Int) -> Bounds {
   claim result.has(center)

@@ -1,9 +1,10 @@
 // Works out which detections are the same fire. Reports come late and out of order, so each update
 // replays the whole history in the order that it was observed. A detection joins every nearby group
 // that hadn't ended by then. There's no limit on the time between them, since that would let a week
-// of cloud end a fire.
+// of cloud end a fire. One that an earlier update found ended stays apart while that's in doubt.
 part proofs/grouping
 
+import ./endings
 import ./evidence { History, was_out_before }
 import ./geo { Bounds }
 import ./satellite { Detection, is_oldest_first }
@@ -97,8 +98,9 @@ fn oldest_first(members: [Member]) -> List<Size> {
 
 data Indexed { at: Size, reach: Bounds }
 
-// A member's label is the position of its group.
-type Replay { labels: List<Size>, groups: List<Group> }
+// A member's label is the position of its group. `fires` has each member's `fire`.
+type Replay { labels: List<Size>, groups: List<Group>, fires: List<Size?> }
+  claim @fires.size == @labels.size
   claim every member, group in @labels {
     group < @groups.size and @groups[group].members.has(member)
   }
@@ -123,6 +125,7 @@ fn Replay.of(members: [Member]) -> Replay {
       members: [at],
       cells: [members[at].detection],
     }),
+    fires: members.map(member => member.fire),
   }
 
   var first_of_fire = Map<Size, Size>()
@@ -222,10 +225,19 @@ fn Replay.had_ended(edit self, member: Size, time: Moment, history: History) -> 
   edit group = @groups[@labels[member]]
   if group.state != :ended and group.state != :going_at(time) {
     has_ended = evidence.had_ended_before(time, group.cells, history)
+      or is_kept_apart(time, group, @fires, history)
     group.state = if has_ended { :ended } else { :going_at(time) }
   }
 
   group.state == :ended
+}
+
+// Whether one of the group's fires was found ended before `time`, and that's only in doubt.
+fn is_kept_apart(time: Moment, group: Group, fires: [Size?], history: History) -> Bool {
+  Set.of(group.members.filter_map(member => fires[member])).any(fire => {
+    history.endings.get(fire) is some(ending)
+      and endings.keeps_apart(ending, time, group.cells, history)
+  })
 }
 
 // Joins two members' groups, at a time when one of them is hot.

@@ -177,7 +177,7 @@ const updates = 6
 
 pub type Plot =
   | plain
-  | mill  // A place at the mill keeps flaring up, and the mill is only listed after a while.
+  | mill    // A place at the mill keeps flaring up, and the mill is only listed after a while.
   | doubts  // That place flares up, and many passes come again, unreadably or with heat to follow.
 
 // Returns what each update brings, over six days. Any item may be late, come twice or never come,

@@ -50,7 +50,7 @@ pub fn Picture.new(take saved: Record, take station: District, now: Moment) -> P
     }
   }
 
-  history = saved.history()
+  history = saved.history(station.bounds())
   var fires = List<Fire>()
   by_fire = saved.book.detections_by_fire()
   for number, cells in by_fire {

@@ -1,7 +1,7 @@
 // All that's kept between runs. It's saved as one file, so a cursor never gets ahead of its data.
 import bytes { Bytes }
 import ./district { District }
-import ./evidence { History }
+import ./evidence { Ending, History }
 import ./feeds { Delivery, Feed, Rejected }
 import ./filing
 import ./geo { Bounds }
@@ -15,6 +15,8 @@ pub type Record {
   pub readonly passes: Logbook,
   pub readonly rejected: Map<Rejected, Moment>,  // and when each last came
   pub readonly contacts: Map<Service, Contact>,
+  // By fire, the endings that the passes no longer show in full, though nothing has undone them.
+  doubts: Map<Size, Ending> = Map(),
 }
   claim every method { ledger.continues(old @book, @book) }
 
@@ -87,6 +89,7 @@ pub fn Record.take_in(edit self, deliveries: [Delivery], station: District, now:
     if place == :aside(:in_the_future) { not @passes.standing.has(detection.pass_id()) }
   }
 
+  earlier = @history(station.bounds())
   for at, delivery in deliveries {
     invariant every i in 0..at { heeds(@passes, deliveries[i]) }
 
@@ -107,7 +110,8 @@ pub fn Record.take_in(edit self, deliveries: [Delivery], station: District, now:
 
   arrived = deliveries.flat_map(delivery => delivery.detections)
   standing = @passes.standing.values()
-  filing.file(edit @book, arrived, standing, station, no_earlier_than(standing, now))
+  screened_at = no_earlier_than(standing, now)
+  @doubts = filing.file(edit @book, arrived, standing, earlier, station, screened_at)
 }
 
 // The clock may have been set back since these passes were accepted.
@@ -153,8 +157,13 @@ pub spec fn heeds(log: Logbook, delivery: Delivery) -> Bool {
   }
 }
 
-pub fn Record.history(self) -> History {
-  History { surveys: @surveys(), spots: HotSpots.of(@book.known_spots()) }
+pub fn Record.history(self, watched: Bounds) -> History {
+  History {
+    surveys: @surveys(),
+    spots: HotSpots.of(@book.known_spots()),
+    watched,
+    endings: @doubts,
+  }
 }
 
 pub fn Record.surveys(self) -> List<Survey> {

@@ -1,0 +1,98 @@
+// Remembers that a fire was found ended while its passes are in doubt. A merger is never undone, so
+// it has to wait for late heat or a correction, and can't follow from news that's only missing.
+import ./evidence { Ending, History }
+import ./ledger { Ledger }
+import ./satellite { Detection, PassId, Survey }
+
+// Returns the ending of each fire that the last update found ended, or left in doubt. Of its quiet
+// passes, each has those that `surveys` or `new_heat` could put in doubt.
+pub fn found(
+  book: Ledger,
+  earlier: History,
+  surveys: [Survey],
+  new_heat: [Detection],
+) -> Map<Size, Ending> {
+  var endings = copy earlier.endings
+  shaken = earlier.surveys[count_unshaken(earlier.surveys, surveys, new_heat)..]
+  for number, fire in book.detections_by_fire() {
+    if fire.is_empty() { continue }
+    end = evidence.ended_at(fire, earlier.surveys, earlier.spots)
+    as_of = (end else endings.get(number)?.as_of) else continue
+    passes = Set.of(evidence.quiet_passes(fire, shaken))
+    combine(edit endings, number, Ending { as_of, passes })
+  }
+
+  endings
+}
+
+// How many of the oldest surveys are just as they were, with no new heat before them. Leaving those
+// out saves judging every fire that has ever ended by every pass since, in each update.
+fn count_unshaken(earlier: [Survey], surveys: [Survey], new_heat: [Detection]) -> Int {
+  first_heat = new_heat.min_by(detection => detection.time)?.time
+  for at, survey in earlier {
+    if surveys.get(at) != survey or (first_heat is some(time) and time <= survey.pass.time) {
+      return at
+    }
+  }
+
+  earlier.size
+}
+
+fn combine(edit endings: Map<Size, Ending>, number: Size, ending: Ending) {
+  edit both = endings.get_or_insert(number, Ending { as_of: ending.as_of, passes: Set() })
+  both.as_of = min(both.as_of, ending.as_of)
+  both.passes.add_all(ending.passes)
+}
+
+// Returns the endings to remember, once the heat has been filed: those that haven't been undone,
+// with the passes that are in doubt. The next update can work the others out again.
+pub fn in_doubt(book: Ledger, history: History) -> Map<Size, Ending> {
+  var merged = Map<Size, Ending>()
+  for number, ending in history.endings { combine(edit merged, book.leads_to[number], ending) }
+
+  var kept = Map<Size, Ending>()
+  fires = book.detections_by_fire()
+  for number, ending in merged {
+    fire = fires[number]
+    passes = passes_in_doubt(ending, fire, history)
+    if passes.is_empty() { continue }
+    if evidence.ended_at(fire, history.surveys, history.spots) is not none
+        or evidence.would_end(fire, history.surveys, passes, history.spots) {
+      kept[number] = Ending { as_of: ending.as_of, passes: Set.of(passes) }
+    }
+  }
+
+  kept
+}
+
+// Whether heat at `time` is later than this ending, and nothing but missing news is against it.
+pub fn keeps_apart(ending: Ending, time: Moment, fire: [Detection], history: History) -> Bool {
+  require not fire.is_empty()
+
+  claim if result {
+    ending.as_of < time and every cell in fire { cell.time < time }
+  }
+
+  if time <= ending.as_of { return false }
+  before = history.surveys[..history.surveys.partition_point(survey => survey.pass.time < time)]
+  doubted = passes_in_doubt(ending, fire, history).filter(id => id.time < time)
+  evidence.would_end(fire, before, doubted, history.spots)
+}
+
+// The ending's passes that aren't quiet for the fire any more, though nothing has ruled them out.
+fn passes_in_doubt(ending: Ending, fire: [Detection], history: History) -> List<PassId> {
+  require not fire.is_empty()
+
+  var settled = Set<PassId>()
+  for survey in history.surveys {
+    id = survey.pass.id()
+    if ending.passes.has(id) and evidence.is_settled(survey, fire, history.watched) {
+      settled.add(id)
+    }
+  }
+
+  hot = evidence.last_heat(fire)
+  ending.passes.keys().filter(id => {
+    not settled.has(id) and id.time > hot and not evidence.is_too_coarse(id.service, fire)
+  })
+}
