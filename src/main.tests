@@ -621,8 +621,9 @@ test "narrowing the area doesn't merge an ended fire with a later one on the dro
 
     move_northern_edge("-36.9")
     for hours in [200, 190, 160, 30, 3] { publish_whole(ago(hours)) }
-    _ = output("update")
-    expect_fire("F2", "F2: ")
+    expect output("update")
+      .contains("No continuing fires are known.\n\nNo longer watched: F1, F2.\n")
+    expect_fire("F2", "F2: NO LONGER WATCHED, as it's outside the area\n")
 
     move_northern_edge("-36.5")
     publish_northern_fires()
@@ -630,5 +631,25 @@ test "narrowing the area doesn't merge an ended fire with a later one on the dro
     _ = output("update")
     expect_fire("F1", old_ending)
     expect_fire("F2", "F2: QUIET")
+  })
+}
+
+test "a fire on dropped ground is listed in full while it's burning, and then only named" {
+  with_services(() => {
+    publish_whole(ago(3), [(0, 40_000)])
+    _ = output("update")
+    move_northern_edge("-36.9")
+    expect output("report").contains("F1: BURNING\n  Heat")
+
+    wait(24h)
+    expect output("report").ends_with("""
+      of cloud.
+
+      No continuing fires are known.
+
+      No longer watched: F1.
+      Nothing has been set aside.
+
+      """)
   })
 }
