@@ -1,3 +1,4 @@
+import ./district { Area, District }
 import ./record { Record }
 import ./samples { clear_pass, cloudy_pass, deliver, heat, hour, sample_district, square }
 import ./satellite { Detection, Pass }
@@ -72,4 +73,64 @@ test "heat that was announced and never came is still a gap after a day of cloud
 
 test "heat that's set aside because the station's clock is slow is a gap" {
   expect report_at(10, [heat(13, 0)], [clear_pass(5)]).contains("INCOMPLETE: the 375 m service")
+}
+
+// By hour 200.
+table Fate | hot: Int | headline: Str {
+  burning  | 190      | "BURNING"
+  unseen   | 150      | "NOT SEEN CLEARLY"
+  quiet    | 141      | "QUIET"
+  ended    | 110      | "ENDED"
+  long_out | 0        | "ENDED"
+}
+
+// Which side of the narrower area's northern edge the fire's two cells are on.
+table Side | north: Int {
+  inside   | 9000
+  astride  | 11_000
+  outside  | 11_200
+}
+
+data Case { fate: Fate, side: Side }
+
+fn Case.is_dropped(self) -> Bool { @side == :outside and @fate is :unseen | :quiet }
+
+test "after the area is narrowed, each fire is listed, named or counted, and only one of those" (
+  cases: List<Case>,
+  all: Bool,
+) {
+  // Each fire comes in an update of its own, so that it's numbered by its position.
+  var saved = Record.new()
+  fires = cases.first_items(12)
+  for at, case in fires {
+    cells = [0, 400].map(more => heat(case.fate.hot, 3000 * at, case.side.north + more))
+    deliver(edit saved, 200, cells, [12, 36, 120, 145].map(hours => clear_pass(hours)))
+  }
+
+  station = District { ..sample_district(), area: Area { ..sample_district().area, north: -36.9 } }
+  text = morning(Picture(saved, station, hour(200)), all)
+  var named = List<Text>(), counted = 0
+  for at, case in fires {
+    name = "F{at + 1}"
+    headline = if case.is_dropped() { "NO LONGER WATCHED" } else { case.fate.headline }
+    if all or not (case.is_dropped() or case.fate == :long_out) {
+      expect text.contains("\n{name}: {headline}")
+    } else {
+      expect not text.contains("\n{name}: ")
+      if case.is_dropped() { named.push(name) } else { counted += 1 }
+    }
+  }
+
+  (before_dropped, after) = text.cut_text(": NO LONGER WATCHED")
+  expect not (after else "").contains(": ENDED")
+  expect if named.is_empty() {
+    not text.contains("No longer watched")
+  } else {
+    text.contains("\n\nNo longer watched: {named.join(", ")}.\n")
+  }
+
+  expect text.contains(if counted == 0 { "" } else { "\nNot listed: {counted} fire" })
+  expect text.contains("Not listed") == (counted > 0)
+  expect before_dropped.contains("No continuing fires are known.")
+    == fires.all(case => case.is_dropped() or case.fate is :ended | :long_out)
 }
