@@ -10,9 +10,6 @@
 - **What if even a pass's time can't be read?** It might be a correction, but nothing says of which
   pass, so none is withdrawn, and the report says INCOMPLETE for a day. Withdrawing them all would
   reopen every fire that has ever ended.
-- **What becomes of fires on ground that's no longer watched?** One that hadn't ended stays in the
-  report for good. So does one that had, if the service lists other clouds for the narrower area.
-  The alternative is to list them apart, as no longer watched.
 - **Should a village outside the area be refused?** Here it's accepted without a warning, though no
   fire beside it can be seen.
 - **Should a pass that's ahead of the clock be kept for later?** Here it's dropped, so a clock that's
@@ -32,6 +29,7 @@
 6. A fire is never reported as farther from a village than its nearest hot cell is.
 7. A fire never ends on a pass that saw its own ground hot.
 8. Missing news never merges a fire that was found ended, and never ends a fire.
+9. Every fire that hasn't ended is named in the morning report.
 
 ## Other rules
 - The 1 km between nearby cells is measured north-south and east-west, so it's more on a diagonal.
@@ -71,8 +69,9 @@
   isn't new ground if it or an older cell has the other's center.
 - When fires have merged, each one's growth is measured from where it started. But if none was seen
   to run more than half as far as a new one broke out from the rest, that jump is the growth.
-- The report lists burning and unseen fires first, then quiet and ended ones, each by how near it is
-  to a village. Its times are in the district's zone, America/Santiago unless the file gives one.
+- The report lists burning and unseen fires first, then quiet ones, ended ones and those no longer
+  watched, each by how near it is to a village. Its times are in the district's zone,
+  America/Santiago unless the file gives one.
 - The report says INCOMPLETE if a service failed, wasn't asked or had no pass in the last 24 hours,
   or sent an unusable item in that time. It also does from when the area is widened until the next
   update. Only a failure changes the exit code.

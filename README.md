@@ -17,7 +17,7 @@ set FINE_URL and COARSE_URL, and write a district.json like [the demo's](demo/di
 | Command | What it does |
 |-|-|
 | `update` | Fetches what's new, saves it in ./data and prints the report |
-| `report [--all]` | Prints the report without the network. `--all` adds fires that ended over 3 days ago |
+| `report [--all]` | Prints the report without the network. `--all` adds fires that ended over 3 days ago, and those no longer watched |
 | `show NAME` | Prints a fire and its detections, by any name that it has had |
 | `aside` | Lists what was set aside, and why |
 
@@ -27,6 +27,12 @@ set FINE_URL and COARSE_URL, and write a district.json like [the demo's](demo/di
 | NOT SEEN CLEARLY | Its heat is older, and no quiet pass has come since |
 | QUIET | Its heat is older, and a quiet pass has come since |
 | ENDED | Two quiet passes since its last heat are at least 24 hours apart |
+| NO LONGER WATCHED | It's neither BURNING nor ENDED, and has no cell centered in the area |
+
+The plain report only names the fires that are no longer watched, on one line, and they don't prevent
+"No continuing fires are known". If the area takes one in again, it's judged as usual. So is a fire
+that's partly inside, though no pass from after the area was narrowed can be quiet for it, so it can
+stay in the report until the area has all of it again.
 
 A *quiet* pass covered the whole fire and 1 km around it, with no cloud in the way, and all of its
 detections have arrived. If the 375 m service ever saw the fire, only its passes can be quiet.

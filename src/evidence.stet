@@ -246,6 +246,7 @@ pub type Status =
   | unseen  // Nothing is known since its last heat.
   | quiet   // It has been seen cold, but not for long enough.
   | ended(Moment)
+  | unwatched  // It would be unseen or quiet, but all of it is outside the area.
 
 pub fn status(fire: [Detection], history: History, now: Moment) -> Status {
   require not fire.is_empty()
@@ -270,9 +271,14 @@ pub fn status(fire: [Detection], history: History, now: Moment) -> Status {
   claim (result is :ended(_)) == (ended_at(fire, history.surveys, history.spots) is not none)
   claim result is :ended(_) or (result == :burning) == any cell in fire { now - cell.time <= 24h }
 
+  // Any other is no longer watched if, and only if, it has no cell in the area.
+  claim result is :ended(_) | :burning
+    or (result == :unwatched) == every cell in fire { not history.watched.has(cell.center) }
+
   if ended_at(fire, history.surveys, history.spots) is some(end) { return :ended(end) }
   var hot = last_heat(fire)
   if now - hot <= fresh_period { return :burning }
+  if not fire.any(cell => history.watched.has(cell.center)) { return :unwatched }
   for id in passes_with_ground_heat(fire, history.spots) { hot = max(hot, id.time) }
   if history.surveys.any(survey => is_quiet_after(hot, survey, fire)) { :quiet } else { :unseen }
 }

@@ -38,7 +38,7 @@ type Command =
   | aside             // list what was set aside, and why
 
 data Report is cli.Cli {
-  all: Bool,  // also list the fires that ended more than 3 days ago
+  all: Bool,  // also list the fires that ended more than 3 days ago, or are no longer watched
 }
 
 Options is cli.Cli {
@@ -131,12 +131,12 @@ fn run(options: Options) {
   seen = Picture(saved, station, Clock.now())
   match options.command {
     :update => {
-      print(report.morning(seen, with_old_fires: false))
+      print(report.morning(seen, in_full: false))
       if seen.saved.contacts.any((_, contact) => contact.problem is not none) {
         fail Failure.incomplete("a service couldn't be read to the end. What did come is saved")
       }
     }
-    :report(wanted) => print(report.morning(seen, with_old_fires: wanted.all))
+    :report(wanted) => print(report.morning(seen, in_full: wanted.all))
     :show(name) => {
       text =
         listing.fire_named(seen, name) else fail Failure.no_such_fire("no fire is named {name}")

@@ -276,11 +276,14 @@ fn move_eastern_edge(to: Str) {
 test "a pass that's corrected after a change of area replaces the one that ended a fire" {
   with_services(() => {
     end_a_fire()
-    move_eastern_edge(each("-72", "-72.8", "-73.1"))
+    (edge, headline) = each(("-72", "QUIET"), ("-72.8", "QUIET"), ("-73.1", "NO LONGER WATCHED"))
+    move_eastern_edge(edge)
     expect output("update").contains("F1: ENDED")
 
     if each(true, false) { publish_pass(215, clouds: everywhere) } else { publish_pass(215, 1) }
-    expect output("update").contains("F1: QUIET")
+    _ = output("update")
+    text = output("report --all")
+    expect text.contains("F1: {headline}") and text.contains("1 pass clear and quiet")
   })
 }
 

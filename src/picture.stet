@@ -30,6 +30,7 @@ pub fn Picture.new(take saved: Record, take station: District, now: Moment) -> P
 
   // Its status is what the evidence gives, with each pass's detections counted from the record.
   claim result.history.surveys == result.saved.surveys()
+  claim result.history.watched == result.station.bounds()
   claim every fire in result.fires {
     not fire.cells.is_empty() and fire.status == evidence.status(fire.cells, result.history, now)
   }
@@ -82,7 +83,7 @@ proof fn status_is_borne_out(fire: Fire, history: History, log: Logbook, now: Mo
 
 spec fn is_borne_out(fire: Fire, log: Logbook) -> Bool {
   match fire.status {
-    :burning | :unseen => true
+    :burning | :unseen | :unwatched => true
     :quiet => any _, pass in log.standing { is_later_and_cloudless(pass, fire.cells) }
     :ended(end) => any _, second in log.standing {
       second.time == end and is_later_and_cloudless(second, fire.cells)
@@ -147,6 +148,7 @@ fn Picture.headline(self, status: Status) -> Text {
     :unseen => "NOT SEEN CLEARLY since its last heat, so treat it as burning"
     :quiet => "QUIET, but not yet for long enough to have ended"
     :ended(time) => "ENDED, by clear and quiet passes a day apart, as of {@local(time)}"
+    :unwatched => "NO LONGER WATCHED, as it's outside the area"
   }
 }
 

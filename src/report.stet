@@ -2,6 +2,7 @@
 import ./coverage
 import ./evidence { Status }
 import ./gaps
+import ./ledger
 import ./picture { Fire, Picture }
 import ./satellite { Service }
 import ./shape
@@ -9,24 +10,32 @@ import ./shape
 // A fire stays in the report for this long after it has ended.
 const ended_fires_stay = 72h
 
-pub fn morning(seen: Picture, with_old_fires: Bool) -> Text {
+pub fn morning(seen: Picture, in_full: Bool) -> Text {
   claim every service: Service {
     gaps.is_complete(seen, service) or result.contains("INCOMPLETE")
   }
 
   title = "Fires around {seen.station.name}, {seen.local(seen.now)} ({seen.station.time_zone})\n"
   (fine, coarse) = (gaps.warning_lines(seen, :fine), gaps.warning_lines(seen, :coarse))
-  "{title}{fine}{coarse}{findings(seen, with_old_fires)}"
+  "{title}{fine}{coarse}{findings(seen, in_full)}"
 }
 
-fn findings(seen: Picture, with_old_fires: Bool) -> Text {
+fn findings(seen: Picture, in_full: Bool) -> Text {
   var text = "In the last 24 hours, {percent_seen(seen)}% of the area was seen clear of cloud.\n\n"
 
-  listed = seen.fires.filter(fire => with_old_fires or not is_old(fire.status, seen.now))
-  if listed.all(fire => fire.status is :ended(_)) { text.add("No continuing fires are known.\n\n") }
+  if seen.fires.all(fire => fire.status is :ended(_) | :unwatched) {
+    text.add("No continuing fires are known.\n\n")
+  }
+
+  listed = seen.fires.filter(fire => mention(fire.status, seen.now, in_full) == :listed)
   for fire in most_pressing_first(seen, listed) { text.add("{seen.describe(fire)}\n") }
 
-  unlisted = seen.fires.size - listed.size
+  named = seen.fires.filter(fire => mention(fire.status, seen.now, in_full) == :named)
+  if not named.is_empty() {
+    text.add("No longer watched: {named.map(fire => ledger.name(fire.number)).join(", ")}.\n")
+  }
+
+  unlisted = seen.fires.size - listed.size - named.size
   if unlisted > 0 {
     text.add("Not listed: {unlisted.with_noun("fire", "fires")} that ended over 3 days ago.\n")
   }
@@ -34,11 +43,19 @@ fn findings(seen: Picture, with_old_fires: Bool) -> Text {
   text + aside_summary(seen)
 }
 
-fn is_old(status: Status, now: Moment) -> Bool {
-  // Only a fire that has ended is ever left out.
-  claim if result { status is :ended(_) }
+type Mention = listed | named | counted
 
-  status is :ended(time) and now - time > ended_fires_stay
+fn mention(status: Status, now: Moment, in_full: Bool) -> Mention {
+  // Only a fire that has ended ever goes unnamed, and one that's still watched is given in full.
+  claim if result == :counted { status is :ended(_) }
+  claim if result == :named { status == :unwatched }
+
+  if in_full { return :listed }
+  match status {
+    :unwatched => :named
+    :ended(time) if now - time > ended_fires_stay => :counted
+    else => :listed
+  }
 }
 
 // A fire that's out of sight counts as burning, so among those the nearest to a village is first.
@@ -46,6 +63,7 @@ table urgency(status: Status) -> Int {
   :burning or :unseen => 0
   :quiet              => 1
   :ended(_)           => 2
+  :unwatched          => 3
 }
 
 fn most_pressing_first(seen: Picture, fires: [Fire]) -> List<Fire> {
