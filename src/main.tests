@@ -656,3 +656,15 @@ test "a fire on dropped ground is listed in full while it's burning, and then on
       """)
   })
 }
+
+test "a village outside the area gets a warning, and one on its edge doesn't" {
+  with_services(() => {
+    moved = district_file
+      .replace("-36.91007", "37")
+      .replace(`"Bajo", "lat": -37, "lon": -72.943695`, `"Borde", "lat": -36.5, "lon": -73`)
+    write_file("district.json", moved)
+    text = output(each("report", "update"))
+    warning = "Careful: Alto is outside the watched area, so no fire beside it can be seen."
+    expect moved.contains("Borde") and text.contains("clear of cloud.\n{warning}\n\nNo continuing")
+  })
+}
