@@ -1,4 +1,4 @@
-import ./district { Area, District }
+import ./district { Area, District, Village }
 import ./record { Record }
 import ./samples { clear_pass, cloudy_pass, deliver, heat, hour, sample_district, square }
 import ./satellite { Detection, Pass }
@@ -133,4 +133,31 @@ test "after the area is narrowed, each fire is listed, named or counted, and onl
   expect text.contains("Not listed") == (counted > 0)
   expect before_dropped.contains("No continuing fires are known.")
     == fires.all(case => case.is_dropped() or case.fate is :ended | :long_out)
+}
+
+// Where a village is, north-south or east-west, in degrees from the middle of the area.
+table Where  | degrees: F64 | is_inside: Bool {
+  middle     | 0.0          | true
+  low_edge   | -0.5         | true
+  high_edge  | 0.5          | true
+  just_below | -0.500001    | false
+  just_above | 0.500001     | false
+  far_off    | 74.0         | false
+}
+
+test "just the villages outside the area are warned of, in order" (places: List<(Where, Where)>) {
+  var villages = List<Village>(), warnings = ""
+  for at, (north, east) in places {
+    name = "Village {places.size - at}"
+    villages.push(Village { name, lat: -37.0 + north.degrees, lon: -73.0 + east.degrees })
+    if not (north.is_inside and east.is_inside) {
+      warnings.add(
+        "Careful: {name} is outside the watched area, so no fire beside it can be seen.\n"
+      )
+    }
+  }
+
+  seen = Picture(Record.new(), District { ..sample_district(), villages }, hour(0))
+  expect morning(seen, each(true, false))
+    .contains("seen clear of cloud.\n{warnings}\nNo continuing")
 }
