@@ -10,8 +10,6 @@
 - **What if even a pass's time can't be read?** It might be a correction, but nothing says of which
   pass, so none is withdrawn, and the report says INCOMPLETE for a day. Withdrawing them all would
   reopen every fire that has ever ended.
-- **Should a village outside the area be refused?** Here it's accepted without a warning, though no
-  fire beside it can be seen.
 - **Should a pass that's ahead of the clock be kept for later?** Here it's dropped, so a clock that's
   hours slow loses the latest passes. Their heat is still filed, but fires take longer to end.
 - **Should the report be in Spanish?** It's in English, like the spec.

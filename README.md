@@ -49,6 +49,9 @@ watched. While detections are awaited, a feed has broken off, a correction can't
 ground has been dropped from the area, the ending is only *in doubt*. The fires stay apart, but a
 pass in doubt doesn't count toward showing the old one as ENDED.
 
+The report warns of each village that's outside the area, as no fire beside it can be seen. The edge
+counts as inside.
+
 It exits with 1 if a service couldn't be read to the end, though it still saves what came and prints
 the report. 2 is a bad setting, district file or name, 3 a record that can't be read or saved, and 4
 lost output.

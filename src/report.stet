@@ -1,5 +1,6 @@
 // The morning report: how far it can be trusted, and then the fires.
 import ./coverage
+import ./district { District }
 import ./evidence { Status }
 import ./gaps
 import ./ledger
@@ -21,8 +22,8 @@ pub fn morning(seen: Picture, in_full: Bool) -> Text {
 }
 
 fn findings(seen: Picture, in_full: Bool) -> Text {
-  var text = "In the last 24 hours, {percent_seen(seen)}% of the area was seen clear of cloud.\n\n"
-
+  var text = "In the last 24 hours, {percent_seen(seen)}% of the area was seen clear of cloud.\n"
+  text.add("{village_warnings(seen.station)}\n")
   if seen.fires.all(fire => fire.status is :ended(_) | :unwatched) {
     text.add("No continuing fires are known.\n\n")
   }
@@ -41,6 +42,15 @@ fn findings(seen: Picture, in_full: Bool) -> Text {
   }
 
   text + aside_summary(seen)
+}
+
+fn village_warnings(station: District) -> Text {
+  station.villages
+    .filter(each => not station.bounds().has(each.location()))
+    .map(each => {
+      "Careful: {each.name} is outside the watched area, so no fire beside it can be seen.\n"
+    })
+    .join("")
 }
 
 type Mention = listed | named | counted
