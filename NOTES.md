@@ -1,18 +1,10 @@
 # Notes
 
 ## Open questions about the spec
-- **Which two services?** The spec names none, and gives no API. The program speaks the small JSON
-  protocol in README.md, with cells of 375 m and 1 km, as VIIRS and MODIS have. A real provider
-  needs src/feeds.stet adapted to it, or a relay in front of it.
-- **When has a fire ended?** The spec only says what isn't evidence. Here it takes two quiet passes
-  at least 24 hours apart. The station should confirm that figure.
-- **How near is "nearby"?** Here it's up to 1 km of ground between two hot cells.
-- **What if even a pass's time can't be read?** It might be a correction, but nothing says of which
-  pass, so none is withdrawn, and the report says INCOMPLETE for a day. Withdrawing them all would
-  reopen every fire that has ever ended.
-- **Should a pass that's ahead of the clock be kept for later?** Here it's dropped, so a clock that's
-  hours slow loses the latest passes. Their heat is still filed, but fires take longer to end.
-- **Should the report be in Spanish?** It's in English, like the spec.
+- **Is a false ending in an older record a found ending?** An earlier version could call a fire
+  ended while its ground was hot. Here a saved record's ended fires are those that have ended by
+  today's rules, so that one goes on, and the next update merges it with any later fire beside it.
+  The alternative is to keep them apart for good, though the first never went out.
 
 ## Rules that must always hold
 1. Cloud, a missing pass, or a pass whose detections are still on their way never ends a fire.
@@ -30,7 +22,8 @@
 9. Every fire that hasn't ended is named in the morning report.
 
 ## Other rules
-- The 1 km between nearby cells is measured north-south and east-west, so it's more on a diagonal.
+- Two hot cells are nearby if there's up to 1 km of ground between them. That's measured north-south
+  and east-west, so it's more on a diagonal.
 - There's no limit on the time between a fire's detections. Heat where a fire has ended is a new fire.
 - A merger is never undone. An ending that has been undone is forgotten, and the fire joins heat
   like any other.
@@ -39,8 +32,6 @@
   count. One that hasn't yet been asked about ground that late heat added to the fire is in doubt.
 - A correction is for watched ground if it hides a cell that's centered in the area, or the 1 km
   around that cell.
-- In a record from an earlier version, the fires that count as found ended are those that have ended
-  by today's rules. One that was called ended while its ground was hot isn't among them.
 - Quiet passes that are reported after a fire's later heat don't split it, and it counts as having
   burned throughout. Late heat beside it from that lull joins it too.
 - Fires are named F1, F2 and so on as they're found, and a merged fire goes by its lowest number.
@@ -60,6 +51,9 @@
   and its feed carries on. Such a pass withdraws any earlier one with its time, until it's sent again.
   Items with the same text are listed once. One that comes again is a new gap, unless its feed was
   being read from the start in that update.
+- If even a pass's time can't be read, no pass is withdrawn, and the report says INCOMPLETE for a day.
+- A clock that's hours slow loses the latest passes. Their heat is still filed once it's no longer in
+  the future, but fires take longer to end.
 - Extent is all the ground that a fire's cells have ever covered, so 1 km cells can overstate it.
   Village distances are from that ground too, and are rounded down.
 - Growth is the new ground in the 24 hours up to a fire's last heat, or since it was last seen before
@@ -67,6 +61,7 @@
   isn't new ground if it or an older cell has the other's center.
 - When fires have merged, each one's growth is measured from where it started. But if none was seen
   to run more than half as far as a new one broke out from the rest, that jump is the growth.
+- The report is in English.
 - The report lists burning and unseen fires first, then quiet ones, ended ones and those no longer
   watched, each by how near it is to a village. Its times are in the district's zone,
   America/Santiago unless the file gives one.

@@ -112,4 +112,5 @@ Also only tested:
 - Reading a record from the first version, which can't in turn read this version's.
 - A season of 100,000 detections over real sockets, for which an update takes about 5 s and 100 MB.
 
-It has only been run against stand-ins for the services. See the open questions in NOTES.md.
+It has only been run against stand-ins for the services. A real provider needs src/feeds.stet
+adapted to it, or a relay in front of it. NOTES.md has the finer rules, and any open question.
