@@ -7,10 +7,21 @@ pub type HotSpots { by_tile: Map<Tile, List<Detection>> }
     every spot in spots { tile_at(spot.center) == key }
   }
 
+  // So a burning fire's thousands of cells needn't each go through all of its own heat.
+  claim every _, spots in @by_tile { is_oldest_first(spots) }
+
+spec fn is_oldest_first(spots: [Detection]) -> Bool {
+  every i in 0..spots.size {
+    every j in i..spots.size { spots[i].time <= spots[j].time }
+  }
+}
+
 pub fn HotSpots.of(detections: [Detection]) -> HotSpots {
   claim every spot: Detection { result.has(spot) == detections.has(spot) }
 
-  HotSpots { by_tile: detections.group_by(spot => tile_at(spot.center)) }
+  var by_tile = detections.group_by(spot => tile_at(spot.center))
+  for _, edit spots in by_tile { spots.sort_by(spot => spot.time) }
+  HotSpots { by_tile }
 }
 
 pub spec fn HotSpots.has(self, spot: Detection) -> Bool {
@@ -27,7 +38,8 @@ pub fn HotSpots.on(self, cell: Detection, time: Moment) -> List<Detection> {
   var found = List<Detection>()
   for under in tiles_under(ground) {
     spots = @by_tile.get(under) else continue
-    found.append(spots.filter(spot => spot.time > time and ground.has(spot.center)))
+    later = spots[spots.partition_point(spot => spot.time <= time)..]
+    found.append(later.filter(spot => ground.has(spot.center)))
   }
 
   found
