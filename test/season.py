@@ -62,3 +62,12 @@ with services.serving(feeds, page_size=200, port=int(os.environ["PORT"])) as env
     circle_hectares = math.pi * (18_000 * 237 / 240) ** 2 / 10_000
     assert math.isclose(int(re.search(r"(\d+) ha", largest)[1]), circle_hectares, rel_tol=0.02)
     print(f"{sent} detections in {len(fires)} fires, {os.path.getsize('data/record')} bytes saved")
+
+    # Every pass comes again with a detection that's still awaited, so every ending is in doubt.
+    for service in ["fine", "coarse"]:
+        passes = feeds[f"/{service}/passes"]
+        passes += [{**each, "hot_cells": each["hot_cells"] + 1} for each in passes]
+    doubted = run("update")
+    assert "ENDED" in report and "ENDED" not in doubted
+    assert dict(re.findall(r"(?m)^(F\d+): .*\n  Heat +([\d,]+)", doubted)) == dict(counts)
+    print(f"{os.path.getsize('data/record')} bytes saved with every ending in doubt")
