@@ -75,11 +75,13 @@ pass's time.
 
 ## What's proved, and what's tested
 Proved, for every input on which the program doesn't panic:
-- **Endings.** A fire is called ended only after two quiet passes a day apart, and quiet only after
-  one, however much time goes by. A detection counts once toward its own pass's total, and toward no
-  other's. Until it has ended, a fire that was hot in the last 24 hours is called burning. No heat
-  from a pass in the record is set aside for its date, even if the clock goes back. Whether an
-  outline covers a patch of ground, and the size of that patch, are only tested.
+- **Endings.** A fire is called ended only after two quiet passes a day apart, with no heat on its
+  ground at either or between them, and quiet only after one that's later than all such heat,
+  however much time goes by. A detection counts once toward its own pass's total, and toward no
+  other's. Until it has ended, a fire that was hot in the last 24 hours is called burning. Any other
+  is no longer watched just when it has no cell centered in the area. No heat from a pass in the
+  record is set aside for its date, even if the clock goes back. Whether an outline covers a patch
+  of ground, and the sizes of that patch and of a cell, are only tested.
 - **Corrections.** Those passes are the ones that stand in the record, once each. When a feed is read
   to its end, each of its passes stands as it was last sent, or not at all if that was unreadable. A
   feed that breaks off replaces no known pass, and leaves none standing for which it sent another
@@ -93,8 +95,12 @@ Proved, for every input on which the program doesn't panic:
   and the detections of both are listed under it and no other. It only starts a new record if there's
   no file. That two updates take turns, and that `show` finds and prints the fire, are only tested.
 - **Joining.** Once heat is filed, nearby detections are in two fires only if every cell of one fire
-  had been seen cold twice, a day apart, before the other's detection. That "nearby" means 1 km, and
-  that far heat or heat after an ending starts a new fire, are only tested.
+  had been seen cold twice, a day apart, before the other's detection. The one exception is a fire
+  that the last update left ended or in doubt. For that, a pass that's remembered as quiet may stand
+  in, if it's later than the cell's heat and no correction hides the cell on watched ground. Only
+  tested: which passes are remembered, that missing news never merges such a fire, that heat on its
+  ground keeps a fire open to later heat, that "nearby" means 1 km, and that far heat or heat after
+  an ending starts a new fire.
 - **Warnings.** The report says INCOMPLETE whenever the record shows one of the gaps that NOTES.md
   lists. That a failed call or an unusable item is noticed in the first place, and which ground
   counts as seen again, are only tested.
@@ -104,12 +110,13 @@ Proved, for every input on which the program doesn't panic:
   this catches damage is only tested, on each one-bit change and each cut of a small record.
 
 Also only tested:
-- The fires and their states after each update of 2,000 made-up stories, against a slow model with
+- The fires and their states after each update of 6,000 made-up stories, against a slow model with
   its own geometry. They have partial cloud, swath edges, coarse passes, missing detections,
-  corrections, and items that come several updates late.
-- Extent, growth and the rest of the report's text, including that it lists every continuing fire.
+  corrections, items that come several updates late, heat at a mill, and endings in doubt.
+- Extent, growth and the rest of the report's text, including that it names every fire that hasn't
+  ended, and warns of each village outside the area.
 - Services that fail or are late, crashes, power cuts and two runs at once, in simulation.
-- Reading a record from the first version, which can't in turn read this version's.
+- Reading records from the two earlier versions, which can't in turn read this version's.
 - A season of 100,000 detections over real sockets, for which an update takes about 5 s and 100 MB.
 
 It has only been run against stand-ins for the services. A real provider needs src/feeds.stet

@@ -2,19 +2,28 @@
 // it has to wait for late heat or a correction, and can't follow from news that's only missing.
 import ./evidence { Ending, History }
 import ./ledger { Ledger }
-import ./satellite { Detection, PassId, Survey }
+import ./satellite { Detection, PassId, Survey, is_oldest_first }
 
 // Returns the ending of each fire that the last update found ended, or left in doubt. Of its quiet
 // passes, each has those that `surveys` or `new_heat` could put in doubt.
 pub fn found(
-  book: Ledger,
+  fires: [List<Detection>],
   earlier: History,
   surveys: [Survey],
   new_heat: [Detection],
 ) -> Map<Size, Ending> {
+  // A fire has an ending if, and only if, the last update left it ended or in doubt.
+  claim every number: Size {
+    result.has(number) == was_found_ended(number, fires, earlier)
+  }
+
   var endings = copy earlier.endings
   shaken = earlier.surveys[count_unshaken(earlier.surveys, surveys, new_heat)..]
-  for number, fire in book.detections_by_fire() {
+  for number, fire in fires {
+    invariant every each: Size {
+      endings.has(each) == was_found_ended(each, fires[..number], earlier)
+    }
+
     if fire.is_empty() { continue }
     end = evidence.ended_at(fire, earlier.surveys, earlier.spots)
     as_of = (end else endings.get(number)?.as_of) else continue
@@ -23,6 +32,13 @@ pub fn found(
   }
 
   endings
+}
+
+pub spec fn was_found_ended(number: Size, fires: [List<Detection>], earlier: History) -> Bool {
+  earlier.endings.has(number)
+    or (fires.get(number) is some(fire)
+      and not fire.is_empty()
+      and evidence.ended_at(fire, earlier.surveys, earlier.spots) is not none)
 }
 
 // How many of the oldest surveys are just as they were, with no new heat before them. Leaving those
@@ -68,9 +84,10 @@ pub fn in_doubt(book: Ledger, history: History) -> Map<Size, Ending> {
 // Whether heat at `time` is later than this ending, and nothing but missing news is against it.
 pub fn keeps_apart(ending: Ending, time: Moment, fire: [Detection], history: History) -> Bool {
   require not fire.is_empty()
+  proved require is_oldest_first(history.surveys)
 
   claim if result {
-    ending.as_of < time and every cell in fire { cell.time < time }
+    every cell in fire { holds_for(ending, time, cell, history) }
   }
 
   if time <= ending.as_of { return false }
@@ -79,12 +96,53 @@ pub fn keeps_apart(ending: Ending, time: Moment, fire: [Detection], history: His
   evidence.would_end(fire, before, doubted, history.spots)
 }
 
+// This fire was found ended, and that holds for the cell.
+pub spec fn holds(fire: Size?, time: Moment, cell: Detection, history: History) -> Bool {
+  fire is some(number)
+    and history.endings.get(number) is some(ending)
+    and holds_for(ending, time, cell, history)
+}
+
+// The ending is from before `time`, and so are two passes a day apart that count for this cell.
+spec fn holds_for(ending: Ending, time: Moment, cell: Detection, history: History) -> Bool {
+  ending.as_of < time and any first: PassId {
+    any second: PassId {
+      second.time < time
+        and second.time - first.time >= 24h
+        and counts_for(ending, first, cell, history)
+        and counts_for(ending, second, cell, history)
+    }
+  }
+}
+
+// The pass came after this cell's heat. It saw the cell cold, or it's one of the ending's, and no
+// correction hides the cell from it.
+spec fn counts_for(ending: Ending, id: PassId, cell: Detection, history: History) -> Bool {
+  cell.time < id.time
+    and (any survey in history.surveys {
+      survey.pass.id() == id and evidence.had_a_clear_view(survey, [cell])
+    }
+      or (ending.passes.has(id) and every survey in history.surveys {
+        survey.pass.id() != id or not evidence.hides(survey, cell, history.watched)
+      }))
+}
+
 // The ending's passes that aren't quiet for the fire any more, though nothing has ruled them out.
 fn passes_in_doubt(ending: Ending, fire: [Detection], history: History) -> List<PassId> {
   require not fire.is_empty()
 
+  claim every id in result {
+    every cell in fire { counts_for(ending, id, cell, history) }
+  }
+
   var settled = Set<PassId>()
-  for survey in history.surveys {
+  for at, survey in history.surveys {
+    invariant every done in history.surveys[..at] {
+      if ending.passes.has(done.pass.id()) and not settled.has(done.pass.id()) {
+        every cell in fire { not evidence.hides(done, cell, history.watched) }
+      }
+    }
+
     id = survey.pass.id()
     if ending.passes.has(id) and evidence.is_settled(survey, fire, history.watched) {
       settled.add(id)

@@ -57,11 +57,21 @@ fn look(survey: Survey, fire: [Detection]) -> Look {
 // Whether there's no doubt about this pass: it's quiet, or its swath or cloud hides some of the
 // fire that's still watched. Its view doesn't describe ground that it wasn't asked about.
 pub fn is_settled(survey: Survey, fire: [Detection], watched: Bounds) -> Bool {
+  claim result
+    == (had_a_clear_view(survey, fire) or any cell in fire { hides(survey, cell, watched) })
+
   look(survey, fire) == :quiet or fire.any(cell => {
     watched.has(cell.center)
       and survey.was_asked_about(cell.center)
       and (not is_in_view(cell, survey) or is_under_cloud(cell, survey))
   })
+}
+
+pub spec fn hides(survey: Survey, cell: Detection, watched: Bounds) -> Bool {
+  watched.has(cell.center)
+    and survey.was_asked_about(cell.center)
+    and (not survey.pass.swath.covers(cell.surroundings())
+      or any cloud in survey.pass.clouds { cloud.touches(cell.surroundings()) })
 }
 
 // A fire that the finer service has seen may be too small for the coarser one.
@@ -108,8 +118,20 @@ fn passes_with_ground_heat(fire: [Detection], spots: HotSpots) -> Set<PassId> {
 
   hot = last_heat(fire)
   var found = Set<PassId>()
-  for cell in fire {
-    for spot in spots.on(cell, hot) { found.add(spot.pass_id()) }
+  for at, cell in fire {
+    invariant every spot: Detection {
+      if spots.has(spot) and spot.time > hot and is_centered_in(spot, fire[..at]) {
+        found.has(spot.pass_id())
+      }
+    }
+
+    invariant every id in found {
+      any spot: Detection {
+        spots.has(spot) and is_centered_in(spot, fire) and spot.pass_id() == id
+      }
+    }
+
+    found.extend(spots.on(cell, hot).map(spot => spot.pass_id()))
   }
 
   found.retain(id => not is_too_coarse(id.service, fire))
@@ -118,8 +140,12 @@ fn passes_with_ground_heat(fire: [Detection], spots: HotSpots) -> Set<PassId> {
 
 // It's centered in one of the fire's cells, and no finer service has seen the fire.
 spec fn is_ground_heat(spot: Detection, fire: [Detection]) -> Bool {
-  any cell in fire { cell.cell().has(spot.center) }
+  is_centered_in(spot, fire)
     and every cell in fire { spot.service.cell_meters <= cell.service.cell_meters }
+}
+
+spec fn is_centered_in(spot: Detection, cells: [Detection]) -> Bool {
+  any cell in cells { cell.cell().has(spot.center) }
 }
 
 // There was no heat on the fire's ground at either time, or in between.
@@ -131,7 +157,7 @@ pub spec fn stayed_cold(fire: [Detection], from: Moment, to: Moment, spots: HotS
 
 // None of the pass's detections are outstanding, and it had a sharp enough view of every cell, with
 // no cloud in the way.
-spec fn had_a_clear_view(survey: Survey, fire: [Detection]) -> Bool {
+pub spec fn had_a_clear_view(survey: Survey, fire: [Detection]) -> Bool {
   survey.received == survey.pass.hot_cells and every cell in fire {
     survey.pass.service.cell_meters <= cell.service.cell_meters
       and survey.was_asked_about(cell.center)
@@ -140,7 +166,7 @@ spec fn had_a_clear_view(survey: Survey, fire: [Detection]) -> Bool {
   }
 }
 
-spec fn saw_it_cold(survey: Survey, fire: [Detection]) -> Bool {
+pub spec fn saw_it_cold(survey: Survey, fire: [Detection]) -> Bool {
   had_a_clear_view(survey, fire) and every cell in fire { cell.time < survey.pass.time }
 }
 
@@ -178,6 +204,10 @@ fn is_quiet_after(hot: Moment, survey: Survey, fire: [Detection]) -> Bool {
 pub fn quiet_passes(fire: [Detection], surveys: [Survey]) -> List<PassId> {
   require not fire.is_empty()
 
+  claim every id in result {
+    any survey in surveys { survey.pass.id() == id and saw_it_cold(survey, fire) }
+  }
+
   hot = last_heat(fire)
   surveys.filter_map(survey => {
     if is_quiet_after(hot, survey, fire) { some(survey.pass.id()) } else { none }
@@ -187,6 +217,12 @@ pub fn quiet_passes(fire: [Detection], surveys: [Survey]) -> List<PassId> {
 // Whether the fire would have ended if the `doubted` passes were quiet too.
 pub fn would_end(fire: [Detection], surveys: [Survey], doubted: [PassId], spots: HotSpots) -> Bool {
   require not fire.is_empty()
+
+  claim if result {
+    any first in quiet_passes(fire, surveys) + doubted {
+      any second in quiet_passes(fire, surveys) + doubted { second.time - first.time >= 24h }
+    }
+  }
 
   (quiet, flare_ups) = (quiet_passes(fire, surveys) + doubted, passes_with_ground_heat(fire, spots))
   quiet.any(first => quiet.any(second => {
@@ -226,6 +262,23 @@ pub fn ended_at(fire: [Detection], surveys: [Survey], spots: HotSpots) -> Moment
   for at, survey in surveys {
     invariant if quiet_since is some(since) {
       any first in surveys[..at] { first.pass.time == since and saw_it_cold(first, fire) }
+    }
+
+    // Each quiet pass so far is in the run that `since` began, or has had heat after it.
+    invariant every earlier in surveys[..at] {
+      if saw_it_cold(earlier, fire) and is_oldest_first(surveys) {
+        quiet_since is some(since)
+          and (earlier.pass.time == since
+            or not stayed_cold(fire, earlier.pass.time, since, spots)
+            or (0s <= earlier.pass.time - since < 24h
+              and stayed_cold(fire, since, earlier.pass.time, spots)))
+      }
+    }
+
+    invariant every first in surveys[..at] {
+      every second in surveys[..at] {
+        not (is_oldest_first(surveys) and end_it(first, second, fire, spots))
+      }
     }
 
     time = survey.pass.time
@@ -276,9 +329,14 @@ pub fn status(fire: [Detection], history: History, now: Moment) -> Status {
     or (result == :unwatched) == every cell in fire { not history.watched.has(cell.center) }
 
   if ended_at(fire, history.surveys, history.spots) is some(end) { return :ended(end) }
-  var hot = last_heat(fire)
+  hot = last_heat(fire)
   if now - hot <= fresh_period { return :burning }
   if not fire.any(cell => history.watched.has(cell.center)) { return :unwatched }
-  for id in passes_with_ground_heat(fire, history.spots) { hot = max(hot, id.time) }
-  if history.surveys.any(survey => is_quiet_after(hot, survey, fire)) { :quiet } else { :unseen }
+
+  flare_ups = passes_with_ground_heat(fire, history.spots)
+  is_quiet = history.surveys.any(survey => {
+    flare_ups.all(id => id.time < survey.pass.time) and is_quiet_after(hot, survey, fire)
+  })
+
+  if is_quiet { :quiet } else { :unseen }
 }

@@ -5,7 +5,7 @@ import ./evidence { Ending, History }
 import ./grouping { Member }
 import ./hot_spots { HotSpots }
 import ./ledger { Ledger }
-import ./satellite { Detection, Pass, Survey }
+import ./satellite { Detection, Pass }
 
 // `arrived` may repeat itself, or what's in the ledger. Detections that were set aside before are
 // screened again, so that a mistake in the district's file or the clock doesn't hide heat for good.
@@ -26,8 +26,17 @@ pub fn file(
     if place is :aside(reason) { station.reason_to_set_aside(detection, now) == reason }
   }
 
-  claim joins_nearby_heat(book, satellite.surveys(passes, known_heat(old book, arrived)))
+  // It goes by these passes, and only makes an exception for the fires that were found ended.
+  claim any history: History {
+    joins_nearby_heat(book, history)
+      and history.surveys == satellite.surveys(passes, known_heat(old book, arrived))
+      and history.watched == station.bounds()
+      and every number, _ in history.endings {
+        endings.was_found_ended(number, (old book).detections_by_fire(), earlier)
+      }
+  }
 
+  fires = book.detections_by_fire()
   var unplaced = List<Detection>()
   all = known_heat(book, arrived)
   for at, detection in all {
@@ -51,7 +60,7 @@ pub fn file(
   unplaced.sort_by(detection => detection.time)
   surveys = satellite.surveys(passes, all)
   history = History {
-    endings: endings.found(book, earlier, surveys, unplaced),
+    endings: endings.found(fires, earlier, surveys, unplaced),
     surveys,
     spots: HotSpots.of(book.known_spots() + unplaced),
     watched: station.bounds(),
@@ -65,22 +74,28 @@ fn known_heat(book: Ledger, arrived: [Detection]) -> List<Detection> {
   book.places.keys() + arrived
 }
 
-// Nearby heat is only in two fires if all of one had gone out before the other's heat came.
-pub spec fn joins_nearby_heat(book: Ledger, surveys: [Survey]) -> Bool {
+// Nearby heat is only in two fires if all of one had gone out before the other's heat came, or if
+// one was found ended before that, and nothing has undone its ending.
+pub spec fn joins_nearby_heat(book: Ledger, history: History) -> Bool {
   every a: Detection {
     every b: Detection {
       if book.is_in_a_fire(a) and book.is_in_a_fire(b) and grouping.are_nearby(a, b) {
         book.fire_of(a) == book.fire_of(b)
-          or went_out_first(a, b, book, surveys)
-          or went_out_first(b, a, book, surveys)
+          or went_out_first(a, b, book, history)
+          or went_out_first(b, a, book, history)
       }
     }
   }
 }
 
-spec fn went_out_first(a: Detection, b: Detection, book: Ledger, surveys: [Survey]) -> Bool {
+spec fn went_out_first(a: Detection, b: Detection, book: Ledger, history: History) -> Bool {
   every cell: Detection {
-    if book.fire_of(cell) == book.fire_of(a) { evidence.was_out_before(b.time, cell, surveys) }
+    if book.fire_of(cell) == book.fire_of(a) {
+      evidence.was_out_before(b.time, cell, history.surveys) or any number, _ in history.endings {
+        book.leads_to.get(number) == book.fire_of(a)
+          and endings.holds(number, b.time, cell, history)
+      }
+    }
   }
 }
 
@@ -93,7 +108,7 @@ fn join_fires(edit book: Ledger, unplaced: [Detection], history: History, now: M
     if place is :aside(_) { (old book).places.get(detection) == place }
   }
 
-  claim joins_nearby_heat(book, history.surveys)
+  claim joins_nearby_heat(book, history)
 
   members = members_of(book, unplaced)
   labels = grouping.label(members, history)
@@ -106,10 +121,14 @@ fn join_fires(edit book: Ledger, unplaced: [Detection], history: History, now: M
   }
 
   follow_labels(edit book, members, labels, now)
+  prove every member in members {
+    if member.fire is some(number) { book.leads_to.get(number) == book.fire_of(member.detection) }
+  }
+
   prove every a, first in members {
     every b, second in members {
       if grouping.went_out_first(a, b, members, labels, history) {
-        went_out_first(first.detection, second.detection, book, history.surveys)
+        went_out_first(first.detection, second.detection, book, history)
       }
     }
   }

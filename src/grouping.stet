@@ -19,7 +19,8 @@ pub fn label(members: [Member], history: History) -> List<Size> {
 
   claim result.size == members.size and keeps_fires_whole(members, result)
 
-  // Nearby heat is only in two groups if all of one had gone out before the other's heat came.
+  // Nearby heat is only in two groups if all of one had gone out before the other's heat came, or
+  // if one has a fire that was found ended before that, and nothing has undone its ending.
   claim every a in 0..members.size {
     every b in 0..members.size {
       if are_nearby(members[a].detection, members[b].detection) and result[a] != result[b] {
@@ -78,6 +79,10 @@ pub spec fn went_out_first(
     and every at, member in members {
       if labels[at] == labels[a] {
         was_out_before(members[b].detection.time, member.detection, history.surveys)
+          or any own, other in members {
+            labels[own] == labels[a]
+              and endings.holds(other.fire, members[b].detection.time, member.detection, history)
+          }
       }
     }
 }
@@ -234,6 +239,14 @@ fn Replay.had_ended(edit self, member: Size, time: Moment, history: History) -> 
 
 // Whether one of the group's fires was found ended before `time`, and that's only in doubt.
 fn is_kept_apart(time: Moment, group: Group, fires: [Size?], history: History) -> Bool {
+  proved require is_oldest_first(history.surveys)
+
+  claim if result {
+    any member in group.members {
+      every cell in group.cells { endings.holds(fires[member], time, cell, history) }
+    }
+  }
+
   Set.of(group.members.filter_map(member => fires[member])).any(fire => {
     history.endings.get(fire) is some(ending)
       and endings.keeps_apart(ending, time, group.cells, history)

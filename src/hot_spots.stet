@@ -36,8 +36,17 @@ pub fn HotSpots.on(self, cell: Detection, time: Moment) -> List<Detection> {
 
   ground = cell.cell()
   var found = List<Detection>()
-  for under in tiles_under(ground) {
-    spots = @by_tile.get(under) else continue
+  under = tiles_under(ground)
+  for done, key in under {
+    invariant every spot: Detection {
+      found.has(spot)
+        == (@has(spot)
+          and spot.time > time
+          and ground.has(spot.center)
+          and under[..done].has(tile_at(spot.center)))
+    }
+
+    spots = @by_tile.get(key) else continue
     later = spots[spots.partition_point(spot => spot.time <= time)..]
     found.append(later.filter(spot => ground.has(spot.center)))
   }

@@ -31,6 +31,10 @@ pub fn Picture.new(take saved: Record, take station: District, now: Moment) -> P
   // Its status is what the evidence gives, with each pass's detections counted from the record.
   claim result.history.surveys == result.saved.surveys()
   claim result.history.watched == result.station.bounds()
+  claim every spot: Detection {
+    result.history.spots.has(spot) == result.saved.book.known_spots().has(spot)
+  }
+
   claim every fire in result.fires {
     not fire.cells.is_empty() and fire.status == evidence.status(fire.cells, result.history, now)
   }

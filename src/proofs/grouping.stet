@@ -15,11 +15,13 @@ spec fn Replay.are_together(self, a: Int, b: Int) -> Bool {
 }
 
 spec fn Replay.has_cells_of(self, members: [Member]) -> Bool {
-  @labels.size == members.size and every at, member in members { @has_cell(at, member.detection) }
+  @labels.size == members.size and every at, member in members {
+    @has_cell(at, member.detection) and @fires[at] == member.fire
+  }
 }
 
 spec fn Replay.follows(self, before: Replay) -> Bool {
-  @labels.size == before.labels.size and every a in 0..@labels.size {
+  @labels.size == before.labels.size and @fires == before.fires and every a in 0..@labels.size {
     every b in 0..@labels.size {
       if before.are_together(a, b) { @are_together(a, b) }
     }
@@ -36,7 +38,11 @@ spec fn Replay.follows(self, before: Replay) -> Bool {
 
 spec fn Replay.was_out(self, member: Int, time: Moment, history: History) -> Bool {
   every cell: Detection {
-    if @has_cell(member, cell) { was_out_before(time, cell, history.surveys) }
+    if @has_cell(member, cell) {
+      was_out_before(time, cell, history.surveys) or any other in 0..@labels.size {
+        @are_together(member, other) and endings.holds(@fires[other], time, cell, history)
+      }
+    }
   }
 }
 
