@@ -51,9 +51,9 @@
   and its feed carries on. Such a pass withdraws any earlier one with its time, until it's sent again.
   Items with the same text are listed once. One that comes again is a new gap, unless its feed was
   being read from the start in that update.
-- If even a pass's time can't be read, no pass is withdrawn, and the report says INCOMPLETE for a day.
-- A clock that's hours slow loses the latest passes. Their heat is still filed once it's no longer in
-  the future, but fires take longer to end.
+- If even a pass's time can't be read, none is withdrawn. The report says INCOMPLETE for a day.
+- A clock that's hours slow loses the latest passes. Their heat is still filed once it's no longer
+  in the future, but fires take longer to end.
 - Extent is all the ground that a fire's cells have ever covered, so 1 km cells can overstate it.
   Village distances are from that ground too, and are rounded down.
 - Growth is the new ground in the 24 hours up to a fire's last heat, or since it was last seen before

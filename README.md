@@ -29,10 +29,10 @@ set FINE_URL and COARSE_URL, and write a district.json like [the demo's](demo/di
 | ENDED | Two quiet passes since its last heat are at least 24 hours apart |
 | NO LONGER WATCHED | It's neither BURNING nor ENDED, and has no cell centered in the area |
 
-The plain report only names the fires that are no longer watched, on one line, and they don't prevent
-"No continuing fires are known". If the area takes one in again, it's judged as usual. So is a fire
-that's partly inside, though no pass from after the area was narrowed can be quiet for it, so it can
-stay in the report until the area has all of it again.
+The plain report only names the fires that are no longer watched, on one line. They don't prevent
+"No continuing fires are known". If the area takes one in again, it's judged as usual. A fire that's
+partly inside is still watched, and is listed and judged like any other. No pass from after the area
+was narrowed covers all of it, so it can stay in the report until the area does again.
 
 A *quiet* pass covered the whole fire and 1 km around it, with no cloud in the way, and all of its
 detections have arrived. If the 375 m service ever saw the fire, only its passes can be quiet.
