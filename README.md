@@ -117,7 +117,7 @@ Also only tested:
   ended, and warns of each village outside the area.
 - Services that fail or are late, crashes, power cuts and two runs at once, in simulation.
 - Reading records from the two earlier versions, which can't in turn read this version's.
-- A season of 100,000 detections over real sockets, for which an update takes about 5 s and 100 MB.
+- A season of 100,000 detections over real sockets, for which an update takes about 5 s and 120 MB.
 
 It has only been run against stand-ins for the services. A real provider needs src/feeds.stet
 adapted to it, or a relay in front of it. NOTES.md has the finer rules, and any open question.

@@ -53,6 +53,14 @@ pub fn label(members: [Member], history: History) -> List<Size> {
     replay.add(edit tiles, at, members[at].detection, history)
   }
 
+  prove every a in 0..members.size {
+    every b in 0..members.size {
+      if replay.was_out(a, members[b].detection.time, history) {
+        went_out_first(a, b, members, replay.labels, history)
+      }
+    }
+  }
+
   replay.labels
 }
 
