@@ -1,10 +1,7 @@
 # Notes
 
 ## Open questions about the spec
-- **Is a false ending in an older record a found ending?** An earlier version could call a fire
-  ended while its ground was hot. Here a saved record's ended fires are those that have ended by
-  today's rules, so that one goes on, and the next update merges it with any later fire beside it.
-  The alternative is to keep them apart for good, though the first never went out.
+None.
 
 ## Rules that must always hold
 1. Cloud, a missing pass, or a pass whose detections are still on their way never ends a fire.
@@ -20,6 +17,9 @@
 7. A fire never ends on a pass that saw its own ground hot.
 8. Missing news never merges a fire that was found ended, and never ends a fire.
 9. Every fire that hasn't ended is named in the morning report.
+10. Cloud, a missing pass or passing time never lowers a village's level, unless fires merge or
+    become NO LONGER WATCHED.
+11. A village is never CLEAR without a full view in the last 24 hours.
 
 ## Other rules
 - Two hot cells are nearby if there's up to 1 km of ground between them. That's measured north-south
@@ -27,6 +27,8 @@
 - There's no limit on the time between a fire's detections. Heat where a fire has ended is a new fire.
 - A merger is never undone. An ending that has been undone is forgotten, and the fire joins heat
   like any other.
+- A saved record's ended fires are those that have ended by today's rules. So one that an earlier
+  version called ended while its ground was hot goes on, and merges with any later fire beside it.
 - An ending isn't undone if the fire would still have ended before the later heat, counting the
   passes that were quiet for it and are now in doubt. A pass that was never quiet for it doesn't
   count. One that hasn't yet been asked about ground that late heat added to the fire is in doubt.
@@ -55,7 +57,15 @@
 - A clock that's hours slow loses the latest passes. Their heat is still filed once it's no longer
   in the future, but fires take longer to end.
 - Extent is all the ground that a fire's cells have ever covered, so 1 km cells can overstate it.
-  Village distances are from that ground too, and are rounded down.
+  Village distances are from that ground too, and are rounded down to 100 m before they're compared
+  with `alert_km` or `watch_km`, or a gain is worked out.
+- In a fire that the 375 m service has seen, a 1 km cell can be live like any other. Only that
+  service's passes can end it, and only that service's heat on its ground starts the wait again.
+- If live cells tie on both distance and time, the direction is that of the first in the record.
+- A village's square is `alert_km` each way, to the meter. A pass was asked about it if the areas
+  that the pass still counts for have all of it between them.
+- A full view that's dated ahead of the clock counts as being in the last 24 hours.
+- A fire's nearest village is the first that `show` lists for it, so there's only one.
 - Growth is the new ground in the 24 hours up to a fire's last heat, or since it was last seen before
   that, and is followed from pass to pass. It has no direction if most of it cancels out. A cell
   isn't new ground if it or an older cell has the other's center.
