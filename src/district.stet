@@ -18,7 +18,9 @@ pub data District is Json {
   area: Area,
   villages: List<Village>,
   industrial_sites: List<Site> = [],
-}
+  alert_km: F64 = 3.0,
+  watch_km: F64 = 10.0,
+} where 0.0 < alert_km <= watch_km <= 100.0, "needs 0 < alert_km <= watch_km <= 100"
 
 pub data Area { south: Lat, west: Lon, north: Lat, east: Lon }
   where south < north and west < east, "south has to be less than north, and west less than east"
@@ -39,6 +41,15 @@ pub fn Site.meters_from(self, patch: Bounds) -> F64 {
 
 pub fn District.bounds(self) -> Bounds {
   Bounds.enclosing([point(@area.south, @area.west), point(@area.north, @area.east)])
+}
+
+pub fn District.alert_meters(self) -> Int { whole_meters(@alert_km) }
+pub fn District.watch_meters(self) -> Int { whole_meters(@watch_km) }
+
+// Rounds down. `floor` alone would lose a meter from 32.3 km, as that product falls just short.
+fn whole_meters(km: F64) -> Int {
+  nearest = (km * 1000.0).round().to_int() else panic("a district's distances are up to 100 km")
+  if F64(nearest) / 1000.0 <= km { nearest } else { nearest - 1 }
 }
 
 pub fn District.clock(self) -> zone.Zone {
