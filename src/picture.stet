@@ -126,14 +126,18 @@ pub fn position(point: Point) -> Text {
 
 fn kilometers(meters: F64) -> Text { "{(meters / 1000.0).to_fixed(1)} km" }
 
-pub fn Picture.describe(self, fire: Fire) -> Text {
+// Unlike `kilometers`, this never rounds up.
+pub fn distance(meters: Int) -> Text { "{meters / 1000}.{meters / 100 % 10} km" }
+
+// Unless it's `in_full`, this only has the nearest village and those within watch_km.
+pub fn Picture.describe(self, fire: Fire, in_full: Bool = true) -> Text {
   sections: [(Str, List<Text>); 7] = [
     ("Includes", @mergers(fire)),
     ("Heat", [@heat(fire)]),
     ("Since then", @later_passes(fire)),
     ("Extent", [extent(fire)]),
     ("Growth", [@growth(fire)]),
-    ("Villages", @villages(fire)),
+    ("Villages", @villages(fire, in_full)),
     ("Careful", @blind_spots(fire)),
   ]
   var rows = List<List<Text>>()
@@ -206,15 +210,24 @@ fn Picture.growth(self, fire: Fire) -> Text {
 }
 
 // Nearest first. Distances are rounded down, so that a fire never seems farther than it is.
-fn Picture.villages(self, fire: Fire) -> List<Text> {
-  @station.villages
+fn Picture.villages(self, fire: Fire, in_full: Bool) -> List<Text> {
+  by_distance = @station.villages
     .map(village => (copy village.name, shape.approach(fire.cells, village.location())))
     .sorted_by(((_, approach)) => approach.meters)
-    .map(((name, approach)) => {
-      tenths = approach.meters / 100
-      if tenths == 0 { return "{name}: IN OR WITHIN 100 m OF A HOT CELL" }
-      "{name}: {tenths / 10}.{tenths % 10} km to the {approach.direction.label} of it"
-    })
+  var lines = List<Text>()
+  for at, (name, approach) in by_distance {
+    meters = shape.rounded_down(approach.meters)
+    if at > 0 and meters > @station.watch_meters() and not in_full { break }
+    lines.push(
+      if meters == 0 {
+        "{name}: IN OR WITHIN 100 m OF A HOT CELL"
+      } else {
+        "{name}: {distance(meters)} to the {approach.direction.label} of it"
+      }
+    )
+  }
+
+  lines
 }
 
 // Where the fire could go on burning without its heat being counted.

@@ -29,7 +29,7 @@ fn findings(seen: Picture, in_full: Bool) -> Text {
   }
 
   listed = seen.fires.filter(fire => mention(fire.status, seen.now, in_full) == :listed)
-  for fire in most_pressing_first(seen, listed) { text.add("{seen.describe(fire)}\n") }
+  for fire in most_pressing_first(seen, listed) { text.add("{seen.describe(fire, in_full)}\n") }
 
   named = seen.fires.filter(fire => mention(fire.status, seen.now, in_full) == :named)
   if not named.is_empty() {

@@ -161,3 +161,20 @@ test "just the villages outside the area are warned of, in order" (places: List<
   expect morning(seen, each(true, false))
     .contains("seen clear of cloud.\n{warnings}\nNo continuing")
 }
+
+fn villages_under(fire: Detection, watch_km: F64, all: Bool) -> List<Str> {
+  var saved = Record.new()
+  deliver(edit saved, 1, [fire])
+  text = morning(Picture(saved, District { ..sample_district(), watch_km }, hour(1)), all)
+  names: [Str] = ["Alto", "Bajo"]
+  names.filter(name => text.contains(" {name}: "))
+}
+
+test "the plain report lists a fire's nearest village, and those within watch_km" {
+  // Alto is 10,062 m from the first cell, and 10,112 m from the second.
+  expect villages_under(heat(0, 0, -250), 10.0, all: false) == ["Alto", "Bajo"]
+  expect villages_under(heat(0, 0, -300), 10.0, all: false) == ["Bajo"]
+  expect villages_under(heat(0, 0, 40_000), 10.0, all: false) == ["Alto"]
+  expect villages_under(heat(0, 0, 0), 3.0, all: false) == ["Bajo"]
+  expect villages_under(heat(0, 0, 40_000), 3.0, all: true) == ["Alto", "Bajo"]
+}

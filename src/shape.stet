@@ -162,3 +162,6 @@ pub fn approach(fire: [Detection], place: Point) -> Approach {
 fn meters_between(cell: Detection, place: Point) -> Int {
   cell.cell().meters_from(place).floor().to_int() else panic("a distance is finite")
 }
+
+// A distance to a cell is rounded down to 100 m before it's shown, or compared with a limit.
+pub fn rounded_down(meters: Int) -> Int { meters.floor_div(100) * 100 }
