@@ -1,5 +1,5 @@
 // Detections by where they're centered, to find the heat on a fire's ground whatever became of it.
-import ./satellite { Detection }
+import ./satellite { Detection, Service }
 import ./tile { Tile, tile_at, tiles_under }
 
 pub type HotSpots { by_tile: Map<Tile, List<Detection>> }
@@ -22,6 +22,10 @@ pub fn HotSpots.of(detections: [Detection]) -> HotSpots {
   var by_tile = detections.group_by(spot => tile_at(spot.center))
   for _, edit spots in by_tile { spots.sort_by(spot => spot.time) }
   HotSpots { by_tile }
+}
+
+pub fn HotSpots.only(self, service: Service) -> HotSpots {
+  HotSpots.of(@by_tile.values().flat_map(spots => spots.filter(spot => spot.service == service)))
 }
 
 pub spec fn HotSpots.has(self, spot: Detection) -> Bool {
