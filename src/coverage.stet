@@ -37,6 +37,21 @@ pub fn all_seen_since(surveys: [Survey], area: Bounds, service: Service) -> Mome
   since
 }
 
+// When the 375 m service last saw all of `square` in one pass.
+pub fn last_full_view(surveys: [Survey], square: Bounds, area: Bounds) -> Moment? {
+  if not area.contains(square) { return none }
+  surveys.last_where(survey => has_full_view(survey, square))?.pass.time
+}
+
+fn has_full_view(survey: Survey, square: Bounds) -> Bool {
+  pass = survey.pass
+  pass.service == :fine
+    and survey.received == pass.hot_cells
+    and survey.was_asked_about_all(square)
+    and pass.swath.covers(square)
+    and not pass.clouds.any(cloud => cloud.touches(square))
+}
+
 fn sample_points(area: Bounds) -> List<Point> {
   List.filled_by(samples_per_side * samples_per_side, at => Point {
     lat: sample(area.south, area.north, at / samples_per_side),

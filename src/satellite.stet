@@ -52,6 +52,15 @@ pub fn Survey.was_asked_about(self, point: Point) -> Bool {
     or (@meets_earlier_counts and @pass.earlier_counts.any(count => count.area.has(point)))
 }
 
+// The patch may be shared between several areas. If they leave a gap, its southwest corner is on
+// the patch's edge or just past an area's each way, so only those points need trying.
+pub fn Survey.was_asked_about_all(self, patch: Bounds) -> Bool {
+  areas = @pass.earlier_counts.map(count => count.area) + [@pass.area]
+  lats = areas.map(area => (area.north + 1).clamp(patch.south, patch.north)) + [patch.south]
+  lons = areas.map(area => (area.east + 1).clamp(patch.west, patch.east)) + [patch.west]
+  lats.all(lat => lons.all(lon => @was_asked_about(Point { lat, lon })))
+}
+
 // Returns a survey for each pass, oldest first. A detection that's listed twice counts once.
 pub fn surveys(passes: [Pass], detections: [Detection]) -> List<Survey> {
   claim result.size == passes.size and is_oldest_first(result)

@@ -25,3 +25,32 @@ test "ground that's no longer watched was only seen if its count has been met" {
   met = surveys([pass], [heat(5, 70_000)])[0]
   expect met.was_asked_about(place(50_000, 0)) and not met.was_asked_about(place(90_000, 0))
 }
+
+type Line = Int where 0 <= it <= 5
+data Box { lats: [Line; 2], lons: [Line; 2] }
+
+fn Box.bounds(self) -> Bounds {
+  Bounds.enclosing([0, 1].map(at => Point { lat: @lats[at], lon: @lons[at] }))
+}
+
+test "a pass was asked about a patch if it was asked about each point of it" (
+  latest: Box,
+  earlier: List<Box>,
+  box: Box,
+  meets_earlier_counts: Bool,
+) {
+  earlier_counts = earlier.map(each => Count { area: each.bounds(), hot_cells: 0 })
+  pass = Pass { ..clear_pass(5), area: latest.bounds(), earlier_counts }
+  (survey, patch) = (Survey { pass, received: 0, meets_earlier_counts }, box.bounds())
+  points = List.filled_by(36, at => Point { lat: at / 6, lon: at % 6 })
+  expect survey.was_asked_about_all(patch)
+    == points.all(point => not patch.has(point) or survey.was_asked_about(point))
+}
+
+test "two areas can share a patch, unless there's a gap between them" {
+  (gap, is_shared) = each((0, true), (1, true), (2, false))
+  east = Count { area: Bounds { ..watched_area(), west: -73_000_000 + gap }, hot_cells: 0 }
+  area = Bounds { ..watched_area(), east: -73_000_000 }
+  survey = surveys([Pass { ..clear_pass(5), area, earlier_counts: [east] }], [])[0]
+  expect survey.was_asked_about_all(Bounds.around(place(0, 0), 3000)) == is_shared
+}
