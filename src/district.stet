@@ -46,6 +46,11 @@ pub fn District.bounds(self) -> Bounds {
 pub fn District.alert_meters(self) -> Int { whole_meters(@alert_km) }
 pub fn District.watch_meters(self) -> Int { whole_meters(@watch_km) }
 
+// The ground up to alert_km north, south, east and west of the village.
+pub fn District.square_of(self, village: Village) -> Bounds {
+  Bounds.around(village.location(), @alert_meters())
+}
+
 // Rounds down. `floor` alone would lose a meter from 32.3 km, as that product falls just short.
 fn whole_meters(km: F64) -> Int {
   nearest = (km * 1000.0).round().to_int() else panic("a district's distances are up to 100 km")

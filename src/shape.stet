@@ -159,7 +159,7 @@ pub fn approach(fire: [Detection], place: Point) -> Approach {
 }
 
 // Rounded down, and 0 if the place is in the cell.
-fn meters_between(cell: Detection, place: Point) -> Int {
+pub fn meters_between(cell: Detection, place: Point) -> Int {
   cell.cell().meters_from(place).floor().to_int() else panic("a distance is finite")
 }
 
