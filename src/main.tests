@@ -647,6 +647,7 @@ test "a fire on dropped ground is listed in full while it's burning, and then on
     wait(24h)
     expect output("report").ends_with("""
       of cloud.
+      NOT SEEN: Alto, Bajo.
 
       No continuing fires are known.
 
@@ -665,6 +666,6 @@ test "a village outside the area gets a warning, and one on its edge doesn't" {
     write_file("district.json", moved)
     text = output(each("report", "update"))
     warning = "Careful: Alto is outside the watched area, so no fire beside it can be seen."
-    expect moved.contains("Borde") and text.contains("clear of cloud.\n{warning}\n\nNo continuing")
+    expect text.contains("clear of cloud.\n{warning}\nNOT SEEN: Alto, Borde.\n\nNo continuing")
   })
 }

@@ -1,4 +1,4 @@
-// The morning report: how far it can be trusted, and then the fires.
+// The morning report: how far it can be trusted, which villages to warn, and then the fires.
 import ./coverage
 import ./district { District }
 import ./evidence { Status }
@@ -7,6 +7,7 @@ import ./ledger
 import ./picture { Fire, Picture }
 import ./satellite { Service }
 import ./shape
+import ./threat { Level, Threat }
 
 // A fire stays in the report for this long after it has ended.
 const ended_fires_stay = 72h
@@ -16,14 +17,22 @@ pub fn morning(seen: Picture, in_full: Bool) -> Text {
     gaps.is_complete(seen, service) or result.contains("INCOMPLETE")
   }
 
+  "{opening(seen, threat.by_urgency(seen))}\n{findings(seen, in_full)}"
+}
+
+pub fn opening(seen: Picture, threats: [Threat]) -> Text {
+  claim every service: Service {
+    gaps.is_complete(seen, service) or result.contains("INCOMPLETE")
+  }
+
   title = "Fires around {seen.station.name}, {seen.local(seen.now)} ({seen.station.time_zone})\n"
   (fine, coarse) = (gaps.warning_lines(seen, :fine), gaps.warning_lines(seen, :coarse))
-  "{title}{fine}{coarse}{findings(seen, in_full)}"
+  view = "In the last 24 hours, {percent_seen(seen)}% of the area was seen clear of cloud.\n"
+  "{title}{fine}{coarse}{view}{village_warnings(seen.station)}{level_lines(threats)}"
 }
 
 fn findings(seen: Picture, in_full: Bool) -> Text {
-  var text = "In the last 24 hours, {percent_seen(seen)}% of the area was seen clear of cloud.\n"
-  text.add("{village_warnings(seen.station)}\n")
+  var text = ""
   if seen.fires.all(fire => fire.status is :ended(_) | :unwatched) {
     text.add("No continuing fires are known.\n\n")
   }
@@ -51,6 +60,16 @@ fn village_warnings(station: District) -> Text {
       "Careful: {each.name} is outside the watched area, so no fire beside it can be seen.\n"
     })
     .join("")
+}
+
+fn level_lines(threats: [Threat]) -> Text {
+  var lines = ""
+  for level in [Level.alert, :watch, :not_seen] {
+    names = threats.filter(each => each.level == level).map(each => copy each.village.name)
+    if not names.is_empty() { lines.add("{level.label}: {names.join(", ")}.\n") }
+  }
+
+  lines
 }
 
 type Mention = listed | named | counted

@@ -158,8 +158,10 @@ test "just the villages outside the area are warned of, in order" (places: List<
   }
 
   seen = Picture(Record.new(), District { ..sample_district(), villages }, hour(0))
+  names = villages.map(village => copy village.name).join(", ")
+  unseen = if villages.is_empty() { "" } else { "NOT SEEN: {names}.\n" }
   expect morning(seen, each(true, false))
-    .contains("seen clear of cloud.\n{warnings}\nNo continuing")
+    .contains("seen clear of cloud.\n{warnings}{unseen}\nNo continuing")
 }
 
 fn villages_under(fire: Detection, watch_km: F64, all: Bool) -> List<Str> {
@@ -177,4 +179,12 @@ test "the plain report lists a fire's nearest village, and those within watch_km
   expect villages_under(heat(0, 0, 40_000), 10.0, all: false) == ["Alto"]
   expect villages_under(heat(0, 0, 0), 3.0, all: false) == ["Bajo"]
   expect villages_under(heat(0, 0, 40_000), 3.0, all: true) == ["Alto", "Bajo"]
+}
+
+test "the opening lines end with the villages at each level but CLEAR" {
+  expect report_at(10, [heat(5, 4000)], []).contains("cloud.\nALERT: Bajo.\nNOT SEEN: Alto.\n\nF1")
+  expect report_at(10, [heat(5, 0)], []).contains("cloud.\nWATCH: Bajo, Alto.\n\nF1")
+  expect report_at(10, [heat(5, 0, 8000)], [], all: true)
+    .contains("cloud.\nALERT: Alto.\nWATCH: Bajo.\n\nF1")
+  expect report_at(10, [heat(5, 4000)], [clear_pass(1)]).contains("cloud.\nALERT: Bajo.\n\nF1")
 }
