@@ -16,6 +16,7 @@ import ./picture { Picture }
 import ./record { Record }
 import ./record_file
 import ./report
+import ./villages
 
 // What's saved has every detection, name and merger of the record that it replaces.
 claim before save(_, saved) {
@@ -34,6 +35,7 @@ data Options {
 type Command =
   | update            // fetch what's new from FINE_URL and COARSE_URL, and print the report
   | report(Report)    // print the report from the saved record
+  | villages          // say which villages are threatened, from the saved record
   | show(name: Text)  // print a fire's record and detections, by any name that it has had
   | aside             // list what was set aside, and why
 
@@ -137,6 +139,7 @@ fn run(options: Options) {
       }
     }
     :report(wanted) => print(report.morning(seen, in_full: wanted.all))
+    :villages => print(villages.morning(seen))
     :show(name) => {
       text =
         listing.fire_named(seen, name) else fail Failure.no_such_fire("no fire is named {name}")

@@ -57,10 +57,10 @@ fn publish_heat(detections: [Detection]) {
 
 const everywhere = "[[-75, -39], [-71, -39], [-71, -35], [-75, -35]]"
 
-fn publish_pass(hours: Int, hot_cells: Int = 0, clouds: Str = "") {
+fn publish_pass(hours: Int, hot_cells: Int = 0, clouds: Str = "", service: Str = "fine") {
   view = "\"swath\": {everywhere}, \"clouds\": [{clouds}]"
   Peers.publish(
-    "fine",
+    service,
     "passes",
     "\{\"time\": \"{hour(hours)}\", \"hot_cells\": {hot_cells}, {view}}",
   )
@@ -144,7 +144,8 @@ test "a damaged record is left as it is" {
   with_services(() => {
     write_file("data/record", "damaged")
     stderr = "fires: the record is damaged, or is from a newer version\n"
-    expect run_command(each("update", "report")) == CommandResult { exit_code: 3, stderr }
+    expect run_command(each("update", "report", "villages"))
+      == CommandResult { exit_code: 3, stderr }
     expect read_file("data/record") == "damaged"
   })
 }
@@ -667,5 +668,262 @@ test "a village outside the area gets a warning, and one on its edge doesn't" {
     text = output(each("report", "update"))
     warning = "Careful: Alto is outside the watched area, so no fire beside it can be seen."
     expect text.contains("clear of cloud.\n{warning}\nNOT SEEN: Alto, Borde.\n\nNo continuing")
+  })
+}
+
+// A village's or a site's name, and its place in meters east and north.
+fn place_fields(name: Str, east: Int, north: Int) -> Text {
+  point = place(east, north)
+  "\"name\": \"{name}\", \"lat\": {degrees(point.lat)}, \"lon\": {degrees(point.lon)}"
+}
+
+// `more` has any other fields, each with a comma after it.
+fn write_district(places: [(Str, Int, Int)] = [("Alto", 0, 0)], more: Str = "") {
+  area = `"area": {"south": -37.5, "west": -73.5, "north": -36.5, "east": -72.5}`
+  listed = places.map(((name, east, north)) => "\{{place_fields(name, east, north)}}").join(", ")
+  write_file("district.json", "\{\"name\": \"Río Claro\", {area}, {more} \"villages\": [{listed}]}")
+}
+
+// What `villages` prints after the opening lines, which have to be the report's.
+fn blocks() -> Text {
+  (opening, some(rest)) = output("villages").cut_text("\n\n") else panic("it has a blank line")
+  expect output("report").starts_with("{opening}\n\n")
+  rest
+}
+
+fn blocks_after_update() -> Text {
+  _ = output("update")
+  blocks()
+}
+
+// Santiago is 3 hours behind UTC.
+fn local(hours_ago: Int) -> Text { "{hour(ago(hours_ago) - 3)}"[..16].replace("T", " ") }
+
+fn expect_alto(level: Str, fire: Str, viewed_hours_ago: Int) {
+  expect blocks_after_update()
+    == "Alto: {level}\n  F1: {fire}\n  Last full view: {local(viewed_hours_ago)}\n"
+}
+
+fn run_toward_alto(hours_ago: [Int]) {
+  write_district()
+  for at, hours in hours_ago { publish_whole(ago(hours), [(7000 - 1000 * at, 0)]) }
+}
+
+test "a village is ALERT if a day's gain would bring a fire within alert_km" {
+  with_services(() => {
+    run_toward_alto([28, 16, 4])
+    expect blocks_after_update() == """
+      Alto: ALERT
+        F1: ground 4.8 km; live 4.8 km to the east, hot 2027-03-01 02:00; gained 2.0 km
+        Last full view: 2027-03-01 02:00
+
+      """
+  })
+}
+
+test "there's no gain over cells that are less than a day older" {
+  with_services(() => {
+    run_toward_alto([27, 16, 4])
+    expect_alto("WATCH", "ground 4.8 km; live 4.8 km to the east, hot {local(4)}", 4)
+  })
+}
+
+test "days of cloud leave a village ALERT" {
+  with_services(() => {
+    run_toward_alto([100, 88, 76])
+    for hours in [40, 4] { publish_pass(ago(hours), clouds: everywhere) }
+    fire = "ground 4.8 km; live 4.8 km to the east, hot {local(76)}; gained 2.0 km"
+    expect_alto("ALERT", fire, 76)
+  })
+}
+
+test "a village that the front has passed is only WATCH, unless cloud hides the ground by it" {
+  with_services(() => {
+    write_district()
+    is_hidden = each(true, false)
+    for at in 0..7 {
+      cloud = if is_hidden and at > 0 { cloud_between((-500, -500), (500, 500)) } else { "" }
+      publish_whole(ago(76 - 12 * at), [(1000 + 1000 * at, 0)], cloud)
+    }
+
+    if is_hidden {
+      expect_alto("ALERT", "ground 0.8 km; live 0.8 km to the east, hot {local(76)}", 76)
+    } else {
+      expect_alto("WATCH", "ground 0.8 km; live 4.8 km to the east, hot {local(28)}", 4)
+    }
+  })
+}
+
+test "a village is ALERT until the 375 m service has ended the fire beside it" {
+  with_services(() => {
+    write_district()
+    publish_whole(ago(50), [(2000, 0)])
+    (service, last, viewed) = each(("fine", 17, 17), ("fine", 16, 16), ("coarse", 10, 50))
+    for hours in [40, last] { publish_pass(ago(hours), service: service) }
+    if last == 16 {
+      expect blocks_after_update() == "Alto: CLEAR\n  Last full view: {local(viewed)}\n"
+      expect_fire("F1", "F1: ENDED")
+    } else {
+      expect_alto("ALERT", "ground 1.8 km; live 1.8 km to the east, hot {local(50)}", viewed)
+    }
+  })
+}
+
+test "a fire that goes on with no live cell leaves a village at WATCH" {
+  with_services(() => {
+    write_district()
+    publish_whole(ago(100), [(2000, 0), (3000, 0)])
+    for (hours, west) in [(90, 700), (60, 700), (50, 4100), (20, 4100)] {
+      publish_pass(ago(hours), clouds: cloud_between((west, -99), (west + 200, 99)))
+    }
+
+    expect_alto("WATCH", "ground 1.8 km; live none", 20)
+    expect_fire("F1", "F1: NOT SEEN CLEARLY", detections: 2)
+  })
+}
+
+test "a village with no fire near it is CLEAR for a day after a full view" {
+  with_services(() => {
+    write_district()
+    (hours, level) = each((3, "CLEAR"), (25, "NOT SEEN"))
+    cloud = if each(true, false) { cloud_between((3100, 0), (5000, 5000)) } else { "" }
+    publish_pass(ago(hours), clouds: cloud)
+    expect blocks_after_update() == "Alto: {level}\n  Last full view: {local(hours)}\n"
+  })
+}
+
+type Flaw = cloud_on_a_corner | too_coarse | detection_awaited
+
+test "a village is NOT SEEN if its only pass had no full view" {
+  with_services(() => {
+    write_district()
+    match each(Flaw.all) {
+      :cloud_on_a_corner => publish_pass(ago(3), clouds: cloud_between((2900, 2900), (5000, 5000)))
+      :too_coarse => publish_pass(ago(3), service: "coarse")
+      :detection_awaited => publish_pass(ago(3), hot_cells: 1)
+    }
+
+    expect blocks_after_update() == "Alto: NOT SEEN\n  Last full view: never\n"
+  })
+}
+
+fn sites_field(places: [(Str, Int, Int)]) -> Text {
+  sites = places.map(((name, east, north)) => {
+    "\{{place_fields(name, east, north)}, \"radius_m\": 300}"
+  })
+
+  "\"industrial_sites\": [{sites.join(", ")}],"
+}
+
+test "heat at a site leaves a village CLEAR, with a warning" {
+  with_services(() => {
+    write_district(more: sites_field([("Mill", 2000, 0)]))
+    publish_whole(ago(3), [(2000, 0)])
+    expect blocks_after_update() == """
+      Alto: CLEAR
+        Last full view: 2027-03-01 03:00
+        Careful: it's near Mill, where any heat is set aside
+
+      """
+  })
+}
+
+test "each site that touches a village's square is warned of, and then the area's edge" {
+  with_services(() => {
+    sites = sites_field([("Mill", 3200, 51_000), ("Dump", 3400, 54_000), ("Kiln", 0, 54_000)])
+    write_district([("Borde", 0, 54_000)], sites)
+    expect blocks() == """
+      Borde: NOT SEEN
+        Last full view: never
+        Careful: it's near Mill, where any heat is set aside
+        Careful: it's near Kiln, where any heat is set aside
+        Careful: some ground near it is outside the watched area
+
+      """
+  })
+}
+
+fn write_five_villages(more: Str = "") {
+  write_district(
+    [
+      ("Lejos", -20_000, 0),
+      ("Borde", 0, 54_000),
+      ("Bajo", 10_250, 0),
+      ("Alto", 0, 3250),
+      ("Cerro", 0, 0),
+    ],
+    more,
+  )
+}
+
+fn burn_at_cerro() -> Text {
+  write_five_villages()
+  publish_whole(ago(3), [(0, 0)])
+  output("update")
+}
+
+test "villages go by level and then by distance, and the report names those to warn" {
+  with_services(() => {
+    plain = burn_at_cerro()
+    expect blocks() == """
+      Cerro: ALERT
+        F1: ground 0.0 km; live 0.0 km, hot 2027-03-01 03:00
+        Last full view: 2027-03-01 03:00
+      Alto: ALERT
+        F1: ground 3.0 km; live 3.0 km to the south, hot 2027-03-01 03:00
+        Last full view: 2027-03-01 03:00
+      Bajo: WATCH
+        F1: ground 10.0 km; live 10.0 km to the west, hot 2027-03-01 03:00
+        Last full view: 2027-03-01 03:00
+      Borde: NOT SEEN
+        Last full view: never
+        Careful: some ground near it is outside the watched area
+      Lejos: CLEAR
+        Last full view: 2027-03-01 03:00
+
+      """
+
+    expect plain.contains("\nALERT: Cerro, Alto.\nWATCH: Bajo.\nNOT SEEN: Borde.\n\nF1: ")
+    (in_full, names) = (output(each("show F1", "report --all")), ["Cerro", "Alto", "Bajo"])
+    expect names.all(name => plain.contains(" {name}: ") and in_full.contains(" {name}: "))
+    for name in ["Lejos", "Borde"] {
+      expect in_full.contains(" {name}: ") and not plain.contains(" {name}: ")
+    }
+  })
+}
+
+test "changed distances apply with no update, no call and nothing saved" {
+  with_services(() => {
+    _ = burn_at_cerro()
+    (saved, since) = (read_file_bytes("data/record"), checkpoint())
+    write_five_villages(`"alert_km": 1.5, "watch_km": 5,`)
+    expect blocks().lines().filter(line => not line.starts_with("  Last")).join("\n") == """
+      Cerro: ALERT
+        F1: ground 0.0 km; live 0.0 km, hot 2027-03-01 03:00
+      Alto: WATCH
+        F1: ground 3.0 km; live 3.0 km to the south, hot 2027-03-01 03:00
+      Lejos: CLEAR
+      Borde: CLEAR
+      Bajo: CLEAR
+      """
+    expect read_file_bytes("data/record") == saved
+      and since.outgoing_calls("GET /passes").is_empty()
+  })
+}
+
+test "bad distances make every command exit with 2" {
+  with_services(() => {
+    _ = burn_at_cerro()
+    write_five_villages(each(`"alert_km": 12,`, `"alert_km": 0,`))
+    refused = run_command(each("update", "report", "villages", "show F1", "aside"))
+    expect refused.exit_code == 2 and refused.stdout == "" and refused.stderr.contains("alert_km")
+  })
+}
+
+test "villages exits with 0 after an update that failed, and says that it's incomplete" {
+  with_services(() => {
+    set_peer("fine", :down)
+    expect run_command("update").exit_code == 1
+    expect output("villages").contains("INCOMPLETE: the 375 m service couldn't be read to the end")
   })
 }

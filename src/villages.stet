@@ -1,0 +1,52 @@
+// The morning's news by village, with those to warn first at the top.
+import ./district { District, Village }
+import ./gaps
+import ./ledger
+import ./picture { Picture, distance }
+import ./report
+import ./satellite { Service }
+import ./threat { Measured, NearFire, Threat }
+
+pub fn morning(seen: Picture) -> Text {
+  claim every service: Service {
+    gaps.is_complete(seen, service) or result.contains("INCOMPLETE")
+  }
+
+  threats = threat.by_urgency(seen)
+  "{report.opening(seen, threats)}\n{threats.map(each => block(seen, each)).join("")}"
+}
+
+fn block(seen: Picture, found: Threat) -> Text {
+  var text = "{found.village.name}: {found.level.label}\n"
+  for fire in found.fires { text.add("  {fire_line(seen, found.village, fire)}\n") }
+
+  view = if found.last_full_view is some(time) { seen.local(time) } else { "never" }
+  text.add("  Last full view: {view}\n")
+  for warning in blind_spots(seen.station, found.village) { text.add("  Careful: {warning}\n") }
+  text
+}
+
+fn fire_line(seen: Picture, village: Village, fire: NearFire) -> Text {
+  live = if fire.live is some(cell) { live_cell(seen, village, cell) } else { "none" }
+  gained = if fire.gained == 0 { "" } else { "; gained {distance(fire.gained)}" }
+  "{ledger.name(fire.number)}: ground {distance(fire.ground)}; live {live}{gained}"
+}
+
+fn live_cell(seen: Picture, village: Village, cell: Measured) -> Text {
+  direction = village.location().offset_to(cell.detection.center).direction()
+  way = if cell.meters == 0 { "" } else { " to the {direction.label}" }
+  "{distance(cell.meters)}{way}, hot {seen.local(cell.detection.time)}"
+}
+
+// Where a fire could burn near the village without its heat being counted.
+fn blind_spots(station: District, village: Village) -> List<Text> {
+  square = station.square_of(village)
+  var lines = station.industrial_sites
+    .filter(site => site.meters_from(square) <= 0.0)
+    .map(site => "it's near {site.name}, where any heat is set aside")
+  if not station.bounds().contains(square) {
+    lines.push("some ground near it is outside the watched area")
+  }
+
+  lines
+}
