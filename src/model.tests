@@ -1,5 +1,6 @@
-// A slow model of which heat is one fire, and when a fire has ended, written from README.md. It has
-// a flat map of its own, in meters, and calls none of the program's geometry or rules.
+// A slow model of which heat is one fire, when a fire has ended, and which villages are threatened,
+// written from README.md. It has a flat map of its own, in meters, and calls none of the program's
+// geometry or rules.
 import random
 import ./satellite { Service }
 
@@ -155,6 +156,78 @@ pub fn Model.faults(self, flight: Flight, fire: [Spot]) -> List<Fault> {
     :coarse => flight.service == :coarse and fire.any(cell => cell.service == :fine)
     :missing_heat => arrived != flight.hot_cells
   })
+}
+
+pub const alert_meters = 1000
+pub const watch_meters = 2500
+
+// Each village's square. None is within 2 m of a whole 100 m from any cell that a story can have.
+pub const villages: [Patch] = [
+  Patch { east: -590, north: -90, half_side: alert_meters },
+  Patch { east: 3610, north: -235, half_side: alert_meters },
+  Patch { east: -2495, north: 2215, half_side: alert_meters },
+]
+
+// `live` is the distance and the hour of the fire's nearest live cell.
+pub data FireLine { ground: Int, live: (Int, Int)?, gained: Int }
+pub data Block { level: Text, fires: Set<FireLine>, last_full_view: Int? }
+
+pub fn Model.block_of(self, village: Patch, now: Int) -> Block {
+  var fires = Set<FireLine>(), is_alert = false
+  for fire in @fires {
+    ground = fire.map(cell => distance(cell, village)).sorted()[0]
+    if ground > watch_meters or @end_of(fire) is not none { continue }
+    live = fire.filter(cell => @is_live(cell, fire))
+    var gained = 0
+    for cell in live.filter(each => distance(each, village) <= watch_meters) {
+      gained = max(gained, gain(cell, fire, village))
+      if distance(cell, village) - gain(cell, fire, village) <= alert_meters { is_alert = true }
+    }
+
+    nearest = live.map(cell => (distance(cell, village), -cell.hours)).min()
+    fires.add(FireLine { ground, live: nearest.map(each => (each.0, -each.1)), gained })
+  }
+
+  views = @flights.filter(flight => @has_full_view(flight, village)).map(flight => flight.hours)
+  level = if is_alert {
+    "ALERT"
+  } else if not fires.is_empty() {
+    "WATCH"
+  } else if views.all(hours => hours < now - 24) {
+    "NOT SEEN"
+  } else {
+    "CLEAR"
+  }
+
+  Block { level, fires, last_full_view: views.max() }
+}
+
+fn Model.is_live(self, cell: Spot, fire: [Spot]) -> Bool {
+  if fire.all(each => each.service == :coarse) { return @end_of([cell]) is none }
+  fine_only = Model {
+    aside: @all_heat().filter(spot => spot.service == :fine),
+    flights: @flights.filter(flight => flight.service == :fine),
+  }
+
+  fine_only.end_of([cell]) is none
+}
+
+fn gain(cell: Spot, fire: [Spot], village: Patch) -> Int {
+  older = fire.filter(each => each.hours <= cell.hours - 24)
+  max(older.map(each => distance(each, village) - distance(cell, village)).min() else 0, 0)
+}
+
+fn distance(cell: Spot, village: Patch) -> Int {
+  east = max((cell.east - village.east).abs() - cell.ground().half_side, 0)
+  north = max((cell.north - village.north).abs() - cell.ground().half_side, 0)
+  (east * east + north * north).isqrt() / 100 * 100
+}
+
+fn Model.has_full_view(self, flight: Flight, square: Patch) -> Bool {
+  flight.service == :fine
+    and not @faults(flight, []).has(:missing_heat)
+    and margin(square, flight.swath) > 0
+    and flight.clouds.all(cloud => gap(square, cloud) > 0)
 }
 
 pub fn Spot.ground(self) -> Patch {

@@ -1,12 +1,15 @@
-import ./district { Area, Site }
+import random
+import ./district { Area, Site, Village }
 import ./evidence { Status }
+import ./geo { degrees }
 import ./logbook { Word }
-import ./model { Fault, Flight, Item, Model, Plot, Spot }
+import ./model { Block, Fault, FireLine, Flight, Item, Model, Plot, Spot }
 import ./picture { Picture }
 import ./samples {
-  clear_pass, cloudy_pass, deliver, heat, hour, sample_district, square, watched_area,
+  clear_pass, cloudy_pass, deliver, heat, hour, place, sample_district, square, watched_area,
 }
 import ./satellite { Detection }
+import ./threat { Level, Threat }
 
 test "a record reads back as it was saved" {
   var saved = Record.new()
@@ -71,7 +74,34 @@ fn status_in(expected: Model, fire: [Spot]) -> Status {
 
 fn district_with(mill: Bool) -> District {
   site = Site { name: "Mill", lat: -37.0, lon: -73.0, radius_m: F64(model.mill_radius) }
-  District { ..sample_district(), industrial_sites: if mill { [site] } else { [] } }
+  District {
+    ..sample_district(),
+    villages: model.villages.map(each => {
+      point = place(each.east, each.north)
+      Village { name: "{each.east}", lat: degrees(point.lat), lon: degrees(point.lon) }
+    }),
+    industrial_sites: if mill { [site] } else { [] },
+    alert_km: F64(model.alert_meters) / 1000.0,
+    watch_km: F64(model.watch_meters) / 1000.0,
+  }
+}
+
+// In the order of the model's villages.
+fn threats_in(seen: Picture) -> List<Threat> {
+  threat.by_urgency(seen).sorted_by(each => seen.station.villages.find(each.village) else -1)
+}
+
+fn as_hours(time: Moment) -> Int { (time - hour(0)).seconds() / 3600 }
+
+fn as_block(found: Threat) -> Block {
+  lines = found.fires.map(fire => FireLine {
+    ground: fire.ground,
+    live: fire.live.map(cell => (cell.meters, as_hours(cell.detection.time))),
+    gained: fire.gained,
+  })
+
+  last_full_view = found.last_full_view.map(time => as_hours(time))
+  Block { level: found.level.label, fires: Set.of(lines), last_full_view }
 }
 
 fn check_story(seed: Int, plot: Plot) {
@@ -85,7 +115,11 @@ fn check_story(seed: Int, plot: Plot) {
     saved.take_in(as_deliveries(items, area), station, hour(last_hour))
     expected.update(items, has_mill)
 
-    fires = Picture(saved, station, hour(last_hour)).fires
+    seen = Picture(saved, station, hour(last_hour))
+    expect threats_in(seen).map(as_block)
+      == model.villages.map(village => expected.block_of(village, last_hour))
+
+    fires = seen.fires
     expect fires.size == expected.fires.size
     for spots in expected.fires {
       cells = Set.of(spots.map(as_detection))
@@ -95,7 +129,7 @@ fn check_story(seed: Int, plot: Plot) {
   }
 }
 
-test "after each update, the fires and their states match a slow model's" {
+test "after each update, the fires, their states and the villages' levels match a slow model's" {
   check_story(each(0..2000), each(Plot.all))
 }
 
@@ -119,6 +153,61 @@ test "the model's stories have each kind of pass that says nothing, and fires th
 
   expect deciding == Set.of(Fault.all) and reopened > 0
 }
+
+test "the model's stories have each level, an alert by gain alone, and ground that isn't live" {
+  var blocks = List<Block>()
+  for seed in 0..50 {
+    var expected = Model {}
+    for items in model.story(seed, :plain) {
+      expected.update(items, has_mill: false)
+      blocks.append(model.villages.map(village => expected.block_of(village, last_hour)))
+    }
+  }
+
+  expect Level.all.all(level => blocks.any(block => block.level == level.label))
+  expect blocks.any(block => {
+    block.level == "ALERT" and block.fires.all(fire => fire.ground > model.alert_meters)
+  })
+
+  expect blocks.any(block => block.fires.any(fire => fire.live?.0 != fire.ground))
+}
+
+// News that can only hide something: a pass comes again with more cloud, unreadably or with a
+// detection to follow, or a new one is all cloud.
+fn bad_news(edit rng: random.Rng, known: [Pass]) -> Word {
+  pass = rng.choice(known) else return :readable(cloudy_pass(last_hour))
+  cloud = square(rng.below(8000) - 4000, rng.below(5000) - 2500, 100 + rng.below(1500))
+  match rng.below(4) {
+    0 => :readable(Pass { ..pass, clouds: pass.clouds + [cloud] })
+    1 => :readable(Pass { ..pass, hot_cells: pass.hot_cells + 1 })
+    2 => :unreadable(pass.id())
+    else => :readable(cloudy_pass(last_hour - rng.below(30)))
+  }
+}
+
+fn check_bad_news(seed: Int, plot: Plot) {
+  (station, area) = (district_with(plot == :mill), watched_area())
+  var saved = Record.new(), now = hour(last_hour), rng = random.new(seed)
+  for items in model.story(seed, plot) { saved.take_in(as_deliveries(items, area), station, now) }
+  for _ in 0..6 {
+    before = threats_in(Picture(saved, station, now))
+    mergers = saved.book.mergers.size
+    word = bad_news(edit rng, saved.passes.standing.values())
+    now += 1h * rng.below(8)
+    sent = Delivery { service: word.id().service, area, cursors: Map(), passes: [word] }
+    saved.take_in([sent], station, now)
+    if saved.book.mergers.size > mergers { continue }
+    for at, after in threats_in(Picture(saved, station, now)) {
+      expect Int(after.level) <= Int(before[at].level)
+    }
+  }
+}
+
+test "cloud, missing news and time never lower a village's level, unless fires merge" {
+  check_bad_news(each(0..500), each(Plot.all))
+}
+
+test "nor do they in any other story" (seed: Int, plot: Plot) { check_bad_news(seed, plot) }
 
 test "a pass that saw a fire burning doesn't end it when the clock has been set back" {
   var saved = Record.new()
