@@ -1,6 +1,7 @@
 #!/usr/bin/env python3
 # Runs a very bad season through the built program, over real sockets: 120 days of passes with
 # ragged clouds, a fire that grows to 100,000 ha, about 1,000 small ones, and 100,000 detections.
+import json
 import math
 import os
 import pathlib
@@ -43,9 +44,9 @@ assert sent > 100_000, sent
 
 with services.serving(feeds, page_size=200, port=int(os.environ["PORT"])) as environment:
 
-    def run(*arguments):
+    def run(*arguments, district=demo / "district.json"):
         started = time.monotonic()
-        command = [os.environ["PROGRAM"], "--district", demo / "district.json", *arguments]
+        command = [os.environ["PROGRAM"], "--district", district, *arguments]
         output = subprocess.run(command, env=environment, check=True, stdout=subprocess.PIPE).stdout
         print(f"{' '.join(arguments)}: {time.monotonic() - started:.1f} s")
         return output.decode()
@@ -63,6 +64,21 @@ with services.serving(feeds, page_size=200, port=int(os.environ["PORT"])) as env
     assert math.isclose(int(re.search(r"(\d+) ha", largest)[1]), circle_hectares, rel_tol=0.02)
     print(f"{sent} detections in {len(fires)} fires, {os.path.getsize('data/record')} bytes saved")
 
+    # The ring is centered 15 km east, and 25 villages lie 3 km apart on a line through it.
+    district = json.loads((demo / "district.json").read_text())
+    places = {f"V{km}": services.place(1000 * km, 0) for km in range(-33, 42, 3)}
+    district["villages"] = [{"name": name, "lon": lon, "lat": lat} for name, (lon, lat) in places.items()]
+    pathlib.Path("villages.json").write_text(json.dumps(district))
+
+    def levels():
+        found = dict(re.findall(r"(?m)^(V-?\d+): (.*)", run("villages", district="villages.json")))
+        assert found.keys() == places.keys()
+        return found
+
+    # The front is at V33 and is nearing V36, and it left V15 days ago.
+    before = levels()
+    assert [before[name] for name in ["V15", "V33", "V36", "V39"]] == ["WATCH", "ALERT", "ALERT", "WATCH"]
+
     # Every pass comes again with a detection that's still awaited, so every ending is in doubt.
     for service in ["fine", "coarse"]:
         passes = feeds[f"/{service}/passes"]
@@ -70,4 +86,7 @@ with services.serving(feeds, page_size=200, port=int(os.environ["PORT"])) as env
     doubted = run("update")
     assert "ENDED" in report and "ENDED" not in doubted
     assert dict(re.findall(r"(?m)^(F\d+): .*\n  Heat +([\d,]+)", doubted)) == dict(counts)
+    order, after = ["ALERT", "WATCH", "NOT SEEN", "CLEAR"], levels()
+    assert after["V15"] == "ALERT" and "CLEAR" not in after.values()
+    assert all(order.index(after[name]) <= order.index(before[name]) for name in places)
     print(f"{os.path.getsize('data/record')} bytes saved with every ending in doubt")
