@@ -266,7 +266,9 @@ pub fn ended_at(fire: [Detection], surveys: [Survey], spots: HotSpots) -> Moment
 
     // Each quiet pass so far is in the run that `since` began, or has had heat after it.
     invariant every earlier in surveys[..at] {
-      if saw_it_cold(earlier, fire) and is_oldest_first(surveys) {
+      if saw_it_cold(earlier, fire)
+          and not flare_ups.has(earlier.pass.id())
+          and is_oldest_first(surveys) {
         quiet_since is some(since)
           and (earlier.pass.time == since
             or not stayed_cold(fire, earlier.pass.time, since, spots)
@@ -282,7 +284,10 @@ pub fn ended_at(fire: [Detection], surveys: [Survey], spots: HotSpots) -> Moment
     }
 
     time = survey.pass.time
-    if not is_quiet_after(hot, survey, fire) { continue }
+
+    // Ruling these out first keeps it quick to judge each cell of ground that's hot at every pass.
+    if time <= hot or flare_ups.has(survey.pass.id()) { continue }
+    if look(survey, fire) != :quiet { continue }
     if quiet_since is some(since) and not flare_ups.any(id => since <= id.time <= time) {
       if time - since >= quiet_period { return time }
     } else {
