@@ -1,6 +1,6 @@
 // How much of the area the passes have seen clear of cloud, with all of their detections in.
 import ./geo { Bounds, Point }
-import ./satellite { Service, Survey }
+import ./satellite { Service, Survey, is_oldest_first }
 
 // The area is judged at this many points each way.
 const samples_per_side = 20
@@ -39,8 +39,30 @@ pub fn all_seen_since(surveys: [Survey], area: Bounds, service: Service) -> Mome
 
 // When the 375 m service last saw all of `square` in one pass.
 pub fn last_full_view(surveys: [Survey], square: Bounds, area: Bounds) -> Moment? {
+  proved require is_oldest_first(surveys)
+
+  claim if result is some(time) {
+    any survey in surveys {
+      survey.pass.time == time and is_full_view(survey, square, area)
+    }
+  }
+
+  claim every survey in surveys {
+    if is_full_view(survey, square, area) { result is some(time) and survey.pass.time <= time }
+  }
+
   if not area.contains(square) { return none }
   surveys.last_where(survey => has_full_view(survey, square))?.pass.time
+}
+
+pub spec fn is_full_view(survey: Survey, square: Bounds, area: Bounds) -> Bool {
+  survey.pass.service == :fine
+    and survey.received == survey.pass.hot_cells
+    and survey.pass.swath.covers(square)
+    and every cloud in survey.pass.clouds { not cloud.touches(square) }
+    and every point: Point {
+      if square.has(point) { area.has(point) and survey.was_asked_about(point) }
+    }
 }
 
 fn has_full_view(survey: Survey, square: Bounds) -> Bool {

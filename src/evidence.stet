@@ -139,7 +139,7 @@ fn passes_with_ground_heat(fire: [Detection], spots: HotSpots) -> Set<PassId> {
 }
 
 // It's centered in one of the fire's cells, and no finer service has seen the fire.
-spec fn is_ground_heat(spot: Detection, fire: [Detection]) -> Bool {
+pub spec fn is_ground_heat(spot: Detection, fire: [Detection]) -> Bool {
   is_centered_in(spot, fire)
     and every cell in fire { spot.service.cell_meters <= cell.service.cell_meters }
 }
@@ -232,7 +232,7 @@ pub fn would_end(fire: [Detection], surveys: [Survey], doubted: [PassId], spots:
 }
 
 // Both passes saw the fire cold, a day apart, and its ground stayed cold from one to the other.
-spec fn end_it(first: Survey, second: Survey, fire: [Detection], spots: HotSpots) -> Bool {
+pub spec fn end_it(first: Survey, second: Survey, fire: [Detection], spots: HotSpots) -> Bool {
   second.pass.time - first.pass.time >= 24h
     and saw_it_cold(first, fire)
     and saw_it_cold(second, fire)

@@ -25,6 +25,8 @@ pub fn HotSpots.of(detections: [Detection]) -> HotSpots {
 }
 
 pub fn HotSpots.only(self, service: Service) -> HotSpots {
+  claim every spot: Detection { result.has(spot) == (@has(spot) and spot.service == service) }
+
   HotSpots.of(@by_tile.values().flat_map(spots => spots.filter(spot => spot.service == service)))
 }
 

@@ -7,7 +7,7 @@ import ./geo { Point, degrees }
 import ./ledger { Ledger }
 import ./logbook { Logbook }
 import ./record { Record }
-import ./satellite { Detection, Pass }
+import ./satellite { Detection, Pass, is_oldest_first }
 import ./shape
 
 pub data Fire { number: Size, cells: List<Detection>, status: Status }
@@ -20,6 +20,7 @@ pub type Picture {
   pub readonly fires: List<Fire>,  // without those that have merged into another
   clock: zone.Zone,
 }
+  claim is_oldest_first(@history.surveys)
 
 pub fn Picture.new(take saved: Record, take station: District, now: Moment) -> Picture {
   // A fire is only shown as quiet or ended by passes that still stand in the record.

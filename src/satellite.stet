@@ -55,10 +55,38 @@ pub fn Survey.was_asked_about(self, point: Point) -> Bool {
 // The patch may be shared between several areas. If they leave a gap, its southwest corner is on
 // the patch's edge or just past an area's each way, so only those points need trying.
 pub fn Survey.was_asked_about_all(self, patch: Bounds) -> Bool {
+  claim result == every point: Point {
+    if patch.has(point) { @was_asked_about(point) }
+  }
+
   areas = @pass.earlier_counts.map(count => count.area) + [@pass.area]
   lats = areas.map(area => (area.north + 1).clamp(patch.south, patch.north)) + [patch.south]
   lons = areas.map(area => (area.east + 1).clamp(patch.west, patch.east)) + [patch.west]
+  prove every point: Point {
+    if patch.has(point) {
+      any lat in lats {
+        any lon in lons {
+          every area in areas {
+            if area.has(Point { lat, lon }) { area.has(point) }
+          }
+        }
+      }
+    }
+  } by {
+    has_a_last_up_to(lats, point.lat)
+    has_a_last_up_to(lons, point.lon)
+  }
+
   lats.all(lat => lons.all(lon => @was_asked_about(Point { lat, lon })))
+}
+
+// Of the lines up to `limit`, if there are any, one is the last.
+proof fn has_a_last_up_to(lines: [Int], limit: Int) {
+  claim every line in lines { line > limit } or any last in lines {
+    last <= limit and every line in lines { line <= last or line > limit }
+  }
+
+  if not lines.is_empty() { has_a_last_up_to(lines[1..], limit) }
 }
 
 // Returns a survey for each pass, oldest first. A detection that's listed twice counts once.

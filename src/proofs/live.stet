@@ -1,0 +1,54 @@
+// Why judging a cell by one service's part of the history gives what `is_live` says.
+part of live
+
+spec fn ends_alone(cell: Detection, history: History) -> Bool {
+  any first in history.surveys {
+    any second in history.surveys { evidence.end_it(first, second, [cell], history.spots) }
+  }
+}
+
+proof fn goes_by_the_right_service(
+  cell: Detection,
+  fire: [Detection],
+  whole: History,
+  fine: History,
+) {
+  require fire.has(cell) and is_fine_part(fine, whole)
+
+  claim is_live(cell, fire, whole)
+    == if has_a_say(:coarse, fire) {
+      not ends_alone(cell, whole)
+    } else {
+      not ends_alone(cell, fine)
+    }
+
+  prove every spot: Detection {
+    evidence.is_ground_heat(spot, [cell])
+      == (cell.cell().has(spot.center) and (spot.service == :fine or cell.service == :coarse))
+  }
+
+  if has_a_say(:coarse, fire) {
+    prove every first in whole.surveys {
+      every second in whole.surveys {
+        end_cell(first, second, cell, fire, whole.spots)
+          == evidence.end_it(first, second, [cell], whole.spots)
+      }
+    }
+  } else {
+    prove every first in fine.surveys {
+      every second in fine.surveys {
+        end_cell(first, second, cell, fire, whole.spots)
+          == evidence.end_it(first, second, [cell], fine.spots)
+      }
+    }
+  }
+}
+
+spec fn is_fine_part(fine: History, whole: History) -> Bool {
+  is_oldest_first(fine.surveys)
+    and every survey in fine.surveys { whole.surveys.has(survey) and survey.pass.service == :fine }
+    and every survey in whole.surveys { survey.pass.service != :fine or fine.surveys.has(survey) }
+    and every spot: Detection {
+      fine.spots.has(spot) == (whole.spots.has(spot) and spot.service == :fine)
+    }
+}
