@@ -239,6 +239,14 @@ pub spec fn end_it(first: Survey, second: Survey, fire: [Detection], spots: HotS
     and stayed_cold(fire, first.pass.time, second.pass.time, spots)
 }
 
+pub spec fn has_ended(fire: [Detection], history: History) -> Bool {
+  opaque
+
+  any first in history.surveys {
+    any second in history.surveys { end_it(first, second, fire, history.spots) }
+  }
+}
+
 // Returns the time of the pass that showed the fire to have ended, if one has.
 pub fn ended_at(fire: [Detection], surveys: [Survey], spots: HotSpots) -> Moment? {
   require not fire.is_empty()

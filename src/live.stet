@@ -17,16 +17,7 @@ table counts(status: Status) -> Bool {
 }
 
 pub fn counting_fires(seen: Picture) -> List<CountingFire> {
-  // These are just the fires that count, with all of their cells.
-  claim every found in result {
-    any fire in seen.fires { is_counting(fire) and found.stands_for(fire, seen.history) }
-  }
-
-  claim every fire in seen.fires {
-    if is_counting(fire) {
-      any found in result { found.stands_for(fire, seen.history) }
-    }
-  }
+  claim are_counting_fires(result, seen)
 
   fine_only = History {
     surveys: seen.history.surveys.filter(survey => survey.pass.service == :fine),
@@ -43,7 +34,7 @@ fn judge(fire: Fire, history: History, fine_only: History) -> CountingFire {
 
   evidence_for_cells = if evidence.is_too_coarse(:coarse, fire.cells) { fine_only } else { history }
   prove every cell in fire.cells {
-    is_live(cell, fire.cells, history) == not ends_alone(cell, evidence_for_cells)
+    is_live(cell, fire.cells, history) == not evidence.has_ended([cell], evidence_for_cells)
   } by {
     goes_by_the_right_service(cell, fire.cells, history, fine_only)
   }
@@ -60,9 +51,23 @@ fn judge(fire: Fire, history: History, fine_only: History) -> CountingFire {
 fn has_ended_alone(cell: Detection, history: History) -> Bool {
   proved require is_oldest_first(history.surveys)
 
-  claim result == ends_alone(cell, history)
+  claim result == evidence.has_ended([cell], history)
 
   evidence.ended_at([cell], history.surveys, history.spots) is not none
+}
+
+// These are just the fires that count, with all of their cells.
+pub spec fn are_counting_fires(found: [CountingFire], seen: Picture) -> Bool {
+  opaque
+
+  every each in found {
+    any fire in seen.fires { is_counting(fire) and each.stands_for(fire, seen.history) }
+  }
+    and every fire in seen.fires {
+      if is_counting(fire) {
+        any each in found { each.stands_for(fire, seen.history) }
+      }
+    }
 }
 
 pub spec fn is_counting(fire: Fire) -> Bool { fire.status is :burning | :unseen | :quiet }

@@ -21,6 +21,10 @@ pub type Picture {
   clock: zone.Zone,
 }
   claim is_oldest_first(@history.surveys)
+  claim every fire in @fires {
+    not fire.cells.is_empty()
+      and (fire.status is :ended(_)) == evidence.has_ended(fire.cells, @history)
+  }
 
 pub fn Picture.new(take saved: Record, take station: District, now: Moment) -> Picture {
   // A fire is only shown as quiet or ended by passes that still stand in the record.

@@ -1,11 +1,14 @@
 // How far the fires threaten each village. Distances are in meters, rounded down to 100.
+part proofs/threat, proofs/bad_news
+
 import ./coverage
-import ./district { District, Village }
+import ./district { District, Locality }
+import ./evidence { History }
 import ./gaps
-import ./geo { Point }
+import ./geo { Bounds, Point }
 import ./live { Cell, CountingFire }
-import ./picture { Picture }
-import ./satellite { Detection }
+import ./picture { Fire, Picture }
+import ./satellite { Detection, Survey, is_oldest_first }
 import ./shape
 
 // A cell's gain is over the cells that are at least this much older.
@@ -20,7 +23,7 @@ pub table Level | label: Str {
 }
 
 // `fires` are the counting fires within watch_km, with the nearest live cell first.
-pub data Threat { village: Village, level: Level, fires: List<NearFire>, last_full_view: Moment? }
+pub data Threat { village: Locality, level: Level, fires: List<NearFire>, last_full_view: Moment? }
 
 pub data NearFire {
   number: Size,
@@ -35,23 +38,119 @@ pub data Measured { detection: Detection, is_live: Bool, meters: Int, gain: Int 
 
 // Returns one for each village, in the order that they should be warned.
 pub fn by_urgency(seen: Picture) -> List<Threat> {
+  claim result.size == seen.station.villages.size
+  claim every village in seen.station.localities() {
+    any each in result { each.village == village }
+  }
+
+  claim every each in result {
+    (each.level == :alert) == has_alarming_fire(each.village.place, seen)
+  }
+
+  claim every each in result {
+    (each.level is :alert | :watch) == has_near_fire(each.village.place, seen)
+  }
+
+  claim every each in result {
+    if each.level == :not_seen { not had_a_recent_view(each.village.square, seen) }
+  }
+
+  claim every each in result { give_true_ground(each.fires, each.village.place, seen) }
+  claim every i in 1..result.size { Int(result[i - 1].level) <= Int(result[i].level) }
+
+  // No village is CLEAR without a full view in the last 24 hours.
+  claim every each in result {
+    if each.level == :clear { had_a_recent_view(each.village.square, seen) }
+  }
+
   fires = live.counting_fires(seen)
-  seen.station.villages
-    .map(village => assess(village, fires, seen))
-    .sorted_by(threat => (Int(threat.level), nearness(threat.fires.first()?.live?.meters)))
+  ranked(seen.station.localities().map(village => assess(village, fires, seen)))
+}
+
+fn ranked(threats: [Threat]) -> List<Threat> {
+  claim result.size == threats.size
+  claim every each in result { threats.has(each) }
+  claim every each in threats { result.has(each) }
+  claim every i in 1..result.size { Int(result[i - 1].level) <= Int(result[i].level) }
+
+  threats.sorted_by(each => (Int(each.level), nearness(each.fires.first()?.live?.meters)))
 }
 
 // A key that sorts the nearest first, and none last.
 fn nearness(meters: Int?) -> (Bool, Int) { (meters is none, meters else 0) }
 
-fn assess(village: Village, counting: [CountingFire], seen: Picture) -> Threat {
-  station = seen.station
-  fires = counting
-    .filter_map(fire => near_fire(fire, village.location(), station))
-    .sorted_by(fire => (nearness(fire.live?.meters), fire.number))
+fn assess(village: Locality, counting: [CountingFire], seen: Picture) -> Threat {
+  proved require live.are_counting_fires(counting, seen)
+
+  claim result.village == village and give_true_ground(result.fires, village.place, seen)
+  claim (result.level == :alert) == has_alarming_fire(village.place, seen)
+  claim (result.level is :alert | :watch) == has_near_fire(village.place, seen)
+  claim result.level is :alert | :watch
+    or (result.level == :clear) == had_a_recent_view(village.square, seen)
+
+  fires = near_fires(counting, village.place, seen)
   last_full_view =
-    coverage.last_full_view(seen.history.surveys, station.square_of(village), station.bounds())
+    coverage.last_full_view(seen.history.surveys, village.square, seen.history.watched)
+  prove had_a_recent_view(village.square, seen)
+    == (last_full_view is some(time) and seen.now - time <= 24h)
   Threat { village, level: level(fires, last_full_view, seen.now), fires, last_full_view }
+}
+
+fn near_fires(counting: [CountingFire], place: Point, seen: Picture) -> List<NearFire> {
+  proved require live.are_counting_fires(counting, seen)
+
+  claim result.any(near => near.raises_alert) == has_alarming_fire(place, seen)
+  claim result.is_empty() != has_near_fire(place, seen)
+  claim give_true_ground(result, place, seen)
+
+  var found = List<NearFire>()
+  for at, each in counting {
+    invariant every near in found {
+      any fire in seen.fires {
+        live.is_counting(fire) and is_true_of(near, fire, place, seen)
+      }
+    }
+
+    invariant every done in counting[..at] {
+      every fire in seen.fires {
+        if done.stands_for(fire, seen.history) and is_near(fire, place, seen.station) {
+          any near in found { is_true_of(near, fire, place, seen) }
+        }
+      }
+    }
+
+    summary = near_fire(each, place, seen.station)
+    prove every fire in seen.fires {
+      if each.stands_for(fire, seen.history) { tells_of(summary, fire, place, seen) }
+    } by {
+      carries_over(summary, each, fire, place, seen)
+    }
+
+    if summary is some(near) { found.push(near) }
+  }
+
+  listed = found.sorted_by(fire => (nearness(fire.live?.meters), fire.number))
+  prove every near in listed {
+    any fire in seen.fires {
+      live.is_counting(fire) and is_true_of(near, fire, place, seen)
+    }
+  }
+
+  prove every fire in seen.fires {
+    if live.is_counting(fire) and is_near(fire, place, seen.station) {
+      any near in listed { is_true_of(near, fire, place, seen) }
+    }
+  }
+
+  prove every fire in seen.fires {
+    if is_alarming(fire, place, seen) { is_near(fire, place, seen.station) }
+  }
+
+  prove listed.is_empty() or has_near_fire(place, seen) by {
+    prove listed.is_empty() or listed.has(listed[0])
+  }
+
+  listed
 }
 
 fn level(fires: [NearFire], last_full_view: Moment?, now: Moment) -> Level {
@@ -62,11 +161,28 @@ fn level(fires: [NearFire], last_full_view: Moment?, now: Moment) -> Level {
 
 // Returns none if no cell is within watch_km.
 fn near_fire(fire: CountingFire, place: Point, station: District) -> NearFire? {
+  proved require live.is_in_order(fire.cells)
+
+  claim sums_up(result, fire, place, station)
+
   (alert, watch) = (station.alert_meters(), station.watch_meters())
   cells = measure(fire.cells, place)
+  prove every at, cell in cells {
+    closes_in(cell.detection, detections_of(fire.cells), place, station)
+      == (cell.meters <= watch and cell.meters - cell.gain <= alert)
+  } by {
+    gain_decides(cell, fire.cells[at], fire.cells, place, station)
+  }
+
   within = cells.filter(cell => cell.meters <= watch)
   nearest = try within.min_by(cell => cell.meters)
   live_within = within.filter(cell => cell.is_live)
+  prove every cell in live_within {
+    any at in 0..cells.size {
+      cells[at] == cell and fire.cells[at].is_live and cell.meters <= watch
+    }
+  }
+
   NearFire {
     number: fire.number,
     ground: nearest.meters,
@@ -84,17 +200,34 @@ fn nearest_live(cells: [Measured]) -> Measured? {
 
 // The cells are oldest first, so those that are old enough to compare with only grow in number.
 fn measure(cells: [Cell], place: Point) -> List<Measured> {
+  proved require live.is_in_order(cells)
+
+  claim result.size == cells.size
+  claim every at, each in result { each.is_measure_of(cells[at], cells, place) }
+
   var found = List<Measured>(), older = 0, nearest_older: Int? = none
-  for cell in cells {
+  for at, cell in cells {
+    invariant found.size == at and 0 <= older <= at
+    invariant every i, each in found { each.is_measure_of(cells[i], cells, place) }
+    invariant is_nearest(nearest_older, found, older)
+    invariant older == 0 or cells[at - 1].detection.time - cells[older - 1].detection.time >= 24h
+
     while cell.detection.time - cells[older].detection.time >= gain_period {
+      invariant 0 <= older <= at and is_nearest(nearest_older, found, older)
+      invariant older == 0 or cell.detection.time - cells[older - 1].detection.time >= 24h
+
       nearest_older = min(found[older].meters, nearest_older else found[older].meters)
       older += 1
     }
 
-    meters = shape.rounded_down(shape.meters_between(cell.detection, place))
+    meters = distance(cell.detection, place)
     gain = max((nearest_older else meters) - meters, 0)
     found.push(Measured { detection: cell.detection, is_live: cell.is_live, meters, gain })
   }
 
   found
+}
+
+fn distance(cell: Detection, place: Point) -> Int {
+  shape.rounded_down(shape.meters_between(cell, place))
 }

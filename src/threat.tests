@@ -1,3 +1,4 @@
+import ./district { Village }
 import ./geo { degrees }
 import ./record { Record }
 import ./samples { clear_pass, deliver, heat, hour, place, sample_district, square }

@@ -1,5 +1,5 @@
 // The morning's news by village, with those to warn first at the top.
-import ./district { District, Village }
+import ./district { District, Locality }
 import ./gaps
 import ./ledger
 import ./picture { Picture, distance }
@@ -26,25 +26,24 @@ fn block(seen: Picture, found: Threat) -> Text {
   text
 }
 
-fn fire_line(seen: Picture, village: Village, fire: NearFire) -> Text {
+fn fire_line(seen: Picture, village: Locality, fire: NearFire) -> Text {
   live = if fire.live is some(cell) { live_cell(seen, village, cell) } else { "none" }
   gained = if fire.gained == 0 { "" } else { "; gained {distance(fire.gained)}" }
   "{ledger.name(fire.number)}: ground {distance(fire.ground)}; live {live}{gained}"
 }
 
-fn live_cell(seen: Picture, village: Village, cell: Measured) -> Text {
-  direction = village.location().offset_to(cell.detection.center).direction()
+fn live_cell(seen: Picture, village: Locality, cell: Measured) -> Text {
+  direction = village.place.offset_to(cell.detection.center).direction()
   way = if cell.meters == 0 { "" } else { " to the {direction.label}" }
   "{distance(cell.meters)}{way}, hot {seen.local(cell.detection.time)}"
 }
 
 // Where a fire could burn near the village without its heat being counted.
-fn blind_spots(station: District, village: Village) -> List<Text> {
-  square = station.square_of(village)
+fn blind_spots(station: District, village: Locality) -> List<Text> {
   var lines = station.industrial_sites
-    .filter(site => site.meters_from(square) <= 0.0)
+    .filter(site => site.meters_from(village.square) <= 0.0)
     .map(site => "it's near {site.name}, where any heat is set aside")
-  if not station.bounds().contains(square) {
+  if not station.bounds().contains(village.square) {
     lines.push("some ground near it is outside the watched area")
   }
 

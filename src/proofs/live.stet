@@ -1,12 +1,6 @@
 // Why judging a cell by one service's part of the history gives what `is_live` says.
 part of live
 
-spec fn ends_alone(cell: Detection, history: History) -> Bool {
-  any first in history.surveys {
-    any second in history.surveys { evidence.end_it(first, second, [cell], history.spots) }
-  }
-}
-
 proof fn goes_by_the_right_service(
   cell: Detection,
   fire: [Detection],
@@ -17,9 +11,9 @@ proof fn goes_by_the_right_service(
 
   claim is_live(cell, fire, whole)
     == if has_a_say(:coarse, fire) {
-      not ends_alone(cell, whole)
+      not evidence.has_ended([cell], whole)
     } else {
-      not ends_alone(cell, fine)
+      not evidence.has_ended([cell], fine)
     }
 
   prove every spot: Detection {
