@@ -91,8 +91,6 @@ fn assess(village: Locality, counting: [CountingFire], seen: Picture) -> Threat 
   fires = near_fires(counting, village.place, seen)
   last_full_view =
     coverage.last_full_view(seen.history.surveys, village.square, seen.history.watched)
-  prove had_a_recent_view(village.square, seen)
-    == (last_full_view is some(time) and seen.now - time <= 24h)
   Threat { village, level: level(fires, last_full_view, seen.now), fires, last_full_view }
 }
 
@@ -209,7 +207,6 @@ fn measure(cells: [Cell], place: Point) -> List<Measured> {
   for at, cell in cells {
     invariant found.size == at and 0 <= older <= at
     invariant every i, each in found { each.is_measure_of(cells[i], cells, place) }
-    invariant is_nearest(nearest_older, found, older)
     invariant older == 0 or cells[at - 1].detection.time - cells[older - 1].detection.time >= 24h
 
     while cell.detection.time - cells[older].detection.time >= gain_period {

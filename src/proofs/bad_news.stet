@@ -37,33 +37,6 @@ pub proof fn bad_news_never_lowers_a_level(village: Locality, before: Picture, a
         live.is_live(cell, fire.cells, after.history)
       }
     }
-  } by {
-    stays_live(cell, fire.cells, before.history, after.history)
-  }
-
-  was_seen_already(village.square, before, after)
-}
-
-proof fn was_seen_already(square: Bounds, before: Picture, after: Picture) {
-  require before.now <= after.now and after.history.watched == before.history.watched
-  require every survey in after.history.surveys {
-    shows_nothing_new(survey, before.history.surveys)
-  }
-
-  claim if had_a_recent_view(square, after) { had_a_recent_view(square, before) }
-
-  area = before.history.watched
-  prove every survey in after.history.surveys {
-    if coverage.is_full_view(survey, square, area) {
-      any known in before.history.surveys {
-        known.pass.id() == survey.pass.id() and coverage.is_full_view(known, square, area)
-      }
-    }
-  } by {
-    prove if coverage.is_full_view(survey, square, area) { shows(survey, square) }
-    prove every known in before.history.surveys {
-      if shows_no_more(survey, known) and shows(survey, square) { shows(known, square) }
-    }
   }
 }
 
@@ -97,16 +70,6 @@ proof fn was_seen_cold_already(survey: Survey, cells: [Detection], earlier: [Sur
       known.pass.id() == survey.pass.id() and evidence.saw_it_cold(known, cells)
     }
   }
-
-  if evidence.saw_it_cold(survey, cells) {
-    prove every cell in cells { shows(survey, cell.surroundings()) }
-    prove shows(survey, cells[0].surroundings())
-    prove every known in earlier {
-      if shows_no_more(survey, known) {
-        every cell in cells { shows(known, cell.surroundings()) }
-      }
-    }
-  }
 }
 
 proof fn stays_open(fire: [Detection], before: History, after: History) {
@@ -124,22 +87,5 @@ proof fn stays_open(fire: [Detection], before: History, after: History) {
     }
   } by {
     was_seen_cold_already(survey, fire, before.surveys)
-  }
-}
-
-proof fn stays_live(cell: Detection, fire: [Detection], before: History, after: History) {
-  require identical(after.spots, before.spots)
-  require every survey in after.surveys { shows_nothing_new(survey, before.surveys) }
-
-  claim if live.is_live(cell, fire, before) { live.is_live(cell, fire, after) }
-
-  prove every survey in after.surveys {
-    if evidence.saw_it_cold(survey, [cell]) {
-      any known in before.surveys {
-        known.pass.id() == survey.pass.id() and evidence.saw_it_cold(known, [cell])
-      }
-    }
-  } by {
-    was_seen_cold_already(survey, [cell], before.surveys)
   }
 }

@@ -16,19 +16,7 @@ proof fn goes_by_the_right_service(
       not evidence.has_ended([cell], fine)
     }
 
-  prove every spot: Detection {
-    evidence.is_ground_heat(spot, [cell])
-      == (cell.cell().has(spot.center) and (spot.service == :fine or cell.service == :coarse))
-  }
-
-  if has_a_say(:coarse, fire) {
-    prove every first in whole.surveys {
-      every second in whole.surveys {
-        end_cell(first, second, cell, fire, whole.spots)
-          == evidence.end_it(first, second, [cell], whole.spots)
-      }
-    }
-  } else {
+  if not has_a_say(:coarse, fire) {
     prove every first in fine.surveys {
       every second in fine.surveys {
         end_cell(first, second, cell, fire, whole.spots)

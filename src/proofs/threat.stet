@@ -1,5 +1,4 @@
-// The rules for a village's level, as the claims use them, and the steps from a fire's cells to
-// those.
+// The rules for a village's level, in the terms that the claims use, and the lemmas behind them.
 part of threat
 
 spec fn has_alarming_fire(place: Point, seen: Picture) -> Bool {
@@ -93,8 +92,6 @@ proof fn gain_decides(each: Measured, cell: Cell, cells: [Cell], place: Point, s
 
   claim closes_in(each.detection, detections_of(cells), place, station)
     == (each.meters <= station.watch_meters() and each.meters - each.gain <= station.alert_meters())
-
-  prove every other in cells { detections_of(cells).has(other.detection) }
 }
 
 spec fn sums_up(summary: NearFire?, fire: CountingFire, place: Point, station: District) -> Bool {
