@@ -3,13 +3,14 @@
 A morning picture of the fires around a district. It pages through two satellite services, one with
 375 m cells and one with 1 km cells, sets aside known industrial heat, and joins the rest into fires
 that keep their names from run to run. For each fire it prints the observed extent, the direction of
-growth and the distance to each village.
+growth and the distance to the villages near it, and it says which villages to warn first.
 
 ## Running it
 Build it with `stet build`, which writes tmp/main. To try it against made-up services:
 
     python3 demo/services.py tmp/main --district demo/district.json --data tmp/demo update
     tmp/main --district demo/district.json --data tmp/demo show F3
+    tmp/main --district demo/district.json --data tmp/demo villages
 
 The demo's story is dated from the current hour, so remove tmp/demo to see it afresh. For real use,
 set FINE_URL and COARSE_URL, and write a district.json like [the demo's](demo/district.json).
@@ -17,7 +18,8 @@ set FINE_URL and COARSE_URL, and write a district.json like [the demo's](demo/di
 | Command | What it does |
 |-|-|
 | `update` | Fetches what's new, saves it in ./data and prints the report |
-| `report [--all]` | Prints the report without the network. `--all` adds fires that ended over 3 days ago, and those no longer watched |
+| `report [--all]` | Prints the report without the network. `--all` adds fires that ended over 3 days ago, those no longer watched, and every village under each fire |
+| `villages` | Prints each village's level and the fires near it, most pressing first, without the network |
 | `show NAME` | Prints a fire and its detections, by any name that it has had |
 | `aside` | Lists what was set aside, and why |
 
@@ -52,9 +54,49 @@ pass in doubt doesn't count toward showing the old one as ENDED.
 The report warns of each village that's outside the area, as no fire beside it can be seen. The edge
 counts as inside.
 
-It exits with 1 if a service couldn't be read to the end, though it still saves what came and prints
-the report. 2 is a bad setting, district file or name, 3 a record that can't be read or saved, and 4
-lost output.
+## Which villages are threatened
+The district file may give `alert_km` (3 by default) and `watch_km` (10), with
+0 < `alert_km` ≤ `watch_km` ≤ 100. A change to them applies without an update. Distances to cells are
+rounded down to 100 m before any use, and "within" includes the limit.
+
+| A village is | When |
+|-|-|
+| ALERT | A live cell is within `watch_km`, and its distance less its gain is within `alert_km` |
+| WATCH | Otherwise, if any cell of a counting fire is within `watch_km` |
+| NOT SEEN | Otherwise, if it had no full view in the last 24 hours |
+| CLEAR | Otherwise |
+
+A fire *counts* if it's BURNING, NOT SEEN CLEARLY or QUIET. Each of its cells is *live* unless it
+would be ENDED as a fire by itself. If the 375 m service has seen any of the fire, only that service
+counts for this. A cell's *gain* is how much nearer the village it is than all of its fire's cells
+that are at least 24 hours older, or 0 if there are none or it's no nearer.
+
+**Gain is no forecast.** It's ground that the fire was seen to cover, which may have taken days. It
+knows nothing of wind, slope or fuel, and a fire with no gain can still run at a village.
+
+A village's *square* reaches `alert_km` north, south, east and west of it. A 375 m pass has a *full
+view* if all of its detections have arrived, and it covered the square without cloud. All of the
+square has to be in the area, and in what the pass was asked about.
+
+`villages` prints the report's opening lines, and then a block for each village. They go by level,
+then by the nearest live cell of their listed fires, and then as in the file.
+
+    Alto: ALERT
+      F1: ground 4.8 km; live 4.8 km to the east, hot 2027-01-08 06:10; gained 2.0 km
+      Last full view: 2027-01-08 06:10
+
+Each counting fire within `watch_km` has a line. `ground` is the distance to its nearest cell. `live`
+is its nearest live cell, however far, and the direction from the village to it. `gained` is the
+largest gain of its live cells within `watch_km`, which needn't be the nearest one's. A block warns
+of each industrial site that touches the square, and of a square that isn't all in the area.
+
+The report's opening lines name the villages that are ALERT, WATCH and NOT SEEN. In the plain report,
+a fire lists only its nearest village and those within `watch_km`. `show` lists them all.
+
+## Exit codes
+`update` exits with 1 if a service couldn't be read to the end, though it still saves what came and
+prints the report. For any command, 2 is a bad setting, district file or name, 3 a record that can't
+be read or saved, and 4 lost output.
 
 ## What a service has to answer
     GET /passes?bbox=WEST,SOUTH,EAST,NORTH&after=CURSOR
@@ -101,23 +143,32 @@ Proved, for every input on which the program doesn't panic:
   tested: which passes are remembered, that missing news never merges such a fire, that heat on its
   ground keeps a fire open to later heat, that "nearby" means 1 km, and that far heat or heat after
   an ending starts a new fire.
-- **Warnings.** The report says INCOMPLETE whenever the record shows one of the gaps that NOTES.md
-  lists. That a failed call or an unusable item is noticed in the first place, and which ground
-  counts as seen again, are only tested.
-- **Villages.** A village's distance is that of the fire's nearest cell. The distance formula and its
-  rounding are only tested.
+- **Warnings.** The report and `villages` say INCOMPLETE whenever the record shows one of the gaps
+  that NOTES.md lists. That a failed call or an unusable item is noticed in the first place, and
+  which ground counts as seen again, are only tested.
+- **Villages.** A village's distance is that of the fire's nearest cell. Every village gets the level
+  that the table above gives, with live cells, gains and full views as defined there, so none is
+  CLEAR without a full view in the last 24 hours. They're ranked by level. Only tested: the distance
+  formula and its rounding, turning the file's kilometers into limits and a square, the order within
+  a level, which fires a block lists, their `live` and `gained`, and the printing.
+- **Levels don't fall for lack of news.** If the heat and the fires' cells stay the same, and no fire
+  becomes NO LONGER WATCHED, then no level falls as time passes, or when a pass is withdrawn, is all
+  cloud, lacks detections or is corrected to show less. That an update with such news leaves the
+  heat and the cells the same, unless fires merge, is only tested.
 - **The file.** A record reads back as it was written. Its checksum is checked on every read. That
   this catches damage is only tested, on each one-bit change and each cut of a small record.
 
 Also only tested:
-- The fires and their states after each update of 6,000 made-up stories, against a slow model with
-  its own geometry. They have partial cloud, swath edges, coarse passes, missing detections,
-  corrections, items that come several updates late, heat at a mill, and endings in doubt.
+- The fires, their states and three villages' levels and figures after each update of 6,000 made-up
+  stories, against a slow model with its own geometry. They have partial cloud, swath edges, coarse
+  passes, missing detections, corrections, items that come several updates late, heat at a mill, and
+  endings in doubt.
 - Extent, growth and the rest of the report's text, including that it names every fire that hasn't
   ended, and warns of each village outside the area.
 - Services that fail or are late, crashes, power cuts and two runs at once, in simulation.
 - Reading records from the two earlier versions, which can't in turn read this version's.
-- A season of 100,000 detections over real sockets, for which an update takes about 5 s and 120 MB.
+- A season of 100,000 detections over real sockets, for which an update takes about 5 s and 120 MB,
+  and `villages` about 1 s for 25 villages.
 
 It has only been run against stand-ins for the services. A real provider needs src/feeds.stet
 adapted to it, or a relay in front of it. NOTES.md has the finer rules, and any open question.
