@@ -1,14 +1,18 @@
 # Notes
 
 ## Open questions about the spec
-None.
+1. May a radio name ever move to another fire? Today it can't, even once its fire has been renamed
+   or has ended, because of rule 3. So if "Santa Ana" is typed for the wrong fire, or the radio uses
+   it again next season, the other fire needs a variant, such as "Santa Ana 2".
+2. When two named fires merge, should the report give both radio names? Today it gives only one,
+   though `show` takes either.
 
 ## Rules that must always hold
 1. Cloud, a missing pass, or a pass whose detections are still on their way never ends a fire.
 2. Every detection belongs to exactly one fire, or is set aside with a reason. None is lost, and
    none is counted twice.
 3. A fire's name always leads to its detections. After a merger, both earlier names lead to the
-   combined record.
+   combined record. That goes for its number, and for every radio name that it has had.
 4. Heat next to a fire that hasn't ended joins that fire, however late it's reported. The one
    exception is heat from after an ending that an update found, while that ending is only in doubt.
 5. A service that's down, a crash or a power cut loses nothing, and the report says when its picture
@@ -20,6 +24,8 @@ None.
 10. Cloud, a missing pass or passing time never lowers a village's level, unless fires merge or
     become NO LONGER WATCHED.
 11. A village is never CLEAR without a full view in the last 24 hours.
+12. Naming a fire changes no fire's detections or state, and no village's level.
+13. A refused name leaves the record as it was.
 
 ## Other rules
 - Two hot cells are nearby if there's up to 1 km of ground between them. That's measured north-south
@@ -39,6 +45,14 @@ None.
 - Fires are named F1, F2 and so on as they're found, and a merged fire goes by its lowest number.
   Spots that start and meet within one update get one name. A merger is dated by the update that
   found it.
+- A radio name is refused if another fire has ever had it, or if it's an F and then only digits,
+  which is or could become a fire's number. A fire can go back to a name of its own.
+- A merged fire keeps the radio name of its lowest number. If that has none, it takes the name of
+  the first named fire that merges into it. Naming any part of it names the whole.
+- `show` takes a radio name as the number that the fire had when it was last given that name.
+- A radio name's characters are counted as a person sees them, and an accent is the same whether
+  it's typed with its letter or after it. A tab or a line break is refused even at either end, as
+  are marks that change the direction of text, and bytes that aren't UTF-8.
 - Detections with the same service, time and position are one. A pass that's sent again replaces the
   earlier one, even if the area has changed. If its swath and clouds are the same, it still counts
   for ground that's no longer watched, so narrowing the area doesn't reopen the fires there.
@@ -87,6 +101,6 @@ None.
 - If a feed of passes breaks off, a correction in it withdraws the earlier pass at once, but only
   takes its place when the feed has been read to the end.
 - Changing the area reads both services again from the start. The area can't cross the 180° meridian.
-- An update waits for another to finish. The record is never pruned, and a damaged one is refused
-  and left alone. A record that the first version saved has no checksum until its next update, so
-  damage from before then is only noticed if it no longer decodes.
+- `update` and `name` wait for any other run of either to finish. The record is never pruned, and a
+  damaged one is refused and left alone. A record that the first version saved has no checksum until
+  it's next saved, so damage from before then is only noticed if it no longer decodes.
