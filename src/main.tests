@@ -7,7 +7,10 @@ import server/scenarios {
 }
 import ./feeds { Feed }
 import ./geo { Bounds, degrees }
-import ./samples { district_file, first_version_record, heat, hour, place, second_version_record }
+import ./samples {
+  district_file, first_version_record, heat, hour, place, second_version_record,
+  third_version_record,
+}
 import ./satellite { Detection }
 
 with scenarios
@@ -172,6 +175,15 @@ test "a record from the first version is read, and the next update gives it a ch
     set_peer("fine", :down)
     expect run_command("update").exit_code == 1 and output("show F1").contains("1 detection")
     expect read_file_bytes("data/record") is some(saved) and saved.starts_with("fires 2\n")
+  })
+}
+
+test "a record from the third version keeps its merger, and its ending in doubt" {
+  with_services(() => {
+    write_file("data/record", third_version_record)
+    if each(true, false) { _ = output("update") }
+    expect_fire("F1", "F1: NOT SEEN CLEARLY")
+    expect_fire("F3", "F3 is now part of F2.\n\nF2: NOT SEEN CLEARLY", detections: 3)
   })
 }
 

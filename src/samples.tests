@@ -85,3 +85,7 @@ pub const first_version_record: [u8] = embed "golden/first.record"
 // A record that the second version saved. F1 was hot at the origin at hour 25, and was ended by
 // passes at hours 35 and 65. F2 was hot there at hour 195.
 pub const second_version_record: [u8] = embed "golden/second.record"
+
+// A record that the third version saved, the last before radio names. F1 was hot at the origin at
+// hour 25, and its ending is in doubt. F2 was hot there at hour 195, and F3 has merged into it.
+pub const third_version_record: [u8] = embed "golden/third.record"
