@@ -1,6 +1,7 @@
 // Where each detection belongs, and where each fire's name leads. Fires are numbered from 0 in the
 // order that they were found, and a number is never reused.
 import bytes { Bytes }
+import ./radio_name { RadioName }
 import ./satellite { Detection }
 
 pub type Reason = industrial(site: Text) | outside_area | in_the_future
@@ -23,6 +24,10 @@ pub type Ledger {
   // For each number, the fire that has its detections today.
   pub readonly leads_to: List<Size> = [],
   pub readonly mergers: List<Merger> = [],
+  // Every radio name that was ever given, by its key, and the number that its fire had then.
+  pub readonly known_as: Map<Text, Size> = Map(),
+  // By number, the radio name that a fire goes by, as it was typed.
+  pub readonly called: Map<Size, Text> = Map(),
 }
   // A detection's fire exists.
   claim every _, place in @places {
@@ -99,6 +104,23 @@ pub fn Ledger.merge(edit self, a: Size, b: Size, now: Moment) {
   if into == absorbed { return }
   @leads_to = @leads_to.map(fire => if fire == absorbed { into } else { fire })
   @mergers.push(Merger { absorbed, into, noticed: now })
+  if not @called.has(into) and @called.get(absorbed) is some(text) { @called[into] = text }
+}
+
+// The name is, or once was, that of this other fire.
+pub data NameTaken { fire: Size }
+
+// The fire's earlier names still lead to it, so none of them is ever free for another.
+pub fn Ledger.give_name(edit self, number: Size, given: RadioName) {
+  require number < @leads_to.size
+
+  (fire, key) = (@leads_to[number], radio_name.key(given.text))
+  if @known_as.get(key) is some(holder) and @leads_to[holder] != fire {
+    fail NameTaken { fire: @leads_to[holder] }
+  }
+
+  @known_as[key] = fire
+  @called[fire] = given.text
 }
 
 // Returns the detections of each fire, by its number. One that merged into another has none.
@@ -138,8 +160,17 @@ pub fn Ledger.known_spots(self) -> List<Detection> {
 // People count from 1, so fire 0 is F1.
 pub fn name(number: Size) -> Text { "F{number + 1}" }
 
-// Returns the number for a name such as F12 or f12, if a fire has ever had it.
+// Such as F3, or F3 (Santa Ana).
+pub fn Ledger.full_name(self, number: Size) -> Text {
+  if @called.get(number) is some(text) { "{name(number)} ({text})" } else { name(number) }
+}
+
+// Returns the number for a name such as F12, f12 or Santa Ana, if a fire has ever had it.
 pub fn Ledger.number_named(self, text: Str) -> Size? {
+  @numbered(text) else copy @known_as.get(radio_name.key(text))
+}
+
+fn Ledger.numbered(self, text: Str) -> Size? {
   count = try (try text.upper_ascii().strip_prefix("F")).parse_digits(10)
   if 1 <= count <= @leads_to.size { Size(count - 1) } else { none }
 }
