@@ -13,6 +13,7 @@ import ./feeds
 import ./ledger
 import ./listing
 import ./picture { Picture }
+import ./radio_name
 import ./record { Record }
 import ./record_file
 import ./report
@@ -33,11 +34,12 @@ data Options {
 }
 
 type Command =
-  | update            // fetch what's new from FINE_URL and COARSE_URL, and print the report
-  | report(Report)    // print the report from the saved record
-  | villages          // say which villages are threatened, from the saved record
+  | update  // fetch what's new from FINE_URL and COARSE_URL, and print the report
+  | report(Report)  // print the report from the saved record
+  | villages  // say which villages are threatened, from the saved record
   | show(name: Text)  // print a fire's record and detections, by any name that it has had
-  | aside             // list what was set aside, and why
+  | name(fire: Text, name: Text)  // call a fire what the radio calls it
+  | aside  // list what was set aside, and why
 
 data Report is cli.Cli {
   all: Bool,  // also list the fires that ended more than 3 days ago, or are no longer watched
@@ -52,6 +54,7 @@ type Failure =
   | incomplete(Text)
   | bad_setting(Text)
   | no_such_fire(Text)
+  | bad_name(Text)
   | bad_record(Text)
   | output_lost(Text)
 
@@ -59,11 +62,12 @@ table exit_code(failure: Failure) -> u8 {
   :incomplete(_)   => 1
   :bad_setting(_)  => 2
   :no_such_fire(_) => 2
+  :bad_name(_)     => 2
   :bad_record(_)   => 3
   :output_lost(_)  => 4
 }
 
-// Waits for any other update to finish.
+// Waits for any other run that changes the record to finish.
 fn lock(folder: Path) -> io.Lock {
   {
     io.make_folders(folder)
@@ -117,6 +121,31 @@ fn update(folder: Path, station: District) -> Record {
   saved
 }
 
+// Returns what to tell the user, once the name is saved.
+fn name_fire(folder: Path, fire: Str, typed: Str) -> Text {
+  given = radio_name.parse(typed) catch refusal {
+    fail Failure.bad_name("that name can't be used, as {refusal.why}")
+  }
+
+  _lock = lock(folder)
+  var saved = load(folder)
+  number = saved.book.number_named(fire) else fail no_such_fire(fire)
+  saved.give_name(number, given) catch taken {
+    fail Failure.bad_name(
+      "that name can't be used, as it already leads to {ledger.name(taken.fire)}"
+    )
+  }
+
+  save(folder, saved)
+  "{ledger.name(saved.book.leads_to[number])} is now called {given.text}.\n"
+}
+
+fn no_such_fire(name: Str) -> Failure { :no_such_fire("no fire is named {name}") }
+
+fn saved_picture(folder: Path, station: District) -> Picture {
+  Picture(load(folder), station, Clock.now())
+}
+
 fn print(text: Str) {
   io.with_stdout(add => add(text)) catch e {
     fail Failure.output_lost("the output is incomplete: {e}")
@@ -129,23 +158,22 @@ fn run(options: Options) {
     fail Failure.bad_setting("{e}")
   }
 
-  saved = if options.command is :update { update(folder, station) } else { load(folder) }
-  seen = Picture(saved, station, Clock.now())
   match options.command {
     :update => {
+      seen = Picture(update(folder, station), station, Clock.now())
       print(report.morning(seen, in_full: false))
       if seen.saved.contacts.any((_, contact) => contact.problem is not none) {
         fail Failure.incomplete("a service couldn't be read to the end. What did come is saved")
       }
     }
-    :report(wanted) => print(report.morning(seen, in_full: wanted.all))
-    :villages => print(villages.morning(seen))
+    :report(wanted) => print(report.morning(saved_picture(folder, station), in_full: wanted.all))
+    :villages => print(villages.morning(saved_picture(folder, station)))
     :show(name) => {
-      text =
-        listing.fire_named(seen, name) else fail Failure.no_such_fire("no fire is named {name}")
+      text = listing.fire_named(saved_picture(folder, station), name) else fail no_such_fire(name)
       print(text)
     }
-    :aside => print(listing.set_aside(seen))
+    :name(fire, typed) => print(name_fire(folder, fire, typed))
+    :aside => print(listing.set_aside(saved_picture(folder, station)))
   }
 }
 
@@ -156,6 +184,7 @@ fn main() -> u8 {
       :incomplete(text)
         | :bad_setting(text)
         | :no_such_fire(text)
+        | :bad_name(text)
         | :bad_record(text)
         | :output_lost(text) => text
     }

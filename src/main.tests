@@ -147,7 +147,7 @@ test "a damaged record is left as it is" {
   with_services(() => {
     write_file("data/record", "damaged")
     stderr = "fires: the record is damaged, or is from a newer version\n"
-    expect run_command(each("update", "report", "villages"))
+    expect run_command(each("update", "report", "villages", "name F1 Lomas"))
       == CommandResult { exit_code: 3, stderr }
     expect read_file("data/record") == "damaged"
   })
@@ -937,5 +937,90 @@ test "villages exits with 0 after an update that failed, and says that it's inco
     set_peer("fine", :down)
     expect run_command("update").exit_code == 1
     expect output("villages").contains("INCOMPLETE: the 375 m service couldn't be read to the end")
+  })
+}
+
+// F1 is 2 km east of Alto, and F2 is 8 km west of it.
+fn start_two_fires() {
+  write_district()
+  publish_whole(ago(4), [(2000, 0)])
+  publish_whole(ago(3), [(-8000, 0)])
+  _ = output("update")
+}
+
+fn name_santa_ana() {
+  expect output(`FINE_URL= COARSE_URL= name F1 "Santa Ana"`) == "F1 is now called Santa Ana.\n"
+}
+
+test "a name is looked up without regard to capitals, but with its accents" {
+  with_services(() => {
+    start_two_fires()
+    expect output(`name f2 "  El Ñandú "`) == "F2 is now called El Ñandú.\n"
+    expect output(each(`show "el ñandú"`, `show "EL ÑANDÚ"`)) == output("show F2")
+    expect run_command(`show "El Nandu"`)
+      == CommandResult { exit_code: 2, stderr: "fires: no fire is named El Nandu\n" }
+  })
+}
+
+test "a fire can be renamed by its name, which still leads to it" {
+  with_services(() => {
+    start_two_fires()
+    name_santa_ana()
+    expect output(`name "santa ana" "Santa Juana"`) == "F1 is now called Santa Juana.\n"
+    expect output(each(`show "Santa Ana"`, `show "Santa Juana"`)) == output("show F1")
+  })
+}
+
+test "an unknown fire or a refused name exits with 2, and leaves the record as it was" {
+  with_services(() => {
+    start_two_fires()
+    for name in ["Lomas", "Vega"] { _ = output("name F2 {name}") }
+    (saved, refused) = (read_file_bytes("data/record"), "that name can't be used, as")
+    cases: [(Text, Text); 8] = [
+      ("F9 Lomas", "no fire is named F9"),
+      (`F1 "   "`, "{refused} it's empty"),
+      ("F1 'a\nb'", "{refused} it has a line break or another control character"),
+      ("F1 {"ñ".repeat(41)}", "{refused} it has more than 40 characters"),
+      ("F1 F2", "{refused} it could be taken for a fire's number"),
+      ("F1 f9", "{refused} it could be taken for a fire's number"),
+      ("F1 VEGA", "{refused} it already leads to F2"),
+      ("F1 Lomas", "{refused} it already leads to F2"),
+    ]
+    for (operands, why) in cases {
+      expect run_command("name {operands}")
+        == CommandResult { exit_code: 2, stderr: "fires: {why}\n" }
+      expect read_file_bytes("data/record") == saved
+    }
+
+    expect output("name F1 {"ñ".repeat(40)}") == "F1 is now called {"ñ".repeat(40)}.\n"
+  })
+}
+
+test "a fire can be named in a record from any earlier version" {
+  with_services(() => {
+    records = [first_version_record, second_version_record, third_version_record]
+    write_file("data/record", records[each(0..3)])
+    before = output("report --all")
+    name_santa_ana()
+    expect output(`show "Santa Ana"`) == output("show F1")
+    expect output("report --all").replace("F1 (Santa Ana)", "F1") == before
+  })
+}
+
+test "a name isn't lost to an update or another naming at the same time, or given to two fires" {
+  with_services(() => {
+    start_two_fires()
+    publish_whole(ago(1), [(2500, 0)])
+    others: [Str] = ["update", "name F2 Vega", "name F2 Lomas"]
+    other = each(others)
+    (first, second) = each(("name F1 Lomas", other), (other, "name F1 Lomas"))
+    check_concurrent(first, second, reads: ["show Lomas", "show Vega", "show F1"])
+  })
+}
+
+test "a crash while naming leaves the old record or the new one" {
+  with_services(() => {
+    start_two_fires()
+    check_all_or_nothing("name F1 Lomas", reads: ["show Lomas", "show F1", "show F2"])
   })
 }

@@ -8,6 +8,7 @@ import ./geo { Bounds }
 import ./hot_spots { HotSpots }
 import ./ledger { Ledger }
 import ./logbook { Logbook }
+import ./radio_name { RadioName }
 import ./satellite { Pass, Service, Survey }
 
 pub type Record {
@@ -70,6 +71,12 @@ pub fn Record.cursors(self, service: Service, area: Bounds) -> Map<Feed, Text> {
   } else {
     Map()
   }
+}
+
+pub fn Record.give_name(edit self, number: Size, given: RadioName) {
+  require number < @book.leads_to.size
+
+  @book.give_name(number, given)
 }
 
 pub fn Record.take_in(edit self, deliveries: [Delivery], station: District, now: Moment) {
