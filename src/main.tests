@@ -952,10 +952,97 @@ fn name_santa_ana() {
   expect output(`FINE_URL= COARSE_URL= name F1 "Santa Ana"`) == "F1 is now called Santa Ana.\n"
 }
 
+test "a name follows its fire's number in the report and in villages" {
+  with_services(() => {
+    start_two_fires()
+    since = checkpoint()
+    name_santa_ana()
+    expect since.outgoing_calls("GET /passes").is_empty()
+    text = output("report")
+    expect text.contains("\nF1 (Santa Ana): BURNING\n") and text.contains("\nF2: BURNING\n")
+    expect blocks() == """
+      Alto: ALERT
+        F1 (Santa Ana): ground 1.8 km; live 1.8 km to the east, hot {local(4)}
+        F2: ground 7.8 km; live 7.8 km to the west, hot {local(3)}
+        Last full view: {local(3)}
+
+      """
+  })
+}
+
+test "a name stays with a fire as it grows" {
+  with_services(() => {
+    start_two_fires()
+    name_santa_ana()
+    publish_whole(ago(1), [(2500, 0)])
+    expect output("update").contains("\nF1 (Santa Ana): BURNING\n  Heat        2 detections")
+    expect output(`show "Santa Ana"`).ends_with("""
+      {local(4)}  375 m service  -37.0000, -72.9775
+      {local(1)}  375 m service  -37.0000, -72.9718
+
+      """)
+  })
+}
+
+test "a fire that has ended can be named" {
+  with_services(() => {
+    write_district()
+    publish_whole(ago(50), [(2000, 0)])
+    for hours in [40, 16] { publish_whole(ago(hours)) }
+    _ = output("update")
+    name_santa_ana()
+    ending = "ENDED, by clear and quiet passes a day apart, as of {local(16)}"
+    expect output("report").contains("\nF1 (Santa Ana): {ending}\n")
+  })
+}
+
+test "a fire that's no longer watched is listed with its name" {
+  with_services(() => {
+    publish_whole(ago(50), [(2000, 0)])
+    _ = output("update")
+    name_santa_ana()
+    move_eastern_edge("-72.99")
+    expect output("update").contains("\nNo longer watched: F1 (Santa Ana).\n")
+  })
+}
+
+test "a village with no full view is still ALERT for a named fire" {
+  with_services(() => {
+    write_district(more: `"alert_km": 5,`)
+    publish_whole(ago(3), [(4500, 0)], cloud_between((-4900, -100), (-4000, 100)))
+    _ = output("update")
+    name_santa_ana()
+    expect blocks() == """
+      Alto: ALERT
+        F1 (Santa Ana): ground 4.3 km; live 4.3 km to the east, hot {local(3)}
+        Last full view: never
+
+      """
+  })
+}
+
+test "after a merger, both radio names lead to the combined record, and either renames it" {
+  with_services(() => {
+    publish_heat([heat(210, 0), heat(211, 2600)])
+    _ = output("update")
+    kept = each("Santa Ana", "Lomas")
+    if kept == "Santa Ana" { name_santa_ana() }
+    _ = output("name F2 Lomas")
+    publish_heat([heat(212, 1300)])
+    expect output("update").contains("\nF1 ({kept}): BURNING\n")
+    expect output("show Lomas") == "F2 is now part of F1.\n\n{output("show F1")}"
+
+    expect output(each("name '{kept}' Vega", "name F2 Vega")) == "F1 is now called Vega.\n"
+    expect_fire("Vega", "F1 (Vega): BURNING\n", detections: 3)
+    expect output("show '{kept}'").ends_with(output("show F1"))
+  })
+}
+
 test "a name is looked up without regard to capitals, but with its accents" {
   with_services(() => {
     start_two_fires()
     expect output(`name f2 "  El Ñandú "`) == "F2 is now called El Ñandú.\n"
+    expect_fire("F2", "F2 (El Ñandú): BURNING\n")
     expect output(each(`show "el ñandú"`, `show "EL ÑANDÚ"`)) == output("show F2")
     expect run_command(`show "El Nandu"`)
       == CommandResult { exit_code: 2, stderr: "fires: no fire is named El Nandu\n" }
@@ -967,6 +1054,7 @@ test "a fire can be renamed by its name, which still leads to it" {
     start_two_fires()
     name_santa_ana()
     expect output(`name "santa ana" "Santa Juana"`) == "F1 is now called Santa Juana.\n"
+    expect output("report").contains("\nF1 (Santa Juana): BURNING\n")
     expect output(each(`show "Santa Ana"`, `show "Santa Juana"`)) == output("show F1")
   })
 }

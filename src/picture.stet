@@ -152,7 +152,8 @@ pub fn Picture.describe(self, fire: Fire, in_full: Bool = true) -> Text {
     }
   }
 
-  "{ledger.name(fire.number)}: {@headline(fire.status)}\n{unicode.format_table(rows, [])}"
+  name = @saved.book.full_name(fire.number)
+  "{name}: {@headline(fire.status)}\n{unicode.format_table(rows, [])}"
 }
 
 fn Picture.headline(self, status: Status) -> Text {

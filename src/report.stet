@@ -3,7 +3,6 @@ import ./coverage
 import ./district { District }
 import ./evidence { Status }
 import ./gaps
-import ./ledger
 import ./picture { Fire, Picture }
 import ./satellite { Service }
 import ./shape
@@ -42,7 +41,8 @@ fn findings(seen: Picture, in_full: Bool) -> Text {
 
   named = seen.fires.filter(fire => mention(fire.status, seen.now, in_full) == :named)
   if not named.is_empty() {
-    text.add("No longer watched: {named.map(fire => ledger.name(fire.number)).join(", ")}.\n")
+    names = named.map(fire => seen.saved.book.full_name(fire.number))
+    text.add("No longer watched: {names.join(", ")}.\n")
   }
 
   unlisted = seen.fires.size - listed.size - named.size

@@ -1,7 +1,6 @@
 // The morning's news by village, with those to warn first at the top.
 import ./district { District, Locality }
 import ./gaps
-import ./ledger
 import ./picture { Picture, distance }
 import ./report
 import ./satellite { Service }
@@ -29,7 +28,7 @@ fn block(seen: Picture, found: Threat) -> Text {
 fn fire_line(seen: Picture, village: Locality, fire: NearFire) -> Text {
   live = if fire.live is some(cell) { live_cell(seen, village, cell) } else { "none" }
   gained = if fire.gained == 0 { "" } else { "; gained {distance(fire.gained)}" }
-  "{ledger.name(fire.number)}: ground {distance(fire.ground)}; live {live}{gained}"
+  "{seen.saved.book.full_name(fire.number)}: ground {distance(fire.ground)}; live {live}{gained}"
 }
 
 fn live_cell(seen: Picture, village: Locality, cell: Measured) -> Text {
