@@ -3,7 +3,8 @@
 import bytes
 import server/scenarios {
   CommandResult, FakeResponse, PeerRequest, Peers, check_all_or_nothing, check_concurrent,
-  checkpoint, peer_address, read_file, read_file_bytes, run_command, set_peer, wait, write_file,
+  checkpoint, main_host, peer_address, read_file, read_file_bytes, run_command, set_peer, wait,
+  write_file,
 }
 import ./feeds { Feed }
 import ./geo { Bounds, degrees }
@@ -1103,6 +1104,16 @@ test "a name isn't lost to an update or another naming at the same time, or give
     other = each(others)
     (first, second) = each(("name F1 Lomas", other), (other, "name F1 Lomas"))
     check_concurrent(first, second, reads: ["show Lomas", "show Vega", "show F1"])
+  })
+}
+
+test "a name that can't be saved exits with 3, and isn't announced" {
+  with_services(() => {
+    start_two_fires()
+    main_host().edit_disk((edit disk) => { disk.free_bytes = 0 })
+    refused = run_command("name F1 Lomas")
+    expect refused.exit_code == 3 and refused.stdout == ""
+    expect_fire("F1", "F1: BURNING")
   })
 }
 

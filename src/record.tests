@@ -5,6 +5,7 @@ import ./geo { degrees }
 import ./logbook { Word }
 import ./model { Block, Fault, FireLine, Flight, Item, Model, Plot, Spot }
 import ./picture { Picture }
+import ./radio_name
 import ./samples {
   clear_pass, cloudy_pass, deliver, heat, hour, place, sample_district, square, watched_area,
 }
@@ -104,8 +105,22 @@ fn as_block(found: Threat) -> Block {
   Block { level: found.level.label, fires: Set.of(lines), last_full_view }
 }
 
+// Names the fire that has this heat, if any, and checks that each name so far leads to its own.
+fn name_a_fire(edit saved: Record, edit named: List<Detection>, fire: [Spot]?) {
+  if fire is some([spot, ..]) {
+    number = saved.book.fire_of(as_detection(spot)) else panic("the model has it in a fire")
+    saved.give_name(number, radio_name.parse("Name {named.size}"))
+    named.push(as_detection(spot))
+  }
+
+  for at, detection in named {
+    expect saved.book.number_named("name {at}") is some(number)
+      and saved.book.fire_of(detection) == saved.book.leads_to[number]
+  }
+}
+
 fn check_story(seed: Int, plot: Plot) {
-  var saved = Record.new(), expected = Model {}
+  var saved = Record.new(), expected = Model {}, named = List<Detection>()
   for at, items in model.story(seed, plot) {
     has_mill = plot == :mill and at > seed.floor_mod(2)
     station = district_with(has_mill)
@@ -114,6 +129,9 @@ fn check_story(seed: Int, plot: Plot) {
     area = Bounds { ..watched_area(), east: -72_500_000 + at % 3 }
     saved.take_in(as_deliveries(items, area), station, hour(last_hour))
     expected.update(items, has_mill)
+
+    // The model knows nothing of names, so they can't change a fire or a level.
+    if seed % 3 == 0 { name_a_fire(edit saved, edit named, expected.fires.last()) }
 
     seen = Picture(saved, station, hour(last_hour))
     expect threats_in(seen).map(as_block)

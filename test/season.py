@@ -90,3 +90,10 @@ with services.serving(feeds, page_size=200, port=int(os.environ["PORT"])) as env
     assert after["V15"] == "ALERT" and "CLEAR" not in after.values()
     assert all(order.index(after[name]) <= order.index(before[name]) for name in places)
     print(f"{os.path.getsize('data/record')} bytes saved with every ending in doubt")
+
+    # Naming the large fire changes nothing but its label.
+    number = max(fires, key=fires.get)
+    unnamed = run("show", number)
+    assert run("name", number, "El Ñandú") == f"{number} is now called El Ñandú.\n"
+    assert run("show", "EL ÑANDÚ") == unnamed.replace(f"{number}:", f"{number} (El Ñandú):", 1)
+    assert levels() == after
