@@ -37,17 +37,31 @@ pub type Ledger {
   // Every name leads, in one step, to a fire that goes by the oldest of its names.
   claim every number, fire in @leads_to { fire <= number and @leads_to[fire] == fire }
 
+  // A radio name's fire exists, and the name that a fire goes by leads to it and no other.
+  claim every _, number in @known_as { number < @leads_to.size }
+  claim every number, text in @called {
+    @known_as.get(radio_name.key(text)) is some(holder)
+      and @leads_to.get(holder) == @leads_to.get(number)
+  }
+
   claim every method { continues(old self, self) }
 
 pub Ledger is Bytes
 
-// No detection or name is lost, no detection leaves its fire, and no merged fires come apart.
+// No detection or name is lost, neither leaves its fire, and no merged fires come apart.
 pub spec fn continues(before: Ledger, after: Ledger) -> Bool {
   before.leads_to.size <= after.leads_to.size
     and every detection, place in before.places {
       after.places.has(detection) and if place is :fire(_) { after.places.get(detection) == place }
     }
     and every number, fire in before.leads_to { after.leads_to[number] == after.leads_to[fire] }
+    and every key, number in before.known_as {
+      after.known_as.get(key) is some(holder) and after.leads_to[holder] == after.leads_to[number]
+    }
+}
+
+pub spec fn differ_only_in_names(a: Ledger, b: Ledger) -> Bool {
+  identical(a.places, b.places) and a.leads_to == b.leads_to and a.mergers == b.mergers
 }
 
 pub fn Ledger.new() -> Ledger { Ledger {} }
@@ -113,6 +127,20 @@ pub data NameTaken { fire: Size }
 // The fire's earlier names still lead to it, so none of them is ever free for another.
 pub fn Ledger.give_name(edit self, number: Size, given: RadioName) {
   require number < @leads_to.size
+
+  // Only another fire's name is refused, and that changes nothing.
+  claim fails
+    == (old @known_as.get(radio_name.key(given.text)) is some(holder)
+      and @leads_to[holder] != @leads_to[number])
+  claim if fails { identical(self, old self) }
+
+  // The whole fire goes by the name, no other is renamed, and only names change.
+  claim if succeeds { @called.get(@leads_to[number]) == given.text }
+  claim every other: Size {
+    other == @leads_to[number] or @called.get(other) == (old @called).get(other)
+  }
+
+  claim differ_only_in_names(old self, self)
 
   (fire, key) = (@leads_to[number], radio_name.key(given.text))
   if @known_as.get(key) is some(holder) and @leads_to[holder] != fire {

@@ -123,6 +123,9 @@ fn update(folder: Path, station: District) -> Record {
 
 // Returns what to tell the user, once the name is saved.
 fn name_fire(folder: Path, fire: Str, typed: Str) -> Text {
+  // Nothing is saved if the name is refused.
+  claim before save(_, _) { Record.give_name returned _ }
+
   given = radio_name.parse(typed) catch refusal {
     fail Failure.bad_name("that name can't be used, as {refusal.why}")
   }

@@ -76,6 +76,10 @@ pub fn Record.cursors(self, service: Service, area: Bounds) -> Map<Feed, Text> {
 pub fn Record.give_name(edit self, number: Size, given: RadioName) {
   require number < @book.leads_to.size
 
+  // Nothing changes that a fire's state or a village's level is worked out from.
+  claim ledger.differ_only_in_names(old @book, @book)
+  claim identical(self, Record { ..old self, book: @book })
+
   @book.give_name(number, given)
 }
 
