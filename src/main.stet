@@ -123,8 +123,11 @@ fn update(folder: Path, station: District) -> Record {
 
 // Returns what to tell the user, once the name is saved.
 fn name_fire(folder: Path, fire: Str, typed: Str) -> Text {
-  // Nothing is saved if the name is refused.
+  // Nothing is saved if the name is refused, and otherwise only names change.
   claim before save(_, _) { Record.give_name returned _ }
+  claim before save(_, named) {
+    last load returned found and record.differ_only_in_names(found, named)
+  }
 
   given = radio_name.parse(typed) catch refusal {
     fail Failure.bad_name("that name can't be used, as {refusal.why}")

@@ -76,11 +76,14 @@ pub fn Record.cursors(self, service: Service, area: Bounds) -> Map<Feed, Text> {
 pub fn Record.give_name(edit self, number: Size, given: RadioName) {
   require number < @book.leads_to.size
 
-  // Nothing changes that a fire's state or a village's level is worked out from.
-  claim ledger.differ_only_in_names(old @book, @book)
-  claim identical(self, Record { ..old self, book: @book })
+  claim differ_only_in_names(old self, self)
 
   @book.give_name(number, given)
+}
+
+// They agree on all that a fire's state or a village's level is worked out from.
+pub spec fn differ_only_in_names(a: Record, b: Record) -> Bool {
+  ledger.differ_only_in_names(a.book, b.book) and identical(b, Record { ..a, book: b.book })
 }
 
 pub fn Record.take_in(edit self, deliveries: [Delivery], station: District, now: Moment) {
