@@ -21,6 +21,7 @@ set FINE_URL and COARSE_URL, and write a district.json like [the demo's](demo/di
 | `report [--all]` | Prints the report without the network. `--all` adds fires that ended over 3 days ago, those no longer watched, and every village under each fire |
 | `villages` | Prints each village's level and the fires near it, most pressing first, without the network |
 | `show NAME` | Prints a fire and its detections, by any name that it has had |
+| `name FIRE NAME` | Saves what the radio calls a fire, without the network |
 | `aside` | Lists what was set aside, and why |
 
 | A fire is | When |
@@ -53,6 +54,22 @@ pass in doubt doesn't count toward showing the old one as ENDED.
 
 The report warns of each village that's outside the area, as no fire beside it can be seen. The edge
 counts as inside.
+
+## Calling a fire what the radio calls it
+    fires name F3 "Santa Ana"
+
+The fire is given by anything that `show` accepts, and may be in any state. Its name then follows its
+number in its heading, in `villages` and in the list of fires that are no longer watched, as in
+`F3 (Santa Ana): BURNING`. `show "Santa Ana"` finds it. Capitals don't matter there, but accents do.
+
+Spaces at either end of a name are dropped. What's left has 1 to 40 characters, with no line break
+or other control character, and is printed as it was typed. It can't be like a fire's number,
+such as F7.
+
+Naming a fire again changes what it's called. **Its earlier names still lead to it, so a name can
+never be given to a second fire.** If you named the wrong one, rename it, and give the right one a
+variant such as "Santa Ana 2". After a merger, the names of both fires lead to the combined one. It
+goes by the name of the lower number, or by the other's if that had none.
 
 ## Which villages are threatened
 The district file may give `alert_km` (3 by default) and `watch_km` (10), with
@@ -136,6 +153,12 @@ Proved, for every input on which the program doesn't panic:
   of its fire, or parts fires that have merged. When two fires merge, both names lead to one fire,
   and the detections of both are listed under it and no other. It only starts a new record if there's
   no file. That two updates take turns, and that `show` finds and prints the fire, are only tested.
+- **Radio names.** No command saves a record in which a radio name is lost, or leads away from its
+  fire. The name that a fire goes by is recorded as leading to that fire. Naming changes nothing in
+  the record but names, so nothing that a state or a level is worked out from, and it renames no
+  other fire. A well-formed name is refused just when another fire has had it, and nothing is saved
+  then. Only tested: which names are well formed, which spellings are the same name, looking one up,
+  which name a merged fire goes by, and the printing.
 - **Joining.** Once heat is filed, nearby detections are in two fires only if every cell of one fire
   had been seen cold twice, a day apart, before the other's detection. The one exception is a fire
   that the last update left ended or in doubt. For that, a pass that's remembered as quiet may stand
@@ -162,11 +185,11 @@ Also only tested:
 - The fires, their states and three villages' levels and figures after each update of 6,000 made-up
   stories, against a slow model with its own geometry. They have partial cloud, swath edges, coarse
   passes, missing detections, corrections, items that come several updates late, heat at a mill, and
-  endings in doubt.
+  endings in doubt. In a third of them, fires are named along the way.
 - Extent, growth and the rest of the report's text, including that it names every fire that hasn't
   ended, and warns of each village outside the area.
 - Services that fail or are late, crashes, power cuts and two runs at once, in simulation.
-- Reading records from the two earlier versions, which can't in turn read this version's.
+- Reading records from the three earlier versions, which can't in turn read this version's.
 - A season of 100,000 detections over real sockets, for which an update takes about 5 s and 120 MB,
   and `villages` about 1 s for 25 villages.
 
