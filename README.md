@@ -133,61 +133,67 @@ crosses the 180° meridian, or spans more than 180° of longitude. The second is
 pass's time.
 
 ## What's proved, and what's tested
-Proved, for every input on which the program doesn't panic:
-- **Endings.** A fire is called ended only after two quiet passes a day apart, with no heat on its
-  ground at either or between them, and quiet only after one that's later than all such heat,
-  however much time goes by. A detection counts once toward its own pass's total, and toward no
-  other's. Until it has ended, a fire that was hot in the last 24 hours is called burning. Any other
-  is no longer watched just when it has no cell centered in the area. No heat from a pass in the
-  record is set aside for its date, even if the clock goes back. Whether an outline covers a patch
-  of ground, and the sizes of that patch and of a cell, are only tested.
-- **Corrections.** Those passes are the ones that stand in the record, once each. When a feed is read
-  to its end, each of its passes stands as it was last sent, or not at all if that was unreadable. A
-  feed that breaks off replaces no known pass, and leaves none standing for which it sent another
-  view, more heat or something unreadable. Telling which pass an unreadable item is, noticing that
-  a feed broke off, and what a pass still says of ground that's no longer watched, are only tested.
-- **Places.** Every detection that has been read from a service gets one place: a fire, or set aside
-  for the reason that the screening gives. Reading the pages, and the screening's own rules, are only
-  tested.
-- **Names.** An update never saves a record that drops a detection or a name, takes a detection out
-  of its fire, or parts fires that have merged. When two fires merge, both names lead to one fire,
-  and the detections of both are listed under it and no other. It only starts a new record if there's
-  no file. That two updates take turns, and that `show` finds and prints the fire, are only tested.
-- **Radio names.** No command saves a record in which a radio name is lost, or leads away from its
-  fire. The name that a fire goes by is recorded as leading to that fire. Naming changes nothing in
-  the record but names, so nothing that a state or a level is worked out from, and it renames no
-  other fire. A well-formed name is refused just when another fire has had it, and nothing is saved
-  then. Only tested: which names are well formed, which spellings are the same name, looking one up,
-  which name a merged fire goes by, and the printing.
-- **Joining.** Once heat is filed, nearby detections are in two fires only if every cell of one fire
-  had been seen cold twice, a day apart, before the other's detection. The one exception is a fire
-  that the last update left ended or in doubt. For that, a pass that's remembered as quiet may stand
-  in, if it's later than the cell's heat and no correction hides the cell on watched ground. Only
-  tested: which passes are remembered, that missing news never merges such a fire, that heat on its
-  ground keeps a fire open to later heat, that "nearby" means 1 km, and that far heat or heat after
-  an ending starts a new fire.
+The proofs are about the working out, and hold for every input on which the program doesn't panic.
+Three things that they all rely on are only tested:
+- Reading what the services send, and that each command passes on the right data, such as both
+  services' news, the time, or the fire and name that you typed.
+- The geometry: the size of a cell, the 1 km around it, distances and their rounding, and whether a
+  swath covers a patch of ground or a cloud touches it.
+- The printing, including the word that's shown for a state or a level.
+
+With that, these are proved:
+- **Endings.** A fire is ENDED only after two quiet passes a day apart, with no heat on its ground
+  from the first to the second. It's QUIET only after a quiet pass that's later than all such heat.
+  Time alone does neither. A fire that hasn't ended is BURNING if it was hot in the last 24 hours.
+  Failing that, it's NO LONGER WATCHED just when it has no cell centered in the area.
+- **Passes.** Each pass counts once, and a detection counts once toward its own pass's total. No
+  heat from a pass that counts is set aside for its date, even if the clock goes back.
+- **Corrections.** Once a feed is read to its end, each of its passes counts as it was last sent, or
+  not at all if that was unreadable. A feed that breaks off replaces no known pass. But a pass stops
+  counting if that feed sent another swath or cloud for it, more heat, or something unreadable. Only
+  tested: telling which pass an unreadable item is, noticing that a feed broke off, and what a pass
+  still says of ground that's no longer watched.
+- **Places.** Every detection that's taken in is either in one fire, or set aside with a reason.
+  Only tested: the rules for setting heat aside, and that such heat, like a mill's, is kept out of
+  the fires.
+- **Fires keep their numbers.** No command saves a record that drops a detection or a fire's number,
+  takes a detection out of its fire, or parts fires that have merged. When two fires merge, both
+  numbers lead to one fire, which has the detections of both. A new record is only started if there's
+  no file. Only tested: that two updates take turns, and that `show` finds the fire.
+- **Radio names.** Once a radio name is in the record, it always leads to its fire, and a fire never
+  goes by a name that leads to another. `name` changes nothing in the record but names, and renames
+  only one fire. A well-formed name is refused just when another fire has had it, and nothing is
+  saved then. Only tested: that `name` saves the new name for the fire that you meant, that a fire
+  still goes by it after an update or a merger, which names are well formed or count as the same,
+  and looking one up.
+- **Joining.** Nearby detections are in one fire, unless every cell of one fire had been seen cold
+  twice, a day apart, before the other's detection. For a fire that the last update left ended or in
+  doubt, a pass that's remembered as quiet counts too, unless a correction hides the cell on watched
+  ground. Only tested: which passes are remembered, that missing news never merges such a fire, that
+  heat on its ground keeps a fire open to later heat, and that far heat or heat after an ending
+  starts a new fire.
 - **Warnings.** The report and `villages` say INCOMPLETE whenever the record shows one of the gaps
-  that NOTES.md lists. That a failed call or an unusable item is noticed in the first place, and
-  which ground counts as seen again, are only tested.
-- **Villages.** A village's distance is that of the fire's nearest cell. Every village gets the level
-  that the table above gives, with live cells, gains and full views as defined there, so none is
-  CLEAR without a full view in the last 24 hours. They're ranked by level. Only tested: the distance
-  formula and its rounding, turning the file's kilometers into limits and a square, the order within
-  a level, which fires a block lists, their `live` and `gained`, and the printing.
-- **Levels don't fall for lack of news.** If the heat and the fires' cells stay the same, and no fire
-  becomes NO LONGER WATCHED, then no level falls as time passes, or when a pass is withdrawn, is all
-  cloud, lacks detections or is corrected to show less. That an update with such news leaves the
-  heat and the cells the same, unless fires merge, is only tested.
-- **The file.** A record reads back as it was written. Its checksum is checked on every read. That
-  this catches damage is only tested, on each one-bit change and each cut of a small record.
+  that NOTES.md lists. Only tested: that a failed call or an unusable item is noticed in the first
+  place, and which ground counts as seen again.
+- **Villages.** A village's distance from a fire is that of the nearest cell. Every village gets the
+  level that the table above gives, so none is CLEAR without a full view in the last 24 hours.
+  They're ranked by level. Only tested: turning the file's kilometers into limits and a square, the
+  order within a level, which fires a block lists, and their `live` and `gained`.
+- **Levels don't fall for lack of news.** No level falls as time passes, or when a pass is withdrawn,
+  is all cloud, lacks detections or is corrected to show less. That's provided that the district
+  file, the heat and each fire's cells stay the same, and no fire becomes NO LONGER WATCHED. Only
+  tested: that such news leaves the heat and the cells the same, unless fires merge.
+- **The file.** A record's bytes read back as the same record. Its checksum is checked on every read,
+  though one from the first version has none until it's next saved. Only tested: writing the file,
+  and that the checksum catches each one-bit change and each cut of a small record.
 
 Also only tested:
 - The fires, their states and three villages' levels and figures after each update of 6,000 made-up
   stories, against a slow model with its own geometry. They have partial cloud, swath edges, coarse
   passes, missing detections, corrections, items that come several updates late, heat at a mill, and
   endings in doubt. In a third of them, fires are named along the way.
-- Extent, growth and the rest of the report's text, including that it names every fire that hasn't
-  ended, and warns of each village outside the area.
+- Extent and growth, and that the report names every fire that hasn't ended and warns of each village
+  outside the area.
 - Services that fail or are late, crashes, power cuts and two runs at once, in simulation.
 - Reading records from the three earlier versions, which can't in turn read this version's.
 - A season of 100,000 detections over real sockets, for which an update takes about 5 s and 120 MB,
