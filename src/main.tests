@@ -9,8 +9,8 @@ import server/scenarios {
 import ./feeds { Feed }
 import ./geo { Bounds, degrees }
 import ./samples {
-  district_file, first_version_record, heat, hour, place, second_version_record,
-  third_version_record,
+  district_file, first_version_record, fourth_version_record, heat, hour, place,
+  second_version_record, third_version_record,
 }
 import ./satellite { Detection }
 
@@ -185,6 +185,13 @@ test "a record from the third version keeps its merger, and its ending in doubt"
     if each(true, false) { _ = output("update") }
     expect_fire("F1", "F1: NOT SEEN CLEARLY")
     expect_fire("F3", "F3 is now part of F2.\n\nF2: NOT SEEN CLEARLY", detections: 3)
+  })
+}
+
+test "a record from the fourth version keeps its radio names" {
+  with_services(() => {
+    write_file("data/record", fourth_version_record)
+    expect_fire("Lomas", "F2 is now part of F1.\n\nF1 (Santa Ana): BURNING", detections: 3)
   })
 }
 

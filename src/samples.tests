@@ -89,3 +89,8 @@ pub const second_version_record: [u8] = embed "golden/second.record"
 // A record that the third version saved, the last before radio names. F1 was hot at the origin at
 // hour 25, and its ending is in doubt. F2 was hot there at hour 195, and F3 has merged into it.
 pub const third_version_record: [u8] = embed "golden/third.record"
+
+// A record that the fourth version saved, the last that didn't note where it was read from. F1,
+// Santa Ana, was hot 2 km east at hour 221, and F2, Lomas, 4.4 km east at hour 222. Heat between
+// them at hour 224 merged them. The 375 m cursors are both at 3.
+pub const fourth_version_record: [u8] = embed "golden/fourth.record"
