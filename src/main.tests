@@ -748,6 +748,19 @@ test "there's no gain over cells that are less than a day older" {
   })
 }
 
+test "a fire that runs at a village on its first day makes it ALERT" {
+  with_services(() => {
+    write_district()
+    publish_whole(ago(20), [(20_000, 0)])
+    for at, hours in [14, 8, 2] {
+      publish_whole(ago(hours), List.filled_by(14, cell => (19_625 - 375 * (14 * at + cell), 0)))
+    }
+
+    fire = "ground 4.0 km; live 4.0 km to the east, hot {local(2)}; gained 15.8 km"
+    expect_alto("ALERT", fire, 2)
+  })
+}
+
 test "days of cloud leave a village ALERT" {
   with_services(() => {
     run_toward_alto([100, 88, 76])
