@@ -213,7 +213,11 @@ fn Model.is_live(self, cell: Spot, fire: [Spot]) -> Bool {
 }
 
 fn gain(cell: Spot, fire: [Spot], village: Patch) -> Int {
-  older = fire.filter(each => each.hours <= cell.hours - 24)
+  var older = fire.filter(each => each.hours <= cell.hours - 24)
+  if older.is_empty() {
+    older = fire.filter(each => fire.all(other => each.hours <= other.hours))
+  }
+
   max(older.map(each => distance(each, village) - distance(cell, village)).min() else 0, 0)
 }
 

@@ -37,6 +37,30 @@ test "a gain is over the nearest of the cells that are a day older" {
   expect at_origin(row(20, 6, 7) + row(50, 8, 9) + row(74, 5, 5)).fires[0].gained == 1000
 }
 
+type Hours = Int where 1 <= it <= 24
+type Stride = Int where -1 <= it <= 3
+
+// The fire comes `km` nearer, in one of two lengths of time.
+data Leg { km: Stride, hours: [Hours; 2] }
+
+test "a fire that makes the same run sooner never gains less, or gives a lower level" (
+  legs: [Leg; 4],
+) {
+  var slow = row(0, 14, 14), fast = row(0, 14, 14), front = 14, slow_hours = 0, fast_hours = 0
+  for leg in legs {
+    slow_hours += max(leg.hours[0], leg.hours[1])
+    fast_hours += min(leg.hours[0], leg.hours[1])
+    (near, far) = (min(front, front - leg.km), max(front, front - leg.km))
+    slow.append(row(slow_hours, near, far))
+    fast.append(row(fast_hours, near, far))
+    front -= leg.km
+  }
+
+  (later, sooner) = (at_origin(slow), at_origin(fast))
+  expect Int(sooner.level) <= Int(later.level)
+  expect sooner.fires.sum(fire => fire.gained) >= later.fires.sum(fire => fire.gained)
+}
+
 test "a gain is from rounded distances" {
   // These are 5,092 m and 5,002 m away, and then 5,002 m and 4,992 m.
   expect at_origin([heat(50, 5280), heat(80, 5190)]).fires[0].gained == 0

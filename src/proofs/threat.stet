@@ -31,12 +31,17 @@ spec fn closes_in(cell: Detection, fire: [Detection], place: Point, station: Dis
   (meters, alert) = (distance(cell, place), station.alert_meters())
   meters <= station.watch_meters()
     and (meters <= alert
-      or (any other in fire { is_older(other, cell) } and every other in fire {
-        if is_older(other, cell) { meters - (distance(other, place) - meters) <= alert }
+      or (any other in fire { is_baseline(other, cell, fire) } and every other in fire {
+        if is_baseline(other, cell, fire) { meters - (distance(other, place) - meters) <= alert }
       }))
 }
 
-spec fn is_older(other: Detection, cell: Detection) -> Bool { cell.time - other.time >= 24h }
+// A cell's gain is measured against those that are a day older. Failing any, it's measured against
+// the fire's first cells, which have no gain themselves.
+spec fn is_baseline(other: Detection, cell: Detection, fire: [Detection]) -> Bool {
+  if any each in fire { cell.time - each.time >= 24h } { return cell.time - other.time >= 24h }
+  other.time < cell.time and every each in fire { other.time <= each.time }
+}
 
 spec fn had_a_recent_view(square: Bounds, seen: Picture) -> Bool {
   opaque
@@ -60,20 +65,22 @@ spec fn give_true_ground(listed: [NearFire], place: Point, seen: Picture) -> Boo
 
 spec fn detections_of(cells: [Cell]) -> [Detection] { cells.map(cell => cell.detection) }
 
-// Its gain is 0, or else is over the nearest of the older cells.
+// Its gain is 0, or else is over the nearest cell of its baseline.
 spec fn Measured.is_measure_of(self, cell: Cell, cells: [Cell], place: Point) -> Bool {
   @detection == cell.detection
     and @is_live == cell.is_live
     and @meters == distance(@detection, place)
     and @gain >= 0
     and every other in cells {
-      if @gain > 0 and is_older(other.detection, @detection) {
+      if @gain > 0 and is_baseline(other.detection, @detection, detections_of(cells)) {
         @meters + @gain <= distance(other.detection, place)
       }
     }
-    and if @gain > 0 or any other in cells { is_older(other.detection, @detection) } {
+    and if @gain > 0 or any other in cells {
+      is_baseline(other.detection, @detection, detections_of(cells))
+    } {
       any other in cells {
-        is_older(other.detection, @detection)
+        is_baseline(other.detection, @detection, detections_of(cells))
           and distance(other.detection, place) <= @meters + @gain
       }
     }
