@@ -86,7 +86,8 @@ rounded down to 100 m before any use, and "within" includes the limit.
 A fire *counts* if it's BURNING, NOT SEEN CLEARLY or QUIET. Each of its cells is *live* unless it
 would be ENDED as a fire by itself. If the 375 m service has seen any of the fire, only that service
 counts for this. A cell's *gain* is how much nearer the village it is than all of its fire's cells
-that are at least 24 hours older, or 0 if there are none or it's no nearer.
+that are at least 24 hours older, or if there are none, than those with the fire's earliest time.
+It's 0 if the cell is no nearer.
 
 **Gain is no forecast.** It's ground that the fire was seen to cover, which may have taken days. It
 knows nothing of wind, slope or fuel, and a fire with no gain can still run at a village.

@@ -726,7 +726,8 @@ fn expect_alto(level: Str, fire: Str, viewed_hours_ago: Int) {
 
 fn run_toward_alto(hours_ago: [Int]) {
   write_district()
-  for at, hours in hours_ago { publish_whole(ago(hours), [(7000 - 1000 * at, 0)]) }
+  for at, hours in hours_ago { publish_heat([heat(ago(hours), 7000 - 1000 * at)]) }
+  for same in hours_ago.chunks_by(hours => hours) { publish_pass(ago(same[0]), same.size) }
 }
 
 test "a village is ALERT if a day's gain would bring a fire within alert_km" {
@@ -741,10 +742,19 @@ test "a village is ALERT if a day's gain would bring a fire within alert_km" {
   })
 }
 
-test "there's no gain over cells that are less than a day older" {
+test "with no cell a day older, a gain is over the fire's first cells" {
   with_services(() => {
     run_toward_alto([27, 16, 4])
-    expect_alto("WATCH", "ground 4.8 km; live 4.8 km to the east, hot {local(4)}", 4)
+    expect_alto("ALERT", "ground 4.8 km; live 4.8 km to the east, hot {local(4)}; gained 2.0 km", 4)
+  })
+}
+
+test "ground that a fire had when it was first seen, or a day before, is no gain" {
+  with_services(() => {
+    (hours, gained) =
+      each(([14, 14, 2], "; gained 1.0 km"), ([2, 2, 2], ""), ([60, 30, 2], "; gained 1.0 km"))
+    run_toward_alto(hours)
+    expect_alto("WATCH", "ground 4.8 km; live 4.8 km to the east, hot {local(2)}{gained}", 2)
   })
 }
 

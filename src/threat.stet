@@ -11,7 +11,7 @@ import ./picture { Fire, Picture }
 import ./satellite { Detection, Survey, is_oldest_first }
 import ./shape
 
-// A cell's gain is over the cells that are at least this much older.
+// A cell's gain is over the cells that are at least this much older, or else its fire's first ones.
 const gain_period = 24h
 
 // Most pressing first.
@@ -207,11 +207,11 @@ fn measure(cells: [Cell], place: Point) -> List<Measured> {
   for at, cell in cells {
     invariant found.size == at and 0 <= older <= at
     invariant every i, each in found { each.is_measure_of(cells[i], cells, place) }
-    invariant older == 0 or cells[at - 1].detection.time - cells[older - 1].detection.time >= 24h
+    invariant older == 0 or is_old_enough(cells[older - 1], cells[at - 1], cells[0])
 
-    while cell.detection.time - cells[older].detection.time >= gain_period {
+    while is_old_enough(cells[older], cell, cells[0]) {
       invariant 0 <= older <= at and is_nearest(nearest_older, found, older)
-      invariant older == 0 or cell.detection.time - cells[older - 1].detection.time >= 24h
+      invariant older == 0 or is_old_enough(cells[older - 1], cell, cells[0])
 
       nearest_older = min(found[older].meters, nearest_older else found[older].meters)
       older += 1
@@ -223,6 +223,12 @@ fn measure(cells: [Cell], place: Point) -> List<Measured> {
   }
 
   found
+}
+
+// The fire's first cells count for every later one, as they're among any that are a day older.
+fn is_old_enough(other: Cell, cell: Cell, first: Cell) -> Bool {
+  age = cell.detection.time - other.detection.time
+  age >= gain_period or (age > 0s and other.detection.time == first.detection.time)
 }
 
 fn distance(cell: Detection, place: Point) -> Int {

@@ -32,9 +32,17 @@ test "a limit is met by the rounded distance" {
 
 test "a gain is over the nearest of the cells that are a day older" {
   expect at_origin(row(50, 7, 9) + row(74, 6, 6)).fires[0].gained == 1000
-  expect at_origin(row(50, 7, 9) + row(73, 6, 6)).fires[0].gained == 0
+  expect at_origin(row(20, 8, 9) + row(50, 7, 7) + row(74, 6, 6)).fires[0].gained == 1000
+  expect at_origin(row(20, 8, 9) + row(50, 7, 7) + row(73, 6, 6)).fires[0].gained == 2000
   expect at_origin(row(50, 7, 9) + row(74, 10, 10)).fires[0].gained == 0
   expect at_origin(row(20, 6, 7) + row(50, 8, 9) + row(74, 5, 5)).fires[0].gained == 1000
+}
+
+test "with no cell a day older, a gain is over the nearest of the fire's first cells" {
+  expect at_origin(row(50, 7, 9) + row(73, 6, 6)).fires[0].gained == 1000
+  expect at_origin(row(50, 7, 9) + row(73, 10, 10)).fires[0].gained == 0
+  expect at_origin([heat(50, 7000), heat(50, 7000, 0, :coarse), heat(51, 6000)]).fires[0].gained
+    == 700
 }
 
 type Hours = Int where 1 <= it <= 24
