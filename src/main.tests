@@ -771,6 +771,25 @@ test "a fire that runs at a village on its first day makes it ALERT" {
   })
 }
 
+// Cells 375 m apart, with each step given in cells east and north.
+fn line_of(count: Int, from: (Int, Int), step: (Int, Int)) -> List<(Int, Int)> {
+  List.filled_by(count, at => (from.0 + 375 * at * step.0, from.1 + 375 * at * step.1))
+}
+
+test "growth gives the longest run's own direction, if most of the fire went another way" {
+  with_services(() => {
+    write_district()
+    (run, way) = each(
+      (line_of(8, (375, 0), (1, 0)), "mostly to the west, but farthest to the east"),
+      (line_of(8, (0, 7500), (0, 1)), "mostly to the west, but farthest to the north"),
+      (line_of(6, (-1125, 0), (-1, 0)), "to the west"),
+    )
+    publish_whole(ago(26), line_of(40, (0, -7500), (0, 1)))
+    publish_whole(ago(2), [-375, -750].flat_map(east => line_of(40, (east, -7500), (0, 1))) + run)
+    expect output("update").contains("  Growth      {way}, by up to 3.0 km after {local(26)}\n")
+  })
+}
+
 test "days of cloud leave a village ALERT" {
   with_services(() => {
     run_toward_alto([100, 88, 76])
