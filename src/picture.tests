@@ -1,3 +1,4 @@
+import ./geo { Compass }
 import ./samples { clear_pass, cloudy_pass, deliver, heat, hour, sample_district }
 
 fn described(hours: Int, detections: [Detection], passes: [Pass] = []) -> Text {
@@ -58,4 +59,44 @@ test "a pass with heat on a fire's ground is counted as that, whatever else it l
 
 test "heat on a fire's ground that's dated in the future says nothing of it" {
   expect described(60, [heat(0, 0), heat(62, 0)], [clear_pass(10)]).starts_with("F1: QUIET")
+}
+
+type Tenths = Int where 28 <= it <= 31
+type Slack = Int where -40 <= it <= 40
+type Cells = Int where 4 <= it <= 30
+
+// A straight run from the origin, whose length prints as `tenths` of a kilometer.
+data Run { way: Compass, tenths: Tenths, more_meters: Slack, cells: Cells }
+
+fn Run.detections(self) -> List<Detection> {
+  angle = (45.0 * F64(Int(@way))).to_radians()
+  List.filled_by(@cells, at => {
+    meters = F64((100 * @tenths + @more_meters) * (at + 1)) / F64(@cells)
+    east = (meters * angle.sin()).round().to_int() else panic("it's finite")
+    north = (meters * angle.cos()).round().to_int() else panic("it's finite")
+    heat(12, east, north)
+  })
+}
+
+// Whether any of them went within one compass point of `way`.
+fn go_toward(way: Str, runs: [Run]) -> Bool {
+  runs.any(run => [7, 0, 1].any(turn => Compass.all[(Int(run.way) + turn) % 8].label == way))
+}
+
+test "a distance of growth is one that the fire ran within a point of the direction beside it" (
+  runs: [Run; 4],
+) {
+  text = described(12, runs.flat_map(run => run.detections()) + [heat(0, 0)])
+  (_, some(line)) = text.cut_text("Growth      ") else panic("every fire has that line")
+  (ways, some(length)) = line.cut_text(", by up to ") else panic("it has grown")
+  longest = runs.filter(run => runs.all(other => other.tenths <= run.tenths))
+  expect length.starts_with("{longest[0].tenths / 10}.{longest[0].tenths % 10} km after")
+
+  match ways.words().map(word => word.trim_suffix(",")) {
+    ["to", "the", way] => expect go_toward(way, longest)
+    ["mostly", "to", "the", most, "but", "farthest", "to", "the", way] => {
+      expect go_toward(way, longest) and not go_toward(most, longest)
+    }
+    else => expect ways == "on several sides"
+  }
 }
