@@ -26,6 +26,8 @@
 11. A village is never CLEAR without a full view in the last 24 hours.
 12. Naming a fire changes no fire's detections or state, and no village's level.
 13. A refused name leaves the record as it was.
+14. A distance of growth that's printed with a direction is one that the fire ran within one compass
+    point of that direction.
 
 ## Other rules
 - Two hot cells are nearby if there's up to 1 km of ground between them. That's measured north-south
@@ -83,6 +85,9 @@
 - Growth is the new ground in the 24 hours up to a fire's last heat, or since it was last seen before
   that, and is followed from pass to pass. It has no direction if most of it cancels out. A cell
   isn't new ground if it or an older cell has the other's center.
+- Growth's distance is that of the longest run. If that run is two or more of the eight compass points
+  from the way that most of the growth went, both are given, as in "mostly to the west, but farthest
+  to the east". That's unless a run within one point of that way would print as the same length.
 - When fires have merged, each one's growth is measured from where it started. But if none was seen
   to run more than half as far as a new one broke out from the rest, that jump is the growth.
 - The report is in English.

@@ -58,6 +58,12 @@ pub table Compass | label: Str {
   northwest       | "northwest"
 }
 
+// The shorter way around.
+pub fn Compass.points_from(self, other: Compass) -> Int {
+  apart = (Int(self) - Int(other)).abs()
+  min(apart, 8 - apart)
+}
+
 pub fn Offset.direction(self) -> Compass {
   eighths =
     (@east.atan2(@north).to_degrees() / 45.0).round().to_int() else panic("an offset is finite")

@@ -8,7 +8,7 @@ import ./ledger { Ledger }
 import ./logbook { Logbook }
 import ./record { Record }
 import ./satellite { Detection, Pass, is_oldest_first }
-import ./shape
+import ./shape { Advance, kilometers }
 
 pub data Fire { number: Size, cells: List<Detection>, status: Status }
 
@@ -129,8 +129,6 @@ pub fn position(point: Point) -> Text {
   "{degrees(point.lat).to_fixed(4)}, {degrees(point.lon).to_fixed(4)}"
 }
 
-fn kilometers(meters: F64) -> Text { "{(meters / 1000.0).to_fixed(1)} km" }
-
 // Unlike `kilometers`, this never rounds up.
 pub fn distance(meters: Int) -> Text { "{meters / 1000}.{meters / 100 % 10} km" }
 
@@ -209,10 +207,15 @@ fn Picture.growth(self, fire: Fire) -> Text {
     :one_pass => "unknown, as only one pass has seen it"
     :no_new_ground(since) => "no new ground seen after {@local(since)}"
     :advanced(advance) => {
-      way = if advance.direction is some(to) { "to the {to.label}" } else { "on several sides" }
-      "{way}, by up to {kilometers(advance.meters)} after {@local(advance.since)}"
+      "{way_of(advance)}, by up to {kilometers(advance.meters)} after {@local(advance.since)}"
     }
   }
+}
+
+fn way_of(advance: Advance) -> Text {
+  mostly = advance.direction else return "on several sides"
+  farthest = advance.farthest else return "to the {mostly.label}"
+  "mostly to the {mostly.label}, but farthest to the {farthest.label}"
 }
 
 // Nearest first. Distances are rounded down, so that a fire never seems farther than it is.

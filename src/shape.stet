@@ -51,8 +51,12 @@ pub type Growth =
   | no_new_ground(since: Moment)
   | advanced(Advance)
 
-// `meters` is the farthest that it got. `direction` is none if it grew on opposite sides.
-pub data Advance { since: Moment, meters: F64, direction: Compass? }
+pub data Advance {
+  since: Moment,
+  meters: F64,          // the farthest that it got
+  direction: Compass?,  // the way that most of it went, or none if it grew on opposite sides
+  farthest: Compass?,   // the way that it went `meters`, if that isn't true of `direction`
+}
 
 pub fn growth(fire: [Detection]) -> Growth {
   require not fire.is_empty()
@@ -74,7 +78,16 @@ pub fn growth(fire: [Detection]) -> Growth {
   }
 
   direction = if net.length() >= min_agreement * total { some(net.direction()) } else { none }
-  :advanced(Advance { since, meters: longest(steps), direction })
+  farthest = if direction is some(mostly) { farther_way(steps, mostly) } else { none }
+  :advanced(Advance { since, meters: longest(steps), direction, farthest })
+}
+
+// The way of the longest step, unless one within a point of `mostly` would be shown as just as
+// long.
+fn farther_way(steps: [Offset], mostly: Compass) -> Compass? {
+  along = steps.filter(step => step.direction().points_from(mostly) <= 1)
+  if kilometers(longest(along)) == kilometers(longest(steps)) { return none }
+  steps.max_by(step => step.length())?.direction()
 }
 
 fn longest(steps: [Offset]) -> F64 { steps.max_by(step => step.length())?.length() else 0.0 }
@@ -165,3 +178,6 @@ pub fn meters_between(cell: Detection, place: Point) -> Int {
 
 // A distance to a cell is rounded down to 100 m before it's shown, or compared with a limit.
 pub fn rounded_down(meters: Int) -> Int { meters.floor_div(100) * 100 }
+
+// A fire's size or growth, as it's shown.
+pub fn kilometers(meters: F64) -> Text { "{(meters / 1000.0).to_fixed(1)} km" }
