@@ -2,9 +2,9 @@
 // Each begins on 2027-03-01 at 09:00 UTC, which is hour 225 of the samples.
 import bytes
 import server/scenarios {
-  CommandResult, FakeResponse, PeerRequest, Peers, check_all_or_nothing, check_concurrent,
-  checkpoint, main_host, peer_address, read_file, read_file_bytes, run_command, set_peer, wait,
-  write_file,
+  CommandResult, FakeResponse, OutgoingCall, PeerRequest, Peers, check_all_or_nothing,
+  check_concurrent, checkpoint, main_host, peer_address, read_file, read_file_bytes, run_command,
+  set_peer, wait, write_file,
 }
 import ./feeds { Feed }
 import ./geo { Bounds, degrees }
@@ -52,10 +52,11 @@ fn Services.clear(edit self) { @items.clear() }
 
 with Peers = Services {}
 
-fn publish_heat(detections: [Detection]) {
+fn publish_heat(detections: [Detection], provider: Str? = none) {
   for each in detections {
     position = "\"lat\": {degrees(each.center.lat)}, \"lon\": {degrees(each.center.lon)}"
-    Peers.publish(each.service.name, "detections", "\{\"time\": \"{each.time}\", {position}}")
+    item = "\{\"time\": \"{each.time}\", {position}}"
+    Peers.publish(provider else each.service.name, "detections", item)
   }
 }
 
@@ -1170,5 +1171,51 @@ test "a crash while naming leaves the old record or the new one" {
   with_services(() => {
     start_two_fires()
     check_all_or_nothing("name F1 Lomas", reads: ["show Lomas", "show F1", "show F2"])
+  })
+}
+
+const api_key = "k3y-0f-the-stat1on"
+
+// Runs an update with this FINE_URL, and checks that it gives nothing away.
+fn update_from(url: Str) -> CommandResult {
+  result = run_command("FINE_URL='{url}' update")
+  saved = read_file_bytes("data/record") else panic("an update has saved it")
+  written = concat([result.stdout, result.stderr, saved])
+  expect not written.contains(api_key) and not written.contains("127.0.0.1")
+  result
+}
+
+test "another provider is read from its start, and then from its own cursors" {
+  with_services(() => {
+    write_district()
+    publish_whole(ago(9), [(8000, 0)])
+    _ = output("update")
+
+    (second, since_first) = ("{peer_address("second")}?key={api_key}", checkpoint())
+    publish_pass(ago(4), hot_cells: 1, service: "second")
+    publish_pass(ago(2), service: "second")
+    publish_heat([heat(ago(4), 1000)], "second")
+    if each(false, true) {
+      set_peer("second", :status(503))
+      expect update_from(second).exit_code == 1
+      set_peer("second", :ok)
+    }
+
+    if each(false, true) { expect update_from("").exit_code == 2 }
+    expect update_from(second).stdout.contains("\nALERT: Alto.\n")
+    expect_fire("F1", "F1: BURNING")
+    expect_fire("F2", "F2: BURNING")
+
+    since_second = checkpoint()
+    expect update_from("").exit_code == 2 and update_from(second).exit_code == 0
+    expect cursors_sent(since_second.outgoing_calls("GET"), "second") == ["2", "1"]
+    expect Set.of(cursors_sent(since_first.outgoing_calls("GET"), "coarse")).keys() == ["0"]
+  })
+}
+
+fn cursors_sent(calls: [OutgoingCall], peer: Str) -> List<Text> {
+  calls.filter(call => call.peer == peer).map(call => {
+    (_, some(rest)) = call.text.cut_text("after=") else panic("every call has a cursor")
+    copy rest.cut(' ').0
   })
 }
