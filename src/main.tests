@@ -12,7 +12,7 @@ import ./samples {
   district_file, first_version_record, fourth_version_record, heat, hour, place,
   second_version_record, third_version_record,
 }
-import ./satellite { Detection }
+import ./satellite { Detection, Service }
 
 with scenarios
 
@@ -26,8 +26,12 @@ shared type Services {
 
 Services is Peers {
   fn respond(edit self, request: PeerRequest) -> FakeResponse {
-    ["GET", feed] = request.route else return FakeResponse { status: 404 }
-    items = @items.get_or_insert((copy request.peer, copy feed), [])
+    ["GET", .., feed] = request.route else return FakeResponse { status: 404 }
+
+    // One host has a provider for each path and region.
+    path = request.route[1..request.route.size - 1].join("")
+    provider = "{request.peer}{path}{request.query.get("region") else ""}"
+    items = @items.get_or_insert((provider, copy feed), [])
     start = request.query.get("after")?.to_int() else 0
     if feed == "passes" and @refusals.get(start) is some(status) { return FakeResponse { status } }
     if @broken_feeds.has(feed) { return FakeResponse { status: 500 } }
@@ -1217,5 +1221,46 @@ fn cursors_sent(calls: [OutgoingCall], peer: Str) -> List<Text> {
   calls.filter(call => call.peer == peer).map(call => {
     (_, some(rest)) = call.text.cut_text("after=") else panic("every call has a cursor")
     copy rest.cut(' ').0
+  })
+}
+
+// Each one's URL differs from another's in just one part. `id` is its name in Services.
+table Provider | host: Str | rest: Str     | id: Str {
+  plain        | "one"     | ""            | "one"
+  other_host   | "two"     | ""            | "two"
+  with_path    | "one"     | "/v2"         | "onev2"
+  with_query   | "one"     | "?region=sur" | "onesur"
+  in_capitals  | "one"     | "?region=SUR" | "oneSUR"
+}
+
+data Switch { provider: Provider, broken: Feed? }
+
+test "however a URL changes, each detection comes once, and only a change starts the feeds again" (
+  service: Service,
+  switches: [Switch; 4],
+) {
+  with_services(() => {
+    var published = Map<Provider, List<Detection>>(), expected = Set<Detection>()
+    for at, switch in switches {
+      // Every provider has a new pass, with one detection of its own and one that they all have.
+      for provider in Provider.all {
+        spots = [-1, Int(provider)].map(column => heat(200 + at, 100 * column, 0, service))
+        publish_pass(200 + at, spots.size, service: provider.id)
+        publish_heat(spots, provider.id)
+        published.get_or_insert(provider, []).extend(spots)
+      }
+
+      (provider, since) = (switch.provider, checkpoint())
+      url = "{peer_address(provider.host)}{provider.rest}"
+      Peers.break_feeds(if switch.broken is some(feed) { [feed.name] } else { [] })
+      _ = run_command("{service.name.upper_ascii()}_URL='{url}' update")
+      if switch.broken != :detections { expected.extend(published[provider]) }
+      if not expected.is_empty() { expect_fire("F1", "F1: ", expected.size) }
+
+      if at > 0 and switches[at - 1].broken is none and switch.broken is none {
+        starts = cursors_sent(since.outgoing_calls("GET"), provider.host).count(each => each == "")
+        expect starts == if provider == switches[at - 1].provider { 0 } else { 2 }
+      }
+    }
   })
 }
