@@ -28,6 +28,8 @@
 13. A refused name leaves the record as it was.
 14. A distance of growth that's printed with a direction is one that the fire ran within one compass
     point of that direction.
+15. Changing a URL never skips a detection, or counts one twice.
+16. A service's URL can't be read in the record or the output.
 
 ## Other rules
 - Two hot cells are nearby if there's up to 1 km of ground between them. That's measured north-south

@@ -15,6 +15,10 @@ Build it with `stet build`, which writes tmp/main. To try it against made-up ser
 The demo's story is dated from the current hour, so remove tmp/demo to see it afresh. For real use,
 set FINE_URL and COARSE_URL, and write a district.json like [the demo's](demo/district.json).
 
+If a service's URL changes at all, the next update reads both of its feeds from the start, and keeps
+what the record has. The first update of a record from an earlier version does that too. A URL may
+hold your key, as it's never printed, and only its SHA-256 hash is saved.
+
 | Command | What it does |
 |-|-|
 | `update` | Fetches what's new, saves it in ./data and prints the report |

@@ -2,6 +2,7 @@
 // not observed, so carrying on from a saved cursor picks up whatever was delayed.
 import error
 import json { Json, RawJson }
+import sha256
 import web
 import ./district
 import ./geo { Bounds, Point, degrees }
@@ -27,6 +28,7 @@ pub data Delivery {
   service: Service,
   area: Bounds,
   cursors: Map<Feed, Text>,
+  url_hash: UrlHash? = none,
   passes: List<Word> = [],
   detections: List<Detection> = [],
   rejected: List<Rejected> = [],
@@ -39,23 +41,24 @@ pub spec fn Delivery.is_from(self, service: Service) -> Bool {
   @service == service and every word in @passes { word.id().service == service }
 }
 
-pub fn client(url: Url) -> web.Client {
+// A URL may hold the station's key, so this is all of it that's ever saved.
+pub type UrlHash = [u8; 32]
+
+pub type Client { http: web.Client, pub readonly url_hash: UrlHash }
+
+pub fn client(url: Url) -> Client {
   retry = web.Retry { max_attempts: 3, statuses: [429, 500, 502, 503, 504], time_limit: 2m }
-  web.Client { site: web.site(url), timeout: 30s, retry }
+  http = web.Client { site: web.site(url), timeout: 30s, retry }
+  Client { http, url_hash: sha256.sha256(url) }
 }
 
 // A feed with no cursor is read from its start.
-pub fn fetch(
-  api: web.Client,
-  service: Service,
-  area: Bounds,
-  cursors: Map<Feed, Text>,
-) -> Delivery {
+pub fn fetch(api: Client, service: Service, area: Bounds, cursors: Map<Feed, Text>) -> Delivery {
   claim result.is_from(service)
 
-  var delivery = Delivery { service, area, cursors }
+  var delivery = Delivery { service, area, cursors, url_hash: api.url_hash }
   for feed in Feed.all {
-    delivery.read_feed(api, feed) catch e {
+    delivery.read_feed(api.http, feed) catch e {
       why = match e {
         error.Error(failure) => failure.operator_message()
         Endless(endless) => copy endless.message

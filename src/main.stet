@@ -7,7 +7,6 @@ import io
 import settings
 import system
 import tasks
-import web
 import ./district { District }
 import ./feeds
 import ./ledger
@@ -99,7 +98,7 @@ fn save(folder: Path, saved: Record) {
   }
 }
 
-fn connect() -> (web.Client, web.Client) {
+fn connect() -> (feeds.Client, feeds.Client) {
   fine = settings.url("FINE_URL") else fail error.bad_request("FINE_URL isn't set")
   coarse = settings.url("COARSE_URL") else fail error.bad_request("COARSE_URL isn't set")
   (feeds.client(fine), feeds.client(coarse))
@@ -113,8 +112,8 @@ fn update(folder: Path, station: District) -> Record {
   var saved = load(folder)
   area = station.bounds()
   (fine, coarse) = tasks.all(
-    () => feeds.fetch(fine_api, :fine, area, saved.cursors(:fine, area)),
-    () => feeds.fetch(coarse_api, :coarse, area, saved.cursors(:coarse, area)),
+    () => feeds.fetch(fine_api, :fine, area, saved.cursors(:fine, fine_api.url_hash, area)),
+    () => feeds.fetch(coarse_api, :coarse, area, saved.cursors(:coarse, coarse_api.url_hash, area)),
   )
   saved.take_in([fine, coarse], station, Clock.now())
   save(folder, saved)

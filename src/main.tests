@@ -1264,3 +1264,29 @@ test "however a URL changes, each detection comes once, and only a change starts
     }
   })
 }
+
+test "a record from an earlier version has its feeds read from the start once" {
+  with_services(() => {
+    write_file("data/record", fourth_version_record)
+    for (hours, east) in [(4, 2000), (3, 4400), (1, 3200)] {
+      publish_whole(ago(hours), [(east, 0)])
+    }
+
+    for starts in [2, 0] {
+      since = checkpoint()
+      _ = output("update")
+      expect_fire("F1", "F1 (Santa Ana): BURNING", detections: 3)
+      for peer in ["fine", "coarse"] {
+        expect cursors_sent(since.outgoing_calls("GET"), peer).count(each => each == "") == starts
+      }
+    }
+  })
+}
+
+test "no failure gives a URL's key away" {
+  with_services(() => {
+    url = "{peer_address("second")}/{api_key}?key={api_key}"
+    set_peer("second", each(:down, :stall, :drop, :status(302), :status(403)))
+    expect update_from(url).exit_code == 1 and update_from("{url}#part").exit_code == 2
+  })
+}

@@ -2,7 +2,7 @@
 import bytes { Bytes }
 import ./district { District }
 import ./evidence { Ending, History }
-import ./feeds { Delivery, Feed, Rejected }
+import ./feeds { Delivery, Feed, Rejected, UrlHash }
 import ./filing
 import ./geo { Bounds }
 import ./hot_spots { HotSpots }
@@ -58,15 +58,23 @@ type RecordV1 {
 pub RecordV1 is Bytes
 
 // How the latest update went with one service.
-pub data Contact { time: Moment, area: Bounds, cursors: Map<Feed, Text>, problem: Text? }
+pub data Contact {
+  time: Moment,
+  area: Bounds,
+  cursors: Map<Feed, Text>,
+  problem: Text?,
+  url_hash: UrlHash? = none,  // Earlier versions didn't note it.
+}
 
 pub fn Record.new() -> Record {
   Record { book: Ledger.new(), passes: Logbook.new(), rejected: Map(), contacts: Map() }
 }
 
-// A cursor only holds for the area that it was given for, so a new area is read from the start.
-pub fn Record.cursors(self, service: Service, area: Bounds) -> Map<Feed, Text> {
-  if @contacts.get(service) is some(contact) and contact.area == area {
+// A cursor only holds for the URL and the area that it came from. Any other is read from the start.
+pub fn Record.cursors(self, service: Service, url_hash: UrlHash, area: Bounds) -> Map<Feed, Text> {
+  if @contacts.get(service) is some(contact)
+      and contact.url_hash == url_hash
+      and contact.area == area {
     contact.cursors
   } else {
     Map()
@@ -119,6 +127,7 @@ pub fn Record.take_in(edit self, deliveries: [Delivery], station: District, now:
       area: delivery.area,
       cursors: delivery.cursors,
       problem: delivery.problem,
+      url_hash: delivery.url_hash,
     }
   }
 

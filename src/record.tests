@@ -27,14 +27,16 @@ test "a pass that's corrected to cloudy takes back the ending that it gave" {
   expect saved.book.leads_to == [0, 0] and saved.passes.standing.size == 2
 }
 
-test "a cursor is only used for its own service and area" {
+test "a cursor is only used for its own service, URL and area" {
   var saved = Record.new()
   cursors: Map<Feed, Text> = Map.of_pairs([(Feed.passes, "p7")])
   area = watched_area()
-  saved.take_in([Delivery { service: :fine, area, cursors }], sample_district(), hour(0))
-  expect saved.cursors(:fine, area) == cursors
-  expect saved.cursors(:coarse, area).is_empty()
-  expect saved.cursors(:fine, Bounds { ..area, north: 0 }).is_empty()
+  url_hash: UrlHash = [1; 32]
+  saved.take_in([Delivery { service: :fine, area, cursors, url_hash }], sample_district(), hour(0))
+  expect saved.cursors(:fine, url_hash, area) == cursors
+  expect saved.cursors(:coarse, url_hash, area).is_empty()
+  expect saved.cursors(:fine, [2; 32], area).is_empty()
+  expect saved.cursors(:fine, url_hash, Bounds { ..area, north: 0 }).is_empty()
 }
 
 fn as_detection(spot: Spot) -> Detection { heat(spot.hours, spot.east, spot.north, spot.service) }
