@@ -1290,3 +1290,41 @@ test "no failure gives a URL's key away" {
     expect update_from(url).exit_code == 1 and update_from("{url}#part").exit_code == 2
   })
 }
+
+const site_warning = "INCOMPLETE: heat is set aside for a site that has changed, so run update\n"
+
+fn list_site(name: Str, radius: Int) {
+  site = "\{{place_fields(name, 3500, 0)}, \"radius_m\": {radius}}"
+  write_district(more: "\"industrial_sites\": [{site}],")
+}
+
+fn set_heat_aside_by_alto() {
+  list_site("Mill", 3000)
+  publish_whole(ago(3), [(1000, 0)])
+  publish_pass(ago(3), service: "coarse")
+  expect not output("update").contains("INCOMPLETE")
+}
+
+test "the picture is incomplete from when a mistaken site is corrected until the next update" {
+  with_services(() => {
+    set_heat_aside_by_alto()
+    if each(true, false) { write_district() } else { list_site("Mill", 300) }
+    expect output("villages").contains("(America/Santiago)\n{site_warning}In the last")
+    expect blocks().starts_with("Alto: CLEAR\n")
+
+    text = output("update")
+    expect not text.contains("INCOMPLETE") and text.contains("\nALERT: Alto.\n\nF1: BURNING\n")
+  })
+}
+
+test "a changed site that still explains its heat leaves the picture complete" {
+  with_services(() => {
+    set_heat_aside_by_alto()
+    if each(true, false) { list_site("Mill", 2800) } else { list_site("Sawmill", 3000) }
+    for command in ["report", "villages", "update"] {
+      expect not output(command).contains("INCOMPLETE")
+    }
+
+    expect output("aside").contains("industrial heat at ")
+  })
+}
