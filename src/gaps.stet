@@ -134,3 +134,12 @@ fn is_missing(seen: Picture, service: Service, id: PassId, since: Moment?) -> Bo
     and id.time - seen.now <= recent
     and not seen.saved.passes.standing.has(id)
 }
+
+// All the heat that's set aside as industrial touches a site in today's file.
+pub spec fn sites_explain_their_heat(seen: Picture) -> Bool {
+  every detection, place in seen.saved.book.places {
+    if place is :aside(:industrial(_)) {
+      any site in seen.station.industrial_sites { site.meters_from(detection.cell()) <= 0.0 }
+    }
+  }
+}

@@ -12,6 +12,7 @@ import ./threat { Level, Threat }
 const ended_fires_stay = 72h
 
 pub fn morning(seen: Picture, in_full: Bool) -> Text {
+  claim gaps.sites_explain_their_heat(seen) or result.contains("INCOMPLETE")
   claim every service: Service {
     gaps.is_complete(seen, service) or result.contains("INCOMPLETE")
   }
@@ -20,6 +21,7 @@ pub fn morning(seen: Picture, in_full: Bool) -> Text {
 }
 
 pub fn opening(seen: Picture, threats: [Threat]) -> Text {
+  claim gaps.sites_explain_their_heat(seen) or result.contains("INCOMPLETE")
   claim every service: Service {
     gaps.is_complete(seen, service) or result.contains("INCOMPLETE")
   }

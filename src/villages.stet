@@ -7,6 +7,7 @@ import ./satellite { Service }
 import ./threat { Measured, NearFire, Threat }
 
 pub fn morning(seen: Picture) -> Text {
+  claim gaps.sites_explain_their_heat(seen) or result.contains("INCOMPLETE")
   claim every service: Service {
     gaps.is_complete(seen, service) or result.contains("INCOMPLETE")
   }
