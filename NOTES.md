@@ -99,7 +99,9 @@
 - The report says INCOMPLETE if a service failed, wasn't asked or had no pass in the last 24 hours,
   or sent an unusable item in that time. It also does from when the area is widened until the next
   update. Only a failure changes the exit code.
-- It says INCOMPLETE too for a pass whose detections don't match its count, and for detections
+- The report and `villages` say INCOMPLETE while any heat that's set aside as industrial touches no
+  site in today's file, even if it's now outside the area. Levels only change at the next update.
+- The report says INCOMPLETE too for a pass whose detections don't match its count, and for detections
   without their pass, unless they're dated over a day ahead. That lasts until the pass is 24 hours
   old, and later ones at least as sharp have between them seen all of the area clear.
 - How much of the area was seen is judged at 400 points, so a small cloud can fall between them.

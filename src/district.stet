@@ -72,9 +72,12 @@ pub fn is_in_the_future(time: Moment, now: Moment) -> Bool { time - now > 1h }
 pub fn District.reason_to_set_aside(self, detection: Detection, now: Moment) -> Reason? {
   if not @bounds().has(detection.center) { return :outside_area }
   if is_in_the_future(detection.time, now) { return :in_the_future }
-
-  // The heat could be anywhere in the cell, so a site anywhere in it explains it.
-  cell = detection.cell()
-  site = try @industrial_sites.first_where(each => each.meters_from(cell) <= 0.0)
+  site = try @site_at(detection)
   :industrial(site.name)
+}
+
+// The heat could be anywhere in the cell, so a site anywhere in it explains it.
+pub fn District.site_at(self, detection: Detection) -> read Site? {
+  cell = detection.cell()
+  @industrial_sites.first_where(each => each.meters_from(cell) <= 0.0)
 }

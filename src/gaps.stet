@@ -143,3 +143,15 @@ pub spec fn sites_explain_their_heat(seen: Picture) -> Bool {
     }
   }
 }
+
+// Only an update screens heat again, so until then a site that has been corrected still hides it.
+pub fn site_warning_line(seen: Picture) -> Text {
+  claim if sites_explain_their_heat(seen) { result == "" } else { result.starts_with("INCOMPLETE") }
+
+  is_hidden = seen.saved.book.places.any((detection, place) => {
+    place is :aside(:industrial(_)) and seen.station.site_at(detection) is none
+  })
+
+  if not is_hidden { return "" }
+  "INCOMPLETE: heat is set aside for a site that has changed, so run update\n"
+}

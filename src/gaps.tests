@@ -1,4 +1,4 @@
-import ./district { Area, District }
+import ./district { Area, District, Site }
 import ./record { Record }
 import ./samples { clear_pass, cloudy_pass, deliver, heat, hour, sample_district }
 import ./satellite { Detection, Pass }
@@ -35,4 +35,24 @@ test "older gaps are warned of until the area has been seen again" {
 
   deliver(edit saved, 500, [], [clear_pass(21)])
   expect warnings(Picture(saved, sample_district(), hour(500)), :fine).is_empty()
+}
+
+type Radius = Int where 0 <= it <= 400
+
+test "a changed site is warned of once, and just when an update would put its heat in a fire" (
+  radius: Radius,
+) {
+  var saved = Record.new()
+  deliver(edit saved, 50, [heat(40, -20_000), heat(40, -19_700), heat(45, -19_600)])
+  site = Site { ..sample_district().industrial_sites[0], name: "Kiln", radius_m: F64(radius) }
+  station = District { ..sample_district(), industrial_sites: [site] }
+  warning = site_warning_line(Picture(saved, station, hour(50)))
+  saved.take_in([], station, hour(50))
+  expect warning.count("INCOMPLETE") == saved.book.leads_to.size
+}
+
+test "heat that's set aside for another reason needs no site" {
+  var saved = Record.new()
+  deliver(edit saved, 50, [heat(40, 90_000), heat(90, 0)])
+  expect site_warning_line(Picture(saved, sample_district(), hour(50))) == ""
 }

@@ -28,8 +28,9 @@ pub fn opening(seen: Picture, threats: [Threat]) -> Text {
 
   title = "Fires around {seen.station.name}, {seen.local(seen.now)} ({seen.station.time_zone})\n"
   (fine, coarse) = (gaps.warning_lines(seen, :fine), gaps.warning_lines(seen, :coarse))
+  sites = gaps.site_warning_line(seen)
   view = "In the last 24 hours, {percent_seen(seen)}% of the area was seen clear of cloud.\n"
-  "{title}{fine}{coarse}{view}{village_warnings(seen.station)}{level_lines(threats)}"
+  "{title}{fine}{coarse}{sites}{view}{village_warnings(seen.station)}{level_lines(threats)}"
 }
 
 fn findings(seen: Picture, in_full: Bool) -> Text {
