@@ -16,12 +16,13 @@ import ./satellite { Detection, Service }
 
 with scenarios
 
-// Each service's feeds, as JSON. A cursor is a position, and a page has two items.
+// Each service's feeds, as JSON. A cursor is a position.
 shared type Services {
   items: Map<(Text, Text), List<Text>> = Map(),
   // A status to answer with in place of the page of passes at this cursor.
   refusals: Map<Int, u16> = Map(),
   broken_feeds: List<Text> = [],
+  page_size: Int = 2,
 }
 
 Services is Peers {
@@ -35,7 +36,7 @@ Services is Peers {
     start = request.query.get("after")?.to_int() else 0
     if feed == "passes" and @refusals.get(start) is some(status) { return FakeResponse { status } }
     if @broken_feeds.has(feed) { return FakeResponse { status: 500 } }
-    end = min(start + 2, items.size)
+    end = min(start + @page_size, items.size)
     page = items[start..end].join(",")
     FakeResponse {
       body: "\{\"items\": [{page}], \"next\": \"{end}\", \"more\": {end < items.size}}",
@@ -50,6 +51,8 @@ fn Services.publish(edit self, service: Str, feed: Str, item: Str) {
 fn Services.refuse(edit self, take pages: List<(Int, u16)>) { @refusals = Map.of_pairs(pages) }
 
 fn Services.break_feeds(edit self, take feeds: List<Text>) { @broken_feeds = feeds }
+
+fn Services.set_page_size(edit self, size: Int) { @page_size = size }
 
 // For listing everything afresh, when the area has changed.
 fn Services.clear(edit self) { @items.clear() }
@@ -1326,5 +1329,44 @@ test "a changed site that still explains its heat leaves the picture complete" {
     }
 
     expect output("aside").contains("industrial heat at ")
+  })
+}
+
+// Moves the area, and lists the passes up to `last` hours ago afresh, with just the heat that's in
+// it. The mill is 50 km west, and is always hot.
+fn watch_between(west: F64, east: F64, last: Int) {
+  write_district(more: sites_field([("Mill", -50_000, 0)]))
+  text = read_file("district.json") else panic("it was just written")
+  write_file("district.json", text.replace("-73.5,", "{west},").replace("-72.5}", "{east}}"))
+  Peers.clear()
+  for hours in [110, 98, 86, 74, 62, 50, 38, 26, 20, 14, 8, 2].filter(each => each >= last) {
+    hot: List<Int> = if hours == 110 { [-50_000, 2000, 3000, 4000] } else { [-50_000] }
+    inside = hot.filter(meters => west <= degrees(place(meters, 0).lon) <= east)
+    publish_whole(ago(hours), inside.map(meters => (meters, 0)))
+  }
+}
+
+test "a call that fails while the area's edge moves across an ended fire doesn't keep it open" {
+  with_services(() => {
+    Peers.set_page_size(5)
+    watch_between(-73.5, -72.5, last: 26)
+    _ = output("update")
+    if each(Feed.all) == :passes {
+      watch_between(-73.6, -72.96, last: 8)
+      Peers.refuse([(10, 503)])
+    } else {
+      watch_between(-73.6, -72.5, last: 8)
+      Peers.break_feeds(["detections"])
+    }
+
+    expect run_command("update").exit_code == 1
+    Peers.refuse([])
+    Peers.break_feeds([])
+    west = each(-73.6, -73.5)
+    for last in [8, 2] {
+      watch_between(west, -72.96, last)
+      expect blocks_after_update().starts_with("Alto: CLEAR\n")
+      expect_fire("F1", "F1: ENDED, by clear and quiet passes a day apart, as of {local(74)}", 3)
+    }
   })
 }
