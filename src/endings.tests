@@ -1,5 +1,7 @@
 import ./district { Area, District }
 import ./feeds { Delivery }
+import ./geo { Bounds }
+import ./picture { Picture }
 import ./logbook { Word }
 import ./record { Record }
 import ./samples { clear_pass, cloudy_pass, deliver, heat, hour, sample_district, square }
@@ -104,4 +106,58 @@ test "a correction only undoes an ending on the part of the fire that's still wa
     [Pass { ..clear_pass(36), clouds: [square(0, 10_000, 100)] }],
   )
   expect saved.book.leads_to == [0, 0]
+}
+
+// The first area has all of a fire from 2 to 4 km east, and neither of the places that stay hot.
+table Span      | west: F64 | east: F64 {
+  first         | -73.5     | -72.5
+  wider_west    | -73.6     | -72.5
+  wider_east    | -73.5     | -72.4
+  cut           | -73.5     | -72.96
+  moved_and_cut | -73.6     | -72.96
+  moved_off     | -72.9     | -72.4
+}
+
+// How many items of each feed come before a call fails.
+type Items = Int where 0 <= it <= 9
+data Attempt { span: Span, passes: Items = 9, detections: Items = 9, has_expired: Bool = false }
+
+// Both feeds for an area. Two of the passes were wrong when they were first published.
+fn feeds_for(area: Bounds) -> (List<Word>, List<Detection>) {
+  elsewhere = [0, 12, 36].flat_map(hours => [-50_000, 50_000].map(east => heat(hours, east)))
+  fire = [2000, 3000, 4000].map(east => heat(0, east))
+  sent = (fire + elsewhere).filter(spot => area.has(spot.center))
+  words = [cloudy_pass(12), clear_pass(0), clear_pass(12), clear_pass(36)].map(pass => {
+    Word.readable(Pass { ..pass, area, hot_cells: sent.count(spot => spot.time == pass.time) })
+  })
+
+  ([Word.unreadable(clear_pass(36).id())] + words, sent)
+}
+
+test "once its news has been read to the end, an ended fire is ended, whatever failed in any area" (
+  attempts: List<Attempt>,
+  last: Span,
+) {
+  var saved = Record.new(), span = Span.first, cursor = 0
+  for attempt in [Attempt { span: :first }] + attempts + [Attempt { span: last }] {
+    if attempt.span != span or attempt.has_expired { cursor = 0 }
+    span = attempt.span
+    area = Area { ..sample_district().area, west: span.west, east: span.east }
+    station = District { ..sample_district(), area }
+    (words, sent) = feeds_for(station.bounds())
+    passes = words[cursor..].first_items(attempt.passes)
+    delivery = Delivery {
+      service: :fine,
+      area: station.bounds(),
+      cursors: Map(),
+      passes,
+      detections: sent.first_items(attempt.detections),
+      broken_off: if passes.size == attempt.passes { [:passes] } else { [] },
+    }
+
+    saved.take_in([delivery], station, hour(110))
+    cursor += passes.size
+  }
+
+  expect Picture(saved, sample_district(), hour(110)).fires[0].status == :ended(hour(36))
 }
