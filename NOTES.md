@@ -30,6 +30,7 @@
     point of that direction.
 15. Changing a URL never skips a detection, or counts one twice.
 16. A service's URL can't be read in the record or the output.
+17. A failed call never keeps an ended fire open once the same news has been read to the end.
 
 ## Other rules
 - Two hot cells are nearby if there's up to 1 km of ground between them. That's measured north-south
@@ -59,7 +60,8 @@
   are marks that change the direction of text, and bytes that aren't UTF-8.
 - Detections with the same service, time and position are one. A pass that's sent again replaces the
   earlier one, even if the area has changed. If its swath and clouds are the same, it still counts
-  for ground that's no longer watched, so narrowing the area doesn't reopen the fires there.
+  for ground that's no longer watched, so narrowing the area doesn't reopen the fires there. That
+  goes for each earlier area whose detections all came, even if a feed broke off in between.
 - A detection is set aside if its cell touches an industrial site's circle, if it's outside the area,
   or if it's dated more than an hour ahead of both the clock and the record's latest pass. These are
   screened again at each update, but one that's in a fire stays there.

@@ -1,6 +1,7 @@
 // What each service last said about each pass. Only a pass that stands here can end a fire.
 import bytes { Bytes }
 import ./satellite { Count, Pass, PassId, Service }
+import ./geo { Bounds }
 
 // What a service said about a pass. One that can't be read may be a correction to cloud.
 pub type Word = readable(Pass) | unreadable(PassId)
@@ -16,6 +17,8 @@ pub type Logbook {
   pub readonly standing: Map<PassId, Pass> = Map(),
   // Later words that can't stand, because they're unreadable or their feed broke off.
   pub readonly held: Map<PassId, Word> = Map(),
+  // What was known of a pass each time that its feed broke off, until the feed is read to its end.
+  earlier: Map<PassId, List<Word>> = Map(),
 }
   // So no pass is here twice, whatever areas it was asked about.
   claim every id, pass in @standing { pass.id() == id }
@@ -113,6 +116,7 @@ pub fn Logbook.take_in_part(edit self, words: [Word]) {
     if not mentions(words, id) { is_untouched(old self, self, id) }
   }
 
+  for word in words { @remember(word.id()) }
   for at, word in words {
     invariant every done in words[..at] {
       (@standing.has(done.id()) or @held.has(done.id())) and not @stands_against(done)
@@ -129,17 +133,26 @@ pub fn Logbook.take_in_part(edit self, words: [Word]) {
   }
 }
 
+fn Logbook.remember(edit self, id: PassId) {
+  known = @words_on(id)
+  if not known.is_empty() { @earlier[id] = known }
+}
+
+fn Logbook.words_on(self, id: PassId) -> List<Word> {
+  var words = copy @earlier.get(id) else []
+  if @standing.get(id) is some(pass) { words.push_unique(:readable(pass)) }
+  if @held.get(id) is some(word) { words.push_unique(word) }
+  words
+}
+
 fn Logbook.accept(edit self, word: Word) {
   claim @goes_by(word)
   claim every id: PassId { id == word.id() or is_untouched(old self, self, id) }
 
+  known = @words_on(word.id())
+  @earlier.swap_remove(word.id())
   :readable(pass) = word else return @hold(word)
-  earlier_counts = match @standing.get(pass.id()) {
-    some(earlier) => counts_to_keep(earlier, pass)
-    none => []
-  }
-
-  @standing[pass.id()] = Pass { ..pass, earlier_counts }
+  @standing[pass.id()] = Pass { ..pass, earlier_counts: counts_to_keep(known, pass) }
   @held.swap_remove(pass.id())
 }
 
@@ -156,10 +169,20 @@ fn casts_doubt_on(word: Word, earlier: Pass) -> Bool {
 
 // Without these, narrowing the area would reopen every fire that had ended on the ground that's
 // left out. They're dropped if the view has changed, as the new one may not describe that ground.
-fn counts_to_keep(earlier: Pass, latest: Pass) -> List<Count> {
-  if not has_same_view(earlier, latest) { return [] }
-  counts = earlier.earlier_counts + [Count { area: earlier.area, hot_cells: earlier.hot_cells }]
-  counts.filter(count => count.area != latest.area)
+fn counts_to_keep(known: [Word], latest: Pass) -> List<Count> {
+  var by_area = Map<Bounds, Size>()
+  for word in known {
+    :readable(pass) = word else continue
+    if not has_same_view(pass, latest) { continue }
+    for count in pass.earlier_counts + [Count { area: pass.area, hot_cells: pass.hot_cells }] {
+      // A feed that broke off doesn't show which count is the correction, so the larger is awaited.
+      edit most = by_area.get_or_insert(count.area, 0)
+      most = max(most, count.hot_cells)
+    }
+  }
+
+  by_area.retain((area, _) => area != latest.area)
+  by_area.map((area, hot_cells) => Count { area, hot_cells })
 }
 
 fn has_same_view(a: Pass, b: Pass) -> Bool { a.swath == b.swath and a.clouds == b.clouds }

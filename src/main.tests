@@ -1370,3 +1370,48 @@ test "a call that fails while the area's edge moves across an ended fire doesn't
     }
   })
 }
+
+test "heat that a broken feed announced is still awaited once its ground has been dropped" {
+  with_services(() => {
+    end_a_fire()
+    publish_pass(215, hot_cells: 1)
+    for hours in [216, 217] { publish_pass(hours, clouds: everywhere) }
+    has_come = each(true, false)
+    if has_come { publish_heat([heat(215, -20_000)]) }
+    Peers.refuse([(4, 404)])
+    expect run_command("update").exit_code == 1
+
+    // The feed may start again, and only get as far as the pass's first count.
+    if each(true, false) {
+      Peers.refuse([(4, 410), (2, 404)])
+      expect run_command("update").exit_code == 1
+    }
+
+    expect status_after_dropping_the_fire(if has_come { 1 } else { 0 })
+      .starts_with(if has_come { "F1: ENDED" } else { "F1: NO LONGER WATCHED" })
+  })
+}
+
+test "it's also awaited if the feed starts again and breaks off within the one update" {
+  with_services(() => {
+    publish_heat([heat(165, 0)])
+    for hours in [185, 215, 186] { publish_pass(hours) }
+    expect output("update").contains("F1: ENDED")
+    publish_pass(215, hot_cells: 1)
+    for hours in [216, 217] { publish_pass(hours, clouds: everywhere) }
+    Peers.refuse([(5, 410), (2, 404)])
+    expect run_command("update").exit_code == 1
+    expect status_after_dropping_the_fire(0).starts_with("F1: NO LONGER WATCHED")
+  })
+}
+
+// `hot_cells` is what the pass at hour 215 counts in the narrower area.
+fn status_after_dropping_the_fire(hot_cells: Int) -> Text {
+  move_eastern_edge("-73.1")
+  Peers.clear()
+  Peers.refuse([])
+  publish_pass(185)
+  publish_pass(215, hot_cells)
+  _ = output("update")
+  output("show F1")
+}

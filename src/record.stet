@@ -116,6 +116,8 @@ pub fn Record.take_in(edit self, deliveries: [Delivery], station: District, now:
     invariant every i in 0..at { heeds(@passes, deliveries[i]) }
 
     if delivery.broken_off.has(:passes) {
+      // A cursor that expired on the way is one more place where the feed broke off.
+      @passes.take_in_part(delivery.before_expiry)
       @passes.take_in_part(delivery.passes)
     } else {
       @passes.take_in_whole(delivery.service, delivery.passes)

@@ -44,12 +44,15 @@ pub fn Pass.id(self) -> PassId { PassId { service: @service, time: @time } }
 pub fn Detection.pass_id(self) -> PassId { PassId { service: @service, time: @time } }
 
 // A pass, and how many of its detections have arrived.
-pub data Survey { pass: Pass, received: Int, meets_earlier_counts: Bool = false }
+pub data Survey {
+  pass: Pass,
+  received: Int,
+  met_counts: List<Count> = [],  // its earlier counts whose detections have all arrived
+}
 
 // Whether the pass's heat at this point would have been sent.
 pub fn Survey.was_asked_about(self, point: Point) -> Bool {
-  @pass.area.has(point)
-    or (@meets_earlier_counts and @pass.earlier_counts.any(count => count.area.has(point)))
+  @pass.area.has(point) or @met_counts.any(count => count.area.has(point))
 }
 
 // The patch may be shared between several areas. If they leave a gap, its southwest corner is on
@@ -59,7 +62,7 @@ pub fn Survey.was_asked_about_all(self, patch: Bounds) -> Bool {
     if patch.has(point) { @was_asked_about(point) }
   }
 
-  areas = @pass.earlier_counts.map(count => count.area) + [@pass.area]
+  areas = @met_counts.map(count => count.area) + [@pass.area]
   lats = areas.map(area => (area.north + 1).clamp(patch.south, patch.north)) + [patch.south]
   lons = areas.map(area => (area.east + 1).clamp(patch.west, patch.east)) + [patch.west]
   prove every point: Point {
@@ -126,9 +129,7 @@ fn tally(passes: [Pass], arrived: [Detection]) -> List<Survey> {
     found.push(Survey {
       pass,
       received: count_in(pass.area, own),
-      meets_earlier_counts: pass.earlier_counts.all(
-        each => count_in(each.area, own) == each.hot_cells
-      ),
+      met_counts: pass.earlier_counts.filter(each => count_in(each.area, own) == each.hot_cells),
     })
   }
 
@@ -143,7 +144,7 @@ fn count_in(area: Bounds, detections: [Detection]) -> Int {
 pub spec fn Survey.is_counted_from(self, arrived: [Detection]) -> Bool {
   own = arrived.filter(each => each.service == @pass.service and each.time == @pass.time)
   @received == own.count(each => @pass.area.has(each.center))
-    and @meets_earlier_counts == every earlier in @pass.earlier_counts {
+    and @met_counts == @pass.earlier_counts.filter(earlier => {
       earlier.hot_cells == own.count(each => earlier.area.has(each.center))
-    }
+    })
 }

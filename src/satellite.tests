@@ -26,6 +26,13 @@ test "ground that's no longer watched was only seen if its count has been met" {
   expect met.was_asked_about(place(50_000, 0)) and not met.was_asked_about(place(90_000, 0))
 }
 
+test "a count that hasn't been met takes nothing from one that has" {
+  west = Count { area: Bounds { ..watched_area(), west: -74_000_000 }, hot_cells: 1 }
+  east = Count { area: Bounds { ..watched_area(), east: -72_000_000 }, hot_cells: 0 }
+  survey = surveys([Pass { ..clear_pass(5), earlier_counts: [west, east] }], [])[0]
+  expect survey.was_asked_about(place(50_000, 0)) and not survey.was_asked_about(place(-50_000, 0))
+}
+
 type Line = Int where 0 <= it <= 5
 data Box { lats: [Line; 2], lons: [Line; 2] }
 
@@ -35,13 +42,16 @@ fn Box.bounds(self) -> Bounds {
 
 test "a pass was asked about a patch if it was asked about each point of it" (
   latest: Box,
-  earlier: List<Box>,
+  earlier: List<(Box, Bool)>,
   box: Box,
-  meets_earlier_counts: Bool,
 ) {
-  earlier_counts = earlier.map(each => Count { area: each.bounds(), hot_cells: 0 })
+  earlier_counts = earlier.map(((each, is_met)) => Count {
+    area: each.bounds(),
+    hot_cells: if is_met { 0 } else { 1 },
+  })
+
   pass = Pass { ..clear_pass(5), area: latest.bounds(), earlier_counts }
-  (survey, patch) = (Survey { pass, received: 0, meets_earlier_counts }, box.bounds())
+  (survey, patch) = (copy surveys([pass], [])[0], box.bounds())
   points = List.filled_by(36, at => Point { lat: at / 6, lon: at % 6 })
   expect survey.was_asked_about_all(patch)
     == points.all(point => not patch.has(point) or survey.was_asked_about(point))
