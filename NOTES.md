@@ -1,11 +1,7 @@
 # Notes
 
 ## Open questions about the spec
-1. May a radio name ever move to another fire? Today it can't, even once its fire has been renamed
-   or has ended, because of rule 3. So if "Santa Ana" is typed for the wrong fire, or the radio uses
-   it again next season, the other fire needs a variant, such as "Santa Ana 2".
-2. When two named fires merge, should the report give both radio names? Today it gives only one,
-   though `show` takes either.
+None.
 
 ## Rules that must always hold
 1. Cloud, a missing pass, or a pass whose detections are still on their way never ends a fire.

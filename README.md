@@ -73,7 +73,8 @@ such as F7.
 Naming a fire again changes what it's called. **Its earlier names still lead to it, so a name can
 never be given to a second fire.** If you named the wrong one, rename it, and give the right one a
 variant such as "Santa Ana 2". After a merger, the names of both fires lead to the combined one. It
-goes by the name of the lower number, or by the other's if that had none.
+goes by the name of the lower number, or by the other's if that had none. Its `Includes` line gives
+the name that the absorbed fire went by when it merged, as in `F2 (Lomas), merged into F1`.
 
 ## Which villages are threatened
 The district file may give `alert_km` (3 by default) and `watch_km` (10), with

@@ -26,7 +26,8 @@ pub type Ledger {
   pub readonly mergers: List<Merger> = [],
   // Every radio name that was ever given, by its key, and the number that its fire had then.
   pub readonly known_as: Map<Text, Size> = Map(),
-  // By number, the radio name that a fire goes by, as it was typed.
+  // By number, the radio name that a fire goes by, as it was typed. One that was absorbed keeps the
+  // name that it went by then.
   pub readonly called: Map<Size, Text> = Map(),
 }
   // A detection's fire exists.

@@ -1096,6 +1096,30 @@ test "after a merger, both radio names lead to the combined record, and either r
   })
 }
 
+test "Includes gives the radio name that the absorbed fire went by when it merged" {
+  with_services(() => {
+    write_district()
+    if each(true, false) {
+      write_file("data/record", fourth_version_record)
+    } else {
+      publish_whole(ago(4), [(2000, 0)])
+      publish_whole(ago(3), [(4400, 0)])
+      _ = output("update")
+      name_santa_ana()
+      for name in ["Peumo", "Lomas"] { _ = output("name F2 {name}") }
+      publish_whole(ago(1), [(3200, 0)])
+    }
+
+    includes = "BURNING\n  Includes    F2 (Lomas), merged into F1 on {local(0)}\n"
+    for command in ["update", "show Lomas"] {
+      expect output(command).contains("\nF1 (Santa Ana): {includes}")
+    }
+
+    _ = output("name Lomas Vega")
+    expect output("show F1").starts_with("F1 (Vega): {includes}")
+  })
+}
+
 test "a name is looked up without regard to capitals, but with its accents" {
   with_services(() => {
     start_two_fires()

@@ -167,7 +167,7 @@ fn Picture.headline(self, status: Status) -> Text {
 fn Picture.mergers(self, fire: Fire) -> List<Text> {
   book = @saved.book
   book.mergers.filter(merger => book.leads_to[merger.absorbed] == fire.number).map(merger => {
-    (absorbed, into) = (ledger.name(merger.absorbed), ledger.name(merger.into))
+    (absorbed, into) = (book.full_name(merger.absorbed), ledger.name(merger.into))
     "{absorbed}, merged into {into} on {@local(merger.noticed)}"
   })
 }
