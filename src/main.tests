@@ -1310,6 +1310,19 @@ test "a record from an earlier version has its feeds read from the start once" {
   })
 }
 
+test "another provider doesn't bring back a pass that the first had corrected" {
+  with_services(() => {
+    end_a_fire()
+    each(publish_pass(215, clouds: everywhere), publish_pass(215, 1), publish_unreadable_pass(215))
+    expect output("update").contains("F1: QUIET")
+
+    // The first provider's feed starts again, and stops before the correction.
+    Peers.refuse([(3, 410), (2, 404)])
+    expect run_command("update").exit_code == 1
+    expect update_from(peer_address("second")).stdout.contains("F1: QUIET")
+  })
+}
+
 test "no failure gives a URL's key away" {
   with_services(() => {
     url = "{peer_address("second")}/{api_key}?key={api_key}"
