@@ -1,7 +1,11 @@
 # Notes
 
 ## Open questions about the spec
-None.
+1. Should the services still be asked about dropped ground, until a fire there has had all of its
+   news? Today they aren't. So if one of an ended fire's passes is corrected, and the area is narrowed
+   before the correction and its heat have been read to the end, that pass stops counting for the
+   dropped ground. That can leave the fire open until the area takes it in again. Rule 1 outranks
+   rule 17 there.
 
 ## Rules that must always hold
 1. Cloud, a missing pass, or a pass whose detections are still on their way never ends a fire.
@@ -46,8 +50,8 @@ None.
 - Fires are named F1, F2 and so on as they're found, and a merged fire goes by its lowest number.
   Spots that start and meet within one update get one name. A merger is dated by the update that
   found it.
-- A radio name is refused if another fire has ever had it, or if it's an F and then only digits,
-  which is or could become a fire's number. A fire can go back to a name of its own.
+- A radio name never moves. It's refused if another fire has ever had it, or if it's an F and then
+  only digits, which is or could become a fire's number. A fire can go back to a name of its own.
 - A merged fire keeps the radio name of its lowest number. If that has none, it takes the name of
   the first named fire that merges into it. Naming any part of it names the whole.
 - `show` takes a radio name as the number that the fire had when it was last given that name.
@@ -107,6 +111,10 @@ None.
   If its cursor has expired it's read again from the start, but only once in an update.
 - If a feed of passes breaks off, a correction in it withdraws the earlier pass at once, but only
   takes its place when the feed has been read to the end.
+- If the URL changes before then, a pass whose versions disagree stays withdrawn until it's sent again.
+- A URL counts as read from once an update has tried it, even if every call failed.
+- A new provider's pass replaces the old one's with the same time. If they place its heat differently,
+  both providers' detections are kept, so the pass no longer matches its count.
 - Changing the area reads both services again from the start. The area can't cross the 180° meridian.
 - `update` and `name` wait for any other run of either to finish. The record is never pruned, and a
   damaged one is refused and left alone. A record that the first version saved has no checksum until

@@ -157,8 +157,8 @@ With that, these are proved:
 - **Corrections.** Once a feed is read to its end, each of its passes counts as it was last sent, or
   not at all if that was unreadable. A feed that breaks off replaces no known pass. But a pass stops
   counting if that feed sent another swath or cloud for it, more heat, or something unreadable. Only
-  tested: telling which pass an unreadable item is, noticing that a feed broke off, and what a pass
-  still says of ground that's no longer watched.
+  tested: telling which pass an unreadable item is, noticing that a feed broke off, what a pass
+  still says of ground that's no longer watched, and what becomes of a broken feed if its URL changes.
 - **Places.** Every detection that's taken in is either in one fire, or set aside with a reason.
   Only tested: the rules for setting heat aside, and that such heat, like a mill's, is kept out of
   the fires.
@@ -179,8 +179,9 @@ With that, these are proved:
   heat on its ground keeps a fire open to later heat, and that far heat or heat after an ending
   starts a new fire.
 - **Warnings.** The report and `villages` say INCOMPLETE whenever the record shows one of the gaps
-  that NOTES.md lists. Only tested: that a failed call or an unusable item is noticed in the first
-  place, and which ground counts as seen again.
+  that NOTES.md lists, including heat that's set aside as industrial and touches no site in today's
+  file. Only tested: that a failed call or an unusable item is noticed in the first place, and which
+  ground counts as seen again.
 - **Villages.** A village's distance from a fire is that of the nearest cell. Every village gets the
   level that the table above gives, so none is CLEAR without a full view in the last 24 hours.
   They're ranked by level. Only tested: turning the file's kilometers into limits and a square, the
@@ -198,10 +199,13 @@ Also only tested:
   stories, against a slow model with its own geometry. They have partial cloud, swath edges, coarse
   passes, missing detections, corrections, items that come several updates late, heat at a mill, and
   endings in doubt. In a third of them, fires are named along the way.
-- Extent and growth, and that the report names every fire that hasn't ended and warns of each village
-  outside the area.
+- Extent and growth, and that a distance of growth is true of the direction beside it.
+- That a fire which makes the same run sooner never gives a lower level.
+- That the report names every fire that hasn't ended, and warns of each village outside the area.
+- That changing a URL skips no detection, and that its key isn't in the record or the output.
+- That an ended fire is ENDED again after failed calls and changes of area, once its news has been read.
 - Services that fail or are late, crashes, power cuts and two runs at once, in simulation.
-- Reading records from the three earlier versions, which can't in turn read this version's.
+- Reading records from the four earlier versions, which can't in turn read this version's.
 - A season of 100,000 detections over real sockets, for which an update takes about 5 s and 120 MB,
   and `villages` about 1 s for 25 villages.
 

@@ -133,6 +133,23 @@ pub fn Logbook.take_in_part(edit self, words: [Word]) {
   }
 }
 
+// For when the service's URL has changed, so that a feed which broke off will never be finished. A
+// held word mustn't come to stand then, if another that's known could be its correction.
+pub fn Logbook.abandon_feed(edit self, service: Service) {
+  claim identical(@standing, old @standing)
+  claim every id: PassId { id.service == service or is_untouched(old self, self, id) }
+
+  for id in @held.keys() {
+    if id.service != service or not @is_contradicted(id) { continue }
+    @remember(id)
+    if @standing.has(id) { @held.swap_remove(id) } else { @held[id] = :unreadable(id) }
+  }
+}
+
+fn Logbook.is_contradicted(self, id: PassId) -> Bool {
+  @held.get(id) is some(:readable(pass)) and @words_on(id).any(word => casts_doubt_on(word, pass))
+}
+
 fn Logbook.remember(edit self, id: PassId) {
   known = @words_on(id)
   if not known.is_empty() { @earlier[id] = known }

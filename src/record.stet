@@ -115,6 +115,10 @@ pub fn Record.take_in(edit self, deliveries: [Delivery], station: District, now:
   for at, delivery in deliveries {
     invariant every i in 0..at { heeds(@passes, deliveries[i]) }
 
+    if @contacts.get(delivery.service)?.url_hash != delivery.url_hash {
+      @passes.abandon_feed(delivery.service)
+    }
+
     if delivery.broken_off.has(:passes) {
       // A cursor that expired on the way is one more place where the feed broke off.
       @passes.take_in_part(delivery.before_expiry)

@@ -79,6 +79,13 @@ with services.serving(feeds, page_size=200, port=int(os.environ["PORT"])) as env
     before = levels()
     assert [before[name] for name in ["V15", "V33", "V36", "V39"]] == ["WATCH", "ALERT", "ALERT", "WATCH"]
 
+    # With a key in each URL, the whole season is read again, and nothing is counted twice.
+    for variable in ["FINE_URL", "COARSE_URL"]:
+        environment[variable] += "?key=hush-hush"
+    assert "INCOMPLETE" not in run("update")
+    assert re.findall(r"(?m)^(F\d+): .*\n  Heat +([\d,]+)", run("report", "--all")) == counts
+    assert b"hush-hush" not in pathlib.Path("data/record").read_bytes()
+
     # Every pass comes again with a detection that's still awaited, so every ending is in doubt.
     for service in ["fine", "coarse"]:
         passes = feeds[f"/{service}/passes"]
