@@ -49,10 +49,11 @@ pub type UrlHash = [u8; 32]
 
 pub type Client { http: web.Client, pub readonly url_hash: UrlHash }
 
-pub fn client(url: Url) -> Client {
+// `as_written` is the setting's own text, since parsing it loses how its scheme was spelled.
+pub fn client(url: Url, as_written: Str) -> Client {
   retry = web.Retry { max_attempts: 3, statuses: [429, 500, 502, 503, 504], time_limit: 2m }
   http = web.Client { site: web.site(url), timeout: 30s, retry }
-  Client { http, url_hash: sha256.sha256(url) }
+  Client { http, url_hash: sha256.sha256(as_written) }
 }
 
 // A feed with no cursor is read from its start.

@@ -11,13 +11,13 @@ fn pass(year: Int, rest: Str) -> Text {
   "\{\"time\": \"{year}-02-20T17:00:00Z\", \"hot_cells\": 1, \"swath\": {triangle}{rest}}"
 }
 
+fn example_client() -> Client { client("https://fine.example", "https://fine.example") }
+
 // Returns the delivery, and the addresses that were asked for.
 fn fetch_from(take replies: List<web.SendResult>, after: Str = "") -> (Delivery, List<Text>) {
   var http = web.FakeHttp { replies }
   cursors = Map.of_pairs([(Feed.passes, copy after)])
-  delivery = with Http = edit http {
-    fetch(client("https://fine.example"), :fine, watched_area(), cursors)
-  }
+  delivery = with Http = edit http { fetch(example_client(), :fine, watched_area(), cursors) }
 
   (delivery, http.sent.map(request => "{request.url}"))
 }
@@ -102,9 +102,7 @@ test "wherever a cursor expires, the feed is still read to its end" (a: PageNumb
   }
 
   cursors = Map.of_pairs([(Feed.detections, if saved == 0 { "" } else { "{saved}" })])
-  delivery = with Http = edit http {
-    fetch(client("https://fine.example"), :fine, watched_area(), cursors)
-  }
+  delivery = with Http = edit http { fetch(example_client(), :fine, watched_area(), cursors) }
 
   expect delivery.problem is none and delivery.cursors.get(:detections) == "7"
   expect Set.of(delivery.detections).size == 7

@@ -101,7 +101,9 @@ fn save(folder: Path, saved: Record) {
 fn connect() -> (feeds.Client, feeds.Client) {
   fine = settings.url("FINE_URL") else fail error.bad_request("FINE_URL isn't set")
   coarse = settings.url("COARSE_URL") else fail error.bad_request("COARSE_URL isn't set")
-  (feeds.client(fine), feeds.client(coarse))
+  fine_text = settings.text("FINE_URL") else panic("it's set")
+  coarse_text = settings.text("COARSE_URL") else panic("it's set")
+  (feeds.client(fine, fine_text), feeds.client(coarse, coarse_text))
 }
 
 // Returns the record once it's saved, so that no name is ever printed and then given to another

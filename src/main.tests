@@ -1323,6 +1323,15 @@ test "another provider doesn't bring back a pass that the first had corrected" {
   })
 }
 
+test "a URL has changed even if only its scheme is spelled differently" {
+  with_services(() => {
+    _ = output("update")
+    since = checkpoint()
+    expect update_from(peer_address("fine").replace("http", "HTTP")).exit_code == 0
+    expect cursors_sent(since.outgoing_calls("GET"), "fine") == ["", ""]
+  })
+}
+
 test "no failure gives a URL's key away" {
   with_services(() => {
     url = "{peer_address("second")}/{api_key}?key={api_key}"
