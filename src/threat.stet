@@ -207,7 +207,6 @@ fn measure(cells: [Cell], place: Point) -> List<Measured> {
   for at, cell in cells {
     invariant found.size == at and 0 <= older <= at
     invariant every i, each in found { each.is_measure_of(cells[i], cells, place) }
-    invariant older == 0 or is_old_enough(cells[older - 1], cells[at - 1], cells[0])
 
     while is_old_enough(cells[older], cell, cells[0]) {
       invariant 0 <= older <= at and is_nearest(nearest_older, found, older)
