@@ -1461,3 +1461,29 @@ fn status_after_dropping_the_fire(hot_cells: Int) -> Text {
   _ = output("update")
   output("show F1")
 }
+
+test "if broken reads disagree on a pass's count, the larger is awaited on dropped ground" {
+  with_services(() => {
+    write_district()
+    Peers.set_page_size(3)
+    publish_whole(ago(60), [(2000, 0)])
+    for hours in [40, 10] { publish_whole(ago(hours)) }
+    expect output("update").contains("F1: ENDED")
+
+    publish_pass(ago(10), hot_cells: 1)
+    _ = output("update")
+    expect_fire("F1", "F1: QUIET")
+
+    // The feed starts again, and only gets as far as that pass's first count.
+    Peers.refuse([(4, 410), (3, 404)])
+    expect run_command("update").exit_code == 1
+    expect_fire("F1", "F1: QUIET")
+
+    move_eastern_edge("-72.99")
+    Peers.clear()
+    Peers.refuse([])
+    for hours in [60, 40, 10] { publish_whole(ago(hours)) }
+    _ = output("update")
+    expect_fire("F1", "F1: NO LONGER WATCHED")
+  })
+}
