@@ -21,6 +21,14 @@ pub type Record {
 }
   claim every method { ledger.continues(old @book, @book) }
 
+// The record has had five layouts, and src/golden/ has a file in each:
+//   1. `RecordV1`.
+//   2. One copy of each pass, in a Logbook, and a time for each unusable item.
+//   3. The endings in doubt.
+//   4. Radio names.
+//   5. Each URL's hash, and what was known of a pass before its feed broke off.
+// `version` only counts the changes that need an `upgrade`. The last three just added fields with
+// defaults, which older files are read with, so it's still 2.
 pub Record is Bytes {
   is_saved = true
   version = 2

@@ -4,6 +4,8 @@ import bytes
 import crc
 import ./record { Record }
 
+// The 2 names this framing, which came with the record's second layout. It isn't raised for a new
+// layout, because a file with any other marker is taken for the first version's, which had none.
 const marker = "fires 2\n"
 const checksum_size = 4
 

@@ -1,4 +1,4 @@
-import ./samples { cloudy_pass, deliver, heat }
+import ./samples { cloudy_pass, deliver, fifth_version_record, heat }
 
 fn small_record() -> Record {
   var saved = Record.new()
@@ -10,6 +10,12 @@ fn small_record() -> Record {
 test "a file reads back as its record" {
   saved = each(Record.new(), small_record())
   expect decode(encode(saved)) == saved
+}
+
+test "a record in today's layout is written back byte for byte" {
+  saved = decode(fifth_version_record) else panic("it opens")
+  expect saved.passes.standing.size == 1 and saved.passes.held.size == 3
+  expect encode(saved) == fifth_version_record
 }
 
 test "a change to any one bit is noticed" {

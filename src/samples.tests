@@ -94,3 +94,8 @@ pub const third_version_record: [u8] = embed "golden/third.record"
 // Santa Ana, was hot 2 km east at hour 221, and F2, Lomas, 4.4 km east at hour 222. Heat between
 // them at hour 224 merged them. The 375 m cursors are both at 3.
 pub const fourth_version_record: [u8] = embed "golden/fourth.record"
+
+// A record in the fifth layout, which is today's. F1, Santa Ana, was hot at the origin at hour 165,
+// and had clear passes at hours 185, 215, 217 and 218, in two areas. A feed then broke off after
+// correcting the last three: to cloud, unreadably and to more heat. So its ending is in doubt.
+pub const fifth_version_record: [u8] = embed "golden/fifth.record"
