@@ -131,7 +131,7 @@ fn feeds_for(area: Bounds) -> (List<Word>, List<Detection>) {
     Word.readable(Pass { ..pass, area, hot_cells: sent.count(spot => spot.time == pass.time) })
   })
 
-  ([Word.unreadable(clear_pass(36).id())] + words, sent)
+  ([Word.withdrawal(clear_pass(36).id())] + words, sent)
 }
 
 test "once its news has been read to the end, an ended fire is ended, whatever failed in any area" (

@@ -132,7 +132,7 @@ fn Delivery.add(edit self, feed: Feed, item: RawJson, now: Moment) {
 
     @rejected.push(Rejected { service: @service, feed, text: item.text(), why })
     if feed == :passes and json.try_decode<Dated>(item.text()) is some(dated) {
-      @passes.push(:unreadable(PassId { service: @service, time: dated.time }))
+      @passes.push(:withdrawal(PassId { service: @service, time: dated.time }))
     }
   }
 }

@@ -64,7 +64,7 @@ test "items that can't be used are kept with the reason, and the rest are read" 
     page(passes.map(text => text[..]), "p"),
     page(["null", hot.replace("-73", "-730"), hot], "d"),
   ])
-  expect delivery.passes is [:unreadable(_), :unreadable(_), :unreadable(_)]
+  expect delivery.passes is [:withdrawal(_), :withdrawal(_), :withdrawal(_)]
   expect delivery.detections.size == 1 and delivery.problem is none
   expect delivery.rejected.map(item => item.why) == [
     `"clouds": is needed`,

@@ -1,34 +1,50 @@
 // What each service last said about each pass. Only a pass that stands here can end a fire.
+//
+// A pass is standing, or has a word held, or both. Each word on it moves it in one of these ways:
+// - Its feed was read to the end (`take_in_whole`). The last word is accepted, even one that was
+//   held. If that's a pass, it stands and nothing is held. If it's a withdrawal, it's held and
+//   nothing stands.
+// - Its feed broke off (`take_in_part`). The first word on a new pass is accepted, and any other is
+//   held. What stood goes on standing, unless that word casts doubt on it.
+// - The URL changed before a broken feed was finished (`abandon_feed`). A held pass is given up if
+//   another known word casts doubt on it. A withdrawal takes its place, unless the pass stands.
+//
+// The last two overwrite words that may still be the latest, so they first copy what's known to
+// `before_breaks`. Accepting a word forgets the others. If it's a pass with the same view as
+// theirs, it keeps how much heat they counted in other areas, as its `other_counts`.
 import bytes { Bytes }
 import ./satellite { Count, Pass, PassId, Service }
 import ./geo { Bounds }
 
-// What a service said about a pass. One that can't be read may be a correction to cloud.
-pub type Word = readable(Pass) | unreadable(PassId)
+// What was said about a pass. A withdrawal says only that it can't be relied on, because the item
+// couldn't be read and may be a correction to cloud, or because its versions disagree.
+pub type Word = readable(Pass) | withdrawal(PassId)
+
+pub Word is Bytes { withdrawal as "unreadable" }
 
 pub fn Word.id(self) -> PassId {
   match self {
     :readable(pass) => pass.id()
-    :unreadable(id) => id
+    :withdrawal(id) => id
   }
 }
 
 pub type Logbook {
   pub readonly standing: Map<PassId, Pass> = Map(),
-  // Later words that can't stand, because they're unreadable or their feed broke off.
+  // The last word to come, if it can't stand, because it's a withdrawal or its feed broke off.
   pub readonly held: Map<PassId, Word> = Map(),
   // What was known of a pass each time that its feed broke off, until the feed is read to its end.
-  earlier: Map<PassId, List<Word>> = Map(),
+  before_breaks: Map<PassId, List<Word>> = Map(),
 }
   // So no pass is here twice, whatever areas it was asked about.
   claim every id, pass in @standing { pass.id() == id }
   claim every id, word in @held { word.id() == id }
 
-pub Logbook is Bytes
+pub Logbook is Bytes { before_breaks as "earlier" }
 
 pub fn Logbook.new() -> Logbook { Logbook {} }
 
-// The word's pass stands as it was sent, or not at all if it couldn't be read.
+// The word's pass stands as it was sent, or not at all if it was withdrawn.
 pub spec fn Logbook.goes_by(self, word: Word) -> Bool {
   match word {
     :readable(sent) => @standing.get(sent.id()) is some(kept)
@@ -37,11 +53,11 @@ pub spec fn Logbook.goes_by(self, word: Word) -> Bool {
       and kept.swath == sent.swath
       and kept.clouds == sent.clouds
       and not @held.has(sent.id())
-    :unreadable(id) => not @standing.has(id)
+    :withdrawal(id) => not @standing.has(id)
   }
 }
 
-// A pass stands though this word on it is unreadable, or has another view or more heat.
+// A pass stands though this word withdraws it, or has another view or more heat.
 pub spec fn Logbook.stands_against(self, word: Word) -> Bool {
   kept = @standing.get(word.id()) else return false
   :readable(sent) = word else return true
@@ -62,7 +78,7 @@ spec fn is_untouched(before: Logbook, after: Logbook, id: PassId) -> Bool {
 
 // Takes in a feed that was read to its end. `words` are in the order that they were published.
 pub fn Logbook.take_in_whole(edit self, service: Service, words: [Word]) {
-  // The last word on each pass decides, even one that was held from an earlier update.
+  // The last word on each pass decides, even one that was held from a previous update.
   claim every at, word in words {
     if is_last_word(words, at) { @goes_by(word) }
   }
@@ -86,18 +102,18 @@ pub fn Logbook.take_in_whole(edit self, service: Service, words: [Word]) {
   }
 }
 
-fn with_words(take earlier: Map<PassId, Word>, words: [Word]) -> Map<PassId, Word> {
+fn with_words(take waiting: Map<PassId, Word>, words: [Word]) -> Map<PassId, Word> {
   claim every at, word in words {
     if is_last_word(words, at) { result.get(word.id()) == word }
   }
 
   claim every id: PassId {
-    if not mentions(words, id) { result.get(id) == earlier.get(id) }
+    if not mentions(words, id) { result.get(id) == waiting.get(id) }
   }
 
-  claim every id, word in result { word.id() == id or earlier.get(id) == word }
+  claim every id, word in result { word.id() == id or waiting.get(id) == word }
 
-  var latest = earlier
+  var latest = waiting
   for word in words { latest[word.id()] = word }
 
   latest
@@ -142,7 +158,7 @@ pub fn Logbook.abandon_feed(edit self, service: Service) {
   for id in @held.keys() {
     if id.service != service or not @is_contradicted(id) { continue }
     @remember(id)
-    if @standing.has(id) { @held.swap_remove(id) } else { @held[id] = :unreadable(id) }
+    if @standing.has(id) { @held.swap_remove(id) } else { @held[id] = :withdrawal(id) }
   }
 }
 
@@ -152,11 +168,11 @@ fn Logbook.is_contradicted(self, id: PassId) -> Bool {
 
 fn Logbook.remember(edit self, id: PassId) {
   known = @words_on(id)
-  if not known.is_empty() { @earlier[id] = known }
+  if not known.is_empty() { @before_breaks[id] = known }
 }
 
 fn Logbook.words_on(self, id: PassId) -> List<Word> {
-  var words = copy @earlier.get(id) else []
+  var words = copy @before_breaks.get(id) else []
   if @standing.get(id) is some(pass) { words.push_unique(:readable(pass)) }
   if @held.get(id) is some(word) { words.push_unique(word) }
   words
@@ -167,9 +183,9 @@ fn Logbook.accept(edit self, word: Word) {
   claim every id: PassId { id == word.id() or is_untouched(old self, self, id) }
 
   known = @words_on(word.id())
-  @earlier.swap_remove(word.id())
+  @before_breaks.swap_remove(word.id())
   :readable(pass) = word else return @hold(word)
-  @standing[pass.id()] = Pass { ..pass, earlier_counts: counts_to_keep(known, pass) }
+  @standing[pass.id()] = Pass { ..pass, other_counts: counts_to_keep(known, pass) }
   @held.swap_remove(pass.id())
 }
 
@@ -179,9 +195,9 @@ fn Logbook.hold(edit self, word: Word) {
   @held[id] = word
 }
 
-fn casts_doubt_on(word: Word, earlier: Pass) -> Bool {
+fn casts_doubt_on(word: Word, known: Pass) -> Bool {
   :readable(pass) = word else return true
-  not has_same_view(earlier, pass) or pass.hot_cells > earlier.hot_cells
+  not has_same_view(known, pass) or pass.hot_cells > known.hot_cells
 }
 
 // Without these, narrowing the area would reopen every fire that had ended on the ground that's
@@ -191,7 +207,7 @@ fn counts_to_keep(known: [Word], latest: Pass) -> List<Count> {
   for word in known {
     :readable(pass) = word else continue
     if not has_same_view(pass, latest) { continue }
-    for count in pass.earlier_counts + [Count { area: pass.area, hot_cells: pass.hot_cells }] {
+    for count in pass.other_counts + [Count { area: pass.area, hot_cells: pass.hot_cells }] {
       // A feed that broke off doesn't show which count is the correction, so the larger is awaited.
       edit most = by_area.get_or_insert(count.area, 0)
       most = max(most, count.hot_cells)

@@ -11,15 +11,15 @@ fn asked_as_far_as(east: Int) -> Pass {
   Pass { ..clear_pass(5), area: Bounds { ..watched_area(), east } }
 }
 
-fn earlier_edges(passes: [Pass]) -> List<Int> {
-  after_reading(passes).standing[clear_pass(5).id()].earlier_counts.map(count => count.area.east)
+fn other_edges(passes: [Pass]) -> List<Int> {
+  after_reading(passes).standing[clear_pass(5).id()].other_counts.map(count => count.area.east)
 }
 
 test "a pass keeps one count for each other area, until its view changes" {
   passes = [1, 2, 1, 2, 3].map(east => asked_as_far_as(east))
-  expect earlier_edges(passes) == [1, 2]
+  expect other_edges(passes) == [1, 2]
   corrected = each(cloudy_pass(5), Pass { ..clear_pass(5), swath: square(0, 0, 9000) })
-  expect earlier_edges(passes + [corrected]).is_empty()
+  expect other_edges(passes + [corrected]).is_empty()
 }
 
 test "a feed that breaks off withdraws a pass for which it announces more heat" {

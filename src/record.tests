@@ -59,7 +59,7 @@ fn as_deliveries(items: [Item], area: Bounds) -> List<Delivery> {
       :heat(spot) => sent[Int(spot.service)].detections.push(as_detection(spot))
       :pass(flight) => sent[Int(flight.service)].passes.push(:readable(as_pass(flight, area)))
       :unreadable(flight) => {
-        sent[Int(flight.service)].passes.push(:unreadable(as_pass(flight, area).id()))
+        sent[Int(flight.service)].passes.push(:withdrawal(as_pass(flight, area).id()))
       }
     }
   }
@@ -200,7 +200,7 @@ fn bad_news(edit rng: random.Rng, known: [Pass]) -> Word {
   match rng.below(4) {
     0 => :readable(Pass { ..pass, clouds: pass.clouds + [cloud] })
     1 => :readable(Pass { ..pass, hot_cells: pass.hot_cells + 1 })
-    2 => :unreadable(pass.id())
+    2 => :withdrawal(pass.id())
     else => :readable(cloudy_pass(last_hour - rng.below(30)))
   }
 }
@@ -249,7 +249,7 @@ fn narrow_district() -> District {
 fn Setback.word_on(self, hours: Int) -> Word? {
   match @mishap {
     :awaited => :readable(Pass { ..clear_pass(hours), hot_cells: 1 })
-    :unreadable => :unreadable(clear_pass(hours).id())
+    :unreadable => :withdrawal(clear_pass(hours).id())
     :broken_off => :readable(cloudy_pass(hours))
     :dropped => :readable(Pass { ..cloudy_pass(hours), area: narrow_district().bounds() })
     :no_answer => none

@@ -1,4 +1,5 @@
 // What the two services report: hot cells, and the passes that looked for them.
+import bytes { Bytes }
 import ./geo { Bounds, Point }
 import ./outline { Outline }
 
@@ -33,8 +34,10 @@ pub data Pass {
   clouds: List<Outline>,  // the parts of it that were hidden
   hot_cells: Size,        // how many detections it made in `area`
   // What it said of other areas, before the station changed its own.
-  earlier_counts: List<Count> = [],
+  other_counts: List<Count> = [],
 }
+
+pub Pass is Bytes { other_counts as "earlier_counts" }
 
 pub data Count { area: Bounds, hot_cells: Size }
 
@@ -47,7 +50,7 @@ pub fn Detection.pass_id(self) -> PassId { PassId { service: @service, time: @ti
 pub data Survey {
   pass: Pass,
   received: Int,
-  met_counts: List<Count> = [],  // its earlier counts whose detections have all arrived
+  met_counts: List<Count> = [],  // its other counts whose detections have all arrived
 }
 
 // Whether the pass's heat at this point would have been sent.
@@ -129,7 +132,7 @@ fn tally(passes: [Pass], arrived: [Detection]) -> List<Survey> {
     found.push(Survey {
       pass,
       received: count_in(pass.area, own),
-      met_counts: pass.earlier_counts.filter(each => count_in(each.area, own) == each.hot_cells),
+      met_counts: pass.other_counts.filter(each => count_in(each.area, own) == each.hot_cells),
     })
   }
 
@@ -144,7 +147,7 @@ fn count_in(area: Bounds, detections: [Detection]) -> Int {
 pub spec fn Survey.is_counted_from(self, arrived: [Detection]) -> Bool {
   own = arrived.filter(each => each.service == @pass.service and each.time == @pass.time)
   @received == own.count(each => @pass.area.has(each.center))
-    and @met_counts == @pass.earlier_counts.filter(earlier => {
-      earlier.hot_cells == own.count(each => earlier.area.has(each.center))
+    and @met_counts == @pass.other_counts.filter(other => {
+      other.hot_cells == own.count(each => other.area.has(each.center))
     })
 }

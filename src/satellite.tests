@@ -19,7 +19,7 @@ test "a detection that arrives twice doesn't stand in for one that's missing" {
 
 test "ground that's no longer watched was only seen if its count has been met" {
   wider = Count { area: Bounds { ..watched_area(), east: -72_000_000 }, hot_cells: 1 }
-  pass = Pass { ..clear_pass(5), earlier_counts: [wider] }
+  pass = Pass { ..clear_pass(5), other_counts: [wider] }
   expect not surveys([pass], [])[0].was_asked_about(place(50_000, 0))
 
   met = surveys([pass], [heat(5, 70_000)])[0]
@@ -29,7 +29,7 @@ test "ground that's no longer watched was only seen if its count has been met" {
 test "a count that hasn't been met takes nothing from one that has" {
   west = Count { area: Bounds { ..watched_area(), west: -74_000_000 }, hot_cells: 1 }
   east = Count { area: Bounds { ..watched_area(), east: -72_000_000 }, hot_cells: 0 }
-  survey = surveys([Pass { ..clear_pass(5), earlier_counts: [west, east] }], [])[0]
+  survey = surveys([Pass { ..clear_pass(5), other_counts: [west, east] }], [])[0]
   expect survey.was_asked_about(place(50_000, 0)) and not survey.was_asked_about(place(-50_000, 0))
 }
 
@@ -42,15 +42,15 @@ fn Box.bounds(self) -> Bounds {
 
 test "a pass was asked about a patch if it was asked about each point of it" (
   latest: Box,
-  earlier: List<(Box, Bool)>,
+  others: List<(Box, Bool)>,
   box: Box,
 ) {
-  earlier_counts = earlier.map(((each, is_met)) => Count {
+  other_counts = others.map(((each, is_met)) => Count {
     area: each.bounds(),
     hot_cells: if is_met { 0 } else { 1 },
   })
 
-  pass = Pass { ..clear_pass(5), area: latest.bounds(), earlier_counts }
+  pass = Pass { ..clear_pass(5), area: latest.bounds(), other_counts }
   (survey, patch) = (copy surveys([pass], [])[0], box.bounds())
   points = List.filled_by(36, at => Point { lat: at / 6, lon: at % 6 })
   expect survey.was_asked_about_all(patch)
@@ -61,6 +61,6 @@ test "two areas can share a patch, unless there's a gap between them" {
   (gap, is_shared) = each((0, true), (1, true), (2, false))
   east = Count { area: Bounds { ..watched_area(), west: -73_000_000 + gap }, hot_cells: 0 }
   area = Bounds { ..watched_area(), east: -73_000_000 }
-  survey = surveys([Pass { ..clear_pass(5), area, earlier_counts: [east] }], [])[0]
+  survey = surveys([Pass { ..clear_pass(5), area, other_counts: [east] }], [])[0]
   expect survey.was_asked_about_all(Bounds.around(place(0, 0), 3000)) == is_shared
 }
