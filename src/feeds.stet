@@ -30,7 +30,7 @@ pub data Delivery {
   cursors: Map<Feed, Text>,
   url_hash: UrlHash? = none,
   passes: List<Word> = [],
-  before_expiry: List<Word> = [],  // those passes that came before their cursor expired
+  restarted_at: Size = 0,  // how many of `passes` had come when their cursor expired, if it did
   detections: List<Detection> = [],
   rejected: List<Rejected> = [],
   from_start: List<Feed> = [],  // those that were read from their start, and so may repeat
@@ -39,9 +39,7 @@ pub data Delivery {
 }
 
 pub spec fn Delivery.is_from(self, service: Service) -> Bool {
-  @service == service
-    and every word in @passes { word.id().service == service }
-    and every word in @before_expiry { word.id().service == service }
+  @service == service and every word in @passes { word.id().service == service }
 }
 
 // A URL may hold the station's key, so this is all of it that's ever saved.
@@ -103,7 +101,7 @@ fn Delivery.read_feed(edit self, api: web.Client, feed: Feed) {
       // The cursor has expired. Starting again is safe, since repeated items are recognized, and
       // the service may then give out the same cursors afresh.
       @cursors[feed] = ""
-      if feed == :passes { @before_expiry = @passes }
+      if feed == :passes { @restarted_at = @passes.size }
       asked.clear()
       has_restarted = true
       continue

@@ -64,6 +64,8 @@ pub spec fn Logbook.stands_against(self, word: Word) -> Bool {
   kept.swath != sent.swath or kept.clouds != sent.clouds or kept.hot_cells < sent.hot_cells
 }
 
+pub spec fn Logbook.knows(self, id: PassId) -> Bool { @standing.has(id) or @held.has(id) }
+
 pub spec fn is_last_word(words: [Word], at: Int) -> Bool {
   0 <= at < words.size and every later in at + 1..words.size { words[later].id() != words[at].id() }
 }
@@ -72,7 +74,7 @@ spec fn mentions(words: [Word], id: PassId) -> Bool {
   any word in words { word.id() == id }
 }
 
-spec fn is_untouched(before: Logbook, after: Logbook, id: PassId) -> Bool {
+pub spec fn is_untouched(before: Logbook, after: Logbook, id: PassId) -> Bool {
   after.standing.get(id) == before.standing.get(id) and after.held.get(id) == before.held.get(id)
 }
 
@@ -123,25 +125,21 @@ fn with_words(take waiting: Map<PassId, Word>, words: [Word]) -> Map<PassId, Wor
 // and a correction that's already here. So it can withdraw a known pass, but not replace it.
 pub fn Logbook.take_in_part(edit self, words: [Word]) {
   claim every id, pass in @standing {
-    if (old @standing).has(id) or (old @held).has(id) { (old @standing).get(id) == pass }
+    if (old self).knows(id) { (old @standing).get(id) == pass }
   }
 
-  // No pass is left standing against anything that did come.
-  claim every word in words { not @stands_against(word) }
+  // No pass is forgotten, or left standing against anything that did come.
+  claim every word in words { @knows(word.id()) and not @stands_against(word) }
   claim every id: PassId {
     if not mentions(words, id) { is_untouched(old self, self, id) }
   }
 
   for word in words { @remember(word.id()) }
   for at, word in words {
-    invariant every done in words[..at] {
-      (@standing.has(done.id()) or @held.has(done.id())) and not @stands_against(done)
-    }
+    invariant every done in words[..at] { @knows(done.id()) and not @stands_against(done) }
 
     invariant every known: PassId {
-      if (old @standing).has(known) or (old @held).has(known) {
-        @standing.has(known) or @held.has(known)
-      }
+      if (old self).knows(known) { @knows(known) }
     }
 
     id = word.id()

@@ -9,7 +9,7 @@ import ./hot_spots { HotSpots }
 import ./ledger { Ledger }
 import ./logbook { Logbook }
 import ./radio_name { RadioName }
-import ./satellite { Pass, Service, Survey }
+import ./satellite { Pass, PassId, Service, Survey }
 
 pub type Record {
   pub readonly book: Ledger,
@@ -74,6 +74,16 @@ pub data Contact {
   url_hash: UrlHash? = none,  // Earlier versions didn't note it.
 }
 
+fn Contact.of(delivery: Delivery, now: Moment) -> Contact {
+  Contact {
+    time: now,
+    area: delivery.area,
+    cursors: delivery.cursors,
+    problem: delivery.problem,
+    url_hash: delivery.url_hash,
+  }
+}
+
 pub fn Record.new() -> Record {
   Record { book: Ledger.new(), passes: Logbook.new(), rejected: Map(), contacts: Map() }
 }
@@ -119,36 +129,38 @@ pub fn Record.take_in(edit self, deliveries: [Delivery], station: District, now:
     if place == :aside(:in_the_future) { not @passes.standing.has(detection.pass_id()) }
   }
 
-  earlier = @history(station.bounds())
+  previous = @history(station.bounds())
   for at, delivery in deliveries {
     invariant every i in 0..at { heeds(@passes, deliveries[i]) }
 
-    if @contacts.get(delivery.service)?.url_hash != delivery.url_hash {
-      @passes.abandon_feed(delivery.service)
-    }
-
-    if delivery.broken_off.has(:passes) {
-      // A cursor that expired on the way is one more place where the feed broke off.
-      @passes.take_in_part(delivery.before_expiry)
-      @passes.take_in_part(delivery.passes)
-    } else {
-      @passes.take_in_whole(delivery.service, delivery.passes)
-    }
-
+    log_passes(edit @passes, delivery, @contacts.get(delivery.service)?.url_hash)
     note_arrivals(edit @rejected, delivery, now)
-    @contacts[delivery.service] = Contact {
-      time: now,
-      area: delivery.area,
-      cursors: delivery.cursors,
-      problem: delivery.problem,
-      url_hash: delivery.url_hash,
-    }
+    @contacts[delivery.service] = Contact.of(delivery, now)
   }
 
   arrived = deliveries.flat_map(delivery => delivery.detections)
   standing = @passes.standing.values()
   screened_at = no_earlier_than(standing, now)
-  @doubts = filing.file(edit @book, arrived, standing, earlier, station, screened_at)
+  @doubts = filing.file(edit @book, arrived, standing, previous, station, screened_at)
+}
+
+// `last_url` is where the service was read from before this delivery.
+fn log_passes(edit log: Logbook, delivery: Delivery, last_url: UrlHash?) {
+  proved require delivery.is_from(delivery.service)
+
+  claim heeds(log, delivery)
+  claim every id: PassId {
+    id.service == delivery.service or logbook.is_untouched(old log, log, id)
+  }
+
+  if delivery.url_hash != last_url { log.abandon_feed(delivery.service) }
+  if not delivery.broken_off.has(:passes) {
+    return log.take_in_whole(delivery.service, delivery.passes)
+  }
+
+  // A cursor that expired on the way is one more place where the feed broke off.
+  log.take_in_part(delivery.passes[..delivery.restarted_at])
+  log.take_in_part(delivery.passes[delivery.restarted_at..])
 }
 
 // The clock may have been set back since these passes were accepted.
@@ -180,7 +192,7 @@ fn note_arrivals(edit came: Map<Rejected, Moment>, delivery: Delivery, now: Mome
 spec fn are_separate(deliveries: [Delivery]) -> Bool {
   every at, delivery in deliveries {
     delivery.is_from(delivery.service)
-      and every earlier in 0..at { deliveries[earlier].service != delivery.service }
+      and every other in 0..at { deliveries[other].service != delivery.service }
   }
 }
 
