@@ -6,11 +6,12 @@ import server/scenarios {
   check_concurrent, checkpoint, main_host, peer_address, read_file, read_file_bytes, run_command,
   set_peer, wait, write_file,
 }
+import ./district { Site, Village }
 import ./feeds { Feed }
 import ./geo { Bounds, degrees }
 import ./samples {
   district_file, first_version_record, fourth_version_record, heat, hour, place,
-  second_version_record, third_version_record,
+  second_version_record, site_at, third_version_record, village_at,
 }
 import ./satellite { Detection, Service }
 
@@ -78,10 +79,44 @@ fn publish_pass(hours: Int, hot_cells: Int = 0, clouds: Str = "", service: Str =
   )
 }
 
+// Replaces the whole file, so whatever isn't given goes back to how each scene begins. The services
+// keep their items. `more` has any other fields, each with a comma after it.
+fn write_district(
+  villages: [Village] = [Village { name: "Alto", lat: -37.0, lon: -73.0 }],
+  sites: [Site] = [],
+  west: F64 = -73.5,
+  east: F64 = -72.5,
+  north: F64 = -36.5,
+  more: Str = "",
+) {
+  listed = villages.map(each => "\{{place_fields(each.name, each.lat, each.lon)}}")
+  industrial = sites.map(each => {
+    "\{{place_fields(each.name, each.lat, each.lon)}, \"radius_m\": {each.radius_m}}"
+  })
+
+  write_file(
+    "district.json",
+    """
+      \{
+        "name": "Río Claro", {more}
+        "area": \{"south": -37.5, "west": {west}, "north": {north}, "east": {east}},
+        "villages": [{listed.join(", ")}],
+        "industrial_sites": [{industrial.join(", ")}]
+      }
+      """,
+  )
+}
+
+fn place_fields(name: Str, lat: F64, lon: F64) -> Text {
+  "\"name\": \"{name}\", \"lat\": {lat}, \"lon\": {lon}"
+}
+
 fn with_services(scene: fn()) {
   variables: [Str] = ["FINE_URL={peer_address("fine")}", "COARSE_URL={peer_address("coarse")}"]
-  files: [(Str, [u8])] = [("district.json", district_file.bytes)]
-  scenarios.run(main, autostart: false, settings: variables, files: files, scene)
+  scenarios.run(main, autostart: false, settings: variables, () => {
+    write_district()
+    scene()
+  })
 }
 
 fn output(arguments: Str) -> Text {
@@ -238,6 +273,7 @@ test "after a merger, both names lead to the combined record" {
 
 test "everything that's in no fire is listed with its reason, once" {
   with_services(() => {
+    write_district(sites: [site_at("Pulp mill", -20_000, 0)])
     expect output("aside") == "Nothing has been set aside.\n"
     publish_heat([heat(220, -20_000), heat(220, -20_000), heat(221, 60_000), heat(300, 0)])
     Peers.publish("coarse", "detections", `{"time": "2027-03-01T04:00:00Z", "lat": -37}`)
@@ -257,6 +293,7 @@ test "everything that's in no fire is listed with its reason, once" {
 
 test "a crash leaves the old record or the new one" {
   with_services(() => {
+    write_district(sites: [site_at("Pulp mill", -20_000, 0)])
     publish_heat([heat(220, 0)])
     _ = output("update")
     publish_heat([heat(221, 400), heat(221, -20_000)])
@@ -283,7 +320,7 @@ test "widening the area keeps the names, and older passes say nothing of the new
     for hours in [180, 210] { publish_pass(hours) }
     expect output("update").contains("F1: ENDED")
 
-    write_file("district.json", district_file.replace("-72.5", "-72"))
+    write_district(east: -72.0)
     set_peer("fine", :down)
     widened = run_command("update").stdout
     expect widened.contains("F1: ENDED") and widened.contains("F2: NOT SEEN CLEARLY")
@@ -297,16 +334,11 @@ fn end_a_fire() {
   expect output("update").contains("F1: ENDED")
 }
 
-// The area's eastern edge starts at -72.5, and that fire is at -73.
-fn move_eastern_edge(to: Str) {
-  write_file("district.json", district_file.replace("-72.5", to))
-}
-
 test "a pass that's corrected after a change of area replaces the one that ended a fire" {
   with_services(() => {
     end_a_fire()
-    (edge, headline) = each(("-72", "QUIET"), ("-72.8", "QUIET"), ("-73.1", "NO LONGER WATCHED"))
-    move_eastern_edge(edge)
+    (edge, headline) = each((-72.0, "QUIET"), (-72.8, "QUIET"), (-73.1, "NO LONGER WATCHED"))
+    write_district(east: edge)
     expect output("update").contains("F1: ENDED")
 
     if each(true, false) { publish_pass(215, clouds: everywhere) } else { publish_pass(215, 1) }
@@ -322,7 +354,7 @@ fn publish_unreadable_pass(hours: Int) { publish_pass(hours, clouds: "[[-73, -37
 test "a correction that can't be read withdraws its pass, until one comes that can" {
   with_services(() => {
     end_a_fire()
-    if each(true, false) { move_eastern_edge("-72") }
+    if each(true, false) { write_district(east: -72.0) }
     publish_unreadable_pass(215)
     expect output("update").contains("F1: QUIET")
 
@@ -358,7 +390,7 @@ test "a feed that's read again and breaks off doesn't bring back a pass that was
     expect output("update").contains("F1: QUIET")
 
     // The feed starts again for a new area or an expired cursor, and stops before the correction.
-    if each(true, false) { move_eastern_edge("-72") }
+    if each(true, false) { write_district(east: -72.0) }
     Peers.refuse([(3, 410), (2, 404)])
     broken = run_command("update")
     expect broken.exit_code == 1 and broken.stdout.contains("F1: QUIET")
@@ -390,7 +422,7 @@ test "a feed that only repeats itself before it breaks off reopens nothing" {
   with_services(() => {
     end_a_fire()
     publish_pass(216, clouds: everywhere)
-    move_eastern_edge("-72")
+    write_district(east: -72.0)
     Peers.refuse([(2, 404)])
     expect run_command("update").stdout.contains("F1: ENDED")
   })
@@ -401,7 +433,7 @@ test "whatever fails while a new area is read, a corrected pass doesn't come bac
     end_a_fire()
     publish_pass(215, clouds: everywhere)
     _ = output("update")
-    move_eastern_edge("-72")
+    write_district(east: -72.0)
     _ = simulate(() => run_command("update"))
     expect output("report").contains("F1: QUIET") and output("update").contains("F1: QUIET")
   })
@@ -411,8 +443,8 @@ test "a pass counts once, however often the area changes" {
   with_services(() => {
     publish_heat([heat(165, 0)])
     publish_pass(215, clouds: everywhere)
-    for edge in ["-72.5", "-72", "-72.8", "-72.5"] {
-      move_eastern_edge(edge)
+    for edge in [-72.5, -72.0, -72.8, -72.5] {
+      write_district(east: edge)
       expect output("update").contains("Since then  1 pass blocked by cloud\n  Extent")
     }
   })
@@ -448,7 +480,7 @@ test "the report is incomplete when the latest pass and its detections are all u
     // They're old news by the next day, even if they're read again.
     wait(25h)
     publish_pass(245)
-    move_eastern_edge("-72")
+    write_district(east: -72.0)
     expect not output("update").contains(warning)
   })
 }
@@ -509,7 +541,7 @@ fn publish_whole(hours: Int, spots: [(Int, Int)] = [], clouds: Str = "") {
 // The mill is at the origin, and is always hot. Heat at 950 m is both on F1's ground and at the
 // mill.
 fn burn_into_the_mill(hot_hours_ago: [Int]) -> Text {
-  write_file("district.json", district_file.replace("-73.22522", "-73").replace("300", "800"))
+  write_district(sites: [site_at("Pulp mill", 0, 0, 800)])
   publish_whole(ago(48), [(1125, 0)])
   for hours in [36, 24, 12, 2] {
     if hot_hours_ago.has(hours) {
@@ -543,11 +575,6 @@ test "only the quiet passes after heat on a fire's ground count" {
   with_services(() => { expect burn_into_the_mill([24]).contains("F1: QUIET") })
 }
 
-fn move_northern_edge(to: Str) {
-  write_file("district.json", district_file.replace("-36.5", to))
-  Peers.clear()
-}
-
 // F1 is hot 200 hours ago, and has ended 160 hours ago.
 fn publish_old_fire(north: Int = 0, clouds: Str = "") {
   publish_whole(ago(200), [(0, north)])
@@ -576,7 +603,8 @@ test "widening the area doesn't merge an ended fire with a later one if the dete
     expect_fire("F1", old_ending)
     expect_fire("F2", "F2: NOT SEEN CLEARLY")
 
-    move_northern_edge("-36.0")
+    write_district(north: -36.0)
+    Peers.clear()
     publish_whole(ago(200), [(0, 0)])
     publish_whole(ago(190))
     publish_whole(ago(160), [(0, 80_000)])
@@ -651,13 +679,15 @@ test "narrowing the area doesn't merge an ended fire with a later one on the dro
     publish_northern_fires()
     _ = output("update")
 
-    move_northern_edge("-36.9")
+    write_district(north: -36.9)
+    Peers.clear()
     for hours in [200, 190, 160, 30, 3] { publish_whole(ago(hours)) }
     expect output("update")
       .contains("No continuing fires are known.\n\nNo longer watched: F1, F2.\n")
     expect_fire("F2", "F2: NO LONGER WATCHED, as it's outside the area\n")
 
-    move_northern_edge("-36.5")
+    write_district(north: -36.5)
+    Peers.clear()
     publish_northern_fires()
     publish_whole(ago(3))
     _ = output("update")
@@ -670,7 +700,7 @@ test "a fire on dropped ground is listed in full while it's burning, and then on
   with_services(() => {
     publish_whole(ago(3), [(0, 40_000)])
     _ = output("update")
-    move_northern_edge("-36.9")
+    write_district([village_at("Alto", 0, 10_000), village_at("Bajo", 5000, 0)], north: -36.9)
     expect output("report").contains("F1: BURNING\n  Heat")
 
     wait(24h)
@@ -689,27 +719,14 @@ test "a fire on dropped ground is listed in full while it's burning, and then on
 
 test "a village outside the area gets a warning, and one on its edge doesn't" {
   with_services(() => {
-    moved = district_file
-      .replace("-36.91007", "37")
-      .replace(`"Bajo", "lat": -37, "lon": -72.943695`, `"Borde", "lat": -36.5, "lon": -73`)
-    write_file("district.json", moved)
+    write_district([
+      Village { name: "Alto", lat: 37.0, lon: -73.0 },
+      Village { name: "Borde", lat: -36.5, lon: -73.0 },
+    ])
     text = output(each("report", "update"))
     warning = "Careful: Alto is outside the watched area, so no fire beside it can be seen."
     expect text.contains("clear of cloud.\n{warning}\nNOT SEEN: Alto, Borde.\n\nNo continuing")
   })
-}
-
-// A village's or a site's name, and its place in meters east and north.
-fn place_fields(name: Str, east: Int, north: Int) -> Text {
-  point = place(east, north)
-  "\"name\": \"{name}\", \"lat\": {degrees(point.lat)}, \"lon\": {degrees(point.lon)}"
-}
-
-// `more` has any other fields, each with a comma after it.
-fn write_district(places: [(Str, Int, Int)] = [("Alto", 0, 0)], more: Str = "") {
-  area = `"area": {"south": -37.5, "west": -73.5, "north": -36.5, "east": -72.5}`
-  listed = places.map(((name, east, north)) => "\{{place_fields(name, east, north)}}").join(", ")
-  write_file("district.json", "\{\"name\": \"Río Claro\", {area}, {more} \"villages\": [{listed}]}")
 }
 
 // What `villages` prints after the opening lines, which have to be the report's.
@@ -733,7 +750,6 @@ fn expect_alto(level: Str, fire: Str, viewed_hours_ago: Int) {
 }
 
 fn run_toward_alto(hours_ago: [Int]) {
-  write_district()
   for at, hours in hours_ago { publish_heat([heat(ago(hours), 7000 - 1000 * at)]) }
   for same in hours_ago.chunks_by(hours => hours) { publish_pass(ago(same[0]), same.size) }
 }
@@ -768,7 +784,6 @@ test "ground that a fire had when it was first seen, or a day before, is no gain
 
 test "a fire that runs at a village on its first day makes it ALERT" {
   with_services(() => {
-    write_district()
     publish_whole(ago(20), [(20_000, 0)])
     for at, hours in [14, 8, 2] {
       publish_whole(ago(hours), List.filled_by(14, cell => (19_625 - 375 * (14 * at + cell), 0)))
@@ -786,7 +801,6 @@ fn line_of(count: Int, from: (Int, Int), step: (Int, Int)) -> List<(Int, Int)> {
 
 test "growth gives the longest run's own direction, if most of the fire went another way" {
   with_services(() => {
-    write_district()
     (run, way) = each(
       (line_of(8, (375, 0), (1, 0)), "mostly to the west, but farthest to the east"),
       (line_of(8, (0, 7500), (0, 1)), "mostly to the west, but farthest to the north"),
@@ -809,7 +823,6 @@ test "days of cloud leave a village ALERT" {
 
 test "a village that the front has passed is only WATCH, unless cloud hides the ground by it" {
   with_services(() => {
-    write_district()
     is_hidden = each(true, false)
     for at in 0..7 {
       cloud = if is_hidden and at > 0 { cloud_between((-500, -500), (500, 500)) } else { "" }
@@ -826,7 +839,6 @@ test "a village that the front has passed is only WATCH, unless cloud hides the 
 
 test "a village is ALERT until the 375 m service has ended the fire beside it" {
   with_services(() => {
-    write_district()
     publish_whole(ago(50), [(2000, 0)])
     (service, last, viewed) = each(("fine", 17, 17), ("fine", 16, 16), ("coarse", 10, 50))
     for hours in [40, last] { publish_pass(ago(hours), service: service) }
@@ -841,7 +853,6 @@ test "a village is ALERT until the 375 m service has ended the fire beside it" {
 
 test "a fire that goes on with no live cell leaves a village at WATCH" {
   with_services(() => {
-    write_district()
     publish_whole(ago(100), [(2000, 0), (3000, 0)])
     for (hours, west) in [(90, 700), (60, 700), (50, 4100), (20, 4100)] {
       publish_pass(ago(hours), clouds: cloud_between((west, -99), (west + 200, 99)))
@@ -854,7 +865,6 @@ test "a fire that goes on with no live cell leaves a village at WATCH" {
 
 test "a village with no fire near it is CLEAR for a day after a full view" {
   with_services(() => {
-    write_district()
     (hours, level) = each((3, "CLEAR"), (25, "NOT SEEN"))
     cloud = if each(true, false) { cloud_between((3100, 0), (5000, 5000)) } else { "" }
     publish_pass(ago(hours), clouds: cloud)
@@ -866,7 +876,6 @@ type Flaw = cloud_on_a_corner | too_coarse | detection_awaited
 
 test "a village is NOT SEEN if its only pass had no full view" {
   with_services(() => {
-    write_district()
     match each(Flaw.all) {
       :cloud_on_a_corner => publish_pass(ago(3), clouds: cloud_between((2900, 2900), (5000, 5000)))
       :too_coarse => publish_pass(ago(3), service: "coarse")
@@ -877,17 +886,9 @@ test "a village is NOT SEEN if its only pass had no full view" {
   })
 }
 
-fn sites_field(places: [(Str, Int, Int)]) -> Text {
-  sites = places.map(((name, east, north)) => {
-    "\{{place_fields(name, east, north)}, \"radius_m\": 300}"
-  })
-
-  "\"industrial_sites\": [{sites.join(", ")}],"
-}
-
 test "heat at a site leaves a village CLEAR, with a warning" {
   with_services(() => {
-    write_district(more: sites_field([("Mill", 2000, 0)]))
+    write_district(sites: [site_at("Mill", 2000, 0)])
     publish_whole(ago(3), [(2000, 0)])
     expect blocks_after_update() == """
       Alto: CLEAR
@@ -900,8 +901,12 @@ test "heat at a site leaves a village CLEAR, with a warning" {
 
 test "each site that touches a village's square is warned of, and then the area's edge" {
   with_services(() => {
-    sites = sites_field([("Mill", 3200, 51_000), ("Dump", 3400, 54_000), ("Kiln", 0, 54_000)])
-    write_district([("Borde", 0, 54_000)], sites)
+    sites = [
+      site_at("Mill", 3200, 51_000),
+      site_at("Dump", 3400, 54_000),
+      site_at("Kiln", 0, 54_000),
+    ]
+    write_district([village_at("Borde", 0, 54_000)], sites)
     expect blocks() == """
       Borde: NOT SEEN
         Last full view: never
@@ -913,21 +918,16 @@ test "each site that touches a village's square is warned of, and then the area'
   })
 }
 
-fn write_five_villages(more: Str = "") {
-  write_district(
-    [
-      ("Lejos", -20_000, 0),
-      ("Borde", 0, 54_000),
-      ("Bajo", 10_250, 0),
-      ("Alto", 0, 3250),
-      ("Cerro", 0, 0),
-    ],
-    more,
-  )
-}
+const five_villages = [
+  village_at("Lejos", -20_000, 0),
+  village_at("Borde", 0, 54_000),
+  village_at("Bajo", 10_250, 0),
+  village_at("Alto", 0, 3250),
+  village_at("Cerro", 0, 0),
+]
 
 fn burn_at_cerro() -> Text {
-  write_five_villages()
+  write_district(five_villages)
   publish_whole(ago(3), [(0, 0)])
   output("update")
 }
@@ -966,7 +966,7 @@ test "changed distances apply with no update, no call and nothing saved" {
   with_services(() => {
     _ = burn_at_cerro()
     (saved, since) = (read_file_bytes("data/record"), checkpoint())
-    write_five_villages(`"alert_km": 1.5, "watch_km": 5,`)
+    write_district(five_villages, more: `"alert_km": 1.5, "watch_km": 5,`)
     expect blocks().lines().filter(line => not line.starts_with("  Last")).join("\n") == """
       Cerro: ALERT
         F1: ground 0.0 km; live 0.0 km, hot 2027-03-01 03:00
@@ -984,7 +984,7 @@ test "changed distances apply with no update, no call and nothing saved" {
 test "bad distances make every command exit with 2" {
   with_services(() => {
     _ = burn_at_cerro()
-    write_five_villages(each(`"alert_km": 12,`, `"alert_km": 0,`))
+    write_district(five_villages, more: each(`"alert_km": 12,`, `"alert_km": 0,`))
     refused = run_command(each("update", "report", "villages", "show F1", "aside"))
     expect refused.exit_code == 2 and refused.stdout == "" and refused.stderr.contains("alert_km")
   })
@@ -1000,7 +1000,6 @@ test "villages exits with 0 after an update that failed, and says that it's inco
 
 // F1 is 2 km east of Alto, and F2 is 8 km west of it.
 fn start_two_fires() {
-  write_district()
   publish_whole(ago(4), [(2000, 0)])
   publish_whole(ago(3), [(-8000, 0)])
   _ = output("update")
@@ -1044,7 +1043,6 @@ test "a name stays with a fire as it grows" {
 
 test "a fire that has ended can be named" {
   with_services(() => {
-    write_district()
     publish_whole(ago(50), [(2000, 0)])
     for hours in [40, 16] { publish_whole(ago(hours)) }
     _ = output("update")
@@ -1059,7 +1057,7 @@ test "a fire that's no longer watched is listed with its name" {
     publish_whole(ago(50), [(2000, 0)])
     _ = output("update")
     name_santa_ana()
-    move_eastern_edge("-72.99")
+    write_district(east: -72.99)
     expect output("update").contains("\nNo longer watched: F1 (Santa Ana).\n")
   })
 }
@@ -1098,7 +1096,6 @@ test "after a merger, both radio names lead to the combined record, and either r
 
 test "Includes gives the radio name that the absorbed fire went by when it merged" {
   with_services(() => {
-    write_district()
     if each(true, false) {
       write_file("data/record", fourth_version_record)
     } else {
@@ -1218,7 +1215,6 @@ fn update_from(url: Str) -> CommandResult {
 
 test "another provider is read from its start, and then from its own cursors" {
   with_services(() => {
-    write_district()
     publish_whole(ago(9), [(8000, 0)])
     _ = output("update")
 
@@ -1342,13 +1338,8 @@ test "no failure gives a URL's key away" {
 
 const site_warning = "INCOMPLETE: heat is set aside for a site that has changed, so run update\n"
 
-fn list_site(name: Str, radius: Int) {
-  site = "\{{place_fields(name, 3500, 0)}, \"radius_m\": {radius}}"
-  write_district(more: "\"industrial_sites\": [{site}],")
-}
-
 fn set_heat_aside_by_alto() {
-  list_site("Mill", 3000)
+  write_district(sites: [site_at("Mill", 3500, 0, 3000)])
   publish_whole(ago(3), [(1000, 0)])
   publish_pass(ago(3), service: "coarse")
   expect not output("update").contains("INCOMPLETE")
@@ -1357,7 +1348,12 @@ fn set_heat_aside_by_alto() {
 test "the picture is incomplete from when a mistaken site is corrected until the next update" {
   with_services(() => {
     set_heat_aside_by_alto()
-    if each(true, false) { write_district() } else { list_site("Mill", 300) }
+    if each(true, false) {
+      write_district()
+    } else {
+      write_district(sites: [site_at("Mill", 3500, 0, 300)])
+    }
+
     expect output("villages").contains("(America/Santiago)\n{site_warning}In the last")
     expect blocks().starts_with("Alto: CLEAR\n")
 
@@ -1369,7 +1365,12 @@ test "the picture is incomplete from when a mistaken site is corrected until the
 test "a changed site that still explains its heat leaves the picture complete" {
   with_services(() => {
     set_heat_aside_by_alto()
-    if each(true, false) { list_site("Mill", 2800) } else { list_site("Sawmill", 3000) }
+    if each(true, false) {
+      write_district(sites: [site_at("Mill", 3500, 0, 2800)])
+    } else {
+      write_district(sites: [site_at("Sawmill", 3500, 0, 3000)])
+    }
+
     for command in ["report", "villages", "update"] {
       expect not output(command).contains("INCOMPLETE")
     }
@@ -1381,9 +1382,7 @@ test "a changed site that still explains its heat leaves the picture complete" {
 // Moves the area, and lists the passes up to `last` hours ago afresh, with just the heat that's in
 // it. The mill is 50 km west, and is always hot.
 fn watch_between(west: F64, east: F64, last: Int) {
-  write_district(more: sites_field([("Mill", -50_000, 0)]))
-  text = read_file("district.json") else panic("it was just written")
-  write_file("district.json", text.replace("-73.5,", "{west},").replace("-72.5}", "{east}}"))
+  write_district(sites: [site_at("Mill", -50_000, 0)], west: west, east: east)
   Peers.clear()
   for hours in [110, 98, 86, 74, 62, 50, 38, 26, 20, 14, 8, 2].filter(each => each >= last) {
     hot: List<Int> = if hours == 110 { [-50_000, 2000, 3000, 4000] } else { [-50_000] }
@@ -1453,7 +1452,7 @@ test "it's also awaited if the feed starts again and breaks off within the one u
 
 // `hot_cells` is what the pass at hour 215 counts in the narrower area.
 fn status_after_dropping_the_fire(hot_cells: Int) -> Text {
-  move_eastern_edge("-73.1")
+  write_district(east: -73.1)
   Peers.clear()
   Peers.refuse([])
   publish_pass(185)
@@ -1464,7 +1463,6 @@ fn status_after_dropping_the_fire(hot_cells: Int) -> Text {
 
 test "if broken reads disagree on a pass's count, the larger is awaited on dropped ground" {
   with_services(() => {
-    write_district()
     Peers.set_page_size(3)
     publish_whole(ago(60), [(2000, 0)])
     for hours in [40, 10] { publish_whole(ago(hours)) }
@@ -1479,7 +1477,7 @@ test "if broken reads disagree on a pass's count, the larger is awaited on dropp
     expect run_command("update").exit_code == 1
     expect_fire("F1", "F1: QUIET")
 
-    move_eastern_edge("-72.99")
+    write_district(east: -72.99)
     Peers.clear()
     Peers.refuse([])
     for hours in [60, 40, 10] { publish_whole(ago(hours)) }

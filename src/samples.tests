@@ -1,10 +1,10 @@
 // Builds test data on a map whose origin is in the Biobío region, with distances in meters east and
 // north of it. Times are in hours from 2027-02-20 00:00 UTC.
 import json
-import ./district { District }
+import ./district { District, Site, Village }
 import ./evidence { History }
 import ./feeds { Delivery }
-import ./geo { Bounds, Point }
+import ./geo { Bounds, Point, degrees }
 import ./hot_spots { HotSpots }
 import ./logbook { Word }
 import ./outline { Outline }
@@ -45,6 +45,16 @@ pub fn complete(passes: [Pass]) -> List<Survey> {
 
 pub fn history_of(passes: [Pass], spots: [Detection] = []) -> History {
   History { surveys: complete(passes), spots: HotSpots.of(spots) }
+}
+
+pub fn village_at(name: Str, east: Int, north: Int) -> Village {
+  point = place(east, north)
+  Village { name, lat: degrees(point.lat), lon: degrees(point.lon) }
+}
+
+pub fn site_at(name: Str, east: Int, north: Int, radius: Int = 300) -> Site {
+  point = place(east, north)
+  Site { name, lat: degrees(point.lat), lon: degrees(point.lon), radius_m: F64(radius) }
 }
 
 // The mill is 20 km west of the origin. Alto is 10 km north of it, and Bajo 5 km east.

@@ -1,12 +1,7 @@
 import ./district { Village }
-import ./geo { degrees }
 import ./record { Record }
-import ./samples { clear_pass, deliver, heat, hour, place, sample_district, square }
+import ./samples { clear_pass, deliver, heat, hour, sample_district, square, village_at }
 import ./satellite { Pass }
-
-fn village_at(name: Str, east: Int, north: Int) -> Village {
-  Village { name, lat: degrees(place(east, north).lat), lon: degrees(place(east, north).lon) }
-}
 
 // It's hour 100.
 fn threats(villages: [Village], detections: [Detection], passes: [Pass] = []) -> List<Threat> {
