@@ -1,5 +1,5 @@
 // These tests run the real main against two fake services, on a simulated network, disk and clock.
-// Each begins on 2027-03-01 at 09:00 UTC, which is hour 225 of the samples.
+// Each begins on 2027-03-01 at 09:00 UTC. Times are in hours from then, so -3 is 3 hours before.
 import bytes
 import server/scenarios {
   CommandResult, FakeResponse, OutgoingCall, PeerRequest, Peers, check_all_or_nothing,
@@ -10,10 +10,10 @@ import ./district { Site, Village }
 import ./feeds { Feed }
 import ./geo { Bounds, degrees }
 import ./samples {
-  district_file, first_version_record, fourth_version_record, heat, hour, place,
-  second_version_record, site_at, third_version_record, village_at,
+  district_file, first_version_record, fourth_version_record, hour, place, second_version_record,
+  site_at, third_version_record, village_at,
 }
-import ./satellite { Detection, Service }
+import ./satellite { Service }
 
 with scenarios
 
@@ -60,22 +60,29 @@ fn Services.clear(edit self) { @items.clear() }
 
 with Peers = Services {}
 
-fn publish_heat(detections: [Detection], provider: Str? = none) {
-  for each in detections {
-    position = "\"lat\": {degrees(each.center.lat)}, \"lon\": {degrees(each.center.lon)}"
-    item = "\{\"time\": \"{each.time}\", {position}}"
-    Peers.publish(provider else each.service.name, "detections", item)
+// A scene begins at hour 225 of the samples.
+fn time_at(hours: Int) -> Moment { hour(225 + hours) }
+
+// As it's printed. Santiago is 3 hours behind UTC.
+fn local(hours: Int) -> Text { "{time_at(hours - 3)}"[..16].replace("T", " ") }
+
+// `spots` are in meters east and north.
+fn publish_heat(hours: Int, spots: [(Int, Int)], provider: Str = "fine") {
+  for (east, north) in spots {
+    center = place(east, north)
+    position = "\"lat\": {degrees(center.lat)}, \"lon\": {degrees(center.lon)}"
+    Peers.publish(provider, "detections", "\{\"time\": \"{time_at(hours)}\", {position}}")
   }
 }
 
 const everywhere = "[[-75, -39], [-71, -39], [-71, -35], [-75, -35]]"
 
-fn publish_pass(hours: Int, hot_cells: Int = 0, clouds: Str = "", service: Str = "fine") {
+fn publish_pass(hours: Int, hot_cells: Int = 0, clouds: Str = "", provider: Str = "fine") {
   view = "\"swath\": {everywhere}, \"clouds\": [{clouds}]"
   Peers.publish(
-    service,
+    provider,
     "passes",
-    "\{\"time\": \"{hour(hours)}\", \"hot_cells\": {hot_cells}, {view}}",
+    "\{\"time\": \"{time_at(hours)}\", \"hot_cells\": {hot_cells}, {view}}",
   )
 }
 
@@ -127,16 +134,17 @@ fn output(arguments: Str) -> Text {
 
 test "a fire keeps its name from heat, through cloud, to its end" {
   with_services(() => {
-    publish_heat([heat(220, 0), heat(220, 400), heat(222, 900, 0, :coarse)])
+    publish_heat(-5, [(0, 0), (400, 0)])
+    publish_heat(-3, [(900, 0)], "coarse")
     expect output("update").contains("F1: BURNING\n  Heat        3 detections")
 
     wait(48h)
-    for hours in [232, 244, 268] { publish_pass(hours, clouds: everywhere) }
+    for hours in [7, 19, 43] { publish_pass(hours, clouds: everywhere) }
     expect output("update").contains("F1: NOT SEEN CLEARLY")
 
     wait(48h)
-    publish_heat([heat(280, 1500)])
-    for hours in [292, 316] { publish_pass(hours) }
+    publish_heat(55, [(1500, 0)])
+    for hours in [67, 91] { publish_pass(hours) }
     last = output("update")
     expect last.contains("F1: ENDED") and last.contains("4 detections") and not last.contains("F2")
     expect output("report") == last
@@ -145,18 +153,18 @@ test "a fire keeps its name from heat, through cloud, to its end" {
 
 test "a clear pass doesn't end a fire while its detections are on their way" {
   with_services(() => {
-    publish_heat([heat(180, 0)])
-    publish_pass(190)
-    publish_pass(220, hot_cells: 1)
+    publish_heat(-45, [(0, 0)])
+    publish_pass(-35)
+    publish_pass(-5, hot_cells: 1)
     expect output("update").contains("F1: QUIET")
-    publish_heat([heat(220, 300)])
+    publish_heat(-5, [(300, 0)])
     expect output("update").contains("F1: BURNING")
   })
 }
 
 test "an update only asks for what's new" {
   with_services(() => {
-    publish_heat(List.filled_by(9, at => heat(220, 400 * at)))
+    publish_heat(-5, List.filled_by(9, at => (400 * at, 0)))
     first = output("update")
     since = checkpoint()
     expect output("update") == first
@@ -166,7 +174,8 @@ test "an update only asks for what's new" {
 
 test "with one service down, the other's fires are reported, and the rest come later" {
   with_services(() => {
-    publish_heat([heat(220, 0), heat(221, 9000, 0, :coarse)])
+    publish_heat(-5, [(0, 0)])
+    publish_heat(-4, [(9000, 0)], "coarse")
     set_peer("fine", each(:down, :stall, :drop, :status(503), :status(404)))
     partial = run_command("update")
     expect partial.exit_code == 1 and partial.stdout.contains("F1: BURNING")
@@ -181,7 +190,8 @@ test "with one service down, the other's fires are reported, and the rest come l
 
 test "whatever fails, the next update has each detection once" {
   with_services(() => {
-    publish_heat([heat(220, 0), heat(220, 400), heat(220, 800), heat(221, 0, 0, :coarse)])
+    publish_heat(-5, [(0, 0), (400, 0), (800, 0)])
+    publish_heat(-4, [(0, 0)], "coarse")
     _ = simulate(() => run_command("update"))
     expect output("update").contains("BURNING\n  Heat        4 detections")
   })
@@ -199,7 +209,7 @@ test "a damaged record is left as it is" {
 
 test "a record is refused if a fire has moved in it, though it still decodes" {
   with_services(() => {
-    publish_heat([heat(220, 0)])
+    publish_heat(-5, [(0, 0)])
     _ = output("update")
     saved = read_file_bytes("data/record") else panic("an update saves")
     damaged = saved.replace(bytes.encode(-37_000_000), bytes.encode(-37_100_000))
@@ -250,16 +260,18 @@ test "a bad setting or district file exits with 2" {
 
 test "two updates at once act as if one ran after the other" {
   with_services(() => {
-    publish_heat([heat(220, 0), heat(221, 9000, 0, :coarse)])
+    publish_heat(-5, [(0, 0)])
+    publish_heat(-4, [(9000, 0)], "coarse")
     check_concurrent("update", each("update", "report"), reads: ["report"])
   })
 }
 
 test "after a merger, both names lead to the combined record" {
   with_services(() => {
-    publish_heat([heat(210, 0), heat(211, 2600)])
+    publish_heat(-15, [(0, 0)])
+    publish_heat(-14, [(2600, 0)])
     expect output("update").contains("F2: BURNING")
-    publish_heat([heat(212, 1300, 0, :coarse)])
+    publish_heat(-13, [(1300, 0)], "coarse")
     expect not output("update").contains("F2:")
 
     combined = output("show F1")
@@ -275,7 +287,9 @@ test "everything that's in no fire is listed with its reason, once" {
   with_services(() => {
     write_district(sites: [site_at("Pulp mill", -20_000, 0)])
     expect output("aside") == "Nothing has been set aside.\n"
-    publish_heat([heat(220, -20_000), heat(220, -20_000), heat(221, 60_000), heat(300, 0)])
+    publish_heat(-5, [(-20_000, 0), (-20_000, 0)])
+    publish_heat(-4, [(60_000, 0)])
+    publish_heat(75, [(0, 0)])
     Peers.publish("coarse", "detections", `{"time": "2027-03-01T04:00:00Z", "lat": -37}`)
     expect output("update").contains("No continuing fires are known.")
     expect output("aside") == """
@@ -294,9 +308,9 @@ test "everything that's in no fire is listed with its reason, once" {
 test "a crash leaves the old record or the new one" {
   with_services(() => {
     write_district(sites: [site_at("Pulp mill", -20_000, 0)])
-    publish_heat([heat(220, 0)])
+    publish_heat(-5, [(0, 0)])
     _ = output("update")
-    publish_heat([heat(221, 400), heat(221, -20_000)])
+    publish_heat(-4, [(400, 0), (-20_000, 0)])
 
     // The report can't be compared here, because it starts with the time.
     check_all_or_nothing("update", reads: ["show F1", "aside"])
@@ -305,7 +319,7 @@ test "a crash leaves the old record or the new one" {
 
 test "a backlog too long for one update is finished by the next" {
   with_services(() => {
-    publish_heat(List.filled_by(40, at => heat(220, 400 * at)))
+    publish_heat(-5, List.filled_by(40, at => (400 * at, 0)))
     set_peer("fine", :slow(20s))
     partial = run_command("update")
     expect partial.exit_code == 1 and partial.stdout.contains("more pages than there was time for")
@@ -316,8 +330,9 @@ test "a backlog too long for one update is finished by the next" {
 
 test "widening the area keeps the names, and older passes say nothing of the new ground" {
   with_services(() => {
-    publish_heat([heat(170, 60_000), heat(171, 0)])
-    for hours in [180, 210] { publish_pass(hours) }
+    publish_heat(-55, [(60_000, 0)])
+    publish_heat(-54, [(0, 0)])
+    for hours in [-45, -15] { publish_pass(hours) }
     expect output("update").contains("F1: ENDED")
 
     write_district(east: -72.0)
@@ -327,10 +342,10 @@ test "widening the area keeps the names, and older passes say nothing of the new
   })
 }
 
-// Heat 60 hours ago, and clear passes 40 and 10 hours ago.
+// F1 is hot at -60, and has clear passes at -40 and -10.
 fn end_a_fire() {
-  publish_heat([heat(165, 0)])
-  for hours in [185, 215] { publish_pass(hours) }
+  publish_heat(-60, [(0, 0)])
+  for hours in [-40, -10] { publish_pass(hours) }
   expect output("update").contains("F1: ENDED")
 }
 
@@ -341,7 +356,7 @@ test "a pass that's corrected after a change of area replaces the one that ended
     write_district(east: edge)
     expect output("update").contains("F1: ENDED")
 
-    if each(true, false) { publish_pass(215, clouds: everywhere) } else { publish_pass(215, 1) }
+    if each(true, false) { publish_pass(-10, clouds: everywhere) } else { publish_pass(-10, 1) }
     _ = output("update")
     text = output("report --all")
     expect text.contains("F1: {headline}") and text.contains("1 pass clear and quiet")
@@ -355,16 +370,16 @@ test "a correction that can't be read withdraws its pass, until one comes that c
   with_services(() => {
     end_a_fire()
     if each(true, false) { write_district(east: -72.0) }
-    publish_unreadable_pass(215)
+    publish_unreadable_pass(-10)
     expect output("update").contains("F1: QUIET")
 
-    publish_unreadable_pass(215)
-    publish_pass(215)
+    publish_unreadable_pass(-10)
+    publish_pass(-10)
     expect output("update").contains("F1: ENDED")
 
     // The record already has this very item among those that it couldn't use.
-    publish_pass(215)
-    publish_unreadable_pass(215)
+    publish_pass(-10)
+    publish_unreadable_pass(-10)
     expect output("update").contains("F1: QUIET")
   })
 }
@@ -372,8 +387,8 @@ test "a correction that can't be read withdraws its pass, until one comes that c
 test "an unreadable item withdraws no pass but its own" {
   with_services(() => {
     end_a_fire()
-    publish_unreadable_pass(216)
-    Peers.publish("coarse", "passes", "\{\"time\": \"{hour(215)}\"}")
+    publish_unreadable_pass(-9)
+    Peers.publish("coarse", "passes", "\{\"time\": \"{time_at(-10)}\"}")
     expect output("update").contains("F1: ENDED")
   })
 }
@@ -382,9 +397,9 @@ test "a feed that's read again and breaks off doesn't bring back a pass that was
   with_services(() => {
     end_a_fire()
     if each(true, false) {
-      publish_pass(215, clouds: everywhere)
+      publish_pass(-10, clouds: everywhere)
     } else {
-      publish_unreadable_pass(215)
+      publish_unreadable_pass(-10)
     }
 
     expect output("update").contains("F1: QUIET")
@@ -403,11 +418,11 @@ test "a feed that's read again and breaks off doesn't bring back a pass that was
 test "a feed that breaks off can reopen a fire at once, but ends it only when the rest is read" {
   with_services(() => {
     end_a_fire()
-    publish_pass(215, clouds: everywhere)
-    publish_pass(216, clouds: everywhere)
-    publish_pass(215)
-    publish_pass(217, clouds: everywhere)
-    publish_pass(218, clouds: everywhere)
+    publish_pass(-10, clouds: everywhere)
+    publish_pass(-9, clouds: everywhere)
+    publish_pass(-10)
+    publish_pass(-8, clouds: everywhere)
+    publish_pass(-7, clouds: everywhere)
     for cursor in [4, 6] {
       Peers.refuse([(cursor, 404)])
       expect run_command("update").stdout.contains("F1: QUIET")
@@ -421,7 +436,7 @@ test "a feed that breaks off can reopen a fire at once, but ends it only when th
 test "a feed that only repeats itself before it breaks off reopens nothing" {
   with_services(() => {
     end_a_fire()
-    publish_pass(216, clouds: everywhere)
+    publish_pass(-9, clouds: everywhere)
     write_district(east: -72.0)
     Peers.refuse([(2, 404)])
     expect run_command("update").stdout.contains("F1: ENDED")
@@ -431,7 +446,7 @@ test "a feed that only repeats itself before it breaks off reopens nothing" {
 test "whatever fails while a new area is read, a corrected pass doesn't come back" {
   with_services(() => {
     end_a_fire()
-    publish_pass(215, clouds: everywhere)
+    publish_pass(-10, clouds: everywhere)
     _ = output("update")
     write_district(east: -72.0)
     _ = simulate(() => run_command("update"))
@@ -441,8 +456,8 @@ test "whatever fails while a new area is read, a corrected pass doesn't come bac
 
 test "a pass counts once, however often the area changes" {
   with_services(() => {
-    publish_heat([heat(165, 0)])
-    publish_pass(215, clouds: everywhere)
+    publish_heat(-60, [(0, 0)])
+    publish_pass(-10, clouds: everywhere)
     for edge in [-72.5, -72.0, -72.8, -72.5] {
       write_district(east: edge)
       expect output("update").contains("Since then  1 pass blocked by cloud\n  Extent")
@@ -458,17 +473,17 @@ test "a record from the first version goes by the latest copy of each pass" {
     expect shown.contains("1 pass blocked by cloud")
 
     // Its cursor is past these three.
-    publish_pass(185)
-    publish_unreadable_pass(185)
-    publish_pass(215, clouds: everywhere)
-    publish_heat([heat(165, 0)])
+    publish_pass(-40)
+    publish_unreadable_pass(-40)
+    publish_pass(-10, clouds: everywhere)
+    publish_heat(-60, [(0, 0)])
     expect output("update").contains("F1: NOT SEEN CLEARLY")
   })
 }
 
 test "the report is incomplete when the latest pass and its detections are all unreadable" {
   with_services(() => {
-    publish_pass(215)
+    publish_pass(-10)
     warning = "INCOMPLETE: the 375 m service"
     expect not output("update").contains(warning)
 
@@ -479,7 +494,7 @@ test "the report is incomplete when the latest pass and its detections are all u
 
     // They're old news by the next day, even if they're read again.
     wait(25h)
-    publish_pass(245)
+    publish_pass(20)
     write_district(east: -72.0)
     expect not output("update").contains(warning)
   })
@@ -487,10 +502,10 @@ test "the report is incomplete when the latest pass and its detections are all u
 
 test "a pass on the far side of the Pacific doesn't end a fire in Chile" {
   with_services(() => {
-    publish_heat([heat(165, 0)])
+    publish_heat(-60, [(0, 0)])
     view = `"swath": [[170, -45], [-170, -45], [-170, -30], [170, -30]], "clouds": []`
-    for hours in [185, 215] {
-      Peers.publish("fine", "passes", "\{\"time\": \"{hour(hours)}\", \"hot_cells\": 0, {view}}")
+    for hours in [-40, -10] {
+      Peers.publish("fine", "passes", "\{\"time\": \"{time_at(hours)}\", \"hot_cells\": 0, {view}}")
     }
 
     text = output("update")
@@ -503,7 +518,7 @@ test "an unusable item is a gap again when the service sends the same thing anot
     Peers.publish("fine", "passes", `{"error": "processing failed"}`)
     _ = output("update")
     wait(48h)
-    publish_pass(260)
+    publish_pass(35)
     Peers.publish("fine", "passes", `{"error": "processing failed"}`)
     expect output("update").contains("INCOMPLETE: the 375 m service has sent 1 unusable item")
   })
@@ -529,25 +544,22 @@ test "the report has an unusable item on just the mornings when one was publishe
   })
 }
 
-// The scenarios begin at hour 225.
-fn ago(hours: Int) -> Int { 225 - hours }
-
 // Publishes a pass with all of its heat, which is given in meters east and north.
 fn publish_whole(hours: Int, spots: [(Int, Int)] = [], clouds: Str = "") {
   publish_pass(hours, spots.size, clouds)
-  publish_heat(spots.map(((east, north)) => heat(hours, east, north)))
+  publish_heat(hours, spots)
 }
 
 // The mill is at the origin, and is always hot. Heat at 950 m is both on F1's ground and at the
 // mill.
-fn burn_into_the_mill(hot_hours_ago: [Int]) -> Text {
+fn burn_into_the_mill(hot_hours: [Int]) -> Text {
   write_district(sites: [site_at("Pulp mill", 0, 0, 800)])
-  publish_whole(ago(48), [(1125, 0)])
-  for hours in [36, 24, 12, 2] {
-    if hot_hours_ago.has(hours) {
-      publish_whole(ago(hours), [(0, 0), (950, 0)])
+  publish_whole(-48, [(1125, 0)])
+  for hours in [-36, -24, -12, -2] {
+    if hot_hours.has(hours) {
+      publish_whole(hours, [(0, 0), (950, 0)])
     } else {
-      publish_whole(ago(hours), [(0, 0)])
+      publish_whole(hours, [(0, 0)])
     }
   }
 
@@ -556,7 +568,7 @@ fn burn_into_the_mill(hot_hours_ago: [Int]) -> Text {
 
 test "a fire doesn't end while heat on its ground is set aside" {
   with_services(() => {
-    text = burn_into_the_mill([36, 24, 12, 2])
+    text = burn_into_the_mill([-36, -24, -12, -2])
     expect text.contains("F1: NOT SEEN CLEARLY") and text.contains("Heat        1 detection,")
     expect text.contains("Since then  4 passes with heat on its ground\n  Extent")
     expect text.contains("industrial heat at Pulp mill (8)") and not text.contains("No continuing")
@@ -565,23 +577,23 @@ test "a fire doesn't end while heat on its ground is set aside" {
 
 test "other heat at a site lets a fire end, as does heat on its ground after it has ended" {
   with_services(() => {
-    text = if each(true, false) { burn_into_the_mill([]) } else { burn_into_the_mill([2]) }
+    text = if each(true, false) { burn_into_the_mill([]) } else { burn_into_the_mill([-2]) }
     expect text.contains("F1: ENDED") and text.contains("as of 2027-02-28 18:00")
     expect text.contains("it's next to Pulp mill")
   })
 }
 
 test "only the quiet passes after heat on a fire's ground count" {
-  with_services(() => { expect burn_into_the_mill([24]).contains("F1: QUIET") })
+  with_services(() => { expect burn_into_the_mill([-24]).contains("F1: QUIET") })
 }
 
-// F1 is hot 200 hours ago, and has ended 160 hours ago.
+// F1 is hot at -200, and has ended at -160.
 fn publish_old_fire(north: Int = 0, clouds: Str = "") {
-  publish_whole(ago(200), [(0, north)])
-  for hours in [190, 160] { publish_whole(ago(hours), [], clouds) }
+  publish_whole(-200, [(0, north)])
+  for hours in [-190, -160] { publish_whole(hours, [], clouds) }
 }
 
-fn publish_new_fire(north: Int = 0) { publish_whole(ago(30), [(0, north)]) }
+fn publish_new_fire(north: Int = 0) { publish_whole(-30, [(0, north)]) }
 
 const old_ending = "F1: ENDED, by clear and quiet passes a day apart, as of 2027-02-22 14:00"
 
@@ -605,9 +617,9 @@ test "widening the area doesn't merge an ended fire with a later one if the dete
 
     write_district(north: -36.0)
     Peers.clear()
-    publish_whole(ago(200), [(0, 0)])
-    publish_whole(ago(190))
-    publish_whole(ago(160), [(0, 80_000)])
+    publish_whole(-200, [(0, 0)])
+    publish_whole(-190)
+    publish_whole(-160, [(0, 80_000)])
     publish_new_fire()
     Peers.break_feeds(["detections"])
     broken = run_command("update")
@@ -626,14 +638,14 @@ test "heat on an ended fire's ground is a new fire until an awaited detection un
   with_services(() => {
     publish_old_fire()
     _ = output("update")
-    publish_pass(ago(160), 1)
+    publish_pass(-160, 1)
     publish_new_fire()
     _ = output("update")
     expect_fire("F1", "F1: NOT SEEN CLEARLY")
     expect_fire("F2", "F2: NOT SEEN CLEARLY")
 
     is_far = each(true, false)
-    publish_heat([heat(ago(160), if is_far { 20_000 } else { 375 })])
+    publish_heat(-160, [(if is_far { 20_000 } else { 375 }, 0)])
     _ = output("update")
     if is_far {
       expect_fire("F1", old_ending)
@@ -650,9 +662,9 @@ test "a correction to cloud merges an ended fire with a later one, once its feed
     publish_old_fire()
     publish_new_fire()
     _ = output("update")
-    publish_pass(ago(160), clouds: everywhere)
+    publish_pass(-160, clouds: everywhere)
     if each(true, false) {
-      for hours in [20, 10] { publish_pass(ago(hours), clouds: everywhere) }
+      for hours in [-20, -10] { publish_pass(hours, clouds: everywhere) }
       Peers.refuse([(6, 404)])
       expect run_command("update").exit_code == 1
       expect_fire("F2", "F2: NOT SEEN CLEARLY")
@@ -681,7 +693,7 @@ test "narrowing the area doesn't merge an ended fire with a later one on the dro
 
     write_district(north: -36.9)
     Peers.clear()
-    for hours in [200, 190, 160, 30, 3] { publish_whole(ago(hours)) }
+    for hours in [-200, -190, -160, -30, -3] { publish_whole(hours) }
     expect output("update")
       .contains("No continuing fires are known.\n\nNo longer watched: F1, F2.\n")
     expect_fire("F2", "F2: NO LONGER WATCHED, as it's outside the area\n")
@@ -689,7 +701,7 @@ test "narrowing the area doesn't merge an ended fire with a later one on the dro
     write_district(north: -36.5)
     Peers.clear()
     publish_northern_fires()
-    publish_whole(ago(3))
+    publish_whole(-3)
     _ = output("update")
     expect_fire("F1", old_ending)
     expect_fire("F2", "F2: QUIET")
@@ -698,7 +710,7 @@ test "narrowing the area doesn't merge an ended fire with a later one on the dro
 
 test "a fire on dropped ground is listed in full while it's burning, and then only named" {
   with_services(() => {
-    publish_whole(ago(3), [(0, 40_000)])
+    publish_whole(-3, [(0, 40_000)])
     _ = output("update")
     write_district([village_at("Alto", 0, 10_000), village_at("Bajo", 5000, 0)], north: -36.9)
     expect output("report").contains("F1: BURNING\n  Heat")
@@ -741,22 +753,18 @@ fn blocks_after_update() -> Text {
   blocks()
 }
 
-// Santiago is 3 hours behind UTC.
-fn local(hours_ago: Int) -> Text { "{hour(ago(hours_ago) - 3)}"[..16].replace("T", " ") }
-
-fn expect_alto(level: Str, fire: Str, viewed_hours_ago: Int) {
-  expect blocks_after_update()
-    == "Alto: {level}\n  F1: {fire}\n  Last full view: {local(viewed_hours_ago)}\n"
+fn expect_alto(level: Str, fire: Str, viewed: Int) {
+  expect blocks_after_update() == "Alto: {level}\n  F1: {fire}\n  Last full view: {local(viewed)}\n"
 }
 
-fn run_toward_alto(hours_ago: [Int]) {
-  for at, hours in hours_ago { publish_heat([heat(ago(hours), 7000 - 1000 * at)]) }
-  for same in hours_ago.chunks_by(hours => hours) { publish_pass(ago(same[0]), same.size) }
+fn run_toward_alto(times: [Int]) {
+  for at, hours in times { publish_heat(hours, [(7000 - 1000 * at, 0)]) }
+  for same in times.chunks_by(hours => hours) { publish_pass(same[0], same.size) }
 }
 
 test "a village is ALERT if a day's gain would bring a fire within alert_km" {
   with_services(() => {
-    run_toward_alto([28, 16, 4])
+    run_toward_alto([-28, -16, -4])
     expect blocks_after_update() == """
       Alto: ALERT
         F1: ground 4.8 km; live 4.8 km to the east, hot 2027-03-01 02:00; gained 2.0 km
@@ -768,29 +776,36 @@ test "a village is ALERT if a day's gain would bring a fire within alert_km" {
 
 test "with no cell a day older, a gain is over the fire's first cells" {
   with_services(() => {
-    run_toward_alto([27, 16, 4])
-    expect_alto("ALERT", "ground 4.8 km; live 4.8 km to the east, hot {local(4)}; gained 2.0 km", 4)
+    run_toward_alto([-27, -16, -4])
+    expect_alto(
+      "ALERT",
+      "ground 4.8 km; live 4.8 km to the east, hot {local(-4)}; gained 2.0 km",
+      -4,
+    )
   })
 }
 
 test "ground that a fire had when it was first seen, or a day before, is no gain" {
   with_services(() => {
-    (hours, gained) =
-      each(([14, 14, 2], "; gained 1.0 km"), ([2, 2, 2], ""), ([60, 30, 2], "; gained 1.0 km"))
+    (hours, gained) = each(
+      ([-14, -14, -2], "; gained 1.0 km"),
+      ([-2, -2, -2], ""),
+      ([-60, -30, -2], "; gained 1.0 km"),
+    )
     run_toward_alto(hours)
-    expect_alto("WATCH", "ground 4.8 km; live 4.8 km to the east, hot {local(2)}{gained}", 2)
+    expect_alto("WATCH", "ground 4.8 km; live 4.8 km to the east, hot {local(-2)}{gained}", -2)
   })
 }
 
 test "a fire that runs at a village on its first day makes it ALERT" {
   with_services(() => {
-    publish_whole(ago(20), [(20_000, 0)])
-    for at, hours in [14, 8, 2] {
-      publish_whole(ago(hours), List.filled_by(14, cell => (19_625 - 375 * (14 * at + cell), 0)))
+    publish_whole(-20, [(20_000, 0)])
+    for at, hours in [-14, -8, -2] {
+      publish_whole(hours, List.filled_by(14, cell => (19_625 - 375 * (14 * at + cell), 0)))
     }
 
-    fire = "ground 4.0 km; live 4.0 km to the east, hot {local(2)}; gained 15.8 km"
-    expect_alto("ALERT", fire, 2)
+    fire = "ground 4.0 km; live 4.0 km to the east, hot {local(-2)}; gained 15.8 km"
+    expect_alto("ALERT", fire, -2)
   })
 }
 
@@ -806,18 +821,18 @@ test "growth gives the longest run's own direction, if most of the fire went ano
       (line_of(8, (0, 7500), (0, 1)), "mostly to the west, but farthest to the north"),
       (line_of(6, (-1125, 0), (-1, 0)), "to the west"),
     )
-    publish_whole(ago(26), line_of(40, (0, -7500), (0, 1)))
-    publish_whole(ago(2), [-375, -750].flat_map(east => line_of(40, (east, -7500), (0, 1))) + run)
-    expect output("update").contains("  Growth      {way}, by up to 3.0 km after {local(26)}\n")
+    publish_whole(-26, line_of(40, (0, -7500), (0, 1)))
+    publish_whole(-2, [-375, -750].flat_map(east => line_of(40, (east, -7500), (0, 1))) + run)
+    expect output("update").contains("  Growth      {way}, by up to 3.0 km after {local(-26)}\n")
   })
 }
 
 test "days of cloud leave a village ALERT" {
   with_services(() => {
-    run_toward_alto([100, 88, 76])
-    for hours in [40, 4] { publish_pass(ago(hours), clouds: everywhere) }
-    fire = "ground 4.8 km; live 4.8 km to the east, hot {local(76)}; gained 2.0 km"
-    expect_alto("ALERT", fire, 76)
+    run_toward_alto([-100, -88, -76])
+    for hours in [-40, -4] { publish_pass(hours, clouds: everywhere) }
+    fire = "ground 4.8 km; live 4.8 km to the east, hot {local(-76)}; gained 2.0 km"
+    expect_alto("ALERT", fire, -76)
   })
 }
 
@@ -826,48 +841,48 @@ test "a village that the front has passed is only WATCH, unless cloud hides the 
     is_hidden = each(true, false)
     for at in 0..7 {
       cloud = if is_hidden and at > 0 { cloud_between((-500, -500), (500, 500)) } else { "" }
-      publish_whole(ago(76 - 12 * at), [(1000 + 1000 * at, 0)], cloud)
+      publish_whole(-76 + 12 * at, [(1000 + 1000 * at, 0)], cloud)
     }
 
     if is_hidden {
-      expect_alto("ALERT", "ground 0.8 km; live 0.8 km to the east, hot {local(76)}", 76)
+      expect_alto("ALERT", "ground 0.8 km; live 0.8 km to the east, hot {local(-76)}", -76)
     } else {
-      expect_alto("WATCH", "ground 0.8 km; live 4.8 km to the east, hot {local(28)}", 4)
+      expect_alto("WATCH", "ground 0.8 km; live 4.8 km to the east, hot {local(-28)}", -4)
     }
   })
 }
 
 test "a village is ALERT until the 375 m service has ended the fire beside it" {
   with_services(() => {
-    publish_whole(ago(50), [(2000, 0)])
-    (service, last, viewed) = each(("fine", 17, 17), ("fine", 16, 16), ("coarse", 10, 50))
-    for hours in [40, last] { publish_pass(ago(hours), service: service) }
-    if last == 16 {
+    publish_whole(-50, [(2000, 0)])
+    (service, last, viewed) = each(("fine", -17, -17), ("fine", -16, -16), ("coarse", -10, -50))
+    for hours in [-40, last] { publish_pass(hours, provider: service) }
+    if last == -16 {
       expect blocks_after_update() == "Alto: CLEAR\n  Last full view: {local(viewed)}\n"
       expect_fire("F1", "F1: ENDED")
     } else {
-      expect_alto("ALERT", "ground 1.8 km; live 1.8 km to the east, hot {local(50)}", viewed)
+      expect_alto("ALERT", "ground 1.8 km; live 1.8 km to the east, hot {local(-50)}", viewed)
     }
   })
 }
 
 test "a fire that goes on with no live cell leaves a village at WATCH" {
   with_services(() => {
-    publish_whole(ago(100), [(2000, 0), (3000, 0)])
-    for (hours, west) in [(90, 700), (60, 700), (50, 4100), (20, 4100)] {
-      publish_pass(ago(hours), clouds: cloud_between((west, -99), (west + 200, 99)))
+    publish_whole(-100, [(2000, 0), (3000, 0)])
+    for (hours, west) in [(-90, 700), (-60, 700), (-50, 4100), (-20, 4100)] {
+      publish_pass(hours, clouds: cloud_between((west, -99), (west + 200, 99)))
     }
 
-    expect_alto("WATCH", "ground 1.8 km; live none", 20)
+    expect_alto("WATCH", "ground 1.8 km; live none", -20)
     expect_fire("F1", "F1: NOT SEEN CLEARLY", detections: 2)
   })
 }
 
 test "a village with no fire near it is CLEAR for a day after a full view" {
   with_services(() => {
-    (hours, level) = each((3, "CLEAR"), (25, "NOT SEEN"))
+    (hours, level) = each((-3, "CLEAR"), (-25, "NOT SEEN"))
     cloud = if each(true, false) { cloud_between((3100, 0), (5000, 5000)) } else { "" }
-    publish_pass(ago(hours), clouds: cloud)
+    publish_pass(hours, clouds: cloud)
     expect blocks_after_update() == "Alto: {level}\n  Last full view: {local(hours)}\n"
   })
 }
@@ -877,9 +892,9 @@ type Flaw = cloud_on_a_corner | too_coarse | detection_awaited
 test "a village is NOT SEEN if its only pass had no full view" {
   with_services(() => {
     match each(Flaw.all) {
-      :cloud_on_a_corner => publish_pass(ago(3), clouds: cloud_between((2900, 2900), (5000, 5000)))
-      :too_coarse => publish_pass(ago(3), service: "coarse")
-      :detection_awaited => publish_pass(ago(3), hot_cells: 1)
+      :cloud_on_a_corner => publish_pass(-3, clouds: cloud_between((2900, 2900), (5000, 5000)))
+      :too_coarse => publish_pass(-3, provider: "coarse")
+      :detection_awaited => publish_pass(-3, hot_cells: 1)
     }
 
     expect blocks_after_update() == "Alto: NOT SEEN\n  Last full view: never\n"
@@ -889,7 +904,7 @@ test "a village is NOT SEEN if its only pass had no full view" {
 test "heat at a site leaves a village CLEAR, with a warning" {
   with_services(() => {
     write_district(sites: [site_at("Mill", 2000, 0)])
-    publish_whole(ago(3), [(2000, 0)])
+    publish_whole(-3, [(2000, 0)])
     expect blocks_after_update() == """
       Alto: CLEAR
         Last full view: 2027-03-01 03:00
@@ -928,7 +943,7 @@ const five_villages = [
 
 fn burn_at_cerro() -> Text {
   write_district(five_villages)
-  publish_whole(ago(3), [(0, 0)])
+  publish_whole(-3, [(0, 0)])
   output("update")
 }
 
@@ -1000,8 +1015,8 @@ test "villages exits with 0 after an update that failed, and says that it's inco
 
 // F1 is 2 km east of Alto, and F2 is 8 km west of it.
 fn start_two_fires() {
-  publish_whole(ago(4), [(2000, 0)])
-  publish_whole(ago(3), [(-8000, 0)])
+  publish_whole(-4, [(2000, 0)])
+  publish_whole(-3, [(-8000, 0)])
   _ = output("update")
 }
 
@@ -1019,9 +1034,9 @@ test "a name follows its fire's number in the report and in villages" {
     expect text.contains("\nF1 (Santa Ana): BURNING\n") and text.contains("\nF2: BURNING\n")
     expect blocks() == """
       Alto: ALERT
-        F1 (Santa Ana): ground 1.8 km; live 1.8 km to the east, hot {local(4)}
-        F2: ground 7.8 km; live 7.8 km to the west, hot {local(3)}
-        Last full view: {local(3)}
+        F1 (Santa Ana): ground 1.8 km; live 1.8 km to the east, hot {local(-4)}
+        F2: ground 7.8 km; live 7.8 km to the west, hot {local(-3)}
+        Last full view: {local(-3)}
 
       """
   })
@@ -1031,11 +1046,11 @@ test "a name stays with a fire as it grows" {
   with_services(() => {
     start_two_fires()
     name_santa_ana()
-    publish_whole(ago(1), [(2500, 0)])
+    publish_whole(-1, [(2500, 0)])
     expect output("update").contains("\nF1 (Santa Ana): BURNING\n  Heat        2 detections")
     expect output(`show "Santa Ana"`).ends_with("""
-      {local(4)}  375 m service  -37.0000, -72.9775
-      {local(1)}  375 m service  -37.0000, -72.9718
+      {local(-4)}  375 m service  -37.0000, -72.9775
+      {local(-1)}  375 m service  -37.0000, -72.9718
 
       """)
   })
@@ -1043,18 +1058,18 @@ test "a name stays with a fire as it grows" {
 
 test "a fire that has ended can be named" {
   with_services(() => {
-    publish_whole(ago(50), [(2000, 0)])
-    for hours in [40, 16] { publish_whole(ago(hours)) }
+    publish_whole(-50, [(2000, 0)])
+    for hours in [-40, -16] { publish_whole(hours) }
     _ = output("update")
     name_santa_ana()
-    ending = "ENDED, by clear and quiet passes a day apart, as of {local(16)}"
+    ending = "ENDED, by clear and quiet passes a day apart, as of {local(-16)}"
     expect output("report").contains("\nF1 (Santa Ana): {ending}\n")
   })
 }
 
 test "a fire that's no longer watched is listed with its name" {
   with_services(() => {
-    publish_whole(ago(50), [(2000, 0)])
+    publish_whole(-50, [(2000, 0)])
     _ = output("update")
     name_santa_ana()
     write_district(east: -72.99)
@@ -1065,12 +1080,12 @@ test "a fire that's no longer watched is listed with its name" {
 test "a village with no full view is still ALERT for a named fire" {
   with_services(() => {
     write_district(more: `"alert_km": 5,`)
-    publish_whole(ago(3), [(4500, 0)], cloud_between((-4900, -100), (-4000, 100)))
+    publish_whole(-3, [(4500, 0)], cloud_between((-4900, -100), (-4000, 100)))
     _ = output("update")
     name_santa_ana()
     expect blocks() == """
       Alto: ALERT
-        F1 (Santa Ana): ground 4.3 km; live 4.3 km to the east, hot {local(3)}
+        F1 (Santa Ana): ground 4.3 km; live 4.3 km to the east, hot {local(-3)}
         Last full view: never
 
       """
@@ -1079,12 +1094,13 @@ test "a village with no full view is still ALERT for a named fire" {
 
 test "after a merger, both radio names lead to the combined record, and either renames it" {
   with_services(() => {
-    publish_heat([heat(210, 0), heat(211, 2600)])
+    publish_heat(-15, [(0, 0)])
+    publish_heat(-14, [(2600, 0)])
     _ = output("update")
     kept = each("Santa Ana", "Lomas")
     if kept == "Santa Ana" { name_santa_ana() }
     _ = output("name F2 Lomas")
-    publish_heat([heat(212, 1300)])
+    publish_heat(-13, [(1300, 0)])
     expect output("update").contains("\nF1 ({kept}): BURNING\n")
     expect output("show Lomas") == "F2 is now part of F1.\n\n{output("show F1")}"
 
@@ -1099,12 +1115,12 @@ test "Includes gives the radio name that the absorbed fire went by when it merge
     if each(true, false) {
       write_file("data/record", fourth_version_record)
     } else {
-      publish_whole(ago(4), [(2000, 0)])
-      publish_whole(ago(3), [(4400, 0)])
+      publish_whole(-4, [(2000, 0)])
+      publish_whole(-3, [(4400, 0)])
       _ = output("update")
       name_santa_ana()
       for name in ["Peumo", "Lomas"] { _ = output("name F2 {name}") }
-      publish_whole(ago(1), [(3200, 0)])
+      publish_whole(-1, [(3200, 0)])
     }
 
     includes = "BURNING\n  Includes    F2 (Lomas), merged into F1 on {local(0)}\n"
@@ -1177,7 +1193,7 @@ test "a fire can be named in a record from any earlier version" {
 test "a name isn't lost to an update or another naming at the same time, or given to two fires" {
   with_services(() => {
     start_two_fires()
-    publish_whole(ago(1), [(2500, 0)])
+    publish_whole(-1, [(2500, 0)])
     others: [Str] = ["update", "name F2 Vega", "name F2 Lomas"]
     other = each(others)
     (first, second) = each(("name F1 Lomas", other), (other, "name F1 Lomas"))
@@ -1215,13 +1231,13 @@ fn update_from(url: Str) -> CommandResult {
 
 test "another provider is read from its start, and then from its own cursors" {
   with_services(() => {
-    publish_whole(ago(9), [(8000, 0)])
+    publish_whole(-9, [(8000, 0)])
     _ = output("update")
 
     (second, since_first) = ("{peer_address("second")}?key={api_key}", checkpoint())
-    publish_pass(ago(4), hot_cells: 1, service: "second")
-    publish_pass(ago(2), service: "second")
-    publish_heat([heat(ago(4), 1000)], "second")
+    publish_pass(-4, hot_cells: 1, provider: "second")
+    publish_pass(-2, provider: "second")
+    publish_heat(-4, [(1000, 0)], "second")
     if each(false, true) {
       set_peer("second", :status(503))
       expect update_from(second).exit_code == 1
@@ -1263,14 +1279,17 @@ test "however a URL changes, each detection comes once, and only a change starts
   switches: [Switch; 4],
 ) {
   with_services(() => {
-    var published = Map<Provider, List<Detection>>(), expected = Set<Detection>()
+    // A detection is given by its time and its place.
+    var published = Map<Provider, List<(Int, (Int, Int))>>(), expected = Set<(Int, (Int, Int))>()
     for at, switch in switches {
+      hours = -25 + at
+
       // Every provider has a new pass, with one detection of its own and one that they all have.
       for provider in Provider.all {
-        spots = [-1, Int(provider)].map(column => heat(200 + at, 100 * column, 0, service))
-        publish_pass(200 + at, spots.size, service: provider.id)
-        publish_heat(spots, provider.id)
-        published.get_or_insert(provider, []).extend(spots)
+        spots = [-1, Int(provider)].map(column => (100 * column, 0))
+        publish_pass(hours, spots.size, provider: provider.id)
+        publish_heat(hours, spots, provider.id)
+        published.get_or_insert(provider, []).append(spots.map(spot => (hours, spot)))
       }
 
       (provider, since) = (switch.provider, checkpoint())
@@ -1291,9 +1310,7 @@ test "however a URL changes, each detection comes once, and only a change starts
 test "a record from an earlier version has its feeds read from the start once" {
   with_services(() => {
     write_file("data/record", fourth_version_record)
-    for (hours, east) in [(4, 2000), (3, 4400), (1, 3200)] {
-      publish_whole(ago(hours), [(east, 0)])
-    }
+    for (hours, east) in [(-4, 2000), (-3, 4400), (-1, 3200)] { publish_whole(hours, [(east, 0)]) }
 
     for starts in [2, 0] {
       since = checkpoint()
@@ -1309,7 +1326,7 @@ test "a record from an earlier version has its feeds read from the start once" {
 test "another provider doesn't bring back a pass that the first had corrected" {
   with_services(() => {
     end_a_fire()
-    each(publish_pass(215, clouds: everywhere), publish_pass(215, 1), publish_unreadable_pass(215))
+    each(publish_pass(-10, clouds: everywhere), publish_pass(-10, 1), publish_unreadable_pass(-10))
     expect output("update").contains("F1: QUIET")
 
     // The first provider's feed starts again, and stops before the correction.
@@ -1340,8 +1357,8 @@ const site_warning = "INCOMPLETE: heat is set aside for a site that has changed,
 
 fn set_heat_aside_by_alto() {
   write_district(sites: [site_at("Mill", 3500, 0, 3000)])
-  publish_whole(ago(3), [(1000, 0)])
-  publish_pass(ago(3), service: "coarse")
+  publish_whole(-3, [(1000, 0)])
+  publish_pass(-3, provider: "coarse")
   expect not output("update").contains("INCOMPLETE")
 }
 
@@ -1379,28 +1396,29 @@ test "a changed site that still explains its heat leaves the picture complete" {
   })
 }
 
-// Moves the area, and lists the passes up to `last` hours ago afresh, with just the heat that's in
+// Moves the area, and lists the passes up to `last` afresh, with just the heat that's in
 // it. The mill is 50 km west, and is always hot.
 fn watch_between(west: F64, east: F64, last: Int) {
   write_district(sites: [site_at("Mill", -50_000, 0)], west: west, east: east)
   Peers.clear()
-  for hours in [110, 98, 86, 74, 62, 50, 38, 26, 20, 14, 8, 2].filter(each => each >= last) {
-    hot: List<Int> = if hours == 110 { [-50_000, 2000, 3000, 4000] } else { [-50_000] }
+  times = [-110, -98, -86, -74, -62, -50, -38, -26, -20, -14, -8, -2]
+  for hours in times.filter(each => each <= last) {
+    hot: List<Int> = if hours == -110 { [-50_000, 2000, 3000, 4000] } else { [-50_000] }
     inside = hot.filter(meters => west <= degrees(place(meters, 0).lon) <= east)
-    publish_whole(ago(hours), inside.map(meters => (meters, 0)))
+    publish_whole(hours, inside.map(meters => (meters, 0)))
   }
 }
 
 test "a call that fails while the area's edge moves across an ended fire doesn't keep it open" {
   with_services(() => {
     Peers.set_page_size(5)
-    watch_between(-73.5, -72.5, last: 26)
+    watch_between(-73.5, -72.5, last: -26)
     _ = output("update")
     if each(Feed.all) == :passes {
-      watch_between(-73.6, -72.96, last: 8)
+      watch_between(-73.6, -72.96, last: -8)
       Peers.refuse([(10, 503)])
     } else {
-      watch_between(-73.6, -72.5, last: 8)
+      watch_between(-73.6, -72.5, last: -8)
       Peers.break_feeds(["detections"])
     }
 
@@ -1408,10 +1426,10 @@ test "a call that fails while the area's edge moves across an ended fire doesn't
     Peers.refuse([])
     Peers.break_feeds([])
     west = each(-73.6, -73.5)
-    for last in [8, 2] {
+    for last in [-8, -2] {
       watch_between(west, -72.96, last)
       expect blocks_after_update().starts_with("Alto: CLEAR\n")
-      expect_fire("F1", "F1: ENDED, by clear and quiet passes a day apart, as of {local(74)}", 3)
+      expect_fire("F1", "F1: ENDED, by clear and quiet passes a day apart, as of {local(-74)}", 3)
     }
   })
 }
@@ -1419,10 +1437,10 @@ test "a call that fails while the area's edge moves across an ended fire doesn't
 test "heat that a broken feed announced is still awaited once its ground has been dropped" {
   with_services(() => {
     end_a_fire()
-    publish_pass(215, hot_cells: 1)
-    for hours in [216, 217] { publish_pass(hours, clouds: everywhere) }
+    publish_pass(-10, hot_cells: 1)
+    for hours in [-9, -8] { publish_pass(hours, clouds: everywhere) }
     has_come = each(true, false)
-    if has_come { publish_heat([heat(215, -20_000)]) }
+    if has_come { publish_heat(-10, [(-20_000, 0)]) }
     Peers.refuse([(4, 404)])
     expect run_command("update").exit_code == 1
 
@@ -1439,24 +1457,24 @@ test "heat that a broken feed announced is still awaited once its ground has bee
 
 test "it's also awaited if the feed starts again and breaks off within the one update" {
   with_services(() => {
-    publish_heat([heat(165, 0)])
-    for hours in [185, 215, 186] { publish_pass(hours) }
+    publish_heat(-60, [(0, 0)])
+    for hours in [-40, -10, -39] { publish_pass(hours) }
     expect output("update").contains("F1: ENDED")
-    publish_pass(215, hot_cells: 1)
-    for hours in [216, 217] { publish_pass(hours, clouds: everywhere) }
+    publish_pass(-10, hot_cells: 1)
+    for hours in [-9, -8] { publish_pass(hours, clouds: everywhere) }
     Peers.refuse([(5, 410), (2, 404)])
     expect run_command("update").exit_code == 1
     expect status_after_dropping_the_fire(0).starts_with("F1: NO LONGER WATCHED")
   })
 }
 
-// `hot_cells` is what the pass at hour 215 counts in the narrower area.
+// `hot_cells` is what the pass at -10 counts in the narrower area.
 fn status_after_dropping_the_fire(hot_cells: Int) -> Text {
   write_district(east: -73.1)
   Peers.clear()
   Peers.refuse([])
-  publish_pass(185)
-  publish_pass(215, hot_cells)
+  publish_pass(-40)
+  publish_pass(-10, hot_cells)
   _ = output("update")
   output("show F1")
 }
@@ -1464,11 +1482,11 @@ fn status_after_dropping_the_fire(hot_cells: Int) -> Text {
 test "if broken reads disagree on a pass's count, the larger is awaited on dropped ground" {
   with_services(() => {
     Peers.set_page_size(3)
-    publish_whole(ago(60), [(2000, 0)])
-    for hours in [40, 10] { publish_whole(ago(hours)) }
+    publish_whole(-60, [(2000, 0)])
+    for hours in [-40, -10] { publish_whole(hours) }
     expect output("update").contains("F1: ENDED")
 
-    publish_pass(ago(10), hot_cells: 1)
+    publish_pass(-10, hot_cells: 1)
     _ = output("update")
     expect_fire("F1", "F1: QUIET")
 
@@ -1480,7 +1498,7 @@ test "if broken reads disagree on a pass's count, the larger is awaited on dropp
     write_district(east: -72.99)
     Peers.clear()
     Peers.refuse([])
-    for hours in [60, 40, 10] { publish_whole(ago(hours)) }
+    for hours in [-60, -40, -10] { publish_whole(hours) }
     _ = output("update")
     expect_fire("F1", "F1: NO LONGER WATCHED")
   })
