@@ -1,136 +1,25 @@
-// These tests run the real main against two fake services, on a simulated network, disk and clock.
-// Each begins on 2027-03-01 at 09:00 UTC. Times are in hours from then, so -3 is 3 hours before.
+// Scenes that run the commands. scenes/stage.tests says how they're set up.
 import bytes
 import server/scenarios {
-  CommandResult, FakeResponse, OutgoingCall, PeerRequest, Peers, check_all_or_nothing,
-  check_concurrent, checkpoint, main_host, peer_address, read_file, read_file_bytes, run_command,
-  set_peer, wait, write_file,
+  CommandResult, OutgoingCall, Peers, check_all_or_nothing, check_concurrent, checkpoint, main_host,
+  peer_address, read_file, read_file_bytes, run_command, set_peer, wait, write_file,
 }
-import ./district { Site, Village }
+import ./district { Village }
 import ./feeds { Feed }
-import ./geo { Bounds, degrees }
+import ./geo { degrees }
 import ./samples {
-  district_file, first_version_record, fourth_version_record, hour, place, second_version_record,
-  site_at, third_version_record, village_at,
+  district_file, first_version_record, fourth_version_record, place, second_version_record, site_at,
+  third_version_record, village_at,
 }
 import ./satellite { Service }
+import ./scenes/stage {
+  Services, blocks, blocks_after_update, cloud_between, end_a_fire, everywhere, expect_fire, local,
+  output, publish_heat, publish_pass, publish_unreadable_pass, publish_whole, time_at,
+  with_services, write_district,
+}
 
 with scenarios
-
-// Each service's feeds, as JSON. A cursor is a position.
-shared type Services {
-  items: Map<(Text, Text), List<Text>> = Map(),
-  // A status to answer with in place of the page of passes at this cursor.
-  refusals: Map<Int, u16> = Map(),
-  broken_feeds: List<Text> = [],
-  page_size: Int = 2,
-}
-
-Services is Peers {
-  fn respond(edit self, request: PeerRequest) -> FakeResponse {
-    ["GET", .., feed] = request.route else return FakeResponse { status: 404 }
-
-    // One host has a provider for each path and region.
-    path = request.route[1..request.route.size - 1].join("")
-    provider = "{request.peer}{path}{request.query.get("region") else ""}"
-    items = @items.get_or_insert((provider, copy feed), [])
-    start = request.query.get("after")?.to_int() else 0
-    if feed == "passes" and @refusals.get(start) is some(status) { return FakeResponse { status } }
-    if @broken_feeds.has(feed) { return FakeResponse { status: 500 } }
-    end = min(start + @page_size, items.size)
-    page = items[start..end].join(",")
-    FakeResponse {
-      body: "\{\"items\": [{page}], \"next\": \"{end}\", \"more\": {end < items.size}}",
-    }
-  }
-}
-
-fn Services.publish(edit self, service: Str, feed: Str, item: Str) {
-  @items.get_or_insert((copy service, copy feed), []).push(item)
-}
-
-fn Services.refuse(edit self, take pages: List<(Int, u16)>) { @refusals = Map.of_pairs(pages) }
-
-fn Services.break_feeds(edit self, take feeds: List<Text>) { @broken_feeds = feeds }
-
-fn Services.set_page_size(edit self, size: Int) { @page_size = size }
-
-// For listing everything afresh, when the area has changed.
-fn Services.clear(edit self) { @items.clear() }
-
-with Peers = Services {}
-
-// A scene begins at hour 225 of the samples.
-fn time_at(hours: Int) -> Moment { hour(225 + hours) }
-
-// As it's printed. Santiago is 3 hours behind UTC.
-fn local(hours: Int) -> Text { "{time_at(hours - 3)}"[..16].replace("T", " ") }
-
-// `spots` are in meters east and north.
-fn publish_heat(hours: Int, spots: [(Int, Int)], provider: Str = "fine") {
-  for (east, north) in spots {
-    center = place(east, north)
-    position = "\"lat\": {degrees(center.lat)}, \"lon\": {degrees(center.lon)}"
-    Peers.publish(provider, "detections", "\{\"time\": \"{time_at(hours)}\", {position}}")
-  }
-}
-
-const everywhere = "[[-75, -39], [-71, -39], [-71, -35], [-75, -35]]"
-
-fn publish_pass(hours: Int, hot_cells: Int = 0, clouds: Str = "", provider: Str = "fine") {
-  view = "\"swath\": {everywhere}, \"clouds\": [{clouds}]"
-  Peers.publish(
-    provider,
-    "passes",
-    "\{\"time\": \"{time_at(hours)}\", \"hot_cells\": {hot_cells}, {view}}",
-  )
-}
-
-// Replaces the whole file, so whatever isn't given goes back to how each scene begins. The services
-// keep their items. `more` has any other fields, each with a comma after it.
-fn write_district(
-  villages: [Village] = [Village { name: "Alto", lat: -37.0, lon: -73.0 }],
-  sites: [Site] = [],
-  west: F64 = -73.5,
-  east: F64 = -72.5,
-  north: F64 = -36.5,
-  more: Str = "",
-) {
-  listed = villages.map(each => "\{{place_fields(each.name, each.lat, each.lon)}}")
-  industrial = sites.map(each => {
-    "\{{place_fields(each.name, each.lat, each.lon)}, \"radius_m\": {each.radius_m}}"
-  })
-
-  write_file(
-    "district.json",
-    """
-      \{
-        "name": "Río Claro", {more}
-        "area": \{"south": -37.5, "west": {west}, "north": {north}, "east": {east}},
-        "villages": [{listed.join(", ")}],
-        "industrial_sites": [{industrial.join(", ")}]
-      }
-      """,
-  )
-}
-
-fn place_fields(name: Str, lat: F64, lon: F64) -> Text {
-  "\"name\": \"{name}\", \"lat\": {lat}, \"lon\": {lon}"
-}
-
-fn with_services(scene: fn()) {
-  variables: [Str] = ["FINE_URL={peer_address("fine")}", "COARSE_URL={peer_address("coarse")}"]
-  scenarios.run(main, autostart: false, settings: variables, () => {
-    write_district()
-    scene()
-  })
-}
-
-fn output(arguments: Str) -> Text {
-  result = run_command(arguments)
-  expect result.exit_code == 0 and result.stderr == ""
-  result.stdout
-}
+with Peers = Services.new()
 
 test "a fire keeps its name from heat, through cloud, to its end" {
   with_services(() => {
@@ -342,13 +231,6 @@ test "widening the area keeps the names, and older passes say nothing of the new
   })
 }
 
-// F1 is hot at -60, and has clear passes at -40 and -10.
-fn end_a_fire() {
-  publish_heat(-60, [(0, 0)])
-  for hours in [-40, -10] { publish_pass(hours) }
-  expect output("update").contains("F1: ENDED")
-}
-
 test "a pass that's corrected after a change of area replaces the one that ended a fire" {
   with_services(() => {
     end_a_fire()
@@ -362,9 +244,6 @@ test "a pass that's corrected after a change of area replaces the one that ended
     expect text.contains("F1: {headline}") and text.contains("1 pass clear and quiet")
   })
 }
-
-// Its cloud has only one corner.
-fn publish_unreadable_pass(hours: Int) { publish_pass(hours, clouds: "[[-73, -37]]") }
 
 test "a correction that can't be read withdraws its pass, until one comes that can" {
   with_services(() => {
@@ -525,6 +404,7 @@ test "an unusable item is a gap again when the service sends the same thing anot
 }
 
 type Junk = nothing | empty_object | undated_heat
+
 data Morning { junk: Junk, feed: Feed }
 
 test "the report has an unusable item on just the mornings when one was published" (
@@ -542,12 +422,6 @@ test "the report has an unusable item on just the mornings when one was publishe
       wait(25h)
     }
   })
-}
-
-// Publishes a pass with all of its heat, which is given in meters east and north.
-fn publish_whole(hours: Int, spots: [(Int, Int)] = [], clouds: Str = "") {
-  publish_pass(hours, spots.size, clouds)
-  publish_heat(hours, spots)
 }
 
 // The mill is at the origin, and is always hot. Heat at 950 m is both on F1's ground and at the
@@ -596,11 +470,6 @@ fn publish_old_fire(north: Int = 0, clouds: Str = "") {
 fn publish_new_fire(north: Int = 0) { publish_whole(-30, [(0, north)]) }
 
 const old_ending = "F1: ENDED, by clear and quiet passes a day apart, as of 2027-02-22 14:00"
-
-fn expect_fire(name: Str, headline: Str, detections: Int = 1) {
-  shown = output("show {name}")
-  expect shown.starts_with(headline) and shown.contains(" {detections} detection")
-}
 
 test "widening the area doesn't merge an ended fire with a later one if the detections fail" {
   with_services(() => {
@@ -676,11 +545,6 @@ test "a correction to cloud merges an ended fire with a later one, once its feed
   })
 }
 
-fn cloud_between(southwest: (Int, Int), northeast: (Int, Int)) -> Text {
-  box = Bounds.enclosing([place(southwest.0, southwest.1), place(northeast.0, northeast.1)])
-  "[{box.corners()[..].map(corner => "[{degrees(corner.lon)}, {degrees(corner.lat)}]").join(", ")}]"
-}
-
 fn publish_northern_fires() {
   publish_old_fire(40_000, cloud_between((20_000, 40_000), (25_000, 45_000)))
   publish_new_fire(40_000)
@@ -739,18 +603,6 @@ test "a village outside the area gets a warning, and one on its edge doesn't" {
     warning = "Careful: Alto is outside the watched area, so no fire beside it can be seen."
     expect text.contains("clear of cloud.\n{warning}\nNOT SEEN: Alto, Borde.\n\nNo continuing")
   })
-}
-
-// What `villages` prints after the opening lines, which have to be the report's.
-fn blocks() -> Text {
-  (opening, some(rest)) = output("villages").cut_text("\n\n") else panic("it has a blank line")
-  expect output("report").starts_with("{opening}\n\n")
-  rest
-}
-
-fn blocks_after_update() -> Text {
-  _ = output("update")
-  blocks()
 }
 
 fn expect_alto(level: Str, fire: Str, viewed: Int) {
