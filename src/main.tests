@@ -1,8 +1,8 @@
-// Scenes that run the commands. scenes/stage.tests says how they're set up.
-import bytes
+// Scenes of the commands' ordinary work. The others are in scenes/, by subject, and
+// scenes/stage.tests says how they're all set up.
 import server/scenarios {
-  CommandResult, OutgoingCall, Peers, check_all_or_nothing, check_concurrent, checkpoint, main_host,
-  peer_address, read_file, read_file_bytes, run_command, set_peer, wait, write_file,
+  CommandResult, Peers, check_all_or_nothing, check_concurrent, checkpoint, main_host,
+  read_file_bytes, run_command, set_peer, wait, write_file,
 }
 import ./district { Village }
 import ./feeds { Feed }
@@ -11,7 +11,6 @@ import ./samples {
   district_file, first_version_record, fourth_version_record, place, second_version_record, site_at,
   third_version_record, village_at,
 }
-import ./satellite { Service }
 import ./scenes/stage {
   Services, blocks, blocks_after_update, cloud_between, end_a_fire, everywhere, expect_fire, local,
   output, publish_heat, publish_pass, publish_unreadable_pass, publish_whole, time_at,
@@ -51,92 +50,6 @@ test "a clear pass doesn't end a fire while its detections are on their way" {
   })
 }
 
-test "an update only asks for what's new" {
-  with_services(() => {
-    publish_heat(-5, List.filled_by(9, at => (400 * at, 0)))
-    first = output("update")
-    since = checkpoint()
-    expect output("update") == first
-    expect since.outgoing_calls("GET /detections").size == 2
-  })
-}
-
-test "with one service down, the other's fires are reported, and the rest come later" {
-  with_services(() => {
-    publish_heat(-5, [(0, 0)])
-    publish_heat(-4, [(9000, 0)], "coarse")
-    set_peer("fine", each(:down, :stall, :drop, :status(503), :status(404)))
-    partial = run_command("update")
-    expect partial.exit_code == 1 and partial.stdout.contains("F1: BURNING")
-    warning = "INCOMPLETE: the 375 m service couldn't be read to the end"
-    expect partial.stdout.contains(warning) and output("report").contains(warning)
-
-    set_peer("fine", :ok)
-    whole = output("update")
-    expect whole.contains("F2: BURNING") and not whole.contains(warning)
-  })
-}
-
-test "whatever fails, the next update has each detection once" {
-  with_services(() => {
-    publish_heat(-5, [(0, 0), (400, 0), (800, 0)])
-    publish_heat(-4, [(0, 0)], "coarse")
-    _ = simulate(() => run_command("update"))
-    expect output("update").contains("BURNING\n  Heat        4 detections")
-  })
-}
-
-test "a damaged record is left as it is" {
-  with_services(() => {
-    write_file("data/record", "damaged")
-    stderr = "fires: the record is damaged, or is from a newer version\n"
-    expect run_command(each("update", "report", "villages", "name F1 Lomas"))
-      == CommandResult { exit_code: 3, stderr }
-    expect read_file("data/record") == "damaged"
-  })
-}
-
-test "a record is refused if a fire has moved in it, though it still decodes" {
-  with_services(() => {
-    publish_heat(-5, [(0, 0)])
-    _ = output("update")
-    saved = read_file_bytes("data/record") else panic("an update saves")
-    damaged = saved.replace(bytes.encode(-37_000_000), bytes.encode(-37_100_000))
-    expect damaged != saved
-
-    write_file("data/record", damaged)
-    expect run_command(each("update", "report", "show F1", "aside")).exit_code == 3
-    expect read_file_bytes("data/record") == damaged
-  })
-}
-
-test "a record from the first version is read, and the next update gives it a checksum" {
-  with_services(() => {
-    write_file("data/record", first_version_record)
-    expect output("show F1").contains("1 detection")
-    expect output("report").contains("has sent 1 unusable item in the last 24 hours")
-    set_peer("fine", :down)
-    expect run_command("update").exit_code == 1 and output("show F1").contains("1 detection")
-    expect read_file_bytes("data/record") is some(saved) and saved.starts_with("fires 2\n")
-  })
-}
-
-test "a record from the third version keeps its merger, and its ending in doubt" {
-  with_services(() => {
-    write_file("data/record", third_version_record)
-    if each(true, false) { _ = output("update") }
-    expect_fire("F1", "F1: NOT SEEN CLEARLY")
-    expect_fire("F3", "F3 is now part of F2.\n\nF2: NOT SEEN CLEARLY", detections: 3)
-  })
-}
-
-test "a record from the fourth version keeps its radio names" {
-  with_services(() => {
-    write_file("data/record", fourth_version_record)
-    expect_fire("Lomas", "F2 is now part of F1.\n\nF1 (Santa Ana): BURNING", detections: 3)
-  })
-}
-
 test "a bad setting or district file exits with 2" {
   with_services(() => {
     expect run_command("FINE_URL=ftp://fine update").exit_code == 2
@@ -144,14 +57,6 @@ test "a bad setting or district file exits with 2" {
     write_file("district.json", district_file.replace("-36.91007", "-96"))
     refused = run_command("update")
     expect refused.exit_code == 2 and refused.stderr.contains("must be from -90 to 90")
-  })
-}
-
-test "two updates at once act as if one ran after the other" {
-  with_services(() => {
-    publish_heat(-5, [(0, 0)])
-    publish_heat(-4, [(9000, 0)], "coarse")
-    check_concurrent("update", each("update", "report"), reads: ["report"])
   })
 }
 
@@ -191,29 +96,6 @@ test "everything that's in no fire is listed with its reason, once" {
 
     wait(80h)
     expect output("update").contains("F1: BURNING") and not output("aside").contains("future")
-  })
-}
-
-test "a crash leaves the old record or the new one" {
-  with_services(() => {
-    write_district(sites: [site_at("Pulp mill", -20_000, 0)])
-    publish_heat(-5, [(0, 0)])
-    _ = output("update")
-    publish_heat(-4, [(400, 0), (-20_000, 0)])
-
-    // The report can't be compared here, because it starts with the time.
-    check_all_or_nothing("update", reads: ["show F1", "aside"])
-  })
-}
-
-test "a backlog too long for one update is finished by the next" {
-  with_services(() => {
-    publish_heat(-5, List.filled_by(40, at => (400 * at, 0)))
-    set_peer("fine", :slow(20s))
-    partial = run_command("update")
-    expect partial.exit_code == 1 and partial.stdout.contains("more pages than there was time for")
-    expect partial.stdout.contains("30 detections")
-    expect output("update").contains("40 detections")
   })
 }
 
@@ -340,86 +222,6 @@ test "a pass counts once, however often the area changes" {
     for edge in [-72.5, -72.0, -72.8, -72.5] {
       write_district(east: edge)
       expect output("update").contains("Since then  1 pass blocked by cloud\n  Extent")
-    }
-  })
-}
-
-test "a record from the first version goes by the latest copy of each pass" {
-  with_services(() => {
-    write_file("data/record", first_version_record)
-    shown = output("show F1")
-    expect shown.starts_with("F1: QUIET") and shown.contains("1 pass clear and quiet")
-    expect shown.contains("1 pass blocked by cloud")
-
-    // Its cursor is past these three.
-    publish_pass(-40)
-    publish_unreadable_pass(-40)
-    publish_pass(-10, clouds: everywhere)
-    publish_heat(-60, [(0, 0)])
-    expect output("update").contains("F1: NOT SEEN CLEARLY")
-  })
-}
-
-test "the report is incomplete when the latest pass and its detections are all unreadable" {
-  with_services(() => {
-    publish_pass(-10)
-    warning = "INCOMPLETE: the 375 m service"
-    expect not output("update").contains(warning)
-
-    item = each("null", `{"time": "2027-03-01T07:00:00Z"}`, `{"time": "1 March, 07:00"}`)
-    for feed in ["passes", "detections"] { Peers.publish("fine", feed, item) }
-    expect output("update").contains("{warning} has sent 2 unusable items in the last 24 hours")
-    expect output("report").contains(warning)
-
-    // They're old news by the next day, even if they're read again.
-    wait(25h)
-    publish_pass(20)
-    write_district(east: -72.0)
-    expect not output("update").contains(warning)
-  })
-}
-
-test "a pass on the far side of the Pacific doesn't end a fire in Chile" {
-  with_services(() => {
-    publish_heat(-60, [(0, 0)])
-    view = `"swath": [[170, -45], [-170, -45], [-170, -30], [170, -30]], "clouds": []`
-    for hours in [-40, -10] {
-      Peers.publish("fine", "passes", "\{\"time\": \"{time_at(hours)}\", \"hot_cells\": 0, {view}}")
-    }
-
-    text = output("update")
-    expect text.contains("F1: NOT SEEN CLEARLY") and text.contains(" 0% of the area")
-  })
-}
-
-test "an unusable item is a gap again when the service sends the same thing another day" {
-  with_services(() => {
-    Peers.publish("fine", "passes", `{"error": "processing failed"}`)
-    _ = output("update")
-    wait(48h)
-    publish_pass(35)
-    Peers.publish("fine", "passes", `{"error": "processing failed"}`)
-    expect output("update").contains("INCOMPLETE: the 375 m service has sent 1 unusable item")
-  })
-}
-
-type Junk = nothing | empty_object | undated_heat
-
-data Morning { junk: Junk, feed: Feed }
-
-test "the report has an unusable item on just the mornings when one was published" (
-  mornings: [Morning; 4],
-) {
-  with_services(() => {
-    for morning in mornings {
-      match morning.junk {
-        :nothing => {}
-        :empty_object => Peers.publish("fine", morning.feed.name, `{}`)
-        :undated_heat => Peers.publish("fine", morning.feed.name, `{"lat": -37, "lon": -73}`)
-      }
-
-      expect output("update").contains("has sent 1 unusable item") == (morning.junk != :nothing)
-      wait(25h)
     }
   })
 }
@@ -857,14 +659,6 @@ test "bad distances make every command exit with 2" {
   })
 }
 
-test "villages exits with 0 after an update that failed, and says that it's incomplete" {
-  with_services(() => {
-    set_peer("fine", :down)
-    expect run_command("update").exit_code == 1
-    expect output("villages").contains("INCOMPLETE: the 375 m service couldn't be read to the end")
-  })
-}
-
 // F1 is 2 km east of Alto, and F2 is 8 km west of it.
 fn start_two_fires() {
   publish_whole(-4, [(2000, 0)])
@@ -1067,141 +861,6 @@ test "a crash while naming leaves the old record or the new one" {
   with_services(() => {
     start_two_fires()
     check_all_or_nothing("name F1 Lomas", reads: ["show Lomas", "show F1", "show F2"])
-  })
-}
-
-const api_key = "k3y-0f-the-stat1on"
-
-// Runs an update with this FINE_URL, and checks that it gives nothing away.
-fn update_from(url: Str) -> CommandResult {
-  result = run_command("FINE_URL='{url}' update")
-  saved = read_file_bytes("data/record") else panic("an update has saved it")
-  written = concat([result.stdout, result.stderr, saved])
-  expect not written.contains(api_key) and not written.contains("127.0.0.1")
-  result
-}
-
-test "another provider is read from its start, and then from its own cursors" {
-  with_services(() => {
-    publish_whole(-9, [(8000, 0)])
-    _ = output("update")
-
-    (second, since_first) = ("{peer_address("second")}?key={api_key}", checkpoint())
-    publish_pass(-4, hot_cells: 1, provider: "second")
-    publish_pass(-2, provider: "second")
-    publish_heat(-4, [(1000, 0)], "second")
-    if each(false, true) {
-      set_peer("second", :status(503))
-      expect update_from(second).exit_code == 1
-      set_peer("second", :ok)
-    }
-
-    if each(false, true) { expect update_from("").exit_code == 2 }
-    expect update_from(second).stdout.contains("\nALERT: Alto.\n")
-    expect_fire("F1", "F1: BURNING")
-    expect_fire("F2", "F2: BURNING")
-
-    since_second = checkpoint()
-    expect update_from("").exit_code == 2 and update_from(second).exit_code == 0
-    expect cursors_sent(since_second.outgoing_calls("GET"), "second") == ["2", "1"]
-    expect Set.of(cursors_sent(since_first.outgoing_calls("GET"), "coarse")).keys() == ["0"]
-  })
-}
-
-fn cursors_sent(calls: [OutgoingCall], peer: Str) -> List<Text> {
-  calls.filter(call => call.peer == peer).map(call => {
-    (_, some(rest)) = call.text.cut_text("after=") else panic("every call has a cursor")
-    copy rest.cut(' ').0
-  })
-}
-
-// Each one's URL differs from another's in just one part. `id` is its name in Services.
-table Provider | host: Str | rest: Str     | id: Str {
-  plain        | "one"     | ""            | "one"
-  other_host   | "two"     | ""            | "two"
-  with_path    | "one"     | "/v2"         | "onev2"
-  with_query   | "one"     | "?region=sur" | "onesur"
-  in_capitals  | "one"     | "?region=SUR" | "oneSUR"
-}
-
-data Switch { provider: Provider, broken: Feed? }
-
-test "however a URL changes, each detection comes once, and only a change starts the feeds again" (
-  service: Service,
-  switches: [Switch; 4],
-) {
-  with_services(() => {
-    // A detection is given by its time and its place.
-    var published = Map<Provider, List<(Int, (Int, Int))>>(), expected = Set<(Int, (Int, Int))>()
-    for at, switch in switches {
-      hours = -25 + at
-
-      // Every provider has a new pass, with one detection of its own and one that they all have.
-      for provider in Provider.all {
-        spots = [-1, Int(provider)].map(column => (100 * column, 0))
-        publish_pass(hours, spots.size, provider: provider.id)
-        publish_heat(hours, spots, provider.id)
-        published.get_or_insert(provider, []).append(spots.map(spot => (hours, spot)))
-      }
-
-      (provider, since) = (switch.provider, checkpoint())
-      url = "{peer_address(provider.host)}{provider.rest}"
-      Peers.break_feeds(if switch.broken is some(feed) { [feed.name] } else { [] })
-      _ = run_command("{service.name.upper_ascii()}_URL='{url}' update")
-      if switch.broken != :detections { expected.extend(published[provider]) }
-      if not expected.is_empty() { expect_fire("F1", "F1: ", expected.size) }
-
-      if at > 0 and switches[at - 1].broken is none and switch.broken is none {
-        starts = cursors_sent(since.outgoing_calls("GET"), provider.host).count(each => each == "")
-        expect starts == if provider == switches[at - 1].provider { 0 } else { 2 }
-      }
-    }
-  })
-}
-
-test "a record from an earlier version has its feeds read from the start once" {
-  with_services(() => {
-    write_file("data/record", fourth_version_record)
-    for (hours, east) in [(-4, 2000), (-3, 4400), (-1, 3200)] { publish_whole(hours, [(east, 0)]) }
-
-    for starts in [2, 0] {
-      since = checkpoint()
-      _ = output("update")
-      expect_fire("F1", "F1 (Santa Ana): BURNING", detections: 3)
-      for peer in ["fine", "coarse"] {
-        expect cursors_sent(since.outgoing_calls("GET"), peer).count(each => each == "") == starts
-      }
-    }
-  })
-}
-
-test "another provider doesn't bring back a pass that the first had corrected" {
-  with_services(() => {
-    end_a_fire()
-    each(publish_pass(-10, clouds: everywhere), publish_pass(-10, 1), publish_unreadable_pass(-10))
-    expect output("update").contains("F1: QUIET")
-
-    // The first provider's feed starts again, and stops before the correction.
-    Peers.refuse([(3, 410), (2, 404)])
-    expect run_command("update").exit_code == 1
-    expect update_from(peer_address("second")).stdout.contains("F1: QUIET")
-  })
-}
-
-test "a URL has changed even if only its scheme is spelled differently" {
-  with_services(() => {
-    _ = output("update")
-    since = checkpoint()
-    expect update_from(peer_address("fine").replace("http", "HTTP")).exit_code == 0
-    expect cursors_sent(since.outgoing_calls("GET"), "fine") == ["", ""]
-  })
-}
-
-test "no failure gives a URL's key away" {
-  with_services(() => {
-    url = "{peer_address("second")}/{api_key}?key={api_key}"
-    set_peer("second", each(:down, :stall, :drop, :status(302), :status(403)))
-    expect update_from(url).exit_code == 1 and update_from("{url}#part").exit_code == 2
   })
 }
 
