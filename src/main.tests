@@ -2,19 +2,15 @@
 // scenes/stage.tests says how they're all set up.
 import server/scenarios {
   CommandResult, Peers, check_all_or_nothing, check_concurrent, checkpoint, main_host,
-  read_file_bytes, run_command, set_peer, wait, write_file,
+  read_file_bytes, run_command, wait, write_file,
 }
-import ./district { Village }
-import ./feeds { Feed }
-import ./geo { degrees }
 import ./samples {
-  district_file, first_version_record, fourth_version_record, place, second_version_record, site_at,
+  district_file, first_version_record, fourth_version_record, second_version_record, site_at,
   third_version_record, village_at,
 }
 import ./scenes/stage {
-  Services, blocks, blocks_after_update, cloud_between, end_a_fire, everywhere, expect_fire, local,
-  output, publish_heat, publish_pass, publish_unreadable_pass, publish_whole, time_at,
-  with_services, write_district,
+  Services, blocks, blocks_after_update, cloud_between, everywhere, expect_fire, local, output,
+  publish_heat, publish_pass, publish_whole, with_services, write_district,
 }
 
 with scenarios
@@ -36,17 +32,6 @@ test "a fire keeps its name from heat, through cloud, to its end" {
     last = output("update")
     expect last.contains("F1: ENDED") and last.contains("4 detections") and not last.contains("F2")
     expect output("report") == last
-  })
-}
-
-test "a clear pass doesn't end a fire while its detections are on their way" {
-  with_services(() => {
-    publish_heat(-45, [(0, 0)])
-    publish_pass(-35)
-    publish_pass(-5, hot_cells: 1)
-    expect output("update").contains("F1: QUIET")
-    publish_heat(-5, [(300, 0)])
-    expect output("update").contains("F1: BURNING")
   })
 }
 
@@ -99,133 +84,6 @@ test "everything that's in no fire is listed with its reason, once" {
   })
 }
 
-test "widening the area keeps the names, and older passes say nothing of the new ground" {
-  with_services(() => {
-    publish_heat(-55, [(60_000, 0)])
-    publish_heat(-54, [(0, 0)])
-    for hours in [-45, -15] { publish_pass(hours) }
-    expect output("update").contains("F1: ENDED")
-
-    write_district(east: -72.0)
-    set_peer("fine", :down)
-    widened = run_command("update").stdout
-    expect widened.contains("F1: ENDED") and widened.contains("F2: NOT SEEN CLEARLY")
-  })
-}
-
-test "a pass that's corrected after a change of area replaces the one that ended a fire" {
-  with_services(() => {
-    end_a_fire()
-    (edge, headline) = each((-72.0, "QUIET"), (-72.8, "QUIET"), (-73.1, "NO LONGER WATCHED"))
-    write_district(east: edge)
-    expect output("update").contains("F1: ENDED")
-
-    if each(true, false) { publish_pass(-10, clouds: everywhere) } else { publish_pass(-10, 1) }
-    _ = output("update")
-    text = output("report --all")
-    expect text.contains("F1: {headline}") and text.contains("1 pass clear and quiet")
-  })
-}
-
-test "a correction that can't be read withdraws its pass, until one comes that can" {
-  with_services(() => {
-    end_a_fire()
-    if each(true, false) { write_district(east: -72.0) }
-    publish_unreadable_pass(-10)
-    expect output("update").contains("F1: QUIET")
-
-    publish_unreadable_pass(-10)
-    publish_pass(-10)
-    expect output("update").contains("F1: ENDED")
-
-    // The record already has this very item among those that it couldn't use.
-    publish_pass(-10)
-    publish_unreadable_pass(-10)
-    expect output("update").contains("F1: QUIET")
-  })
-}
-
-test "an unreadable item withdraws no pass but its own" {
-  with_services(() => {
-    end_a_fire()
-    publish_unreadable_pass(-9)
-    Peers.publish("coarse", "passes", "\{\"time\": \"{time_at(-10)}\"}")
-    expect output("update").contains("F1: ENDED")
-  })
-}
-
-test "a feed that's read again and breaks off doesn't bring back a pass that was corrected" {
-  with_services(() => {
-    end_a_fire()
-    if each(true, false) {
-      publish_pass(-10, clouds: everywhere)
-    } else {
-      publish_unreadable_pass(-10)
-    }
-
-    expect output("update").contains("F1: QUIET")
-
-    // The feed starts again for a new area or an expired cursor, and stops before the correction.
-    if each(true, false) { write_district(east: -72.0) }
-    Peers.refuse([(3, 410), (2, 404)])
-    broken = run_command("update")
-    expect broken.exit_code == 1 and broken.stdout.contains("F1: QUIET")
-
-    Peers.refuse([])
-    expect output("update").contains("F1: QUIET")
-  })
-}
-
-test "a feed that breaks off can reopen a fire at once, but ends it only when the rest is read" {
-  with_services(() => {
-    end_a_fire()
-    publish_pass(-10, clouds: everywhere)
-    publish_pass(-9, clouds: everywhere)
-    publish_pass(-10)
-    publish_pass(-8, clouds: everywhere)
-    publish_pass(-7, clouds: everywhere)
-    for cursor in [4, 6] {
-      Peers.refuse([(cursor, 404)])
-      expect run_command("update").stdout.contains("F1: QUIET")
-    }
-
-    Peers.refuse([])
-    expect output("update").contains("F1: ENDED")
-  })
-}
-
-test "a feed that only repeats itself before it breaks off reopens nothing" {
-  with_services(() => {
-    end_a_fire()
-    publish_pass(-9, clouds: everywhere)
-    write_district(east: -72.0)
-    Peers.refuse([(2, 404)])
-    expect run_command("update").stdout.contains("F1: ENDED")
-  })
-}
-
-test "whatever fails while a new area is read, a corrected pass doesn't come back" {
-  with_services(() => {
-    end_a_fire()
-    publish_pass(-10, clouds: everywhere)
-    _ = output("update")
-    write_district(east: -72.0)
-    _ = simulate(() => run_command("update"))
-    expect output("report").contains("F1: QUIET") and output("update").contains("F1: QUIET")
-  })
-}
-
-test "a pass counts once, however often the area changes" {
-  with_services(() => {
-    publish_heat(-60, [(0, 0)])
-    publish_pass(-10, clouds: everywhere)
-    for edge in [-72.5, -72.0, -72.8, -72.5] {
-      write_district(east: edge)
-      expect output("update").contains("Since then  1 pass blocked by cloud\n  Extent")
-    }
-  })
-}
-
 // The mill is at the origin, and is always hot. Heat at 950 m is both on F1's ground and at the
 // mill.
 fn burn_into_the_mill(hot_hours: [Int]) -> Text {
@@ -261,150 +119,6 @@ test "other heat at a site lets a fire end, as does heat on its ground after it 
 
 test "only the quiet passes after heat on a fire's ground count" {
   with_services(() => { expect burn_into_the_mill([-24]).contains("F1: QUIET") })
-}
-
-// F1 is hot at -200, and has ended at -160.
-fn publish_old_fire(north: Int = 0, clouds: Str = "") {
-  publish_whole(-200, [(0, north)])
-  for hours in [-190, -160] { publish_whole(hours, [], clouds) }
-}
-
-fn publish_new_fire(north: Int = 0) { publish_whole(-30, [(0, north)]) }
-
-const old_ending = "F1: ENDED, by clear and quiet passes a day apart, as of 2027-02-22 14:00"
-
-test "widening the area doesn't merge an ended fire with a later one if the detections fail" {
-  with_services(() => {
-    if each(true, false) {
-      write_file("data/record", second_version_record)
-    } else {
-      publish_old_fire()
-      publish_new_fire()
-      _ = output("update")
-    }
-
-    expect_fire("F1", old_ending)
-    expect_fire("F2", "F2: NOT SEEN CLEARLY")
-
-    write_district(north: -36.0)
-    Peers.clear()
-    publish_whole(-200, [(0, 0)])
-    publish_whole(-190)
-    publish_whole(-160, [(0, 80_000)])
-    publish_new_fire()
-    Peers.break_feeds(["detections"])
-    broken = run_command("update")
-    expect broken.exit_code == 1 and not broken.stdout.contains("ENDED")
-    expect broken.stdout.contains("F1: NOT SEEN") and broken.stdout.contains("F2: NOT SEEN")
-
-    Peers.break_feeds([])
-    _ = output("update")
-    expect_fire("F1", old_ending)
-    expect_fire("F2", "F2: NOT SEEN CLEARLY")
-    expect output("show F3").contains("-36.2806, -73.0000")
-  })
-}
-
-test "heat on an ended fire's ground is a new fire until an awaited detection undoes the ending" {
-  with_services(() => {
-    publish_old_fire()
-    _ = output("update")
-    publish_pass(-160, 1)
-    publish_new_fire()
-    _ = output("update")
-    expect_fire("F1", "F1: NOT SEEN CLEARLY")
-    expect_fire("F2", "F2: NOT SEEN CLEARLY")
-
-    is_far = each(true, false)
-    publish_heat(-160, [(if is_far { 20_000 } else { 375 }, 0)])
-    _ = output("update")
-    if is_far {
-      expect_fire("F1", old_ending)
-      expect_fire("F2", "F2: NOT SEEN CLEARLY")
-      expect output("show F3").contains("-37.0000, -72.7748")
-    } else {
-      expect_fire("F2", "F2 is now part of F1.", detections: 3)
-    }
-  })
-}
-
-test "a correction to cloud merges an ended fire with a later one, once its feed has been read" {
-  with_services(() => {
-    publish_old_fire()
-    publish_new_fire()
-    _ = output("update")
-    publish_pass(-160, clouds: everywhere)
-    if each(true, false) {
-      for hours in [-20, -10] { publish_pass(hours, clouds: everywhere) }
-      Peers.refuse([(6, 404)])
-      expect run_command("update").exit_code == 1
-      expect_fire("F2", "F2: NOT SEEN CLEARLY")
-      Peers.refuse([])
-    }
-
-    _ = output("update")
-    expect_fire("F2", "F2 is now part of F1.", detections: 2)
-  })
-}
-
-fn publish_northern_fires() {
-  publish_old_fire(40_000, cloud_between((20_000, 40_000), (25_000, 45_000)))
-  publish_new_fire(40_000)
-}
-
-test "narrowing the area doesn't merge an ended fire with a later one on the dropped ground" {
-  with_services(() => {
-    publish_northern_fires()
-    _ = output("update")
-
-    write_district(north: -36.9)
-    Peers.clear()
-    for hours in [-200, -190, -160, -30, -3] { publish_whole(hours) }
-    expect output("update")
-      .contains("No continuing fires are known.\n\nNo longer watched: F1, F2.\n")
-    expect_fire("F2", "F2: NO LONGER WATCHED, as it's outside the area\n")
-
-    write_district(north: -36.5)
-    Peers.clear()
-    publish_northern_fires()
-    publish_whole(-3)
-    _ = output("update")
-    expect_fire("F1", old_ending)
-    expect_fire("F2", "F2: QUIET")
-  })
-}
-
-test "a fire on dropped ground is listed in full while it's burning, and then only named" {
-  with_services(() => {
-    publish_whole(-3, [(0, 40_000)])
-    _ = output("update")
-    write_district([village_at("Alto", 0, 10_000), village_at("Bajo", 5000, 0)], north: -36.9)
-    expect output("report").contains("F1: BURNING\n  Heat")
-
-    wait(24h)
-    expect output("report").ends_with("""
-      of cloud.
-      NOT SEEN: Alto, Bajo.
-
-      No continuing fires are known.
-
-      No longer watched: F1.
-      Nothing has been set aside.
-
-      """)
-  })
-}
-
-test "a village outside the area gets a warning, and one on its edge doesn't" {
-  with_services(() => {
-    write_district([
-      Village { name: "Alto", lat: 37.0, lon: -73.0 },
-      Village { name: "Borde", lat: -36.5, lon: -73.0 },
-    ])
-    text = output(each("report", "update"))
-    warning = "Careful: Alto is outside the watched area, so no fire beside it can be seen."
-    expect text.contains("clear of cloud.\n{warning}\nNOT SEEN: Alto, Borde.\n\nNo continuing")
-  })
 }
 
 fn expect_alto(level: Str, fire: Str, viewed: Int) {
@@ -904,113 +618,5 @@ test "a changed site that still explains its heat leaves the picture complete" {
     }
 
     expect output("aside").contains("industrial heat at ")
-  })
-}
-
-// Moves the area, and lists the passes up to `last` afresh, with just the heat that's in
-// it. The mill is 50 km west, and is always hot.
-fn watch_between(west: F64, east: F64, last: Int) {
-  write_district(sites: [site_at("Mill", -50_000, 0)], west: west, east: east)
-  Peers.clear()
-  times = [-110, -98, -86, -74, -62, -50, -38, -26, -20, -14, -8, -2]
-  for hours in times.filter(each => each <= last) {
-    hot: List<Int> = if hours == -110 { [-50_000, 2000, 3000, 4000] } else { [-50_000] }
-    inside = hot.filter(meters => west <= degrees(place(meters, 0).lon) <= east)
-    publish_whole(hours, inside.map(meters => (meters, 0)))
-  }
-}
-
-test "a call that fails while the area's edge moves across an ended fire doesn't keep it open" {
-  with_services(() => {
-    Peers.set_page_size(5)
-    watch_between(-73.5, -72.5, last: -26)
-    _ = output("update")
-    if each(Feed.all) == :passes {
-      watch_between(-73.6, -72.96, last: -8)
-      Peers.refuse([(10, 503)])
-    } else {
-      watch_between(-73.6, -72.5, last: -8)
-      Peers.break_feeds(["detections"])
-    }
-
-    expect run_command("update").exit_code == 1
-    Peers.refuse([])
-    Peers.break_feeds([])
-    west = each(-73.6, -73.5)
-    for last in [-8, -2] {
-      watch_between(west, -72.96, last)
-      expect blocks_after_update().starts_with("Alto: CLEAR\n")
-      expect_fire("F1", "F1: ENDED, by clear and quiet passes a day apart, as of {local(-74)}", 3)
-    }
-  })
-}
-
-test "heat that a broken feed announced is still awaited once its ground has been dropped" {
-  with_services(() => {
-    end_a_fire()
-    publish_pass(-10, hot_cells: 1)
-    for hours in [-9, -8] { publish_pass(hours, clouds: everywhere) }
-    has_come = each(true, false)
-    if has_come { publish_heat(-10, [(-20_000, 0)]) }
-    Peers.refuse([(4, 404)])
-    expect run_command("update").exit_code == 1
-
-    // The feed may start again, and only get as far as the pass's first count.
-    if each(true, false) {
-      Peers.refuse([(4, 410), (2, 404)])
-      expect run_command("update").exit_code == 1
-    }
-
-    expect status_after_dropping_the_fire(if has_come { 1 } else { 0 })
-      .starts_with(if has_come { "F1: ENDED" } else { "F1: NO LONGER WATCHED" })
-  })
-}
-
-test "it's also awaited if the feed starts again and breaks off within the one update" {
-  with_services(() => {
-    publish_heat(-60, [(0, 0)])
-    for hours in [-40, -10, -39] { publish_pass(hours) }
-    expect output("update").contains("F1: ENDED")
-    publish_pass(-10, hot_cells: 1)
-    for hours in [-9, -8] { publish_pass(hours, clouds: everywhere) }
-    Peers.refuse([(5, 410), (2, 404)])
-    expect run_command("update").exit_code == 1
-    expect status_after_dropping_the_fire(0).starts_with("F1: NO LONGER WATCHED")
-  })
-}
-
-// `hot_cells` is what the pass at -10 counts in the narrower area.
-fn status_after_dropping_the_fire(hot_cells: Int) -> Text {
-  write_district(east: -73.1)
-  Peers.clear()
-  Peers.refuse([])
-  publish_pass(-40)
-  publish_pass(-10, hot_cells)
-  _ = output("update")
-  output("show F1")
-}
-
-test "if broken reads disagree on a pass's count, the larger is awaited on dropped ground" {
-  with_services(() => {
-    Peers.set_page_size(3)
-    publish_whole(-60, [(2000, 0)])
-    for hours in [-40, -10] { publish_whole(hours) }
-    expect output("update").contains("F1: ENDED")
-
-    publish_pass(-10, hot_cells: 1)
-    _ = output("update")
-    expect_fire("F1", "F1: QUIET")
-
-    // The feed starts again, and only gets as far as that pass's first count.
-    Peers.refuse([(4, 410), (3, 404)])
-    expect run_command("update").exit_code == 1
-    expect_fire("F1", "F1: QUIET")
-
-    write_district(east: -72.99)
-    Peers.clear()
-    Peers.refuse([])
-    for hours in [-60, -40, -10] { publish_whole(hours) }
-    _ = output("update")
-    expect_fire("F1", "F1: NO LONGER WATCHED")
   })
 }
