@@ -182,12 +182,17 @@ test "an unknown fire or a refused name exits with 2, and leaves the record as i
 
 test "a fire can be named in a record from any earlier version" {
   with_services(() => {
-    records = [first_version_record, second_version_record, third_version_record]
-    write_file("data/record", records[each(0..3)])
+    (saved, called) = each(
+      (first_version_record, "F1"),
+      (second_version_record, "F1"),
+      (third_version_record, "F1"),
+      (fourth_version_record, "F1 (Santa Ana)"),
+    )
+    write_file("data/record", saved)
     before = output("report --all")
-    name_santa_ana()
-    expect output(`show "Santa Ana"`) == output("show F1")
-    expect output("report --all").replace("F1 (Santa Ana)", "F1") == before
+    expect output(`FINE_URL= COARSE_URL= name F1 "La Vega"`) == "F1 is now called La Vega.\n"
+    expect output(`show "La Vega"`) == output("show F1")
+    expect output("report --all").replace("F1 (La Vega)", called) == before
   })
 }
 
