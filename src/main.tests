@@ -3,8 +3,8 @@
 import server/scenarios { CommandResult, Peers, run_command, wait, write_file }
 import ./samples { district_file, site_at }
 import ./scenes/stage {
-  Services, everywhere, local, output, publish_heat, publish_pass, publish_whole, with_services,
-  write_district,
+  Services, everywhere, expect_fire, local, output, publish_heat, publish_pass, publish_whole,
+  with_services, write_district,
 }
 
 with scenarios
@@ -64,6 +64,27 @@ test "growth gives the longest run's own direction, if most of the fire went ano
   })
 }
 
+test "a fire that's hot again on the same ground has no new ground" {
+  with_services(() => {
+    for hours in [-15, -3] { publish_whole(hours, [(2000, 0)]) }
+    expect output("update").contains("  Growth      no new ground seen after {local(-15)}\n")
+  })
+}
+
+test "times are in the district's zone, even on the night that its clocks go back" {
+  with_services(() => {
+    for time in ["2026-04-05T02:30:00Z", "2026-04-05T03:30:00Z"] {
+      Peers.publish("fine", "detections", "\{\"time\": \"{time}\", \"lat\": -37, \"lon\": -73}")
+    }
+
+    _ = output("update")
+    (zone, last) =
+      each(("America/Punta_Arenas", "2026-04-05 00:30"), ("America/Santiago", "2026-04-04 23:30"))
+    write_district(more: "\"time_zone\": \"{zone}\",")
+    expect output("show F1").contains("first 2026-04-04 23:30, last {last}\n")
+  })
+}
+
 test "everything that's in no fire is listed with its reason, once" {
   with_services(() => {
     write_district(sites: [site_at("Pulp mill", -20_000, 0)])
@@ -93,5 +114,16 @@ test "a bad setting or district file exits with 2" {
     write_file("district.json", district_file.replace("-36.91007", "-96"))
     refused = run_command("update")
     expect refused.exit_code == 2 and refused.stderr.contains("must be from -90 to 90")
+  })
+}
+
+test "an update whose output is lost exits with 4, and has saved what came" {
+  with_services(() => {
+    publish_whole(-3, [(2000, 0)])
+    Stdout.flush.answer_next(:failed(:full))
+    lost = run_command("update")
+    expect lost.exit_code == 4 and lost.stderr.contains("the output is incomplete")
+    expect_fire("F1", "F1: BURNING")
+    expect output("show F1").ends_with("{local(-3)}  375 m service  -37.0000, -72.9775\n")
   })
 }

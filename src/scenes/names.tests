@@ -134,6 +134,27 @@ test "Includes gives the radio name that the absorbed fire went by when it merge
   })
 }
 
+test "Includes lists each merger of a chain, under the name that was handed on" {
+  with_services(() => {
+    for (hours, east) in [(-6, 2000), (-5, 4400), (-4, 6800)] { publish_whole(hours, [(east, 0)]) }
+    _ = output("update")
+    _ = output("name F3 Lomas")
+    for (hours, east) in [(-3, 5600), (-2, 3200)] {
+      publish_whole(hours, [(east, 0)])
+      _ = output("update")
+    }
+
+    expect output("show Lomas").starts_with("""
+      F3 is now part of F1.
+
+      F1 (Lomas): BURNING
+        Includes    F3 (Lomas), merged into F2 on {local(0)}
+                    F2 (Lomas), merged into F1 on {local(0)}
+        Heat        5 detections
+      """)
+  })
+}
+
 test "a name is looked up without regard to capitals, but with its accents" {
   with_services(() => {
     start_two_fires()

@@ -2,7 +2,8 @@
 import server/scenarios { Peers, checkpoint, run_command, set_peer, wait }
 import /src/feeds { Feed }
 import ./stage {
-  Services, output, publish_heat, publish_pass, time_at, with_services, write_district,
+  Services, output, publish_heat, publish_pass, publish_whole, time_at, with_services,
+  write_district,
 }
 
 with scenarios
@@ -43,6 +44,19 @@ test "villages exits with 0 after an update that failed, and says that it's inco
     set_peer("fine", :down)
     expect run_command("update").exit_code == 1
     expect output("villages").contains("INCOMPLETE: the 375 m service couldn't be read to the end")
+  })
+}
+
+test "a call is tried three times, and no more" {
+  with_services(() => {
+    publish_whole(-3, [(2000, 0)])
+    (failures, exit_code) = each((2, 0), (3, 1))
+    Peers.set_busy_calls(failures)
+    since = checkpoint()
+    result = run_command("update")
+    expect result.exit_code == exit_code
+    expect result.stdout.contains("F1: BURNING") == (exit_code == 0)
+    expect since.outgoing_calls("GET /detections").count(call => call.peer == "fine") == 3
   })
 }
 

@@ -7,7 +7,7 @@ import /src/feeds { Feed }
 import /src/samples { fourth_version_record }
 import /src/satellite { Service }
 import ./stage {
-  Services, end_a_fire, everywhere, expect_fire, output, publish_heat, publish_pass,
+  Services, end_a_fire, everywhere, expect_fire, local, output, publish_heat, publish_pass,
   publish_unreadable_pass, publish_whole, with_services,
 }
 
@@ -138,6 +138,19 @@ test "another provider doesn't bring back a pass that the first had corrected" {
     Peers.refuse([(3, 410), (2, 404)])
     expect run_command("update").exit_code == 1
     expect update_from(peer_address("second")).stdout.contains("F1: QUIET")
+  })
+}
+
+test "if another provider places a pass's heat differently, both are kept, with a warning" {
+  with_services(() => {
+    publish_whole(-3, [(2000, 0)])
+    _ = output("update")
+    publish_pass(-3, hot_cells: 1, provider: "second")
+    publish_heat(-3, [(2100, 0)], "second")
+    result = update_from(peer_address("second"))
+    warning = "the 375 m service has sent 2 of the 1 detections from its pass of {local(-3)}"
+    expect result.exit_code == 0 and result.stdout.contains("INCOMPLETE: {warning}\n")
+    expect_fire("F1", "F1: BURNING", detections: 2)
   })
 }
 

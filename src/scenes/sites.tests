@@ -2,7 +2,7 @@
 import server/scenarios { Peers }
 import /src/samples { site_at, village_at }
 import ./stage {
-  Services, blocks, blocks_after_update, output, publish_pass, publish_whole, with_services,
+  Services, blocks, blocks_after_update, local, output, publish_pass, publish_whole, with_services,
   write_district,
 }
 
@@ -118,5 +118,23 @@ test "a changed site that still explains its heat leaves the picture complete" {
     }
 
     expect output("aside").contains("industrial heat at ")
+  })
+}
+
+test "a site that's gone is warned of until the next update, even on ground that was dropped" {
+  with_services(() => {
+    write_district(sites: [site_at("Mill", 20_000, 0)])
+    publish_whole(-3, [(20_000, 0)])
+    publish_pass(-3, provider: "coarse")
+    _ = output("update")
+    write_district(east: -72.9)
+    expect output("report").contains(site_warning)
+
+    Peers.clear()
+    for provider in ["fine", "coarse"] { publish_pass(-3, provider: provider) }
+    text = output("update")
+    expect not text.contains("INCOMPLETE") and not text.contains("F1")
+    expect output("aside")
+      == "{local(-3)}  375 m service  -37.0000, -72.7748  outside the watched area\n"
   })
 }

@@ -15,6 +15,8 @@ pub shared type Services {
   // A status to answer with in place of the page of passes at this cursor.
   refusals: Map<Int, u16> = Map(),
   broken_feeds: List<Text> = [],
+  // How many more calls for the 375 m detections are answered with 503.
+  busy_calls: Int = 0,
   page_size: Int = 2,
 }
 
@@ -29,6 +31,11 @@ pub Services is Peers {
     start = request.query.get("after")?.to_int() else 0
     if feed == "passes" and @refusals.get(start) is some(status) { return FakeResponse { status } }
     if @broken_feeds.has(feed) { return FakeResponse { status: 500 } }
+    if provider == "fine" and feed == "detections" and @busy_calls > 0 {
+      @busy_calls -= 1
+      return FakeResponse { status: 503 }
+    }
+
     end = min(start + @page_size, items.size)
     page = items[start..end].join(",")
     FakeResponse {
@@ -46,6 +53,8 @@ pub fn Services.publish(edit self, provider: Str, feed: Str, item: Str) {
 pub fn Services.refuse(edit self, take pages: List<(Int, u16)>) { @refusals = Map.of_pairs(pages) }
 
 pub fn Services.break_feeds(edit self, take feeds: List<Text>) { @broken_feeds = feeds }
+
+pub fn Services.set_busy_calls(edit self, count: Int) { @busy_calls = count }
 
 pub fn Services.set_page_size(edit self, size: Int) { @page_size = size }
 
