@@ -68,7 +68,7 @@ pub spec fn is_full_view(survey: Survey, square: Bounds, area: Bounds) -> Bool {
 fn has_full_view(survey: Survey, square: Bounds) -> Bool {
   pass = survey.pass
   pass.service == :fine
-    and survey.received == pass.hot_cells
+    and survey.has_all_detections()
     and survey.was_asked_about_all(square)
     and pass.swath.covers(square)
     and not pass.clouds.any(cloud => cloud.touches(square))
@@ -92,7 +92,7 @@ fn saw_as_well_as(service: Service, survey: Survey, point: Point) -> Bool {
 
 fn saw(survey: Survey, point: Point) -> Bool {
   (pass, spot) = (survey.pass, Bounds.around(point, 0))
-  survey.received == pass.hot_cells
+  survey.has_all_detections()
     and survey.was_asked_about(point)
     and pass.swath.covers(spot)
     and not pass.clouds.any(cloud => cloud.touches(spot))

@@ -35,10 +35,10 @@ pub table Look | label: Str {
 pub fn later_looks(fire: [Detection], history: History) -> List<Look> {
   require not fire.is_empty()
 
-  (hot, flare_ups) = (last_heat(fire), passes_with_ground_heat(fire, history.spots))
+  (hot, ground_heat) = (last_heat(fire), passes_with_ground_heat(fire, history.spots))
   history.surveys.filter_map(survey => {
     if survey.pass.time <= hot { return none }
-    if flare_ups.has(survey.pass.id()) { some(Look.hot) } else { some(look(survey, fire)) }
+    if ground_heat.has(survey.pass.id()) { some(Look.hot) } else { some(look(survey, fire)) }
   })
 }
 
@@ -46,11 +46,10 @@ pub fn later_looks(fire: [Detection], history: History) -> List<Look> {
 fn look(survey: Survey, fire: [Detection]) -> Look {
   claim (result == :quiet) == had_a_clear_view(survey, fire)
 
-  pass = survey.pass
   if not fire.all(cell => is_in_view(cell, survey)) { return :missed }
   if fire.any(cell => is_under_cloud(cell, survey)) { return :cloudy }
-  if is_too_coarse(pass.service, fire) { return :too_coarse }
-  if survey.received != pass.hot_cells { return :incomplete }
+  if is_too_coarse(survey.pass.service, fire) { return :too_coarse }
+  if not survey.has_all_detections() { return :incomplete }
   :quiet
 }
 
@@ -224,10 +223,11 @@ pub fn would_end(fire: [Detection], surveys: [Survey], doubted: [PassId], spots:
     }
   }
 
-  (quiet, flare_ups) = (quiet_passes(fire, surveys) + doubted, passes_with_ground_heat(fire, spots))
+  (quiet, ground_heat) =
+    (quiet_passes(fire, surveys) + doubted, passes_with_ground_heat(fire, spots))
   quiet.any(first => quiet.any(second => {
     second.time - first.time >= quiet_period
-      and not flare_ups.any(id => first.time <= id.time <= second.time)
+      and not ground_heat.any(id => first.time <= id.time <= second.time)
   }))
 }
 
@@ -265,7 +265,7 @@ pub fn ended_at(fire: [Detection], surveys: [Survey], spots: HotSpots) -> Moment
     }
   }
 
-  (hot, flare_ups) = (last_heat(fire), passes_with_ground_heat(fire, spots))
+  (hot, ground_heat) = (last_heat(fire), passes_with_ground_heat(fire, spots))
   var quiet_since: Moment? = none
   for at, survey in surveys {
     invariant if quiet_since is some(since) {
@@ -275,7 +275,7 @@ pub fn ended_at(fire: [Detection], surveys: [Survey], spots: HotSpots) -> Moment
     // Each quiet pass so far is in the run that `since` began, or has had heat after it.
     invariant every earlier in surveys[..at] {
       if saw_it_cold(earlier, fire)
-          and not flare_ups.has(earlier.pass.id())
+          and not ground_heat.has(earlier.pass.id())
           and is_oldest_first(surveys) {
         quiet_since is some(since)
           and (earlier.pass.time == since
@@ -294,9 +294,9 @@ pub fn ended_at(fire: [Detection], surveys: [Survey], spots: HotSpots) -> Moment
     time = survey.pass.time
 
     // Ruling these out first keeps it quick to judge each cell of ground that's hot at every pass.
-    if time <= hot or flare_ups.has(survey.pass.id()) { continue }
+    if time <= hot or ground_heat.has(survey.pass.id()) { continue }
     if look(survey, fire) != :quiet { continue }
-    if quiet_since is some(since) and not flare_ups.any(id => since <= id.time <= time) {
+    if quiet_since is some(since) and not ground_heat.any(id => since <= id.time <= time) {
       if time - since >= quiet_period { return time }
     } else {
       quiet_since = time
@@ -317,12 +317,7 @@ pub type Status =
 pub fn status(fire: [Detection], history: History, now: Moment) -> Status {
   require not fire.is_empty()
 
-  // However much time goes by, it takes a clear view to call a fire quiet or ended.
-  claim if result is :quiet | :ended(_) {
-    any survey in history.surveys { saw_it_cold(survey, fire) }
-  }
-
-  // A quiet fire has had one since the last heat on its ground.
+  // However much time goes by, a quiet fire has had a clear view since the last heat on its ground.
   claim if result == :quiet {
     any survey in history.surveys {
       saw_it_cold(survey, fire) and every spot: Detection {
@@ -331,6 +326,7 @@ pub fn status(fire: [Detection], history: History, now: Moment) -> Status {
     }
   }
 
+  // An ended one has had two, by the claims of `ended_at`.
   claim if result is :ended(end) { ended_at(fire, history.surveys, history.spots) == end }
 
   // And a fire that hasn't ended is burning if, and only if, it was hot in the last day.
@@ -346,9 +342,9 @@ pub fn status(fire: [Detection], history: History, now: Moment) -> Status {
   if now - hot <= fresh_period { return :burning }
   if not fire.any(cell => history.watched.has(cell.center)) { return :unwatched }
 
-  flare_ups = passes_with_ground_heat(fire, history.spots)
+  ground_heat = passes_with_ground_heat(fire, history.spots)
   is_quiet = history.surveys.any(survey => {
-    flare_ups.all(id => id.time < survey.pass.time) and is_quiet_after(hot, survey, fire)
+    ground_heat.all(id => id.time < survey.pass.time) and is_quiet_after(hot, survey, fire)
   })
 
   if is_quiet { :quiet } else { :unseen }

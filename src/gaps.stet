@@ -93,17 +93,15 @@ fn warnings(seen: Picture, service: Service) -> List<Text> {
     each.pass.service == service
       and not is_recent(each.pass.time, now)
       and not is_outdated(each.pass.time, since)
-      and is_short(each)
+      and not each.has_all_detections()
   })
 
   if earlier is some(survey) {
     found.push("{shortfall(seen, survey)}, and not all of the area has been seen since")
   }
 
-  found + today.filter(survey => is_short(survey)).map(survey => shortfall(seen, survey))
+  found + today.filter(each => not each.has_all_detections()).map(each => shortfall(seen, each))
 }
-
-fn is_short(survey: Survey) -> Bool { survey.received != survey.pass.hot_cells }
 
 fn shortfall(seen: Picture, survey: Survey) -> Text {
   counts = "{survey.received} of the {survey.pass.hot_cells} detections"

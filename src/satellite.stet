@@ -53,6 +53,9 @@ pub data Survey {
   met_counts: List<Count> = [],  // its other counts whose detections have all arrived
 }
 
+// Just as many have arrived as the pass announced. Until then it says nothing of what was cold.
+pub fn Survey.has_all_detections(self) -> Bool { @received == @pass.hot_cells }
+
 // Whether the pass's heat at this point would have been sent.
 pub fn Survey.was_asked_about(self, point: Point) -> Bool {
   @pass.area.has(point) or @met_counts.any(count => count.area.has(point))
