@@ -25,7 +25,7 @@ pub fn found(
     }
 
     if fire.is_empty() { continue }
-    end = evidence.ended_at(fire, earlier.surveys, earlier.spots)
+    end = evidence.ended_at(fire, earlier)
     as_of = (end else endings.get(number)?.as_of) else continue
     passes = Set.of(evidence.quiet_passes(fire, shaken))
     combine(edit endings, number, Ending { as_of, passes })
@@ -38,7 +38,7 @@ pub spec fn was_found_ended(number: Size, fires: [List<Detection>], earlier: His
   earlier.endings.has(number)
     or (fires.get(number) is some(fire)
       and not fire.is_empty()
-      and evidence.ended_at(fire, earlier.surveys, earlier.spots) is not none)
+      and evidence.ended_at(fire, earlier) is not none)
 }
 
 // How many of the oldest surveys are just as they were, with no new heat before them. Leaving those
@@ -72,8 +72,12 @@ pub fn in_doubt(book: Ledger, history: History) -> Map<Size, Ending> {
     fire = fires[number]
     passes = passes_in_doubt(ending, fire, history)
     if passes.is_empty() { continue }
-    if evidence.ended_at(fire, history.surveys, history.spots) is not none
-        or evidence.would_end(fire, history.surveys, passes, history.spots) {
+    if evidence.ended_at(fire, history) is not none
+        or evidence.would_end(
+          fire,
+          evidence.quiet_passes(fire, history.surveys) + passes,
+          history,
+        ) {
       kept[number] = Ending { as_of: ending.as_of, passes: Set.of(passes) }
     }
   }
@@ -91,9 +95,9 @@ pub fn keeps_apart(ending: Ending, time: Moment, fire: [Detection], history: His
   }
 
   if time <= ending.as_of { return false }
-  before = history.surveys[..history.surveys.partition_point(survey => survey.pass.time < time)]
+  quiet = evidence.quiet_passes(fire, history.surveys_before(time))
   doubted = passes_in_doubt(ending, fire, history).filter(id => id.time < time)
-  evidence.would_end(fire, before, doubted, history.spots)
+  evidence.would_end(fire, quiet + doubted, history)
 }
 
 // This fire was found ended, and that holds for the cell.

@@ -1,4 +1,5 @@
-// What the passes say about a fire. A fire is given as its detections, in any order.
+// What the passes say about a fire. A fire is given as its detections, in any order. Other modules
+// pass a whole History to have a fire judged, and only this one takes it apart.
 import ./geo { Bounds }
 import ./hot_spots { HotSpots }
 import ./satellite { Detection, PassId, Service, Survey, is_oldest_first }
@@ -16,6 +17,12 @@ pub data History {
   spots: HotSpots = HotSpots.of([]),
   watched: Bounds = geo.whole_map,
   endings: Map<Size, Ending> = Map(),  // by the fire's number
+}
+
+pub fn History.surveys_before(self, time: Moment) -> [Survey] {
+  proved require is_oldest_first(@surveys)
+
+  @surveys[..@surveys.partition_point(survey => survey.pass.time < time)]
 }
 
 // An update found a fire ended. `passes` were quiet for it then, and may be in doubt now.
@@ -170,9 +177,9 @@ pub spec fn saw_it_cold(survey: Survey, fire: [Detection]) -> Bool {
 }
 
 // Before `time`, two passes a day apart had seen this cell cold.
-pub spec fn was_out_before(time: Moment, cell: Detection, surveys: [Survey]) -> Bool {
-  any first in surveys {
-    any second in surveys {
+pub spec fn was_out_before(time: Moment, cell: Detection, history: History) -> Bool {
+  any first in history.surveys {
+    any second in history.surveys {
       second.pass.time < time
         and second.pass.time - first.pass.time >= 24h
         and saw_it_cold(first, [cell])
@@ -186,20 +193,20 @@ pub fn had_ended_before(time: Moment, fire: [Detection], history: History) -> Bo
   proved require is_oldest_first(history.surveys)
 
   claim if result {
-    every cell in fire { was_out_before(time, cell, history.surveys) }
+    every cell in fire { was_out_before(time, cell, history) }
   }
 
-  (hot, surveys) = (last_heat(fire), history.surveys)
-  later = surveys[surveys.partition_point(survey => survey.pass.time <= hot)..]
-  between = later[..later.partition_point(survey => survey.pass.time < time)]
+  (hot, before) = (last_heat(fire), history.surveys_before(time))
+  between = before[before.partition_point(survey => survey.pass.time <= hot)..]
 
-  not between.is_empty() and ended_at(fire, between, history.spots) is not none
+  not between.is_empty() and ending_among(fire, between, history.spots) is not none
 }
 
 fn is_quiet_after(hot: Moment, survey: Survey, fire: [Detection]) -> Bool {
   survey.pass.time > hot and look(survey, fire) == :quiet
 }
 
+// Those of these passes that saw the fire cold.
 pub fn quiet_passes(fire: [Detection], surveys: [Survey]) -> List<PassId> {
   require not fire.is_empty()
 
@@ -213,18 +220,17 @@ pub fn quiet_passes(fire: [Detection], surveys: [Survey]) -> List<PassId> {
   })
 }
 
-// Whether the fire would have ended if the `doubted` passes were quiet too.
-pub fn would_end(fire: [Detection], surveys: [Survey], doubted: [PassId], spots: HotSpots) -> Bool {
+// Whether the fire would have ended if just these passes were quiet for it.
+pub fn would_end(fire: [Detection], quiet: [PassId], history: History) -> Bool {
   require not fire.is_empty()
 
   claim if result {
-    any first in quiet_passes(fire, surveys) + doubted {
-      any second in quiet_passes(fire, surveys) + doubted { second.time - first.time >= 24h }
+    any first in quiet {
+      any second in quiet { second.time - first.time >= 24h }
     }
   }
 
-  (quiet, ground_heat) =
-    (quiet_passes(fire, surveys) + doubted, passes_with_ground_heat(fire, spots))
+  ground_heat = passes_with_ground_heat(fire, history.spots)
   quiet.any(first => quiet.any(second => {
     second.time - first.time >= quiet_period
       and not ground_heat.any(id => first.time <= id.time <= second.time)
@@ -248,7 +254,17 @@ pub spec fn has_ended(fire: [Detection], history: History) -> Bool {
 }
 
 // Returns the time of the pass that showed the fire to have ended, if one has.
-pub fn ended_at(fire: [Detection], surveys: [Survey], spots: HotSpots) -> Moment? {
+pub fn ended_at(fire: [Detection], history: History) -> Moment? {
+  require not fire.is_empty()
+
+  claim if result is not none { has_ended(fire, history) }
+  claim if result is none and is_oldest_first(history.surveys) { not has_ended(fire, history) }
+
+  ending_among(fire, history.surveys, history.spots)
+}
+
+// As `ended_at`, for a stretch of the history's passes, which is too costly to copy into a History.
+fn ending_among(fire: [Detection], surveys: [Survey], spots: HotSpots) -> Moment? {
   require not fire.is_empty()
 
   // Only two such passes can end a fire.
@@ -327,17 +343,17 @@ pub fn status(fire: [Detection], history: History, now: Moment) -> Status {
   }
 
   // An ended one has had two, by the claims of `ended_at`.
-  claim if result is :ended(end) { ended_at(fire, history.surveys, history.spots) == end }
+  claim if result is :ended(end) { ended_at(fire, history) == end }
 
   // And a fire that hasn't ended is burning if, and only if, it was hot in the last day.
-  claim (result is :ended(_)) == (ended_at(fire, history.surveys, history.spots) is not none)
+  claim (result is :ended(_)) == (ended_at(fire, history) is not none)
   claim result is :ended(_) or (result == :burning) == any cell in fire { now - cell.time <= 24h }
 
   // Any other is no longer watched if, and only if, it has no cell in the area.
   claim result is :ended(_) | :burning
     or (result == :unwatched) == every cell in fire { not history.watched.has(cell.center) }
 
-  if ended_at(fire, history.surveys, history.spots) is some(end) { return :ended(end) }
+  if ended_at(fire, history) is some(end) { return :ended(end) }
   hot = last_heat(fire)
   if now - hot <= fresh_period { return :burning }
   if not fire.any(cell => history.watched.has(cell.center)) { return :unwatched }

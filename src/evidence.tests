@@ -1,4 +1,4 @@
-import ./samples { clear_pass, cloudy_pass, complete, heat, history_of, hour, square }
+import ./samples { clear_pass, cloudy_pass, heat, history_of, hour, square }
 import ./satellite { Pass }
 
 fn look_at(pass: Pass, fire: [Detection]) -> Look { look(Survey { pass, received: 0 }, fire) }
@@ -27,11 +27,10 @@ test "a pass says nothing until just as many detections have come as it announce
 }
 
 test "a fire ends at the first quiet pass that's a day after another" {
-  passes = complete([clear_pass(0), clear_pass(10), clear_pass(33), clear_pass(34), clear_pass(50)])
-  no_spots = HotSpots.of([])
-  expect ended_at([heat(0, 0)], passes[..3], no_spots) is none
-  expect ended_at([heat(0, 0)], passes, no_spots) == hour(34)
-  expect ended_at([heat(11, 0), heat(0, 0)], passes, no_spots) is none
+  passes = [clear_pass(0), clear_pass(10), clear_pass(33), clear_pass(34), clear_pass(50)]
+  expect ended_at([heat(0, 0)], history_of(passes[..3])) is none
+  expect ended_at([heat(0, 0)], history_of(passes)) == hour(34)
+  expect ended_at([heat(11, 0), heat(0, 0)], history_of(passes)) is none
 }
 
 test "years of cloud, or of no passes, leave a fire unseen" {

@@ -91,7 +91,7 @@ pub spec fn joins_nearby_heat(book: Ledger, history: History) -> Bool {
 spec fn went_out_first(a: Detection, b: Detection, book: Ledger, history: History) -> Bool {
   every cell: Detection {
     if book.fire_of(cell) == book.fire_of(a) {
-      evidence.was_out_before(b.time, cell, history.surveys) or any number, _ in history.endings {
+      evidence.was_out_before(b.time, cell, history) or any number, _ in history.endings {
         book.leads_to.get(number) == book.fire_of(a)
           and endings.holds(number, b.time, cell, history)
       }

@@ -86,7 +86,7 @@ pub spec fn went_out_first(
     and 0 <= b < labels.size
     and every at, member in members {
       if labels[at] == labels[a] {
-        was_out_before(members[b].detection.time, member.detection, history.surveys)
+        was_out_before(members[b].detection.time, member.detection, history)
           or any own, other in members {
             labels[own] == labels[a]
               and endings.holds(other.fire, members[b].detection.time, member.detection, history)

@@ -53,7 +53,7 @@ fn has_ended_alone(cell: Detection, history: History) -> Bool {
 
   claim result == evidence.has_ended([cell], history)
 
-  evidence.ended_at([cell], history.surveys, history.spots) is not none
+  evidence.ended_at([cell], history) is not none
 }
 
 // These are just the fires that count, with all of their cells.

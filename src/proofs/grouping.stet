@@ -39,7 +39,7 @@ spec fn Replay.follows(self, before: Replay) -> Bool {
 spec fn Replay.was_out(self, member: Int, time: Moment, history: History) -> Bool {
   every cell: Detection {
     if @has_cell(member, cell) {
-      was_out_before(time, cell, history.surveys) or any other in 0..@labels.size {
+      was_out_before(time, cell, history) or any other in 0..@labels.size {
         @are_together(member, other) and endings.holds(@fires[other], time, cell, history)
       }
     }
