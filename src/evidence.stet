@@ -16,7 +16,6 @@ pub data History {
   surveys: List<Survey> = [],
   spots: HotSpots = HotSpots.of([]),
   watched: Bounds = geo.whole_map,
-  endings: Map<Size, Ending> = Map(),  // by the fire's number
 }
 
 pub fn History.surveys_before(self, time: Moment) -> [Survey] {
@@ -24,9 +23,6 @@ pub fn History.surveys_before(self, time: Moment) -> [Survey] {
 
   @surveys[..@surveys.partition_point(survey => survey.pass.time < time)]
 }
-
-// An update found a fire ended. `passes` were quiet for it then, and may be in doubt now.
-pub data Ending { as_of: Moment, passes: Set<PassId> }
 
 // What a pass could tell about a fire that has none of its detections.
 pub table Look | label: Str {

@@ -1,7 +1,7 @@
 // Gives each detection its place in the ledger.
 import ./district { District }
-import ./endings
-import ./evidence { Ending, History }
+import ./endings { Doubts, Hindsight }
+import ./evidence { History }
 import ./grouping { Member }
 import ./hot_spots { HotSpots }
 import ./ledger { Ledger }
@@ -9,15 +9,16 @@ import ./satellite { Detection, Pass }
 
 // `arrived` may repeat itself, or what's in the ledger. Detections that were set aside before are
 // screened again, so that a mistake in the district's file or the clock doesn't hide heat for good.
-// `earlier` is as the last update left it. Returns the endings that are now in doubt.
+// `previous` and `doubts` are as the last update left them. Returns the doubts that there are now.
 pub fn file(
   edit book: Ledger,
   arrived: [Detection],
   passes: [Pass],
-  earlier: History,
+  previous: History,
+  doubts: Doubts,
   station: District,
   now: Moment,
-) -> Map<Size, Ending> {
+) -> Doubts {
   claim every detection in arrived { book.places.has(detection) }
   claim ledger.continues(old book, book)
 
@@ -27,12 +28,12 @@ pub fn file(
   }
 
   // It goes by these passes, and only makes an exception for the fires that were found ended.
-  claim any history: History {
-    joins_nearby_heat(book, history)
-      and history.surveys == satellite.surveys(passes, known_heat(old book, arrived))
-      and history.watched == station.bounds()
-      and every number, _ in history.endings {
-        endings.was_found_ended(number, (old book).detections_by_fire(), earlier)
+  claim any hindsight: Hindsight {
+    joins_nearby_heat(book, hindsight)
+      and hindsight.history.surveys == satellite.surveys(passes, known_heat(old book, arrived))
+      and hindsight.history.watched == station.bounds()
+      and every number, _ in hindsight.endings {
+        endings.was_found_ended(number, (old book).detections_by_fire(), previous, doubts)
       }
   }
 
@@ -59,15 +60,17 @@ pub fn file(
   // Older fires get lower numbers.
   unplaced.sort_by(detection => detection.time)
   surveys = satellite.surveys(passes, all)
-  history = History {
-    endings: endings.found(fires, earlier, surveys, unplaced),
-    surveys,
-    spots: HotSpots.of(book.known_spots() + unplaced),
-    watched: station.bounds(),
+  hindsight = Hindsight {
+    endings: endings.found(fires, previous, doubts, surveys, unplaced),
+    history: History {
+      surveys,
+      spots: HotSpots.of(book.known_spots() + unplaced),
+      watched: station.bounds(),
+    },
   }
 
-  join_fires(edit book, unplaced, history, now)
-  endings.in_doubt(book, history)
+  join_fires(edit book, unplaced, hindsight, now)
+  endings.in_doubt(book, hindsight)
 }
 
 fn known_heat(book: Ledger, arrived: [Detection]) -> List<Detection> {
@@ -76,31 +79,32 @@ fn known_heat(book: Ledger, arrived: [Detection]) -> List<Detection> {
 
 // Nearby heat is only in two fires if all of one had gone out before the other's heat came, or if
 // one was found ended before that, and nothing has undone its ending.
-pub spec fn joins_nearby_heat(book: Ledger, history: History) -> Bool {
+pub spec fn joins_nearby_heat(book: Ledger, hindsight: Hindsight) -> Bool {
   every a: Detection {
     every b: Detection {
       if book.is_in_a_fire(a) and book.is_in_a_fire(b) and grouping.are_nearby(a, b) {
         book.fire_of(a) == book.fire_of(b)
-          or went_out_first(a, b, book, history)
-          or went_out_first(b, a, book, history)
+          or went_out_first(a, b, book, hindsight)
+          or went_out_first(b, a, book, hindsight)
       }
     }
   }
 }
 
-spec fn went_out_first(a: Detection, b: Detection, book: Ledger, history: History) -> Bool {
+spec fn went_out_first(a: Detection, b: Detection, book: Ledger, hindsight: Hindsight) -> Bool {
   every cell: Detection {
     if book.fire_of(cell) == book.fire_of(a) {
-      evidence.was_out_before(b.time, cell, history) or any number, _ in history.endings {
-        book.leads_to.get(number) == book.fire_of(a)
-          and endings.holds(number, b.time, cell, history)
-      }
+      evidence.was_out_before(b.time, cell, hindsight.history)
+        or any number, _ in hindsight.endings {
+          book.leads_to.get(number) == book.fire_of(a)
+            and endings.holds(number, b.time, cell, hindsight)
+        }
     }
   }
 }
 
-fn join_fires(edit book: Ledger, unplaced: [Detection], history: History, now: Moment) {
-  proved require satellite.is_oldest_first(history.surveys)
+fn join_fires(edit book: Ledger, unplaced: [Detection], hindsight: Hindsight, now: Moment) {
+  proved require satellite.is_oldest_first(hindsight.history.surveys)
 
   claim every detection in unplaced { book.is_in_a_fire(detection) }
   claim ledger.continues(old book, book)
@@ -108,10 +112,10 @@ fn join_fires(edit book: Ledger, unplaced: [Detection], history: History, now: M
     if place is :aside(_) { (old book).places.get(detection) == place }
   }
 
-  claim joins_nearby_heat(book, history)
+  claim joins_nearby_heat(book, hindsight)
 
   members = members_of(book, unplaced)
-  labels = grouping.label(members, history)
+  labels = grouping.label(members, hindsight)
 
   // A detection that's listed twice is near itself, and can't have gone out before itself.
   prove every a, first in members {
@@ -127,8 +131,8 @@ fn join_fires(edit book: Ledger, unplaced: [Detection], history: History, now: M
 
   prove every a, first in members {
     every b, second in members {
-      if grouping.went_out_first(a, b, members, labels, history) {
-        went_out_first(first.detection, second.detection, book, history)
+      if grouping.went_out_first(a, b, members, labels, hindsight) {
+        went_out_first(first.detection, second.detection, book, hindsight)
       }
     }
   }

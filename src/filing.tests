@@ -2,7 +2,7 @@ import ./samples { clear_pass, heat, hour, sample_district }
 import ./satellite { Service }
 
 fn Ledger.update(edit self, arrived: [Detection], passes: [Pass] = []) {
-  _ = file(edit self, arrived, passes, History {}, sample_district(), hour(100))
+  _ = file(edit self, arrived, passes, History {}, Map(), sample_district(), hour(100))
 }
 
 fn Ledger.fire_sizes(self) -> List<Int> { @detections_by_fire().map(cells => cells.size) }
@@ -44,7 +44,7 @@ test "heat comes back when its site is taken off the list, and then stays in its
   var book = Ledger.new()
   book.update([heat(0, -20_000)])
   station = District { ..sample_district(), industrial_sites: [] }
-  _ = file(edit book, [], [], History {}, station, hour(100))
+  _ = file(edit book, [], [], History {}, Map(), station, hour(100))
   expect book.fire_sizes() == [1]
   book.update([heat(0, -20_000)])
   expect book.places.get(heat(0, -20_000)) == :fire(0)

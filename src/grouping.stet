@@ -4,8 +4,8 @@
 // of cloud end a fire. One that an earlier update found ended stays apart while that's in doubt.
 part proofs/grouping
 
-import ./endings
-import ./evidence { History, was_out_before }
+import ./endings { Hindsight }
+import ./evidence { was_out_before }
 import ./geo { Bounds }
 import ./satellite { Detection, is_oldest_first }
 import ./tile { Tile, is_under, shared_tile, tiles_under }
@@ -14,8 +14,8 @@ import ./tile { Tile, is_under, shared_tile, tiles_under }
 pub data Member { detection: Detection, fire: Size? = none }
 
 // Returns a label for each member, which is the same for two members if they're the same fire.
-pub fn label(members: [Member], history: History) -> List<Size> {
-  proved require is_oldest_first(history.surveys)
+pub fn label(members: [Member], hindsight: Hindsight) -> List<Size> {
+  proved require is_oldest_first(hindsight.history.surveys)
 
   claim result.size == members.size and keeps_fires_whole(members, result)
 
@@ -24,8 +24,8 @@ pub fn label(members: [Member], history: History) -> List<Size> {
   claim every a in 0..members.size {
     every b in 0..members.size {
       if are_nearby(members[a].detection, members[b].detection) and result[a] != result[b] {
-        went_out_first(a, b, members, result, history)
-          or went_out_first(b, a, members, result, history)
+        went_out_first(a, b, members, result, hindsight)
+          or went_out_first(b, a, members, result, hindsight)
       }
     }
   }
@@ -35,7 +35,7 @@ pub fn label(members: [Member], history: History) -> List<Size> {
   for done, at in order {
     invariant replay.has_cells_of(members)
     invariant every later in done..order.size {
-      replay.ends_are_true_at(members[order[later]].detection.time, history)
+      replay.ends_are_true_at(members[order[later]].detection.time, hindsight)
     }
 
     invariant every i in 0..done {
@@ -45,18 +45,18 @@ pub fn label(members: [Member], history: History) -> List<Size> {
     invariant every j in 0..done {
       every i in 0..j {
         if are_nearby(members[order[i]].detection, members[order[j]].detection) {
-          replay.has_settled(order[i], order[j], members[order[j]].detection.time, history)
+          replay.has_settled(order[i], order[j], members[order[j]].detection.time, hindsight)
         }
       }
     }
 
-    replay.add(edit tiles, at, members[at].detection, history)
+    replay.add(edit tiles, at, members[at].detection, hindsight)
   }
 
   prove every a in 0..members.size {
     every b in 0..members.size {
-      if replay.was_out(a, members[b].detection.time, history) {
-        went_out_first(a, b, members, replay.labels, history)
+      if replay.was_out(a, members[b].detection.time, hindsight) {
+        went_out_first(a, b, members, replay.labels, hindsight)
       }
     }
   }
@@ -79,17 +79,17 @@ pub spec fn went_out_first(
   b: Int,
   members: [Member],
   labels: [Size],
-  history: History,
+  hindsight: Hindsight,
 ) -> Bool {
   labels.size == members.size
     and 0 <= a < labels.size
     and 0 <= b < labels.size
     and every at, member in members {
       if labels[at] == labels[a] {
-        was_out_before(members[b].detection.time, member.detection, history)
+        was_out_before(members[b].detection.time, member.detection, hindsight.history)
           or any own, other in members {
             labels[own] == labels[a]
-              and endings.holds(other.fire, members[b].detection.time, member.detection, history)
+              and endings.holds(other.fire, members[b].detection.time, member.detection, hindsight)
           }
       }
     }
@@ -164,34 +164,34 @@ fn Replay.add(
   edit tiles: Map<Tile, List<Indexed>>,
   at: Size,
   detection: Detection,
-  history: History,
+  hindsight: Hindsight,
 ) {
-  proved require @is_ready_for(at, detection, history)
+  proved require @is_ready_for(at, detection, hindsight)
 
-  claim @follows(old self) and @is_ready_for(at, detection, history)
+  claim @follows(old self) and @is_ready_for(at, detection, hindsight)
   claim is_indexed(tiles, at, detection.reach()) and keeps_entries(old tiles, tiles)
   claim every other: Indexed {
     if is_indexed(old tiles, other.at, other.reach) and other.reach.overlaps(detection.reach()) {
-      @has_settled(other.at, at, detection.time, history)
+      @has_settled(other.at, at, detection.time, hindsight)
     }
   }
 
   reach = detection.reach()
   under = tiles_under(reach)
   for done, tile in under {
-    invariant @follows(old self) and @is_ready_for(at, detection, history)
+    invariant @follows(old self) and @is_ready_for(at, detection, hindsight)
     invariant keeps_entries(old tiles, tiles)
     invariant every each in under[..done] { is_listed(tiles, each, Indexed { at, reach }) }
     invariant every each in under[..done] {
       every other: Indexed {
         if is_listed(old tiles, each, other) and other.reach.overlaps(reach) {
-          @has_settled(other.at, at, detection.time, history)
+          @has_settled(other.at, at, detection.time, hindsight)
         }
       }
     }
 
     edit neighbors = tiles.get_or_insert(tile, [])
-    @meet(neighbors, Indexed { at, reach }, detection, history)
+    @meet(neighbors, Indexed { at, reach }, detection, hindsight)
     neighbors.push(Indexed { at, reach })
   }
 
@@ -208,37 +208,37 @@ fn Replay.meet(
   neighbors: [Indexed],
   hot: Indexed,
   detection: Detection,
-  history: History,
+  hindsight: Hindsight,
 ) {
-  proved require @is_ready_for(hot.at, detection, history)
+  proved require @is_ready_for(hot.at, detection, hindsight)
 
-  claim @follows(old self) and @is_ready_for(hot.at, detection, history)
+  claim @follows(old self) and @is_ready_for(hot.at, detection, hindsight)
   claim every other in neighbors {
-    if other.reach.overlaps(hot.reach) { @has_settled(other.at, hot.at, detection.time, history) }
+    if other.reach.overlaps(hot.reach) { @has_settled(other.at, hot.at, detection.time, hindsight) }
   }
 
   for other in neighbors {
-    invariant @follows(old self) and @is_ready_for(hot.at, detection, history)
+    invariant @follows(old self) and @is_ready_for(hot.at, detection, hindsight)
 
     if other.reach.overlaps(hot.reach)
         and @labels[other.at] != @labels[hot.at]
-        and not @had_ended(other.at, detection.time, history) {
+        and not @had_ended(other.at, detection.time, hindsight) {
       @join(hot.at, other.at, detection.time)
     }
   }
 }
 
 // Whether this member's group had ended before `time`, which never goes back from call to call.
-fn Replay.had_ended(edit self, member: Size, time: Moment, history: History) -> Bool {
-  proved require is_oldest_first(history.surveys) and @ends_are_true_at(time, history)
+fn Replay.had_ended(edit self, member: Size, time: Moment, hindsight: Hindsight) -> Bool {
+  proved require is_oldest_first(hindsight.history.surveys) and @ends_are_true_at(time, hindsight)
 
   claim result == @is_over(member)
-  claim @follows(old self) and @ends_are_true_at(time, history)
+  claim @follows(old self) and @ends_are_true_at(time, hindsight)
 
   edit group = @groups[@labels[member]]
   if group.state != :ended and group.state != :going_at(time) {
-    has_ended = evidence.had_ended_before(time, group.cells, history)
-      or is_kept_apart(time, group, @fires, history)
+    has_ended = evidence.had_ended_before(time, group.cells, hindsight.history)
+      or is_kept_apart(time, group, @fires, hindsight)
     group.state = if has_ended { :ended } else { :going_at(time) }
   }
 
@@ -246,18 +246,18 @@ fn Replay.had_ended(edit self, member: Size, time: Moment, history: History) -> 
 }
 
 // Whether one of the group's fires was found ended before `time`, and that's only in doubt.
-fn is_kept_apart(time: Moment, group: Group, fires: [Size?], history: History) -> Bool {
-  proved require is_oldest_first(history.surveys)
+fn is_kept_apart(time: Moment, group: Group, fires: [Size?], hindsight: Hindsight) -> Bool {
+  proved require is_oldest_first(hindsight.history.surveys)
 
   claim if result {
     any member in group.members {
-      every cell in group.cells { endings.holds(fires[member], time, cell, history) }
+      every cell in group.cells { endings.holds(fires[member], time, cell, hindsight) }
     }
   }
 
   Set.of(group.members.filter_map(member => fires[member])).any(fire => {
-    history.endings.get(fire) is some(ending)
-      and endings.keeps_apart(ending, time, group.cells, history)
+    hindsight.endings.get(fire) is some(ending)
+      and endings.keeps_apart(ending, time, group.cells, hindsight.history)
   })
 }
 

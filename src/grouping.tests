@@ -7,8 +7,12 @@ fn renumbered(labels: [Size]) -> List<Int> {
   labels.map(each => seen.position_or_insert(each, true))
 }
 
+fn groups_of(members: [Member], passes: [Pass]) -> List<Int> {
+  renumbered(label(members, Hindsight { history: history_of(passes) }))
+}
+
 fn groups(detections: [Detection], passes: [Pass] = []) -> List<Int> {
-  renumbered(label(detections.map(detection => Member { detection }), history_of(passes)))
+  groups_of(detections.map(detection => Member { detection }), passes)
 }
 
 test "nearby heat from either service is one fire, and far heat is another" {
@@ -41,7 +45,7 @@ test "late passes don't split a fire, and heat beside its older part still joins
     Member { detection: heat(48, 1300), fire: 0 },
     Member { detection: heat(50, -1300) },
   ]
-  expect renumbered(label(members, history_of([clear_pass(12), clear_pass(36)]))) == [0, 0, 0]
+  expect groups_of(members, [clear_pass(12), clear_pass(36)]) == [0, 0, 0]
 }
 
 type HalfDay = Int where 0 <= it <= 11
@@ -97,14 +101,13 @@ test "matches a slow model" (spots: List<Spot>, is_cloudy: [Bool; 12]) {
     if not is_cloudy[half_day] { clear_times.push(hour(hours)) }
   }
 
-  expect renumbered(label(members, history_of(passes)))
-    == renumbered(slow_labels(members, clear_times))
+  expect groups_of(members, passes) == renumbered(slow_labels(members, clear_times))
 }
 
 test "the order of the detections makes no difference" (spots: List<Spot>) {
   detections = spots.map(spot => heat(12 * spot.half_day, 700 * spot.east, 700 * spot.north))
-  history = history_of(List.filled_by(12, half_day => clear_pass(12 * half_day)))
+  hindsight = Hindsight { history: history_of(List.filled_by(12, at => clear_pass(12 * at))) }
   members = detections.map(detection => Member { detection })
-  expect renumbered(label(members, history))
-    == renumbered(label(members.reversed(), history).reversed())
+  expect renumbered(label(members, hindsight))
+    == renumbered(label(members.reversed(), hindsight).reversed())
 }

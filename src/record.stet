@@ -1,7 +1,8 @@
 // All that's kept between runs. It's saved as one file, so a cursor never gets ahead of its data.
 import bytes { Bytes }
 import ./district { District }
-import ./evidence { Ending, History }
+import ./endings { Doubts }
+import ./evidence { History }
 import ./feeds { Delivery, Feed, Rejected, UrlHash }
 import ./filing
 import ./geo { Bounds }
@@ -16,8 +17,7 @@ pub type Record {
   pub readonly passes: Logbook,
   pub readonly rejected: Map<Rejected, Moment>,  // and when each last came
   pub readonly contacts: Map<Service, Contact>,
-  // By fire, the endings that the passes no longer show in full, though nothing has undone them.
-  doubts: Map<Size, Ending> = Map(),
+  doubts: Doubts = Map(),
 }
   claim every method { ledger.continues(old @book, @book) }
 
@@ -141,7 +141,7 @@ pub fn Record.take_in(edit self, deliveries: [Delivery], station: District, now:
   arrived = deliveries.flat_map(delivery => delivery.detections)
   standing = @passes.standing.values()
   screened_at = no_earlier_than(standing, now)
-  @doubts = filing.file(edit @book, arrived, standing, previous, station, screened_at)
+  @doubts = filing.file(edit @book, arrived, standing, previous, @doubts, station, screened_at)
 }
 
 // `last_url` is where the service was read from before this delivery.
@@ -207,12 +207,7 @@ pub spec fn heeds(log: Logbook, delivery: Delivery) -> Bool {
 }
 
 pub fn Record.history(self, watched: Bounds) -> History {
-  History {
-    surveys: @surveys(),
-    spots: HotSpots.of(@book.known_spots()),
-    watched,
-    endings: @doubts,
-  }
+  History { surveys: @surveys(), spots: HotSpots.of(@book.known_spots()), watched }
 }
 
 pub fn Record.surveys(self) -> List<Survey> {

@@ -1,6 +1,7 @@
 // Measures a fire from its detections: how large it is, which way it's growing, and how far it is
 // from a place.
-import ./evidence { History }
+import ./endings { Hindsight }
+import ./evidence
 import ./geo { Bounds, Compass, Offset, Point }
 import ./grouping { Member }
 import ./satellite { Detection }
@@ -122,7 +123,8 @@ fn advances(older: [Detection], recent: [Detection], origin: Point) -> List<Offs
 // For each cell of a pass, whether it's nearby an earlier one, or linked to one by the pass's
 // others.
 fn joined_to(earlier_reaches: [Bounds], pass: [Detection]) -> List<Bool> {
-  labels = grouping.label(pass.map(detection => Member { detection }), History {})
+  // These cells all have one time, so none had ended before another, and no history is needed.
+  labels = grouping.label(pass.map(detection => Member { detection }), Hindsight {})
   var joined = Set<Size>()
   for at, cell in pass {
     reach = cell.reach()

@@ -36,31 +36,37 @@ spec fn Replay.follows(self, before: Replay) -> Bool {
   }
 }
 
-spec fn Replay.was_out(self, member: Int, time: Moment, history: History) -> Bool {
+spec fn Replay.was_out(self, member: Int, time: Moment, hindsight: Hindsight) -> Bool {
   every cell: Detection {
     if @has_cell(member, cell) {
-      was_out_before(time, cell, history) or any other in 0..@labels.size {
-        @are_together(member, other) and endings.holds(@fires[other], time, cell, history)
+      was_out_before(time, cell, hindsight.history) or any other in 0..@labels.size {
+        @are_together(member, other) and endings.holds(@fires[other], time, cell, hindsight)
       }
     }
   }
 }
 
-spec fn Replay.ends_are_true_at(self, time: Moment, history: History) -> Bool {
+spec fn Replay.ends_are_true_at(self, time: Moment, hindsight: Hindsight) -> Bool {
   every member in 0..@labels.size {
-    if @is_over(member) { @was_out(member, time, history) }
+    if @is_over(member) { @was_out(member, time, hindsight) }
   }
 }
 
-spec fn Replay.is_ready_for(self, at: Int, detection: Detection, history: History) -> Bool {
-  is_oldest_first(history.surveys)
+spec fn Replay.is_ready_for(self, at: Int, detection: Detection, hindsight: Hindsight) -> Bool {
+  is_oldest_first(hindsight.history.surveys)
     and @has_cell(at, detection)
-    and @ends_are_true_at(detection.time, history)
+    and @ends_are_true_at(detection.time, hindsight)
 }
 
 // They're in one group, or the earlier one's had ended before the later one's time.
-spec fn Replay.has_settled(self, earlier: Int, later: Int, time: Moment, history: History) -> Bool {
-  @are_together(earlier, later) or (@is_over(earlier) and @was_out(earlier, time, history))
+spec fn Replay.has_settled(
+  self,
+  earlier: Int,
+  later: Int,
+  time: Moment,
+  hindsight: Hindsight,
+) -> Bool {
+  @are_together(earlier, later) or (@is_over(earlier) and @was_out(earlier, time, hindsight))
 }
 
 spec fn is_listed(tiles: Map<Tile, List<Indexed>>, tile: Tile, entry: Indexed) -> Bool {
