@@ -1,8 +1,10 @@
 // Lists detections one by one, so that anyone can check where each of them went.
 import unicode
+import ./description { describe }
 import ./ledger
-import ./picture { Picture, position }
+import ./picture { Picture }
 import ./satellite { Detection }
+import ./units { position }
 
 // An unusable pass can be thousands of corners long.
 const max_shown_bytes = 200
@@ -20,7 +22,7 @@ pub fn fire_named(seen: Picture, name: Str) -> Text? {
   }
 
   rows = fire.cells.sorted_by(cell => cell.time).map(cell => row(seen, cell))
-  "{text}{seen.describe(fire)}\n{unicode.format_table(rows, [])}"
+  "{text}{describe(seen, fire)}\n{unicode.format_table(rows, [])}"
 }
 
 pub fn set_aside(seen: Picture) -> Text {

@@ -1,14 +1,11 @@
-// The record as it stands at one moment, and the description of each fire in it.
-import unicode
+// The record as it stands at one moment, with the status of each fire in it.
 import zone
 import ./district { District }
-import ./evidence { History, Look, Status }
-import ./geo { Point, degrees }
+import ./evidence { History, Status }
 import ./ledger { Ledger }
 import ./logbook { Logbook }
 import ./record { Record }
 import ./satellite { Detection, Pass, is_oldest_first }
-import ./shape { Advance, kilometers }
 
 pub data Fire { number: Size, cells: List<Detection>, status: Status }
 
@@ -124,135 +121,3 @@ spec fn is_later_and_cloudless(pass: Pass, cells: [Detection]) -> Bool {
 }
 
 pub fn Picture.local(self, time: Moment) -> Text { @clock.format("%Y-%m-%d %H:%M", time) }
-
-pub fn position(point: Point) -> Text {
-  "{degrees(point.lat).to_fixed(4)}, {degrees(point.lon).to_fixed(4)}"
-}
-
-// Unlike `kilometers`, this never rounds up.
-pub fn distance(meters: Int) -> Text { "{meters / 1000}.{meters / 100 % 10} km" }
-
-// Unless it's `in_full`, this only has the nearest village and those within watch_km.
-pub fn Picture.describe(self, fire: Fire, in_full: Bool = true) -> Text {
-  sections: [(Str, List<Text>); 7] = [
-    ("Includes", @mergers(fire)),
-    ("Heat", [@heat(fire)]),
-    ("Since then", @later_passes(fire)),
-    ("Extent", [extent(fire)]),
-    ("Growth", [@growth(fire)]),
-    ("Villages", @villages(fire, in_full)),
-    ("Careful", @blind_spots(fire)),
-  ]
-  var rows = List<List<Text>>()
-  for (label, lines) in sections {
-    for at, line in lines {
-      rows.push([if at == 0 { "  {label}" } else { "" }, line])
-    }
-  }
-
-  name = @saved.book.full_name(fire.number)
-  "{name}: {@headline(fire.status)}\n{unicode.format_table(rows, [])}"
-}
-
-fn Picture.headline(self, status: Status) -> Text {
-  match status {
-    :burning => "BURNING"
-    :unseen => "NOT SEEN CLEARLY since its last heat, so treat it as burning"
-    :quiet => "QUIET, but not yet for long enough to have ended"
-    :ended(time) => "ENDED, by clear and quiet passes a day apart, as of {@local(time)}"
-    :unwatched => "NO LONGER WATCHED, as it's outside the area"
-  }
-}
-
-fn Picture.mergers(self, fire: Fire) -> List<Text> {
-  book = @saved.book
-  book.mergers.filter(merger => book.leads_to[merger.absorbed] == fire.number).map(merger => {
-    (absorbed, into) = (book.full_name(merger.absorbed), ledger.name(merger.into))
-    "{absorbed}, merged into {into} on {@local(merger.noticed)}"
-  })
-}
-
-fn Picture.heat(self, fire: Fire) -> Text {
-  first = fire.cells.min_by(cell => cell.time) else panic("a fire has a detection")
-  count = fire.cells.size.with_noun("detection", "detections")
-  "{count}, first {@local(first.time)}, last {@local(evidence.last_heat(fire.cells))}"
-}
-
-fn Picture.later_passes(self, fire: Fire) -> List<Text> {
-  if fire.status is :ended(_) { return [] }
-  looks = evidence.later_looks(fire.cells, @history)
-  if looks.is_empty() { return ["no pass has been reported"] }
-
-  var lines = List<Text>()
-  for look in Look.all {
-    count = looks.count(each => each == look)
-    if count > 0 {
-      lines.push("{count.with_noun("pass", "passes")} {look.label}")
-    }
-  }
-
-  lines
-}
-
-fn extent(fire: Fire) -> Text {
-  found = shape.extent(fire.cells)
-  corners = found.bounds.corners()
-  span = corners[0].offset_to(corners[2])
-  size = "{kilometers(span.east)} east-west by {kilometers(span.north)} north-south"
-  "{found.hectares.to_fixed(0)} ha, {size}, around {position(found.bounds.center())}"
-}
-
-fn Picture.growth(self, fire: Fire) -> Text {
-  match shape.growth(fire.cells) {
-    :one_pass => "unknown, as only one pass has seen it"
-    :no_new_ground(since) => "no new ground seen after {@local(since)}"
-    :advanced(advance) => {
-      "{way_of(advance)}, by up to {kilometers(advance.meters)} after {@local(advance.since)}"
-    }
-  }
-}
-
-fn way_of(advance: Advance) -> Text {
-  mostly = advance.direction else return "on several sides"
-  farthest = advance.farthest else return "to the {mostly.label}"
-  "mostly to the {mostly.label}, but farthest to the {farthest.label}"
-}
-
-// Nearest first. Distances are rounded down, so that a fire never seems farther than it is.
-fn Picture.villages(self, fire: Fire, in_full: Bool) -> List<Text> {
-  by_distance = @station.villages
-    .map(village => (copy village.name, shape.approach(fire.cells, village.location())))
-    .sorted_by(((_, approach)) => approach.meters)
-  var lines = List<Text>()
-  for at, (name, approach) in by_distance {
-    meters = shape.rounded_down(approach.meters)
-    if at > 0 and meters > @station.watch_meters() and not in_full { break }
-    lines.push(
-      if meters == 0 {
-        "{name}: IN OR WITHIN 100 m OF A HOT CELL"
-      } else {
-        "{name}: {distance(meters)} to the {approach.direction.label} of it"
-      }
-    )
-  }
-
-  lines
-}
-
-// Where the fire could go on burning without its heat being counted.
-fn Picture.blind_spots(self, fire: Fire) -> List<Text> {
-  patches = fire.cells.map(cell => cell.surroundings())
-  var lines = List<Text>()
-  for site in @station.industrial_sites {
-    if patches.any(patch => site.meters_from(patch) <= 0.0) {
-      lines.push("it's next to {site.name}, where any heat is set aside")
-    }
-  }
-
-  area = @station.bounds()
-  if patches.any(patch => patch.corners().any(corner => not area.has(corner))) {
-    lines.push("it's at the edge of the watched area, and may go on beyond it")
-  }
-
-  lines
-}

@@ -1,5 +1,6 @@
 // The morning report: how far it can be trusted, which villages to warn, and then the fires.
 import ./coverage
+import ./description { describe }
 import ./district { District }
 import ./evidence { Status }
 import ./gaps
@@ -40,7 +41,7 @@ fn findings(seen: Picture, in_full: Bool) -> Text {
   }
 
   listed = seen.fires.filter(fire => mention(fire.status, seen.now, in_full) == :listed)
-  for fire in most_pressing_first(seen, listed) { text.add("{seen.describe(fire, in_full)}\n") }
+  for fire in most_pressing_first(seen, listed) { text.add("{describe(seen, fire, in_full)}\n") }
 
   named = seen.fires.filter(fire => mention(fire.status, seen.now, in_full) == :named)
   if not named.is_empty() {

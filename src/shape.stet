@@ -5,6 +5,7 @@ import ./evidence
 import ./geo { Bounds, Compass, Offset, Point }
 import ./grouping { Member }
 import ./satellite { Detection }
+import ./units { km_to_nearest }
 
 // Areas are counted in squares of this size, which divides the cells of both services.
 const square_meters = 125
@@ -87,7 +88,7 @@ pub fn growth(fire: [Detection]) -> Growth {
 // long.
 fn farther_way(steps: [Offset], mostly: Compass) -> Compass? {
   along = steps.filter(step => step.direction().points_from(mostly) <= 1)
-  if kilometers(longest(along)) == kilometers(longest(steps)) { return none }
+  if km_to_nearest(longest(along)) == km_to_nearest(longest(steps)) { return none }
   steps.max_by(step => step.length())?.direction()
 }
 
@@ -180,6 +181,3 @@ pub fn meters_between(cell: Detection, place: Point) -> Int {
 
 // A distance to a cell is rounded down to 100 m before it's shown, or compared with a limit.
 pub fn rounded_down(meters: Int) -> Int { meters.floor_div(100) * 100 }
-
-// A fire's size or growth, as it's shown.
-pub fn kilometers(meters: F64) -> Text { "{(meters / 1000.0).to_fixed(1)} km" }

@@ -216,7 +216,7 @@ fn measure(cells: [Cell], place: Point) -> List<Measured> {
       older += 1
     }
 
-    meters = distance(cell.detection, place)
+    meters = rounded_meters(cell.detection, place)
     gain = max((nearest_older else meters) - meters, 0)
     found.push(Measured { detection: cell.detection, is_live: cell.is_live, meters, gain })
   }
@@ -230,6 +230,6 @@ fn is_old_enough(other: Cell, cell: Cell, first: Cell) -> Bool {
   age >= gain_period or (age > 0s and other.detection.time == first.detection.time)
 }
 
-fn distance(cell: Detection, place: Point) -> Int {
+fn rounded_meters(cell: Detection, place: Point) -> Int {
   shape.rounded_down(shape.meters_between(cell, place))
 }

@@ -1,10 +1,11 @@
 // The morning's news by village, with those to warn first at the top.
 import ./district { District, Locality }
 import ./gaps
-import ./picture { Picture, distance }
+import ./picture { Picture }
 import ./report
 import ./satellite { Service }
 import ./threat { Measured, NearFire, Threat }
+import ./units { km_rounded_down }
 
 pub fn morning(seen: Picture) -> Text {
   claim gaps.sites_explain_their_heat(seen) or result.contains("INCOMPLETE")
@@ -28,14 +29,15 @@ fn block(seen: Picture, found: Threat) -> Text {
 
 fn fire_line(seen: Picture, village: Locality, fire: NearFire) -> Text {
   live = if fire.live is some(cell) { live_cell(seen, village, cell) } else { "none" }
-  gained = if fire.gained == 0 { "" } else { "; gained {distance(fire.gained)}" }
-  "{seen.saved.book.full_name(fire.number)}: ground {distance(fire.ground)}; live {live}{gained}"
+  gained = if fire.gained == 0 { "" } else { "; gained {km_rounded_down(fire.gained)}" }
+  name = seen.saved.book.full_name(fire.number)
+  "{name}: ground {km_rounded_down(fire.ground)}; live {live}{gained}"
 }
 
 fn live_cell(seen: Picture, village: Locality, cell: Measured) -> Text {
   direction = village.place.offset_to(cell.detection.center).direction()
   way = if cell.meters == 0 { "" } else { " to the {direction.label}" }
-  "{distance(cell.meters)}{way}, hot {seen.local(cell.detection.time)}"
+  "{km_rounded_down(cell.meters)}{way}, hot {seen.local(cell.detection.time)}"
 }
 
 // Where a fire could burn near the village without its heat being counted.

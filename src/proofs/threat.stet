@@ -23,16 +23,18 @@ spec fn is_alarming(fire: Fire, place: Point, seen: Picture) -> Bool {
 }
 
 spec fn is_near(fire: Fire, place: Point, station: District) -> Bool {
-  any cell in fire.cells { distance(cell, place) <= station.watch_meters() }
+  any cell in fire.cells { rounded_meters(cell, place) <= station.watch_meters() }
 }
 
 // The cell is within watch_km, and its distance less its gain is within alert_km.
 spec fn closes_in(cell: Detection, fire: [Detection], place: Point, station: District) -> Bool {
-  (meters, alert) = (distance(cell, place), station.alert_meters())
+  (meters, alert) = (rounded_meters(cell, place), station.alert_meters())
   meters <= station.watch_meters()
     and (meters <= alert
       or (any other in fire { is_baseline(other, cell, fire) } and every other in fire {
-        if is_baseline(other, cell, fire) { meters - (distance(other, place) - meters) <= alert }
+        if is_baseline(other, cell, fire) {
+          meters - (rounded_meters(other, place) - meters) <= alert
+        }
       }))
 }
 
@@ -69,11 +71,11 @@ spec fn detections_of(cells: [Cell]) -> [Detection] { cells.map(cell => cell.det
 spec fn Measured.is_measure_of(self, cell: Cell, cells: [Cell], place: Point) -> Bool {
   @detection == cell.detection
     and @is_live == cell.is_live
-    and @meters == distance(@detection, place)
+    and @meters == rounded_meters(@detection, place)
     and @gain >= 0
     and every other in cells {
       if @gain > 0 and is_baseline(other.detection, @detection, detections_of(cells)) {
-        @meters + @gain <= distance(other.detection, place)
+        @meters + @gain <= rounded_meters(other.detection, place)
       }
     }
     and if @gain > 0 or any other in cells {
@@ -81,7 +83,7 @@ spec fn Measured.is_measure_of(self, cell: Cell, cells: [Cell], place: Point) ->
     } {
       any other in cells {
         is_baseline(other.detection, @detection, detections_of(cells))
-          and distance(other.detection, place) <= @meters + @gain
+          and rounded_meters(other.detection, place) <= @meters + @gain
       }
     }
 }
@@ -103,13 +105,13 @@ proof fn gain_decides(each: Measured, cell: Cell, cells: [Cell], place: Point, s
 
 spec fn sums_up(summary: NearFire?, fire: CountingFire, place: Point, station: District) -> Bool {
   near = summary else return every cell in fire.cells {
-    distance(cell.detection, place) > station.watch_meters()
+    rounded_meters(cell.detection, place) > station.watch_meters()
   }
 
   near.number == fire.number
     and near.ground <= station.watch_meters()
-    and every cell in fire.cells { near.ground <= distance(cell.detection, place) }
-    and any cell in fire.cells { near.ground == distance(cell.detection, place) }
+    and every cell in fire.cells { near.ground <= rounded_meters(cell.detection, place) }
+    and any cell in fire.cells { near.ground == rounded_meters(cell.detection, place) }
     and near.raises_alert == any cell in fire.cells {
       cell.is_live and closes_in(cell.detection, detections_of(fire.cells), place, station)
     }
@@ -123,8 +125,8 @@ spec fn is_true_of(near: NearFire, fire: Fire, place: Point, seen: Picture) -> B
 }
 
 spec fn is_ground(meters: Int, fire: Fire, place: Point) -> Bool {
-  every cell in fire.cells { meters <= distance(cell, place) }
-    and any cell in fire.cells { meters == distance(cell, place) }
+  every cell in fire.cells { meters <= rounded_meters(cell, place) }
+    and any cell in fire.cells { meters == rounded_meters(cell, place) }
 }
 
 spec fn tells_of(summary: NearFire?, fire: Fire, place: Point, seen: Picture) -> Bool {

@@ -1,11 +1,13 @@
 import ./geo { Compass }
+import ./record { Record }
 import ./samples { clear_pass, cloudy_pass, deliver, heat, hour, sample_district }
+import ./satellite { Detection, Pass }
 
 fn described(hours: Int, detections: [Detection], passes: [Pass] = []) -> Text {
   var saved = Record.new()
   deliver(edit saved, hours, detections, passes)
   seen = Picture(saved, sample_district(), hour(hours))
-  seen.describe(seen.fires[0])
+  describe(seen, seen.fires[0])
 }
 
 test "a merged fire is described once, in local time" {
@@ -14,7 +16,7 @@ test "a merged fire is described once, in local time" {
   deliver(edit saved, 34, [heat(17, 1300, 400), heat(29, 2600, 1200)], [cloudy_pass(30)])
   seen = Picture(saved, sample_district(), hour(34))
   expect seen.fires.size == 1
-  expect seen.describe(seen.fires[0]) == """
+  expect describe(seen, seen.fires[0]) == """
     F1: BURNING
       Includes    F2, merged into F1 on 2027-02-21 07:00
       Heat        4 detections, first 2027-02-20 02:00, last 2027-02-21 02:00
