@@ -46,14 +46,9 @@ pub fn District.bounds(self) -> Bounds {
 pub fn District.alert_meters(self) -> Int { whole_meters(@alert_km) }
 pub fn District.watch_meters(self) -> Int { whole_meters(@watch_km) }
 
-// A village, and the ground up to alert_km north, south, east and west of it.
-pub data Locality { name: Text, place: Point, square: Bounds }
-
-pub fn District.localities(self) -> List<Locality> {
-  @villages.map(village => {
-    place = village.location()
-    Locality { name: village.name, place, square: Bounds.around(place, @alert_meters()) }
-  })
+// The ground up to alert_km north, south, east and west of the village.
+pub fn District.square_of(self, village: Village) -> Bounds {
+  Bounds.around(village.location(), @alert_meters())
 }
 
 // Rounds down. `floor` alone would lose a meter from 32.3 km, as that product falls just short.

@@ -91,7 +91,9 @@ fn district_with(mill: Bool) -> District {
 
 // In the order of the model's villages.
 fn threats_in(seen: Picture) -> List<Threat> {
-  threat.by_urgency(seen).sorted_by(each => seen.station.localities().find(each.village) else -1)
+  threat.by_urgency(seen).sorted_by(each => {
+    seen.station.villages.find_where(village => village.name == each.name) else -1
+  })
 }
 
 fn as_hours(time: Moment) -> Int { (time - hour(0)).seconds() / 3600 }

@@ -69,7 +69,7 @@ fn village_warnings(station: District) -> Text {
 fn level_lines(threats: [Threat]) -> Text {
   var lines = ""
   for level in [Level.alert, :watch, :not_seen] {
-    names = threats.filter(each => each.level == level).map(each => copy each.village.name)
+    names = threats.filter(each => each.level == level).map(each => copy each.name)
     if not names.is_empty() { lines.add("{level.label}: {names.join(", ")}.\n") }
   }
 

@@ -2,7 +2,7 @@
 part proofs/threat, proofs/bad_news
 
 import ./coverage
-import ./district { District, Locality }
+import ./district { District, Village }
 import ./evidence { History }
 import ./gaps
 import ./geo { Bounds, Point }
@@ -22,8 +22,15 @@ pub table Level | label: Str {
   clear         | "CLEAR"
 }
 
-// `fires` are the counting fires within watch_km, with the nearest live cell first.
-pub data Threat { village: Locality, level: Level, fires: List<NearFire>, last_full_view: Moment? }
+// How things stand for the village with this name, place and square.
+pub data Threat {
+  name: Text,
+  place: Point,
+  square: Bounds,
+  level: Level,
+  fires: List<NearFire>,  // the counting fires within watch_km, with the nearest live cell first
+  last_full_view: Moment?,
+}
 
 pub data NearFire {
   number: Size,
@@ -39,32 +46,36 @@ pub data Measured { detection: Detection, is_live: Bool, meters: Int, gain: Int 
 // Returns one for each village, in the order that they should be warned.
 pub fn by_urgency(seen: Picture) -> List<Threat> {
   claim result.size == seen.station.villages.size
-  claim every village in seen.station.localities() {
-    any each in result { each.village == village }
+  claim every village in seen.station.villages {
+    any each in result {
+      each.name == village.name
+        and each.place == village.location()
+        and each.square == seen.station.square_of(village)
+    }
   }
 
   claim every each in result {
-    (each.level == :alert) == has_alarming_fire(each.village.place, seen)
+    (each.level == :alert) == has_alarming_fire(each.place, seen)
   }
 
   claim every each in result {
-    (each.level is :alert | :watch) == has_near_fire(each.village.place, seen)
+    (each.level is :alert | :watch) == has_near_fire(each.place, seen)
   }
 
   claim every each in result {
-    if each.level == :not_seen { not had_a_recent_view(each.village.square, seen) }
+    if each.level == :not_seen { not had_a_recent_view(each.square, seen) }
   }
 
-  claim every each in result { give_true_ground(each.fires, each.village.place, seen) }
+  claim every each in result { give_true_ground(each.fires, each.place, seen) }
   claim every i in 1..result.size { Int(result[i - 1].level) <= Int(result[i].level) }
 
   // No village is CLEAR without a full view in the last 24 hours.
   claim every each in result {
-    if each.level == :clear { had_a_recent_view(each.village.square, seen) }
+    if each.level == :clear { had_a_recent_view(each.square, seen) }
   }
 
   fires = live.counting_fires(seen)
-  ranked(seen.station.localities().map(village => assess(village, fires, seen)))
+  ranked(seen.station.villages.map(village => assess(village, fires, seen)))
 }
 
 fn ranked(threats: [Threat]) -> List<Threat> {
@@ -79,19 +90,28 @@ fn ranked(threats: [Threat]) -> List<Threat> {
 // A key that sorts the nearest first, and none last.
 fn nearness(meters: Int?) -> (Bool, Int) { (meters is none, meters else 0) }
 
-fn assess(village: Locality, counting: [CountingFire], seen: Picture) -> Threat {
+fn assess(village: Village, counting: [CountingFire], seen: Picture) -> Threat {
   proved require live.are_counting_fires(counting, seen)
 
-  claim result.village == village and give_true_ground(result.fires, village.place, seen)
-  claim (result.level == :alert) == has_alarming_fire(village.place, seen)
-  claim (result.level is :alert | :watch) == has_near_fire(village.place, seen)
+  claim result.name == village.name and result.place == village.location()
+  claim result.square == seen.station.square_of(village)
+  claim give_true_ground(result.fires, result.place, seen)
+  claim (result.level == :alert) == has_alarming_fire(result.place, seen)
+  claim (result.level is :alert | :watch) == has_near_fire(result.place, seen)
   claim result.level is :alert | :watch
-    or (result.level == :clear) == had_a_recent_view(village.square, seen)
+    or (result.level == :clear) == had_a_recent_view(result.square, seen)
 
-  fires = near_fires(counting, village.place, seen)
-  last_full_view =
-    coverage.last_full_view(seen.history.surveys, village.square, seen.history.watched)
-  Threat { village, level: level(fires, last_full_view, seen.now), fires, last_full_view }
+  (place, square) = (village.location(), seen.station.square_of(village))
+  fires = near_fires(counting, place, seen)
+  last_full_view = coverage.last_full_view(seen.history.surveys, square, seen.history.watched)
+  Threat {
+    name: village.name,
+    place,
+    square,
+    level: level(fires, last_full_view, seen.now),
+    fires,
+    last_full_view,
+  }
 }
 
 fn near_fires(counting: [CountingFire], place: Point, seen: Picture) -> List<NearFire> {
@@ -196,7 +216,7 @@ fn nearest_live(cells: [Measured]) -> Measured? {
     .min_by(cell => (cell.meters, Moment.epoch() - cell.detection.time))
 }
 
-// The cells are oldest first, so those that are old enough to compare with only grow in number.
+// The cells are oldest first, so those that a gain is measured against only grow in number.
 fn measure(cells: [Cell], place: Point) -> List<Measured> {
   proved require live.is_in_order(cells)
 
@@ -208,9 +228,9 @@ fn measure(cells: [Cell], place: Point) -> List<Measured> {
     invariant found.size == at and 0 <= older <= at
     invariant every i, each in found { each.is_measure_of(cells[i], cells, place) }
 
-    while is_old_enough(cells[older], cell, cells[0]) {
+    while is_measured_against(cell, cells[older], cells[0]) {
       invariant 0 <= older <= at and is_nearest(nearest_older, found, older)
-      invariant older == 0 or is_old_enough(cells[older - 1], cell, cells[0])
+      invariant older == 0 or is_measured_against(cell, cells[older - 1], cells[0])
 
       nearest_older = min(found[older].meters, nearest_older else found[older].meters)
       older += 1
@@ -224,8 +244,10 @@ fn measure(cells: [Cell], place: Point) -> List<Measured> {
   found
 }
 
-// The fire's first cells count for every later one, as they're among any that are a day older.
-fn is_old_enough(other: Cell, cell: Cell, first: Cell) -> Bool {
+// Whether `cell`'s gain is measured against `other`, as it is if that's a day older. The fire's
+// first cells count for every later one too, however close in time. That changes nothing once any
+// cell is a day older, as they're then among those.
+fn is_measured_against(cell: Cell, other: Cell, first: Cell) -> Bool {
   age = cell.detection.time - other.detection.time
   age >= gain_period or (age > 0s and other.detection.time == first.detection.time)
 }

@@ -1,4 +1,3 @@
-import ./district { Village }
 import ./record { Record }
 import ./samples { clear_pass, deliver, heat, hour, sample_district, square, village_at }
 import ./satellite { Pass }
@@ -116,7 +115,7 @@ test "villages go by level, then by nearest live cell with none last, then as in
     village_at("alert", 0, 31_000),
   ]
   found = threats(villages, row(0, 2, 3) + [heat(90, 0, 30_000)], passes_by_halves())
-  expect found.map(each => copy each.village.name)
+  expect found.map(each => copy each.name)
     == ["alert", "nearer", "tie 1", "tie 2", "passed", "unseen", "clear"]
 }
 

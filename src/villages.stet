@@ -1,6 +1,7 @@
 // The morning's news by village, with those to warn first at the top.
-import ./district { District, Locality }
+import ./district { District }
 import ./gaps
+import ./geo { Bounds, Point }
 import ./picture { Picture }
 import ./report
 import ./satellite { Service }
@@ -18,34 +19,34 @@ pub fn morning(seen: Picture) -> Text {
 }
 
 fn block(seen: Picture, found: Threat) -> Text {
-  var text = "{found.village.name}: {found.level.label}\n"
-  for fire in found.fires { text.add("  {fire_line(seen, found.village, fire)}\n") }
+  var text = "{found.name}: {found.level.label}\n"
+  for fire in found.fires { text.add("  {fire_line(seen, found.place, fire)}\n") }
 
   view = if found.last_full_view is some(time) { seen.local(time) } else { "never" }
   text.add("  Last full view: {view}\n")
-  for warning in blind_spots(seen.station, found.village) { text.add("  Careful: {warning}\n") }
+  for warning in blind_spots(seen.station, found.square) { text.add("  Careful: {warning}\n") }
   text
 }
 
-fn fire_line(seen: Picture, village: Locality, fire: NearFire) -> Text {
-  live = if fire.live is some(cell) { live_cell(seen, village, cell) } else { "none" }
+fn fire_line(seen: Picture, place: Point, fire: NearFire) -> Text {
+  live = if fire.live is some(cell) { live_cell(seen, place, cell) } else { "none" }
   gained = if fire.gained == 0 { "" } else { "; gained {km_rounded_down(fire.gained)}" }
   name = seen.saved.book.full_name(fire.number)
   "{name}: ground {km_rounded_down(fire.ground)}; live {live}{gained}"
 }
 
-fn live_cell(seen: Picture, village: Locality, cell: Measured) -> Text {
-  direction = village.place.offset_to(cell.detection.center).direction()
+fn live_cell(seen: Picture, place: Point, cell: Measured) -> Text {
+  direction = place.offset_to(cell.detection.center).direction()
   way = if cell.meters == 0 { "" } else { " to the {direction.label}" }
   "{km_rounded_down(cell.meters)}{way}, hot {seen.local(cell.detection.time)}"
 }
 
-// Where a fire could burn near the village without its heat being counted.
-fn blind_spots(station: District, village: Locality) -> List<Text> {
+// Where a fire could burn in a village's square without its heat being counted.
+fn blind_spots(station: District, square: Bounds) -> List<Text> {
   var lines = station.industrial_sites
-    .filter(site => site.meters_from(village.square) <= 0.0)
+    .filter(site => site.meters_from(square) <= 0.0)
     .map(site => "it's near {site.name}, where any heat is set aside")
-  if not station.bounds().contains(village.square) {
+  if not station.bounds().contains(square) {
     lines.push("some ground near it is outside the watched area")
   }
 

@@ -2,8 +2,13 @@
 part of threat
 
 // Cloud, missing news and passing time never lower a village's level, if the heat and the fires are
-// the same, and no fire has become NO LONGER WATCHED.
-pub proof fn bad_news_never_lowers_a_level(village: Locality, before: Picture, after: Picture) {
+// the same, and no fire has become NO LONGER WATCHED. The village is at `place`, in `square`.
+pub proof fn bad_news_never_lowers_a_level(
+  place: Point,
+  square: Bounds,
+  before: Picture,
+  after: Picture,
+) {
   require identical(after.station, before.station) and before.now <= after.now
   require identical(after.history.spots, before.history.spots)
   require after.history.watched == before.history.watched
@@ -19,9 +24,9 @@ pub proof fn bad_news_never_lowers_a_level(village: Locality, before: Picture, a
 
   // By the claims of `by_urgency`, ALERT stays ALERT, WATCH is at least WATCH, and NOT SEEN isn't
   // CLEAR.
-  claim if has_alarming_fire(village.place, before) { has_alarming_fire(village.place, after) }
-  claim if has_near_fire(village.place, before) { has_near_fire(village.place, after) }
-  claim if had_a_recent_view(village.square, after) { had_a_recent_view(village.square, before) }
+  claim if has_alarming_fire(place, before) { has_alarming_fire(place, after) }
+  claim if has_near_fire(place, before) { has_near_fire(place, after) }
+  claim if had_a_recent_view(square, after) { had_a_recent_view(square, before) }
 
   prove every fire in before.fires {
     if live.is_counting(fire) {
