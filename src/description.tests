@@ -1,12 +1,10 @@
 import ./geo { Compass }
 import ./record { Record }
-import ./samples { clear_pass, cloudy_pass, deliver, heat, hour, sample_district }
+import ./samples { clear_pass, cloudy_pass, deliver, heat, hour, picture_after, sample_district }
 import ./satellite { Detection, Pass }
 
 fn described(hours: Int, detections: [Detection], passes: [Pass] = []) -> Text {
-  var saved = Record.new()
-  deliver(edit saved, hours, detections, passes)
-  seen = Picture(saved, sample_district(), hour(hours))
+  seen = picture_after(hours, detections, passes)
   describe(seen, seen.fires[0])
 }
 

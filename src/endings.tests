@@ -1,10 +1,11 @@
-import ./district { Area, District }
 import ./feeds { Delivery }
 import ./geo { Bounds }
 import ./picture { Picture }
 import ./logbook { Word }
 import ./record { Record }
-import ./samples { clear_pass, cloudy_pass, deliver, heat, hour, sample_district, square }
+import ./samples {
+  clear_pass, cloudy_pass, deliver, heat, hour, moved_district, sample_district, square,
+}
 import ./satellite { Pass }
 
 fn awaited(hours: Int) -> Pass { Pass { ..clear_pass(hours), hot_cells: 1 } }
@@ -20,7 +21,7 @@ fn two_fires(quiet_hours: [Int] = [12, 36], north: Int = 0) -> Record {
 
 // Runs an update in which the area reaches this far north.
 fn deliver_up_to(edit saved: Record, north: F64, detections: [Detection], passes: [Pass]) {
-  station = District { ..sample_district(), area: Area { ..sample_district().area, north } }
+  station = moved_district(north: north)
   area = station.bounds()
   words = passes.map(pass => Word.readable(Pass { ..pass, area }))
   delivery = Delivery { service: :fine, area, cursors: Map(), passes: words, detections }
@@ -142,8 +143,7 @@ test "once its news has been read to the end, an ended fire is ended, whatever f
   for attempt in [Attempt { span: :first }] + attempts + [Attempt { span: last }] {
     if attempt.span != span or attempt.has_expired { cursor = 0 }
     span = attempt.span
-    area = Area { ..sample_district().area, west: span.west, east: span.east }
-    station = District { ..sample_district(), area }
+    station = moved_district(span.west, span.east)
     (words, sent) = feeds_for(station.bounds())
     passes = words[cursor..].first_items(attempt.passes)
     delivery = Delivery {

@@ -1,14 +1,13 @@
-import ./district { Area, District, Site }
+import ./district { District, Site }
 import ./record { Record }
-import ./samples { clear_pass, cloudy_pass, deliver, heat, hour, sample_district }
+import ./samples {
+  clear_pass, cloudy_pass, deliver, heat, hour, moved_district, picture_after, sample_district,
+}
 import ./satellite { Detection, Pass }
 
 // It's hour 50, and there was a quiet pass at hour 40. The area was read as far east as -72.5.
 fn warnings_with(detections: [Detection], east: F64 = -72.5) -> List<Text> {
-  var saved = Record.new()
-  deliver(edit saved, 50, detections, [clear_pass(40)])
-  station = District { ..sample_district(), area: Area { ..sample_district().area, east } }
-  warnings(Picture(saved, station, hour(50)), :fine)
+  warnings(picture_after(50, detections, [clear_pass(40)], moved_district(east: east)), :fine)
 }
 
 test "heat from a pass that hasn't been reported is a gap, if it's today's" {
@@ -52,7 +51,5 @@ test "a changed site is warned of once, and just when an update would put its he
 }
 
 test "heat that's set aside for another reason needs no site" {
-  var saved = Record.new()
-  deliver(edit saved, 50, [heat(40, 90_000), heat(90, 0)])
-  expect site_warning_line(Picture(saved, sample_district(), hour(50))) == ""
+  expect site_warning_line(picture_after(50, [heat(40, 90_000), heat(90, 0)])) == ""
 }

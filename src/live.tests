@@ -1,15 +1,8 @@
-import ./record { Record }
-import ./samples { clear_pass, cloudy_pass, deliver, heat, hour, sample_district, square }
+import ./samples { clear_pass, cloudy_pass, heat, picture_after, square }
 import ./satellite { Pass, Service }
 
-fn picture_of(detections: [Detection], passes: [Pass]) -> Picture {
-  var saved = Record.new()
-  deliver(edit saved, 100, detections, passes)
-  Picture(saved, sample_district(), hour(100))
-}
-
 fn live_cells(detections: [Detection], passes: [Pass]) -> List<Detection> {
-  counting_fires(picture_of(detections, passes))
+  counting_fires(picture_after(100, detections, passes))
     .flat_map(fire => fire.cells.filter(cell => cell.is_live))
     .map(cell => cell.detection)
 }
@@ -29,7 +22,8 @@ test "a cell is live until two passes a day apart have seen it cold" {
 }
 
 test "a fire that has ended doesn't count" {
-  expect counting_fires(picture_of([heat(0, 0)], [clear_pass(10), clear_pass(34)])).is_empty()
+  expect counting_fires(picture_after(100, [heat(0, 0)], [clear_pass(10), clear_pass(34)]))
+    .is_empty()
 }
 
 test "later heat on a cell's ground starts its wait again" {

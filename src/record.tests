@@ -1,13 +1,12 @@
 import random
-import ./district { Area, Site, Village }
 import ./evidence { Status }
-import ./geo { degrees }
 import ./logbook { Word }
 import ./model { Block, Fault, FireLine, Flight, Item, Model, Plot, Spot }
 import ./picture { Picture }
 import ./radio_name
 import ./samples {
-  clear_pass, cloudy_pass, deliver, heat, hour, place, sample_district, square, watched_area,
+  clear_pass, cloudy_pass, deliver, heat, hour, moved_district, sample_district, site_at, square,
+  village_at, watched_area,
 }
 import ./satellite { Detection }
 import ./threat { Level, Threat }
@@ -76,13 +75,10 @@ fn status_in(expected: Model, fire: [Spot]) -> Status {
 }
 
 fn district_with(mill: Bool) -> District {
-  site = Site { name: "Mill", lat: -37.0, lon: -73.0, radius_m: F64(model.mill_radius) }
+  site = site_at("Mill", 0, 0, model.mill_radius)
   District {
     ..sample_district(),
-    villages: model.villages.map(each => {
-      point = place(each.east, each.north)
-      Village { name: "{each.east}", lat: degrees(point.lat), lon: degrees(point.lon) }
-    }),
+    villages: model.villages.map(each => village_at("{each.east}", each.east, each.north)),
     industrial_sites: if mill { [site] } else { [] },
     alert_km: F64(model.alert_meters) / 1000.0,
     watch_km: F64(model.watch_meters) / 1000.0,
@@ -244,9 +240,7 @@ type Mishap = awaited | unreadable | broken_off | dropped | no_answer
 data Setback { mishap: Mishap, hits: [Bool; 3] }
 
 // The fires at 40 km north are outside this.
-fn narrow_district() -> District {
-  District { ..sample_district(), area: Area { ..sample_district().area, north: -36.9 } }
-}
+fn narrow_district() -> District { moved_district(north: -36.9) }
 
 fn Setback.word_on(self, hours: Int) -> Word? {
   match @mishap {

@@ -1,13 +1,14 @@
-import ./district { Area, District, Village }
+import ./district { District, Village }
 import ./record { Record }
-import ./samples { clear_pass, cloudy_pass, deliver, heat, hour, sample_district, square }
+import ./samples {
+  clear_pass, cloudy_pass, deliver, heat, hour, moved_district, picture_after, sample_district,
+  square,
+}
 import ./satellite { Detection, Pass }
 import ./geo { Bounds }
 
 fn report_at(hours: Int, detections: [Detection], passes: [Pass], all: Bool = false) -> Text {
-  var saved = Record.new()
-  deliver(edit saved, hours, detections, passes)
-  morning(Picture(saved, sample_district(), hour(hours)), all)
+  morning(picture_after(hours, detections, passes), all)
 }
 
 fn fire_names(report: Str) -> List<Text> {
@@ -107,8 +108,7 @@ test "after the area is narrowed, each fire is listed, named or counted, and onl
     deliver(edit saved, 200, cells, [12, 36, 120, 145].map(hours => clear_pass(hours)))
   }
 
-  station = District { ..sample_district(), area: Area { ..sample_district().area, north: -36.9 } }
-  text = morning(Picture(saved, station, hour(200)), all)
+  text = morning(Picture(saved, moved_district(north: -36.9), hour(200)), all)
   var named = List<Text>(), counted = 0
   for at, case in fires {
     name = "F{at + 1}"
@@ -165,9 +165,7 @@ test "just the villages outside the area are warned of, in order" (places: List<
 }
 
 fn villages_under(fire: Detection, watch_km: F64, all: Bool) -> List<Str> {
-  var saved = Record.new()
-  deliver(edit saved, 1, [fire])
-  text = morning(Picture(saved, District { ..sample_district(), watch_km }, hour(1)), all)
+  text = morning(picture_after(1, [fire], [], District { ..sample_district(), watch_km }), all)
   names: [Str] = ["Alto", "Bajo"]
   names.filter(name => text.contains(" {name}: "))
 }

@@ -1,13 +1,14 @@
 // Builds test data on a map whose origin is in the Biobío region, with distances in meters east and
 // north of it. Times are in hours from 2027-02-20 00:00 UTC.
 import json
-import ./district { District, Site, Village }
+import ./district { Area, District, Site, Village }
 import ./evidence { History }
 import ./feeds { Delivery }
 import ./geo { Bounds, Point, degrees }
 import ./hot_spots { HotSpots }
 import ./logbook { Word }
 import ./outline { Outline }
+import ./picture { Picture }
 import ./record { Record }
 import ./satellite { Detection, Pass, Service, Survey }
 
@@ -74,6 +75,11 @@ pub fn sample_district() -> District {
   json.decode_strict<District>(district_file) catch e { panic("the sample is valid: {e}") }
 }
 
+// The sample district, with any of these edges moved.
+pub fn moved_district(west: F64 = -73.5, east: F64 = -72.5, north: F64 = -36.5) -> District {
+  District { ..sample_district(), area: Area { ..sample_district().area, west, east, north } }
+}
+
 // Runs an update in which both services answer, and send these between them.
 pub fn deliver(edit saved: Record, hours: Int, detections: [Detection], passes: [Pass] = []) {
   deliveries = Service.all.map(service => Delivery {
@@ -85,6 +91,19 @@ pub fn deliver(edit saved: Record, hours: Int, detections: [Detection], passes: 
   })
 
   saved.take_in(deliveries, sample_district(), hour(hours))
+}
+
+// The picture just after a first update. That always runs in the sample district, so another
+// `station` is a change to the file since.
+pub fn picture_after(
+  hours: Int,
+  detections: [Detection],
+  passes: [Pass] = [],
+  station: District = sample_district(),
+) -> Picture {
+  var saved = Record.new()
+  deliver(edit saved, hours, detections, passes)
+  Picture(saved, station, hour(hours))
 }
 
 // A record that the program's first version saved, with heat at hour 165 and clear passes at hours

@@ -1,12 +1,9 @@
-import ./record { Record }
-import ./samples { clear_pass, deliver, heat, hour, sample_district, square, village_at }
+import ./samples { clear_pass, heat, picture_after, sample_district, square, village_at }
 import ./satellite { Pass }
 
 // It's hour 100.
 fn threats(villages: [Village], detections: [Detection], passes: [Pass] = []) -> List<Threat> {
-  var saved = Record.new()
-  deliver(edit saved, 100, detections, passes)
-  by_urgency(Picture(saved, District { ..sample_district(), villages }, hour(100)))
+  by_urgency(picture_after(100, detections, passes, District { ..sample_district(), villages }))
 }
 
 fn at_origin(detections: [Detection], passes: [Pass] = []) -> Threat {
