@@ -1,6 +1,6 @@
 // A slow model of which heat is one fire, when a fire has ended, and which villages are threatened,
 // written from README.md. It has a flat map of its own, in meters, and calls none of the program's
-// geometry or rules.
+// geometry or rules. model_comparison.tests checks the program against it.
 import random
 import ./satellite { Service }
 
