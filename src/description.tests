@@ -44,7 +44,7 @@ test "a village's distance is rounded down" {
   expect described(1, [heat(0, each(4750, 5000))]).contains("Bajo: IN OR WITHIN 100 m")
 }
 
-test "it says where a fire could burn on unreported" {
+test "a description says where the fire could burn on unreported" {
   expect described(1, [heat(0, -18_800)]).contains("next to Pulp mill")
   expect described(1, [heat(0, 44_000)]).contains("at the edge of the watched area")
   expect not described(1, [heat(0, each(-18_000, 42_000))]).contains("Careful")

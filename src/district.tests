@@ -18,7 +18,7 @@ test "heat outside the area, or more than an hour ahead of the clock, is set asi
   expect reason(heat(12, 0)) == :in_the_future
 }
 
-test "a mistake in the file is refused" {
+test "a mistake in the district's file is refused" {
   (right, wrong) = each(
     ("-37.5", "-36.0"),
     ("-36.91007", "-96"),

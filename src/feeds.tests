@@ -22,7 +22,7 @@ fn fetch_from(take replies: List<web.SendResult>, after: Str = "") -> (Delivery,
   (delivery, http.sent.map(request => "{request.url}"))
 }
 
-test "it follows each feed to its end, even past an empty page" {
+test "each feed is followed to its end, even past an empty page" {
   (delivery, asked) = fetch_from(
     [page([pass(2020, `, "clouds": []`)], "p1"), page([], "a&b", true), page([hot], "d2")],
     "p0",

@@ -88,7 +88,7 @@ fn relabel(edit labels: List<Size>, a: Size, b: Size) {
   labels = labels.map(each => if each == from { to } else { each })
 }
 
-test "matches a slow model" (spots: List<Spot>, is_cloudy: [Bool; 12]) {
+test "the groups match a slow model's" (spots: List<Spot>, is_cloudy: [Bool; 12]) {
   members = spots.sorted_by(spot => spot.half_day).map(spot => Member {
     detection: heat(12 * spot.half_day, 700 * spot.east, 700 * spot.north, spot.service),
     fire: if spot.fire is some(fire) { fire } else { none },
@@ -104,7 +104,7 @@ test "matches a slow model" (spots: List<Spot>, is_cloudy: [Bool; 12]) {
   expect groups_of(members, passes) == renumbered(slow_labels(members, clear_times))
 }
 
-test "the order of the detections makes no difference" (spots: List<Spot>) {
+test "the order of the detections makes no difference to their groups" (spots: List<Spot>) {
   detections = spots.map(spot => heat(12 * spot.half_day, 700 * spot.east, 700 * spot.north))
   hindsight = Hindsight { history: history_of(List.filled_by(12, at => clear_pass(12 * at))) }
   members = detections.map(detection => Member { detection })

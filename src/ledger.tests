@@ -34,7 +34,7 @@ test "a name reads back as its number" {
   expect ledger.number_named(name(number)) == number
 }
 
-test "other names lead nowhere" {
+test "a name that no fire has had leads nowhere" {
   ledger = with_fires(12)
   expect ledger.number_named("f12") == 11
   expect ledger.number_named(each("", "F", "F0", "F13", "F-1", "3", "F99999999999999999999"))

@@ -128,7 +128,12 @@ test "after each update, the fires, their states and the villages' levels match 
   check_story(each(0..2000), each(Plot.all))
 }
 
-test "so do those of any other story" (seed: Int, plot: Plot) { check_story(seed, plot) }
+test "in a story from any seed, the fires, states and levels match the slow model's" (
+  seed: Int,
+  plot: Plot,
+) {
+  check_story(seed, plot)
+}
 
 test "the model's stories have each kind of pass that says nothing, and fires that reopen" {
   var deciding = Set<Fault>(), reopened = 0
@@ -202,4 +207,9 @@ test "cloud, missing news and time never lower a village's level, unless fires m
   check_bad_news(each(0..500), each(Plot.all))
 }
 
-test "nor do they in any other story" (seed: Int, plot: Plot) { check_bad_news(seed, plot) }
+test "in a story from any seed, cloud, missing news and time never lower a level" (
+  seed: Int,
+  plot: Plot,
+) {
+  check_bad_news(seed, plot)
+}

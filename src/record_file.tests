@@ -18,7 +18,7 @@ test "a record in today's layout is written back byte for byte" {
   expect encode(saved) == fifth_version_record
 }
 
-test "a change to any one bit is noticed" {
+test "a change to any one bit of a record's file is noticed" {
   var contents = encode(small_record())
   for at in 0..contents.size {
     for bit in 0..8 {

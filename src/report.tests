@@ -15,7 +15,7 @@ fn fire_names(report: Str) -> List<Text> {
   report.lines().filter_map(line => if line.get(2) == ':' { some(copy line[..2]) } else { none })
 }
 
-test "a quiet morning" {
+test "a quiet morning's report says that the area was seen, and that no fire is known" {
   passes = [Pass { ..clear_pass(5), hot_cells: 1 }, clear_pass(6, :coarse)]
   expect report_at(10, [heat(5, -20_000)], passes) == """
     Fires around Río Claro, 2027-02-20 07:00 (America/Santiago)
@@ -34,7 +34,7 @@ test "a morning with no view doesn't read as a quiet one" {
   expect report_at(10, [], [western_half]).contains(" 50% of the area")
 }
 
-test "it warns of missing passes, missing detections and an old record" {
+test "the report warns of missing passes, missing detections and an old record" {
   text = report_at(10, [heat(5, 0)], [Pass { ..clear_pass(5), hot_cells: 3 }])
   expect text.contains("INCOMPLETE: the 375 m service has sent 1 of the 3 detections")
   expect text.contains("INCOMPLETE: the 1 km service has reported no pass")

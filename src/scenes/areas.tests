@@ -12,8 +12,8 @@ import ./stage {
 with scenarios
 with Peers = Services.new()
 
-// Moves the area, and lists the passes up to `last` afresh, with just the heat that's in
-// it. The mill is 50 km west, and is always hot.
+// Moves the area, and lists the passes up to `last` afresh, with just the heat that's in it. The
+// mill is 50 km west, and is always hot.
 fn watch_between(west: F64, east: F64, last: Int) {
   write_district(sites: [site_at("Mill", -50_000, 0)], west: west, east: east)
   Peers.clear()
@@ -129,7 +129,7 @@ test "heat that a broken feed announced is still awaited once its ground has bee
   })
 }
 
-test "it's also awaited if the feed starts again and breaks off within the one update" {
+test "heat announced before a feed starts again and breaks off is awaited on dropped ground" {
   with_services(() => {
     publish_heat(-60, [(0, 0)])
     for hours in [-40, -10, -39] { publish_pass(hours) }
