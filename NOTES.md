@@ -106,7 +106,7 @@ These are the ones that neither SPEC.md nor README.md gives.
 - A fire's nearest village is the first that `show` lists for it, so there's only one.
 
 ### The report
-- It's in English, and its times are in the district's zone, America/Santiago unless the file gives one.
+- It's in English, and its times are in the district's zone.
 - It lists burning and unseen fires first, then quiet ones, ended ones and those no longer watched,
   each by how near it is to a village.
 - "Since then" only counts passes that have been reported. It lists one with heat on the fire's
