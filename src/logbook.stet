@@ -20,6 +20,7 @@ import ./geo { Bounds }
 // couldn't be read and may be a correction to cloud, or because its versions disagree.
 pub type Word = readable(Pass) | withdrawal(PassId)
 
+// Each `as` in this file keeps the name that records were saved with.
 pub Word is Bytes { withdrawal as "unreadable" }
 
 pub fn Word.id(self) -> PassId {

@@ -37,6 +37,7 @@ pub data Pass {
   other_counts: List<Count> = [],
 }
 
+// Records were saved with this name.
 pub Pass is Bytes { other_counts as "earlier_counts" }
 
 pub data Count { area: Bounds, hot_cells: Size }
